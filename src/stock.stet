@@ -1,0 +1,84 @@
+// Reads the stock file, which is a CSV with a row for each bin that an item is kept in.
+import csv
+import unicode
+
+// A name or a bin location.
+pub type Words = Text where not it.is_empty(), "can't be blank"
+pub type Bins = List<Words> where not it.is_empty(), "can't be empty"
+
+pub data Item { name: Words, bins: Bins, lookups: Size = 0 }
+
+pub table Problem  | message: LogLine {
+  missing_column   | "the first row has to name the columns name, bin and lookups"
+  blank_name       | "the name is blank"
+  blank_bin        | "the bin is blank"
+  bad_count        | "lookups has to be a whole number, 0 or more"
+  too_many_lookups | "that's too many lookups to count"
+}
+
+pub data BadRow { line: Size, problem: Problem }
+
+BadRow is Shown {
+  fn text(self) -> LogLine { "line {@line}: {@problem.message}" }
+}
+
+// Rows with the same name are one item, which has all of their bins and all of their lookups.
+pub fn parse(text: Str) -> List<Item> {
+  var rows = csv.named_reader(text, ',')
+  rows.rename_columns(name => name.trim().lower_ascii())
+  name_column = column(rows, "name")
+  bin_column = column(rows, "bin")
+  lookups_column = column(rows, "lookups")
+
+  var items = Map<Text, Item>()
+  while rows.next() {
+    // A spreadsheet writes an empty row as a line of commas.
+    if rows.row.all(cell => cell.is_blank()) { continue }
+
+    add_row(
+      edit items,
+      rows.row[name_column],
+      rows.row[bin_column],
+      rows.row[lookups_column],
+    ) catch problem {
+      fail BadRow { line: rows.line, problem }
+    }
+  }
+
+  items.values()
+}
+
+fn column(rows: csv.Reader, name: Str) -> Size {
+  rows.names.find_where(heading => heading == name)
+    else fail BadRow { line: 1, problem: :missing_column }
+}
+
+fn add_row(edit items: Map<Text, Item>, name_cell: Str, bin_cell: Str, lookups_cell: Str) {
+  name = Words.of(tidy(name_cell)) else fail Problem.blank_name
+  bin = Words.of(tidy(bin_cell)) else fail Problem.blank_bin
+  lookups = parse_count(lookups_cell.trim())
+
+  edit item = items.get_or_insert(name, Item { name, bins: [bin] })
+  item.bins.push_unique(bin)
+  item.lookups = Size.of(item.lookups + lookups) else fail Problem.too_many_lookups
+}
+
+// An item that's new may have no count yet.
+fn parse_count(digits: Str) -> Size {
+  if digits.is_empty() { return 0 }
+  if not digits.bytes.all(byte => byte.is_digit()) { fail Problem.bad_count }
+  count = digits.to_int() else fail Problem.too_many_lookups
+  Size.of(count) else fail Problem.too_many_lookups
+}
+
+// Removes the differences that nobody could see on the screen: the kind and number of spaces,
+// invisible characters, and how an accent is encoded.
+fn tidy(cell: Str) -> Text {
+  var visible = ""
+  for char in cell.chars {
+    if unicode.is_default_ignorable(char) { continue }
+    visible.push_char(if unicode.is_printable(char) { char } else { ' ' })
+  }
+
+  unicode.words(unicode.nfc(visible)).join(" ")
+}

@@ -1,0 +1,77 @@
+const header = "name,bin,lookups\n"
+
+test "rows with one name are one item, with each bin once" {
+  expect parse(header + "Tape,B2,5\nBolt,A1,0\nTape,C3,2\nTape,B2,\n")
+    == [Item { name: "Tape", bins: ["B2", "C3"], lookups: 7 }, Item { name: "Bolt", bins: ["A1"] }]
+}
+
+test "it reads what a spreadsheet writes" {
+  text = "\u{feff}SKU, Lookups ,Bin,Name\r\n17, 3 ,A1,\"Pipe, 1/2\"\"\"\r\n,,,\r\n"
+  expect parse(text) == [Item { name: `Pipe, 1/2"`, bins: ["A1"], lookups: 3 }]
+}
+
+test "differences that can't be seen don't make a second item" {
+  twin = each(" Café  cup ", "Cafe\u{301}\u{a0}cup", "\"Café\r\ncup\"", "Ca\u{200b}fé\x1b\tcup")
+  expect parse(header + "Café cup,A1,1\n{twin},A2,1\n")
+    == [Item { name: "Café cup", bins: ["A1", "A2"], lookups: 2 }]
+}
+
+test "capitals can tell two items apart" {
+  expect parse(header + "10 mΩ,A1,1\n10 MΩ,A2,1\n").map(item => item.bins) == [["A1"], ["A2"]]
+}
+
+test "a mistake is refused, with its line" {
+  expect parse(each("", "name,bin\n", "Bolt,A1,3\n")) fails BadRow {
+    line: 1,
+    problem: :missing_column,
+  }
+
+  expect parse(header + "Bolt,A1,3\n \u{200b},A2,1\n") fails BadRow {
+    line: 3,
+    problem: :blank_name,
+  }
+
+  expect parse(header + "Bolt,,3\n") fails BadRow { line: 2, problem: :blank_bin }
+  expect parse(header + "Bolt,A1,{each("-1", "2.5", "many")}\n") fails BadRow {
+    line: 2,
+    problem: :bad_count,
+  }
+
+  expect parse(header + "Bolt,A1\n") fails csv.ParseError { line: 2, kind: :wrong_cell_count }
+}
+
+test "a count that's too large is refused, alone or added to another" {
+  expect parse(header + "Bolt,A1,{"9".repeat(each(18, 30))}\n") fails BadRow {
+    line: 2,
+    problem: :too_many_lookups,
+  }
+
+  expect parse(header + "Bolt,A1,{1 << 56}\nBolt,A2,1\n") fails BadRow {
+    line: 3,
+    problem: :too_many_lookups,
+  }
+}
+
+type Name = bolt | nut | tape
+type Bin = a1 | a2 | b1
+
+test "an item has the bins and lookups of its own rows, and no others" (
+  rows: List<(Name, Bin, u8)>,
+) {
+  items =
+    parse(header + rows.map(((name, bin, count)) => "{name.name},{bin.name},{count}\n").join(""))
+  expect items.size == Set.of(rows.map(row => row.0)).size
+  for item in items {
+    own = rows.filter(row => row.0.name == item.name)
+    expect item.lookups == own.sum(row => Int(row.2))
+    for bin in Bin.all {
+      expect item.bins.has(bin.name) == own.any(row => row.1 == bin)
+    }
+  }
+}
+
+test "any cell is tidied into single spaces and printable characters" (cell: Text) {
+  tidied = tidy(cell)
+  expect not tidied.contains("  ") and tidied == tidied.trim()
+  expect tidied.char_list().all(char => not char.is_unsafe_to_print())
+}
