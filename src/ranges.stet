@@ -89,6 +89,10 @@ pub fn Demand.divide(self, whole: Range) -> List<Range> {
   require whole.end <= @item_count()
 
   claim result.size == min(whole.size(), button_count) and is_division(result, whole)
+  claim every part in result { whole.start <= part.start and part.end <= whole.end }
+  claim every j in 0..result.size {
+    every i in 0..j { result[i].end <= result[j].start }
+  }
 
   // **One button.** No item is left out, and none is under two buttons.
   claim every item in whole.start..whole.end { result.count(part => part.has(item)) == 1 }

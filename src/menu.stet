@@ -1,0 +1,127 @@
+// One shift's menu: the items in alphabetical order, and the labeled buttons for any range of them.
+// Nothing changes a Menu once it's made.
+import unicode
+import ./labels { Label }
+import ./ranges { Demand, Range }
+import ./stock { Item }
+
+// `keys[i]` is the name of `items[i]` as it's sorted and labeled.
+pub type Menu {
+  pub readonly items: List<Item>,
+  pub readonly keys: List<Text>,
+  pub readonly demand: Demand,
+}
+  claim @items.size > 0 and @items.size == @keys.size == @demand.item_count()
+  claim labels.is_alphabetical(@keys)
+  claim every i, item in @items { @demand.between(i, i + 1) == item.lookups + 1 }
+
+pub table Problem  | message: LogLine {
+  no_items         | "there are no items"
+  repeated_name    | "two items have the same name"
+  too_many_lookups | "there are too many lookups to count"
+}
+
+Problem is Shown {
+  fn text(self) -> LogLine { @message }
+}
+
+pub fn Menu.new(items: [Item]) -> Menu {
+  // No item is lost or repeated.
+  claim if succeeds {
+    result.items.size == items.size and every item in items { result.items.has(item) }
+  }
+
+  if items.is_empty() { fail Problem.no_items }
+
+  var entries = keyed(items)
+  entries.sort_by(entry => entry.key[..])
+  keys = entries.map(entry => entry.key)
+  for i in 1..keys.size {
+    if keys[i - 1] == keys[i] { fail Problem.repeated_name }
+  }
+
+  sorted = entries.map(entry => entry.item)
+  demand = Demand.new(sorted.map(item => item.lookups)) catch _ { fail Problem.too_many_lookups }
+  Menu { items: sorted, keys, demand }
+}
+
+data Entry { key: Text, item: Item }
+
+// Names that differ only in capitals or accents, as "10 mΩ" and "10 MΩ" do, have their spelling
+// added to their keys. No name has two spaces in a row, so such a key can't be another item's.
+fn keyed(items: [Item]) -> List<Entry> {
+  claim result.size == items.size and every i, item in items { result[i].item == item }
+
+  var entries = items.map(item => Entry { key: capitals(item.name), item })
+  var uses = Map<Text, Int>()
+  for entry in entries { uses.increment(entry.key) }
+  for edit entry in entries {
+    if uses.get(entry.key) != some(1) { entry.key.add("  ({entry.item.name})") }
+  }
+
+  entries
+}
+
+// Returns the text in capitals, with the accents taken off the letters A to Z.
+pub fn capitals(text: Str) -> Text {
+  var plain = "", follows_plain_letter = false
+  for char in unicode.nfd(text).chars {
+    if follows_plain_letter and char is '\u{300}'..='\u{36f}' { continue }
+    capital = unicode.upper_char(char)
+    plain.push_char(capital)
+    follows_plain_letter = capital is 'A'..='Z'
+  }
+
+  unicode.nfc(plain)
+}
+
+pub fn Menu.everything(self) -> Range { Range { start: 0, end: @items.size } }
+
+pub data Button { range: Range, label: Label }
+
+// Returns the buttons that are shown once the choice has been narrowed to `whole`.
+pub fn Menu.buttons(self, whole: Range) -> List<Button> {
+  require whole.end <= @items.size
+
+  claim result.size == min(whole.size(), ranges.button_count)
+  claim result.map(button => button.range) == @demand.divide(whole)
+
+  // **The right button.** An item falls under the label of the button that leads to it, and under
+  // no other.
+  claim every button in result {
+    every item in whole.start..whole.end {
+      button.label.covers(@keys[item].bytes) == button.range.has(item)
+    }
+  }
+
+  // **No overlap.** No name at all falls under two labels.
+  claim every j in 0..result.size {
+    every i in 0..j {
+      every name: Text {
+        not result[i].label.covers(name.bytes) or not result[j].label.covers(name.bytes)
+      }
+    }
+  }
+
+  parts = @demand.divide(whole)
+  prove every part in parts {
+    every item in whole.start..whole.end {
+      Label.of(@keys, whole, part).covers(@keys[item].bytes) == part.has(item)
+    }
+  } by {
+    labels.labels_lead_to_their_items(@keys, whole, part, item)
+  }
+
+  prove every j in 0..parts.size {
+    every i in 0..j {
+      every name: Text {
+        not Label.of(@keys, whole, parts[i]).covers(name.bytes)
+          or not Label.of(@keys, whole, parts[j]).covers(name.bytes)
+      }
+    }
+  } by {
+    labels.labels_never_overlap(@keys, whole, parts[i], parts[j], name)
+  }
+
+  parts.map(range => Button { range, label: Label.of(@keys, whole, range) })
+}
