@@ -7,8 +7,13 @@ pub type Scale = Int where it >= 1
 
 const glyph_height = 5
 
-// Returns how many rows a line of letters takes.
-pub fn height(scale: Scale) -> Int { (glyph_height * scale).ceil_div(2) }
+// Returns how many rows that many lines of letters take.
+pub fn height(scale: Scale, lines: Size = 1) -> Int {
+  (lines - 1) * line_pitch(scale) + (glyph_height * scale).ceil_div(2)
+}
+
+// Returns how many rows it is from one line of letters to the next.
+pub fn line_pitch(scale: Scale) -> Int { (glyph_height + 1) * scale / 2 }
 
 // Returns how many columns the text takes.
 pub fn width(text: Str, scale: Scale) -> Int {
