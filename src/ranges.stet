@@ -65,21 +65,23 @@ pub spec fn Demand.is_allowed(self, whole: Range, a: Int, b: Int, c: Int) -> Boo
     and @is_progress(whole, c, whole.end)
 }
 
-// The sum of the squares of the weights on the two sides of a cut.
-pub spec fn Demand.squares(self, start: Int, cut: Int, end: Int) -> Int {
-  @between(start, cut) * @between(start, cut) + @between(cut, end) * @between(cut, end)
+// A button's chance of being pressed, times the demand that's left to search after it. Both go by
+// its weight, except that nothing is left after a button with one item.
+pub spec fn Demand.left_by(self, start: Int, end: Int) -> Int {
+  if end - start == 1 { 0 } else { @between(start, end) * @between(start, end) }
 }
 
-// How uneven the four ranges are. It's least when their weights are equal.
-pub spec fn Demand.spread(self, whole: Range, a: Int, b: Int, c: Int) -> Int {
-  @squares(whole.start, a, b) + @squares(b, c, whole.end)
+// The demand that a press leaves to search, on average, times the weight of `whole`. It's small
+// when the ranges weigh the same, and when favorites have buttons of their own.
+pub spec fn Demand.left_over(self, whole: Range, a: Int, b: Int, c: Int) -> Int {
+  @left_by(whole.start, a) + @left_by(a, b) + @left_by(b, c) + @left_by(c, whole.end)
 }
 
-// Whether none of the allowed divisions whose middle cut is b has a spread below `least`.
-pub spec fn Demand.is_as_even(self, whole: Range, least: Int, b: Int) -> Bool {
+// Whether none of the allowed divisions whose middle cut is b leaves less than `least`.
+pub spec fn Demand.is_unbeaten(self, whole: Range, least: Int, b: Int) -> Bool {
   every a in whole.start..b {
     every c in b..whole.end {
-      if @is_allowed(whole, a, b, c) { least <= @spread(whole, a, b, c) }
+      if @is_allowed(whole, a, b, c) { least <= @left_over(whole, a, b, c) }
     }
   }
 }
@@ -100,10 +102,10 @@ pub fn Demand.divide(self, whole: Range) -> List<Range> {
   // **Progress.** A press either reaches an item or rules out at least half of the demand.
   claim every part in result { @is_progress(whole, part.start, part.end) }
 
-  // **Balance.** No other division that makes progress is more even.
+  // **Balance.** No other division that makes progress leaves less demand to search.
   claim if whole.size() > button_count {
     every b in whole.start..whole.end {
-      @is_as_even(whole, @spread(whole, result[1].start, result[2].start, result[3].start), b)
+      @is_unbeaten(whole, @left_over(whole, result[1].start, result[2].start, result[3].start), b)
     }
   }
 
@@ -125,28 +127,27 @@ pub fn Demand.divide(self, whole: Range) -> List<Range> {
 // Where the second, third and fourth buttons begin.
 data Cuts { left: Size, middle: Size, right: Size } where left < middle < right
 
-// Returns the most even cuts among those that make progress. Evenness alone isn't enough, since it
-// would let a favorite share its button with a neighbor that weighs next to nothing.
+// Returns the cuts that leave the least to search, among those that make progress.
 fn Demand.best_cuts(self, whole: Range) -> Cuts {
   require whole.end <= @item_count(), whole.size() > button_count
 
   claim @is_allowed(whole, result.left, result.middle, result.right)
   claim every b in whole.start..whole.end {
-    @is_as_even(whole, @spread(whole, result.left, result.middle, result.right), b)
+    @is_unbeaten(whole, @left_over(whole, result.left, result.middle, result.right), b)
   }
 
   var best = @cuts_around_median(whole)
   for middle in whole.start + 2..whole.end - 1 {
     invariant @is_allowed(whole, best.left, best.middle, best.right)
     invariant every b in whole.start..middle {
-      @is_as_even(whole, @spread(whole, best.left, best.middle, best.right), b)
+      @is_unbeaten(whole, @left_over(whole, best.left, best.middle, best.right), b)
     }
 
-    // Once the middle cut is chosen, each side is best cut as near to its own half as it can be.
-    cuts = Cuts { left: @halve(whole.start, middle), middle, right: @halve(middle, whole.end) }
-    if @makes_progress(whole, cuts) and @unevenness(whole, cuts) < @unevenness(whole, best) {
-      best = cuts
-    }
+    // Once the middle cut is chosen, the two sides don't affect each other.
+    left = @cut_in_two(whole, whole.start, middle) else continue
+    right = @cut_in_two(whole, middle, whole.end) else continue
+    cuts = Cuts { left, middle, right }
+    if @cost_of_cuts(whole, cuts) < @cost_of_cuts(whole, best) { best = cuts }
   }
 
   best
@@ -156,6 +157,41 @@ fn Demand.best_cuts(self, whole: Range) -> Cuts {
 fn Demand.cuts_around_median(self, whole: Range) -> Cuts {
   left = @median(whole.start, whole.end).clamp(whole.start + 1, whole.end - 3)
   Cuts { left, middle: left + 1, right: left + 2 }
+}
+
+// Returns the best cut of the items from `start` to `end`, or none if no cut makes progress.
+fn Demand.cut_in_two(self, whole: Range, start: Size, end: Size) -> Size? {
+  require whole.start <= start, start + 2 <= end <= whole.end <= @item_count()
+
+  claim if result is some(best) {
+    start < best < end and @is_progress(whole, start, best) and @is_progress(whole, best, end)
+  }
+
+  claim every cut in start + 1..end {
+    if @is_progress(whole, start, cut) and @is_progress(whole, cut, end) {
+      result is some(best)
+        and @left_by(start, best) + @left_by(best, end) <= @left_by(start, cut) + @left_by(cut, end)
+    }
+  }
+
+  // Only a cut that gives an item its own button can beat the most even one.
+  var best: Size? = none
+  for cut in [@halve(start, end), start + 1, end - 1] {
+    if not (@makes_progress(whole, start, cut) and @makes_progress(whole, cut, end)) { continue }
+    if best is some(earlier)
+        and @cost_of_cut(start, earlier, end) <= @cost_of_cut(start, cut, end) {
+      continue
+    }
+
+    best = cut
+  }
+
+  best
+}
+
+// The sum of the squares of the weights on the two sides of a cut.
+spec fn Demand.squares(self, start: Int, cut: Int, end: Int) -> Int {
+  @between(start, cut) * @between(start, cut) + @between(cut, end) * @between(cut, end)
 }
 
 // Returns the cut that leaves the two sides closest in weight.
@@ -187,23 +223,20 @@ fn Demand.median(self, start: Size, end: Size) -> Size {
   })
 }
 
-fn Demand.makes_progress(self, whole: Range, cuts: Cuts) -> Bool {
-  half = @weight(whole.start, whole.end) / 2
-  @is_one_item_or_within(half, whole.start, cuts.left)
-    and @is_one_item_or_within(half, cuts.left, cuts.middle)
-    and @is_one_item_or_within(half, cuts.middle, cuts.right)
-    and @is_one_item_or_within(half, cuts.right, whole.end)
+fn Demand.makes_progress(self, whole: Range, start: Size, end: Size) -> Bool {
+  end - start == 1 or @weight(start, end) <= @weight(whole.start, whole.end) / 2
 }
 
-fn Demand.is_one_item_or_within(self, limit: Int, start: Size, end: Size) -> Bool {
-  end - start == 1 or @weight(start, end) <= limit
+fn Demand.cost_of_cuts(self, whole: Range, cuts: Cuts) -> i128 {
+  @cost_of_cut(whole.start, cuts.left, cuts.middle)
+    + @cost_of_cut(cuts.middle, cuts.right, whole.end)
 }
 
-fn Demand.unevenness(self, whole: Range, cuts: Cuts) -> i128 {
-  square(@weight(whole.start, cuts.left))
-    + square(@weight(cuts.left, cuts.middle))
-    + square(@weight(cuts.middle, cuts.right))
-    + square(@weight(cuts.right, whole.end))
+fn Demand.cost_of_cut(self, start: Size, cut: Size, end: Size) -> i128 {
+  @cost(start, cut) + @cost(cut, end)
 }
 
-fn square(weight: Int) -> i128 { i128(weight) * i128(weight) }
+fn Demand.cost(self, start: Size, end: Size) -> i128 {
+  weight = i128(@weight(start, end))
+  if end - start == 1 { 0 } else { weight * weight }
+}

@@ -39,19 +39,24 @@ test "an item that's wanted more than all the rest is one press away, wherever i
   expect presses_to(favorite, Demand.new(lookups)) == 1
 }
 
+test "a favorite doesn't share its button just to even out the others" {
+  expect sizes([59, 59, 59, 59, 0, 99, 29, 29, 29]) == [2, 3, 1, 3]
+}
+
 test "counts that add up to more than an Int holds are refused, and those below it work" {
   expect Demand.new(List.filled(128, Size(1 << 56))) fails TooManyLookups {}
   expect sizes(List.filled(124, Size(1 << 56))) == [31, 31, 31, 31]
 }
 
-// Returns how uneven these groups of weights are, or none if several items hold over half.
+// Returns how much these groups of weights leave to search, or none if several items hold over
+// half.
 fn plain_score(groups: [List<Int>]) -> Int? {
   total = groups.sum(group => group.sum())
   if groups.any(group => group.size > 1 and 2 * group.sum() > total) { return none }
-  groups.sum(group => group.sum() * group.sum())
+  groups.filter(group => group.size > 1).sum(group => group.sum() * group.sum())
 }
 
-test "no other division is more even" (before: List<u8>, first: [u8; 5], rest: List<u16>) {
+test "no other division leaves less to search" (before: List<u8>, first: [u8; 5], rest: List<u16>) {
   lookups = first.map(count => Size(count)) + rest.first_items(9).map(count => Size(count))
   weights = lookups.map(count => count + 1)
   var scores = List<Int>()
@@ -68,4 +73,41 @@ test "no other division is more even" (before: List<u8>, first: [u8; 5], rest: L
   parts = demand.divide(Range { start: before.size, end: before.size + lookups.size })
   chosen = parts.map(part => copy weights[part.start - before.size..part.end - before.size])
   expect plain_score(chosen) == scores.min()
+}
+
+// Returns the fewest presses, over all lookups, of any menu that keeps the items in order.
+fn fewest_presses(weights: [Int]) -> Int {
+  // The key is a range and a number of buttons, and the value leaves out the press on those.
+  var best = Map<(Int, Int, Int), Int>()
+  for size in 1..=weights.size {
+    for start in 0..=weights.size - size {
+      end = start + size
+      for buttons in 2..=4 {
+        costs = List.filled_by(
+          size - 1,
+          i => best[(start, start + i + 1, 1)] + best[(start + i + 1, end, buttons - 1)],
+        )
+        best[(start, end, buttons)] = costs.min() else 0
+      }
+
+      best[(start, end, 1)] = if size == 1 {
+        0
+      } else {
+        weights[start..end].sum() + best[(start, end, 4)]
+      }
+    }
+  }
+
+  best[(0, weights.size, 1)]
+}
+
+test "with a few favorites and a long tail, it's within a fifth of a press of the best menu" {
+  // The item of rank r is wanted in proportion to 1 / r, and the ranks are scattered over the list.
+  stride = each(7, 11, 17, 23)
+  lookups = List.filled_by(60, i => Size(10_000 / (1 + (i * stride + 31) % 60)))
+  weights = lookups.map(count => count + 1)
+  demand = Demand.new(lookups)
+  var presses = 0
+  for item, weight in weights { presses += weight * presses_to(item, demand) }
+  expect 5 * (presses - fewest_presses(weights)) < weights.sum()
 }
