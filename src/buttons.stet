@@ -30,7 +30,7 @@ pub fn draw(edit frame: Frame, menu: Menu, step: Step) {
     if fitted is some(large) {
       lines = large.lines[index]
       row = (room.rows - font.height(large.scale, lines.size)) / 2
-      draw_large(edit face, left, row, lines, large.scale, Style { bold: true })
+      font.draw(edit face, left, row, lines, large.scale, Style { bold: true })
       row += font.height(large.scale, lines.size)
     }
 
@@ -42,28 +42,13 @@ pub fn draw(edit frame: Frame, menu: Menu, step: Step) {
   }
 }
 
-pub fn draw_large(
-  edit frame: Frame,
-  column: Int,
-  row: Int,
-  lines: [Text],
-  scale: Scale,
-  style: Style,
-) {
-  for index, line in lines {
-    for offset, blocks in font.render(line, scale) {
-      frame.put(column, row + index * font.line_pitch(scale) + offset, blocks, style)
-    }
-  }
-}
-
 fn draw_key(edit face: Frame, index: Size, columns: Size, rows: Size, scale: Scale?) {
   style = Style { color: colors[index], reverse: true }
   digit = "{index + 1}"
   for row in 0..rows { face.put(0, row, " ".repeat(columns), style) }
   large = scale else return face.put(columns / 2, 0, digit, style)
   column = (columns - font.width(digit, large)) / 2
-  draw_large(edit face, column, (rows - font.height(large) + 1) / 2, [digit], large, style)
+  font.draw(edit face, column, (rows - font.height(large) + 1) / 2, [digit], large, style)
 }
 
 // Returns the first and last names in full, or as much of them as fits in that many rows.

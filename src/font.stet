@@ -1,6 +1,7 @@
 // Draws large letters out of block characters. A cell of the terminal is two pixels, one above the
 // other, which makes a pixel about square.
 import unicode
+import extra/tui { Frame, Style }
 
 // How many times enlarged the letters are.
 pub type Scale = Int where it >= 1
@@ -13,7 +14,7 @@ pub fn height(scale: Scale, lines: Size = 1) -> Int {
 }
 
 // Returns how many rows it is from one line of letters to the next.
-pub fn line_pitch(scale: Scale) -> Int { (glyph_height + 1) * scale / 2 }
+fn line_pitch(scale: Scale) -> Int { (glyph_height + 1) * scale / 2 }
 
 // Returns how many columns the text takes.
 pub fn width(text: Str, scale: Scale) -> Int {
@@ -28,6 +29,14 @@ pub fn width(text: Str, scale: Scale) -> Int {
   }
 
   columns
+}
+
+pub fn draw(edit frame: Frame, column: Int, row: Int, lines: [Text], scale: Scale, style: Style) {
+  for index, line in lines {
+    for offset, blocks in render(line, scale) {
+      frame.put(column, row + index * line_pitch(scale) + offset, blocks, style)
+    }
+  }
 }
 
 // Returns the rows to print. A letter that the font lacks is shown at its ordinary size.

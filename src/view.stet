@@ -2,22 +2,22 @@
 import extra/term_ui as ui
 import extra/tui { Style }
 import ./app { App }
+import ./bins
 import ./buttons
-import ./lookup { Lookup }
 import ./signs
 
 // This runs again after every key or timer, so it changes the state only inside a handler.
 pub fn show(edit app: App) {
-  heading(app.lookup)
-  if app.lookup.found() is some(position) {
-    item = app.lookup.menu.items[position]
-    ui.text("{item.name}: {item.bins.join(", ")}")
-    ui.spacer()
-  } else {
-    ui.canvas((edit frame) => buttons.draw(edit frame, app.lookup.menu.value, app.lookup.step()))
-  }
+  heading(app)
+  ui.canvas((edit frame) => {
+    if app.item() is some(item) {
+      bins.draw(edit frame, item.name, app.shown_bins())
+    } else {
+      buttons.draw(edit frame, app.lookup.menu.value, app.lookup.step())
+    }
+  })
 
-  ui.label(help(app.lookup), style: Style { dim: true })
+  ui.label(help(app), style: Style { dim: true })
 
   for press, key in ['1', '2', '3', '4'] {
     if ui.is_pressed(:char(key)) { app.press(press) }
@@ -30,27 +30,31 @@ pub fn show(edit app: App) {
 }
 
 // The presses are shown so that pickers can learn the ones that they use most.
-fn heading(current: Lookup) {
+fn heading(app: App) {
+  presses = app.lookup.presses.map(press => "{press + 1}")
   ui.row(gap: 2, () => {
-    ui.label(title(current), style: Style { bold: true }, width: :fill)
-    if not current.presses.is_empty() {
-      ui.label("Pressed {current.presses.map(press => "{press + 1}").join(" ")}")
-    }
+    ui.label(title(app), style: Style { bold: true, reverse: app.has_more_bins() }, width: :fill)
+    if not presses.is_empty() { ui.label("Pressed {presses.join(" ")}") }
   })
 }
 
-fn title(current: Lookup) -> Text {
-  if current.found() is not none { return "Found" }
+fn title(app: App) -> Text {
+  if app.item() is some(item) {
+    shown = app.shown_bins().size
+    if shown == item.bins.size { return shown.with_noun("bin", "bins") }
+    return "Bins {app.bins_passed + 1}-{app.bins_passed + shown} of {item.bins.size}"
+  }
 
-  count = current.step().range.size().with_noun("item", "items")
-  words = signs.shared_words(current.menu.value, current.step())
+  count = app.lookup.step().range.size().with_noun("item", "items")
+  words = signs.shared_words(app.lookup.menu.value, app.lookup.step())
   if words.is_empty() { count } else { "{words}…  ({count})" }
 }
 
-fn help(current: Lookup) -> Text {
-  if current.found() is not none { return "1-4 next lookup   Backspace back   Ctrl-C quit" }
+fn help(app: App) -> Text {
+  others = "0 back   Ctrl-C quit"
+  if app.has_more_bins() { return "1-4 more bins   {others}" }
+  if app.item() is not none { return "1-4 next lookup   {others}" }
 
-  keys = "1-4 choose   Backspace back   Ctrl-C quit"
-  has_mark = current.step().buttons.any(button => button.label.is_to_exact)
-  if has_mark { "{keys}   {signs.exact_mark} the name ends there" } else { keys }
+  has_mark = app.lookup.step().buttons.any(button => button.label.is_to_exact)
+  "1-4 choose   {others}" + if has_mark { "   {signs.exact_mark} the name ends there" } else { "" }
 }

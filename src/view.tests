@@ -80,3 +80,49 @@ test "any presses can be drawn on a screen of any size" (columns: u8, rows: u8, 
     _ = screen_after(edit state, "{press % 5}", (Int(columns), Int(rows % 64)))
   }
 }
+
+test "an item's name and bins are shown in large letters, and as they're spelled" {
+  var state = app_for("name,bin,lookups\nTape,a-1,0\nAwl,Z-9,0\nTape,B-22,0\n")
+  screen = screen_after(edit state, "2")
+  expect has_large(screen, "TAPE", 2)
+    and has_large(screen, "A-1", 2)
+    and has_large(screen, "B-22", 2)
+  expect screen.contains("Tape") and screen.contains("a-1") and screen.contains("2 bins")
+  expect not screen.contains("Z-9")
+}
+
+test "a name or a bin that's too long for large letters is wrapped" {
+  long = "very ".repeat(20)
+  var state = app_for("name,bin,lookups\n{long}long name,{long}far shelf,0\n")
+  screen = screen_after(edit state, "1")
+  expect screen.contains("long name") and screen.contains("far shelf")
+}
+
+test "each of an item's bins is on one of its pages" {
+  count = each(1, 3, 4, 5, 8, 9)
+  size = each((80, 24), (40, 8), (200, 60))
+  var state =
+    app_for("name,bin,lookups\n" + List.filled_by(count, i => "Tape,Bay {i},0\n").join(""))
+  var pages = ""
+  for _ in 0..count.ceil_div(4) { pages += screen_after(edit state, "1", size) }
+  for i in 0..count { expect pages.count("Bay {i}") == 1 }
+  expect screen_after(edit state, "1").contains("1 item")
+}
+
+test "Back turns back a page before it leaves the item" {
+  var state = app_for("name,bin,lookups\n" + List.filled_by(6, i => "Tape,Bay {i},0\n").join(""))
+  expect screen_after(edit state, "13").contains("Bins 5-6 of 6")
+  expect screen_after(edit state, "0").contains("Bins 1-4 of 6")
+  expect screen_after(edit state, "0").contains("1 item")
+}
+
+test "a name that would fill the screen leaves room for the bins" {
+  var state = app_for("name,bin,lookups\n{"very ".repeat(900)},A1,0\n")
+  screen = screen_after(edit state, "1")
+  expect screen.contains("…") and has_large(screen, "A1", 5)
+}
+
+test "an accent isn't dropped from a bin" {
+  var state = app_for("name,bin,lookups\nTape,Å1,0\n")
+  expect has_large(screen_after(edit state, "1"), "Å1", 5)
+}
