@@ -40,7 +40,8 @@ class Screen:
 with open("stock.csv", "w") as stock:
     stock.write("name,bin,lookups\nAwl,A-17,0\nSaw,S-42,9\n")
 
-screen = Screen("stock.csv")
+subprocess.run([PROGRAM, "new-shift", "desk", "stock.csv"], check=True)
+screen = Screen("pick", "desk")
 screen.press("", "Saw")
 screen.press("2", "S-42")
 screen.quit()

@@ -1,0 +1,22 @@
+// The current shift's items, as they were when it began. They're saved so that every screen shows
+// the same menu, however often it's restarted and whatever happens to the stock file.
+import io
+import json { Json }
+import ./menu { Menu }
+import ./stock { Item }
+
+data Saved { items: List<Item> }
+
+Saved is Json { is_saved = true }
+
+fn file_in(folder: Path) -> Path { "{folder}/shift.json" }
+
+// Replaces the current shift, all at once.
+pub fn begin(folder: Path, next: Menu) {
+  io.make_folders(folder)
+  io.save(file_in(folder), json.encode(Saved { items: next.items }))
+}
+
+pub fn load(folder: Path) -> Menu {
+  Menu.new(json.decode_saved<Saved>(io.read(file_in(folder))).items)
+}
