@@ -10,6 +10,9 @@ pub type App {
   pub readonly lookup: Lookup,
   // How many of the item's bins were on earlier pages.
   pub readonly bins_passed: Size = 0,
+  // The name of the item for each lookup that isn't in the log yet.
+  pub readonly unsaved: List<Text> = [],
+  pub save_problem: Text? = none,
 }
 
 pub fn App.new(take menu: Menu) -> App { App { lookup: Lookup.new(Frozen.of(menu)) } }
@@ -28,8 +31,18 @@ pub fn App.has_more_bins(self) -> Bool {
 // Once an item is showing, any of the four buttons turns the page, and after the last page it
 // clears the screen for the next picker.
 pub fn App.press(edit self, press: Press) {
+  // **Counted once.** The press that reaches an item counts a lookup of it, and no other press
+  // does.
+  claim @unsaved
+    == if (old @lookup).found() is none and @lookup.found() is some(position) {
+      old @unsaved + [@lookup.menu.items[position].name]
+    } else {
+      old @unsaved
+    }
+
   if @lookup.found() is none {
     @lookup.press(press)
+    if @item() is some(item) { @unsaved.push(item.name) }
   } else if @has_more_bins() {
     @bins_passed += bins_per_page
   } else {
@@ -39,5 +52,12 @@ pub fn App.press(edit self, press: Press) {
 }
 
 pub fn App.back(edit self) {
+  claim @unsaved == old @unsaved
+
   if @bins_passed > 0 { @bins_passed -= bins_per_page } else { @lookup.back() }
+}
+
+pub fn App.mark_saved(edit self) {
+  @unsaved.clear()
+  @save_problem = none
 }

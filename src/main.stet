@@ -7,9 +7,10 @@ import io
 import screen_io { ScreenIo }
 import terminal
 import extra/term_ui as ui
-import ./app { App }
+import ./history
 import ./menu { Menu }
 import ./shift
+import ./station { Station }
 import ./stock
 import ./view
 
@@ -29,12 +30,20 @@ const screen_options = ui.Options { uses_mouse: false, uses_alt: false }
 type Failure { message: LogLine }
 
 fn new_shift(folder: Path, stock_file: Path) {
-  next = Menu.new(stock.parse(io.read_text(stock_file))) catch e {
+  tally = history.tally(folder) catch e { fail Failure { message: "can't read the lookups: {e}" } }
+  next = Menu.new(tally.add_to(stock.parse(io.read_text(stock_file)))) catch e {
     fail Failure { message: "can't use the stock file: {e}" }
   }
 
   shift.begin(folder, next) catch e { fail Failure { message: "can't save the shift: {e}" } }
-  Console.print("The new shift has {next.items.size.with_noun("item", "items")}.")
+
+  items = next.items.size.with_noun("item", "items")
+  lookups = next.items.sum(item => item.lookups).with_noun("lookup", "lookups")
+  Console.print("The new shift has {items}, arranged by {lookups}.")
+  if tally.damaged_lines > 0 {
+    lines = tally.damaged_lines.with_noun("damaged line", "damaged lines")
+    io.print_error("four-big-buttons: skipped {lines} in the log of lookups")
+  }
 }
 
 fn pick(folder: Path) {
@@ -46,17 +55,28 @@ fn pick(folder: Path) {
     fail Failure { message: "can't read the shift: {e}" }
   }
 
-  var app = App.new(loaded)
+  var station = Station.new(loaded)
   (_, received) = terminal.full_screen(time_to_stop, screen => with ScreenIo = screen.io() {
-    ui.run(edit app, screen_options, (edit draft, edit provider) => with ui.View = edit provider {
-      view.show(edit draft)
-    })
+    ui.run(
+      edit station,
+      screen_options,
+      (edit draft, edit provider) => with ui.View = edit provider {
+        view.show(edit draft.app)
+        draft.keep_up(folder)
+      },
+    )
   }) catch e {
     fail Failure { message: "can't use the terminal: {e}" }
   }
 
   // If a signal stopped the program, it exits by that signal once main has returned.
   if received is some(signal) { Signals.exit_with_signal(signal) }
+
+  station.save_lookups(folder, time_to_stop) catch e {
+    fail Failure {
+      message: "couldn't save the last {station.app.unsaved.size} of the lookups: {e}",
+    }
+  }
 }
 
 fn run(command: Command) {

@@ -1,4 +1,5 @@
 // These tests run the real main on a simulated machine. Time is simulated too, so waiting is free.
+import json
 import extra/tui
 import server/scenarios {
   CommandResult, HostProcess, becomes_true, read_file, run_command, start_command, write_file,
@@ -11,7 +12,8 @@ const start_shift = "new-shift desk stock.csv"
 // Runs the scene during a first shift, whose buttons are Awl and Bolt, Clamp, Rope, and Saw.
 fn in_warehouse(scene: fn()) {
   scenarios.run(main, autostart: false, files: [("stock.csv", five_tools)], () => {
-    expect run_command(start_shift) == CommandResult { stdout: "The new shift has 5 items.\n" }
+    expect run_command(start_shift)
+      == CommandResult { stdout: "The new shift has 5 items, arranged by 10 lookups.\n" }
     scene()
   })
 }
@@ -109,5 +111,128 @@ test "it says so if there's no shift, or no terminal" with scenarios {
       outcome = run_command("pick {folder}")
       expect outcome.exit_code == 1 and outcome.stderr.contains(message)
     }
+  })
+}
+
+// Starts a new shift, and returns how many lookups it has for the item.
+fn lookups_next_shift(name: Str) -> Int {
+  expect run_command(start_shift).exit_code == 0
+  saved = json.decode<Counts>(read_file("desk/shift.json") else "")
+  saved.items.first_where(item => item.name == name)?.lookups else panic("{name} isn't stocked")
+}
+
+data Counts { items: List<Count> }
+data Count { name: Text, lookups: Int = 0 }
+
+Counts is json.Json
+
+test "lookups change the next shift's menu, and not this one's" with scenarios {
+  in_warehouse(() => {
+    first = open_screen()
+    press(first, "121".repeat(20) + "12", "B1")
+    quit(first)
+
+    second = open_screen()
+    press(second, "2", "C1")
+    quit(second)
+
+    expect lookups_next_shift("Bolt") == 21
+    third = open_screen()
+    press(third, "2", "B1")
+    quit(third)
+  })
+}
+
+test "a lookup counts once, however many shifts begin after it" with scenarios {
+  in_warehouse(() => {
+    process = open_screen()
+    press(process, "10" + "4", "S1")
+    quit(process)
+    for _ in 0..3 {
+      expect lookups_next_shift("Saw") == 10 and lookups_next_shift("Awl") == 0
+    }
+  })
+}
+
+test "a lookup survives a signal or a power cut just after it" with scenarios {
+  in_warehouse(() => {
+    process = open_screen()
+    press(process, "2", "C1")
+    if each(true, false) {
+      process.signal(each(:term, :hup))
+    } else {
+      scenarios.wait(200ms)
+      scenarios.power_loss()
+    }
+
+    expect process.wait_for_exit(10s) is not none
+    expect lookups_next_shift("Clamp") == 1
+  })
+}
+
+test "screens that save at once, while a shift begins, lose no lookup" with scenarios {
+  in_warehouse(() => {
+    screens = [open_screen(), open_screen(), open_screen()]
+    simulate(only: [], () => {
+      for process in screens { process.type_text("41") }
+      supervisor = start_command(start_shift)
+      for process in screens { process.type_text("41\x03") }
+      for process in screens { expect process.wait_for_exit(1m) == 0 }
+      expect supervisor.wait_for_exit(1m) == 0
+    })
+
+    expect lookups_next_shift("Saw") == 9 + 6
+  })
+}
+
+test "with a full disk the screen still works, and saves when there's room" with scenarios {
+  in_warehouse(() => {
+    process = open_screen()
+    scenarios.set_disk_fault(:full)
+    press(process, "2", "Lookups aren't being saved")
+    press(process, "14", "S1")
+
+    scenarios.set_disk_fault(:ok)
+    expect becomes_true(6s, () => not screen(process).contains("being saved"))
+    expect lookups_next_shift("Clamp") == 1 and lookups_next_shift("Saw") == 10
+    quit(process)
+  })
+}
+
+test "whatever fails, a lookup isn't counted twice, and a clean exit has saved it" with scenarios {
+  in_warehouse(() => {
+    process = open_screen()
+    exit_code = simulate(() => {
+      process.type_text("2")
+      scenarios.wait(6s)
+      process.type_text("\x03")
+      process.wait_for_exit(1m)
+    })
+
+    counted = lookups_next_shift("Clamp")
+    expect counted <= 1 and (exit_code != 0 or counted == 1)
+  })
+}
+
+fn log_line(name: Str, number: Int) -> Text {
+  `{"item":"` + name + `","run":"a","number":` + "{number}}\n"
+}
+
+// The simulation above found this: a save reached the log, was interrupted, and was made again.
+test "a save that was made twice counts once" with scenarios {
+  in_warehouse(() => {
+    write_file("desk/lookups.jsonl", log_line("Awl", 1) + log_line("Awl", 1) + log_line("Awl", 2))
+    expect lookups_next_shift("Awl") == 2
+  })
+}
+
+test "a line that a crash cut short is skipped, and spoils no other" with scenarios {
+  in_warehouse(() => {
+    write_file("desk/lookups.jsonl", log_line("Awl", 1) + log_line("Awl", 2).first_bytes(30))
+    process = open_screen()
+    press(process, "11", "A1")
+    quit(process)
+    expect run_command(start_shift).stderr.contains("skipped 1 damaged line")
+    expect lookups_next_shift("Awl") == 2
   })
 }

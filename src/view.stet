@@ -17,7 +17,7 @@ pub fn show(edit app: App) {
     }
   })
 
-  ui.label(help(app), style: Style { dim: true })
+  status_line(app)
 
   for press, key in ['1', '2', '3', '4'] {
     if ui.is_pressed(:char(key)) { app.press(press) }
@@ -48,6 +48,11 @@ fn title(app: App) -> Text {
   count = app.lookup.step().range.size().with_noun("item", "items")
   words = signs.shared_words(app.lookup.menu.value, app.lookup.step())
   if words.is_empty() { count } else { "{words}…  ({count})" }
+}
+
+fn status_line(app: App) {
+  problem = app.save_problem else return ui.label(help(app), style: Style { dim: true })
+  ui.label("Lookups aren't being saved: {problem}", style: Style { color: :red, bold: true })
 }
 
 fn help(app: App) -> Text {

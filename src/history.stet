@@ -1,0 +1,73 @@
+// The log of every lookup that has been made, which is only ever added to. Each line is a JSON
+// object, so one that a crash cut short can't pass for a shorter name.
+import codec
+import io
+import json { Json }
+import ./menu
+import ./stock { Item }
+
+// A save that was interrupted may have reached the log, and is then made again. So each run of a
+// screen numbers its lookups, and a number that's repeated is counted once.
+data Line { item: Text, run: Text, number: Size }
+
+Line is Json { is_saved = true }
+
+// Screens hold the log only while they add a line.
+const longest_wait = 30s
+
+fn file_in(folder: Path) -> Path { "{folder}/lookups.jsonl" }
+
+// Writes the lookups of one run of a screen.
+pub type Recorder { run: Text, recorded: Size = 0 }
+
+pub fn Recorder.new() -> Recorder { Recorder { run: codec.hex(Random.bytes(8)) } }
+
+// Adds a lookup for each name. After a failure, the next call has to begin with the same names.
+// Several screens may do this at once, and take turns.
+pub fn Recorder.record(edit self, folder: Path, names: [Text], wait: Duration) {
+  var lines = ""
+  for index, name in names {
+    lines.add(json.encode(Line { item: name, run: @run, number: @recorded + index + 1 }) + "\n")
+  }
+
+  io.append_lines(file_in(folder), lines, wait: wait)
+  @recorded += names.size
+}
+
+pub data Tally { by_name: Map<Text, Int> = Map(), damaged_lines: Int = 0 }
+
+pub fn tally(folder: Path) -> Tally {
+  var counted = Tally {}, last_numbers = Map<Text, Size>()
+  file = io.open(file_in(folder)) catch io.Error { reason: :missing, .. } { return counted }
+  file.lock(wait: longest_wait, shared: true)
+  file.each_line(bytes => {
+    line = json.decode_saved<Line>(bytes) catch _ {
+      counted.damaged_lines += 1
+      return
+    }
+
+    edit last = last_numbers.get_or_insert(line.run, 0)
+    if line.number <= last { return }
+    last = line.number
+    counted.by_name.increment(line.item)
+  })
+
+  counted
+}
+
+// Adds the logged lookups to the counts that came from the stock file. Those of an item that's out
+// of the stock file stay in the log, in case it comes back.
+pub fn Tally.add_to(self, items: [Item]) -> List<Item> {
+  claim if succeeds {
+    result.size == items.size and every i, item in items {
+      result[i].name == item.name
+        and result[i].bins == item.bins
+        and result[i].lookups == item.lookups + (@by_name.get(item.name) else 0)
+    }
+  }
+
+  items.map(item => {
+    logged = @by_name.get(item.name) else 0
+    Item { ..item, lookups: Size.of(item.lookups + logged) else fail menu.Problem.too_many_lookups }
+  })
+}
