@@ -12,7 +12,10 @@ pub type App {
   pub readonly bins_passed: Size = 0,
   // The name of the item for each lookup that isn't in the log yet.
   pub readonly unsaved: List<Text> = [],
+  // True from a change of menu until the next press, to warn pickers who go by habit.
+  pub readonly is_menu_new: Bool = false,
   pub save_problem: Text? = none,
+  pub shift_problem: Text? = none,
 }
 
 pub fn App.new(take menu: Menu) -> App { App { lookup: Lookup.new(Frozen.of(menu)) } }
@@ -40,6 +43,9 @@ pub fn App.press(edit self, press: Press) {
       old @unsaved
     }
 
+  claim identical(@lookup.menu, old @lookup.menu)
+
+  @is_menu_new = false
   if @lookup.found() is none {
     @lookup.press(press)
     if @item() is some(item) { @unsaved.push(item.name) }
@@ -52,9 +58,20 @@ pub fn App.press(edit self, press: Press) {
 }
 
 pub fn App.back(edit self) {
-  claim @unsaved == old @unsaved
+  claim @unsaved == old @unsaved and identical(@lookup.menu, old @lookup.menu)
 
   if @bins_passed > 0 { @bins_passed -= bins_per_page } else { @lookup.back() }
+}
+
+pub fn App.is_between_lookups(self) -> Bool { @lookup.presses.is_empty() }
+
+// A picker who has begun a lookup finishes it on the old menu.
+pub fn App.begin_shift(edit self, take menu: Menu) {
+  proved require @is_between_lookups()
+
+  if menu.items == @lookup.menu.items { return }
+  @lookup = Lookup.new(Frozen.of(menu))
+  @is_menu_new = true
 }
 
 pub fn App.mark_saved(edit self) {

@@ -47,7 +47,7 @@ fn new_shift(folder: Path, stock_file: Path) {
 }
 
 fn pick(folder: Path) {
-  loaded = shift.load(folder) catch e {
+  var station = Station.open(folder) catch e {
     if e is io.Error { reason: :missing, .. } {
       fail Failure { message: "no shift has begun in that folder, so run new-shift first" }
     }
@@ -55,7 +55,6 @@ fn pick(folder: Path) {
     fail Failure { message: "can't read the shift: {e}" }
   }
 
-  var station = Station.new(loaded)
   (_, received) = terminal.full_screen(time_to_stop, screen => with ScreenIo = screen.io() {
     ui.run(
       edit station,

@@ -236,3 +236,53 @@ test "a line that a crash cut short is skipped, and spoils no other" with scenar
     expect lookups_next_shift("Awl") == 2
   })
 }
+
+test "an idle screen moves to a new shift by itself, and says so" with scenarios {
+  in_warehouse(() => {
+    process = open_screen()
+    write_file("stock.csv", five_tools + "Tape,T1,50\n")
+    scenarios.wait(1m)
+    expect screen(process).contains("5 items") and not screen(process).contains("NEW SHIFT")
+
+    expect run_command(start_shift).exit_code == 0
+    press(process, "", "NEW SHIFT")
+    press(process, "4", "T1")
+    expect not screen(process).contains("NEW SHIFT")
+    quit(process)
+  })
+}
+
+test "a lookup that spans a change of shift ends on the old menu, and still counts" with scenarios {
+  in_warehouse(() => {
+    process = open_screen()
+    press(process, "1", "2 items")
+    write_file("stock.csv", five_tools + "Anvil,A9,50\n")
+    expect run_command(start_shift).exit_code == 0
+    scenarios.wait(10s)
+    press(process, "2", "B1")
+
+    process.type_text("1")
+    expect becomes_true(200ms, () => screen(process).contains("6 items"))
+    quit(process)
+    expect lookups_next_shift("Bolt") == 1
+  })
+}
+
+test "a screen keeps its menu if the shift's file is damaged or removed" with scenarios {
+  in_warehouse(() => {
+    process = open_screen()
+    if each(true, false) {
+      write_file("desk/shift.json", "oops")
+    } else {
+      scenarios.remove_file("desk/shift.json")
+    }
+
+    press(process, "", "This may be an old shift")
+    press(process, "4", "S1")
+    press(process, "1", "5 items")
+
+    expect run_command(start_shift).exit_code == 0
+    expect becomes_true(6s, () => not screen(process).contains("old shift"))
+    quit(process)
+  })
+}

@@ -20,3 +20,7 @@ pub fn begin(folder: Path, next: Menu) {
 pub fn load(folder: Path) -> Menu {
   Menu.new(json.decode_saved<Saved>(io.read(file_in(folder))).items)
 }
+
+// Returns something that changes whenever a shift begins. Ask for it before `load`, so that a shift
+// that begins in between isn't missed.
+pub fn version(folder: Path) -> io.Stat? { io.stat(file_in(folder)) }

@@ -34,6 +34,10 @@ fn heading(app: App) {
   presses = app.lookup.presses.map(press => "{press + 1}")
   ui.row(gap: 2, () => {
     ui.label(title(app), style: Style { bold: true, reverse: app.has_more_bins() }, width: :fill)
+    if app.is_menu_new {
+      ui.label(" NEW SHIFT: read the buttons ", style: Style { bold: true, reverse: true })
+    }
+
     if not presses.is_empty() { ui.label("Pressed {presses.join(" ")}") }
   })
 }
@@ -51,8 +55,14 @@ fn title(app: App) -> Text {
 }
 
 fn status_line(app: App) {
-  problem = app.save_problem else return ui.label(help(app), style: Style { dim: true })
-  ui.label("Lookups aren't being saved: {problem}", style: Style { color: :red, bold: true })
+  warning = Style { color: :red, bold: true }
+  if app.save_problem is some(problem) {
+    ui.label("Lookups aren't being saved: {problem}", style: warning)
+  } else if app.shift_problem is some(problem) {
+    ui.label("This may be an old shift: {problem}", style: warning)
+  } else {
+    ui.label(help(app), style: Style { dim: true })
+  }
 }
 
 fn help(app: App) -> Text {
