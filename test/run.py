@@ -1,6 +1,7 @@
 #!/usr/bin/env python3
 """Presses buttons in the built program, $PROGRAM, on a pseudo-terminal."""
 import fcntl
+import json
 import os
 import pty
 import select
@@ -37,11 +38,38 @@ class Screen:
         assert self.process.wait() == 0
 
 
-with open("stock.csv", "w") as stock:
-    stock.write("name,bin,lookups\nAwl,A-17,0\nSaw,S-42,9\n")
+def new_shift(folder):
+    command = [PROGRAM, "new-shift", folder, "stock.csv"]
+    return subprocess.run(command, check=True, capture_output=True, text=True).stdout
 
-subprocess.run([PROGRAM, "new-shift", "desk", "stock.csv"], check=True)
-screen = Screen("pick", "desk")
-screen.press("", "Saw")
-screen.press("2", "S-42")
-screen.quit()
+
+def a_lookup_counts_toward_the_next_shift():
+    with open("stock.csv", "w") as stock:
+        stock.write("name,bin,lookups\nAwl,A-17,0\nSaw,S-42,9\n")
+    assert new_shift("small") == "The new shift has 2 items, arranged by 9 lookups.\n"
+
+    screen = Screen("pick", "small")
+    screen.press("", "Saw")
+    screen.press("2", "S-42")
+    screen.quit()
+    assert new_shift("small") == "The new shift has 2 items, arranged by 10 lookups.\n"
+
+
+def a_large_warehouse_puts_its_favorite_one_press_away(items):
+    with open("stock.csv", "w") as stock:
+        stock.write("name,bin,lookups\n")
+        stock.writelines(f"Part {i * 7919 % items:07},Bay-{i * 7919 % items},1\n" for i in range(items))
+    os.mkdir("large")
+    with open("large/lookups.jsonl", "w") as log:
+        for number in range(1, 3 * items + 1):
+            log.write(json.dumps({"item": "Part 0000000", "run": "a", "number": number}) + "\n")
+    assert new_shift("large") == f"The new shift has {items:,} items, arranged by {4 * items:,} lookups.\n"
+
+    screen = Screen("pick", "large")
+    screen.press("", "choose")
+    screen.press("1", "Bay-0")
+    screen.quit()
+
+
+a_lookup_counts_toward_the_next_shift()
+a_large_warehouse_puts_its_favorite_one_press_away(200_000)
