@@ -17,6 +17,13 @@ pub type App {
   pub save_problem: Text? = none,
   pub shift_problem: Text? = none,
 }
+  // An item always opens at its first bin, and no page is empty.
+  claim @bins_passed % bins_per_page == 0
+  claim if @lookup.found() is some(position) {
+    @bins_passed < @lookup.menu.items[position].bins.size
+  } else {
+    @bins_passed == 0
+  }
 
 pub fn App.new(take menu: Menu) -> App { App { lookup: Lookup.new(Frozen.of(menu)) } }
 
