@@ -14,3 +14,27 @@
 4. The same presses reach the same item for the whole shift, even after a restart.
 5. I'm shown all of my item's bins, and no other item's.
 6. Each lookup counts once, toward the next shift's menu.
+
+## Other rules
+- Alphabetical order ignores capitals, and accents on A to Z. Otherwise it goes character by
+  character, by code point, so M10 comes before M8, and Ø after Z.
+- Rows with the same name are one item, and their lookups are added up. Differences in spacing or
+  invisible characters don't make a second item, but capitals and accents do, as in 10 mΩ and 10 MΩ.
+- Other columns and empty rows in the stock file are ignored. Any other mistake, or a file with no
+  items, is refused with exit code 1, and the old shift goes on.
+- An item's demand is its lookups plus one. Old lookups never fade.
+- A lookup counts when the bins are shown, even if the picker then goes back.
+- Logged lookups go by the item's name, so a renamed item starts again from the stock file's count.
+- A damaged line in the log is skipped, and `new-shift` says how many there were.
+- A range of fewer than four items has a button for each, and the other keys do nothing.
+- Words that every name on the screen begins with move from the labels to the heading.
+- A label that ends in ■ stops at exactly that name, and longer names are on the next button.
+- A button for one item shows as many whole words of its name as fit.
+- Only A to Z, digits and common punctuation have large letters. Others are shown at ordinary size,
+  and so is everything on a terminal too small for large letters.
+- Bins are shown in the stock file's order, four to a page.
+- The screen never times out. It stays as it is until the next press.
+- A lookup that's under way when a shift begins ends on the old menu. The first screen then says NEW
+  SHIFT until the next press, unless no item or count has changed.
+- If lookups can't be saved, or a new shift can't be read, the screen says so, keeps working and
+  tries again every 5 seconds. Quitting with lookups that can't be saved exits with 1.
