@@ -45,17 +45,18 @@ between lookups. To forget the lookups made here, remove FOLDER/lookups.jsonl.
   cut a range that do so, the one chosen leaves the least demand to search, on average.
 - On one menu, the same presses reach the same item. Pressing buttons never changes the menu.
 - The press that reaches an item adds one lookup of it to those waiting to be saved, and no other
-  press does. A new shift adds an item's tally to its count from the stock file.
+  press does.
 
 These are about calls that return. Indexes and sums are checked at run time.
 
 ## What's only tested
 
 - Reading the stock file, and turning names into the capitals that they're sorted and labeled by.
-- All that's drawn, including how labels are shortened, and that every one of an item's bins is shown.
+- The keys and all that's drawn, including how labels are shortened, and that every one of an item's
+  bins is shown.
 - That a shift's menu is the same after a restart, and that a crash leaves the old shift or the new.
-- Saving and tallying lookups: each counts once, with several screens, a full disk or a crash. One
-  that's made just before a crash may be lost, and so may those waiting for a full disk.
+- That each lookup counts once toward the next shift, with several screens, a full disk or a crash.
+  One that's made just before a crash may be lost, and so may those waiting for a full disk.
 - That the whole menu is near the best possible one. The proof covers one press at a time.
 - Size: a script runs 200,000 items. By hand, a million items and two million logged lookups took 7 s
   for `new-shift`, 2 s to open a screen, 0.1 s for a press and 600 MB of memory.
