@@ -7,9 +7,7 @@ proof fn boundary_is_between(previous: Str, next: Str) {
   claim previous.bytes.less(boundary(previous, next))
     and not next.bytes.less(boundary(previous, next))
 
-  less_past(previous.bytes, next.bytes, shared_size(previous, next))
   less_past(previous.bytes, boundary(previous, next), shared_size(previous, next))
-  prefix_is_not_later(boundary(previous, next), next.bytes)
 }
 
 proof fn ends_before_boundary(label: Label, last: Str, next: Str) {
@@ -19,7 +17,6 @@ proof fn ends_before_boundary(label: Label, last: Str, next: Str) {
 
   claim if last < next { label.ends_before(boundary(last, next)) }
 
-  less_past(last.bytes, next.bytes, shared_size(last, next))
   if last < next {
     less_past(label.to.bytes, boundary(last, next), shared_size(last, next))
   }
@@ -29,21 +26,8 @@ proof fn prefix_is_not_later(prefix: [u8], name: [u8]) {
   require prefix.is_prefix_of(name)
 
   claim not name.less(prefix)
-
-  less_past(name, prefix, prefix.size)
 }
 
 proof fn ends_before_later_names(label: Label, name: [u8], later: [u8]) {
   claim if label.ends_before(name) and not later.less(name) { label.ends_before(later) }
-
-  to = label.to.bytes
-  size = min(to.size, name.size)
-  if to.is_prefix_of(later) {
-    if name[..size] == to[..size] {
-      less_past(to, name, size)
-    } else {
-      less_before(to, name, size)
-      less_before(later, name, size)
-    }
-  }
 }
