@@ -37,4 +37,5 @@
 - A lookup that's under way when a shift begins ends on the old menu. The first screen then says NEW
   SHIFT until the next press, unless no item or count has changed.
 - If lookups can't be saved, or a new shift can't be read, the screen says so, keeps working and
-  tries again every 5 seconds. Quitting with lookups that can't be saved exits with 1.
+  tries again every 5 seconds. Quitting waits up to a minute for other screens to finish saving, and
+  exits with 1 if its own lookups can't be saved.

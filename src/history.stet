@@ -1,4 +1,4 @@
-// The log of every lookup that has been made, which is only ever added to. Each line is a JSON
+// The log of every lookup that has been made, from which no line is removed. Each line is a JSON
 // object, so one that a crash cut short can't pass for a shorter name.
 import codec
 import io
@@ -12,10 +12,22 @@ data Line { item: Text, run: Text, number: Size }
 
 Line is Json { is_saved = true }
 
-// Screens hold the log only while they add a line.
-const longest_wait = 30s
+// How long to wait for the log when there's no later try. On a slow disk, several screens may be
+// ahead, each taking seconds.
+pub const longest_wait = 1m
 
 fn file_in(folder: Path) -> Path { "{folder}/lookups.jsonl" }
+
+// Whether a write to the log failed or was interrupted. It's behind a port because an interrupted
+// view has its own state rolled back, and would forget.
+shared port Doubt = Flag { set }
+
+default Doubt = Flag {}
+
+type Flag { is_set: Bool = false }
+
+// Returns what it was before.
+fn Flag.set(edit self, is_set: Bool) -> Bool { replace(edit @is_set, is_set) }
 
 // Writes the lookups of one run of a screen.
 pub type Recorder { run: Text, recorded: Size = 0 }
@@ -30,8 +42,28 @@ pub fn Recorder.record(edit self, folder: Path, names: [Text], wait: Duration) {
     lines.add(json.encode(Line { item: name, run: @run, number: @recorded + index + 1 }) + "\n")
   }
 
-  io.append_lines(file_in(folder), lines, wait: wait)
+  if Doubt.set(true) {
+    rewrite_with(file_in(folder), lines, wait)
+  } else {
+    io.append_lines(file_in(folder), lines, wait: wait) catch e {
+      // These leave the log as it was, and a copy would only make them worse.
+      if e.reason is :full | :busy | :denied { _ = Doubt.set(false) }
+      fail e
+    }
+  }
+
+  _ = Doubt.set(false)
   @recorded += names.size
+}
+
+// After a failed sync, the end of the log can read back well and not be on the disk, and what's
+// appended to it is no safer. A new copy is. Holding a turn keeps the other screens out meanwhile.
+fn rewrite_with(log: Path, lines: Str, wait: Duration) {
+  turn = io.open_appender(log, wait: wait)
+  earlier = turn.file.read_all()
+  is_torn = earlier.last() is some(byte) and byte != '\n'
+  io.save(log, concat([earlier, if is_torn { "\n" } else { "" }, lines]))
+  _ = take turn
 }
 
 pub data Tally { by_name: Map<Text, Int> = Map(), damaged_lines: Int = 0 }

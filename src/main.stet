@@ -71,7 +71,7 @@ fn pick(folder: Path) {
   // If a signal stopped the program, it exits by that signal once main has returned.
   if received is some(signal) { Signals.exit_with_signal(signal) }
 
-  station.save_lookups(folder, time_to_stop) catch e {
+  station.save_lookups(folder, history.longest_wait) catch e {
     fail Failure {
       message: "couldn't save the last {station.app.unsaved.size} of the lookups: {e}",
     }

@@ -214,6 +214,43 @@ test "whatever fails, a lookup isn't counted twice, and a clean exit has saved i
   })
 }
 
+test "a lookup that's saved after a disk error survives a power cut" with scenarios {
+  in_warehouse(() => {
+    process = open_screen()
+    failed_cleanup = each(
+      "error(Disk.truncate_and_reopen, 1, failed(other))",
+      "task_panic(Disk.truncate_and_reopen, 1)",
+    )
+    simulate(replay: "error(Disk.sync_yielding, 1, failed(other)), {failed_cleanup}", () => {
+      process.type_text("2")
+      scenarios.wait(6s)
+      quit(process)
+    })
+
+    scenarios.power_loss()
+    expect lookups_next_shift("Clamp") == 1
+  })
+}
+
+test "another screen's lookups are kept when the log is rewritten after a disk error"
+    with scenarios {
+  in_warehouse(() => {
+    screens = [open_screen(), open_screen()]
+    scenarios.set_disk_fault(:error)
+    press(screens[0], "2", "Lookups aren't being saved")
+    scenarios.set_disk_fault(:ok)
+
+    // The first screen tries again while the second is still pressing.
+    for _ in 0..60 {
+      screens[1].type_text("41")
+      scenarios.wait(100ms)
+    }
+
+    for process in screens { quit(process) }
+    expect lookups_next_shift("Clamp") == 1 and lookups_next_shift("Saw") == 9 + 60
+  })
+}
+
 fn log_line(name: Str, number: Int) -> Text {
   `{"item":"` + name + `","run":"a","number":` + "{number}}\n"
 }
