@@ -1,0 +1,172 @@
+// These tests draw the whole screen and read it back, large letters included, as a picker does.
+import extra/term_ui as ui
+import extra/tui { Run }
+import ./app { App }
+import ./stock { Item }
+import ./view
+
+const example: [u8] = embed "../example/stock.csv"
+
+// The ends that one button shows in large letters, and those that it shows in ordinary ones.
+data Face { large: List<Text>, ordinary: List<Text>, is_bold: Bool }
+
+fn draw_screen(edit state: App, size: (Int, Int), keys: Str = "") -> Frame {
+  var session = ui.Session.new(size)
+  session.send_keys(keys)
+  session.render((edit provider) => with ui.View = edit provider { view.show(edit state) })
+}
+
+fn first_screen(items: [Item], size: (Int, Int)) -> List<Face> {
+  var state = App.new(Menu.new(items))
+  screen = draw_screen(edit state, size).runs()
+
+  // The heading and the status line take a row each.
+  rows = (size.1 - 2) / 4
+  top = 1 + (size.1 - 2) % 4 / 2
+  List.filled_by(min(items.size, 4), index => read_face(screen[top + index * rows..][..rows]))
+}
+
+fn read_face(rows: [List<Run>]) -> Face {
+  left = rows[0].filter(run => run.style.reverse).sum(run => run.text.char_count()) + 2
+  var blocks = List<Text>(), names = List<Text>(), is_bold = false
+  for runs in rows {
+    text = runs.flat_map(run => run.text.char_list()).map(char => "{char}")
+    line = text.last_items(max(text.size - left, 0)).join("")
+    if line.is_blank() { continue }
+
+    // Only the names have a color.
+    style = runs[runs.size - 1].style
+    if style.color == :usual {
+      blocks.push(line)
+    } else {
+      names.push(line)
+      is_bold = style.bold
+    }
+  }
+
+  Face { large: split_ends(read_large(blocks)), ordinary: split_ends(names), is_bold }
+}
+
+fn split_ends(lines: [Text]) -> List<Text> {
+  if lines.is_empty() { return [] }
+  lines.join(" ").split_text("→").map(end => Text(end.trim()))
+}
+
+fn read_large(rows: [Text]) -> List<Text> {
+  for scale in 1..=rows.size {
+    height = font.height(scale)
+    if rows.size == height { return [read_line(rows, scale)] }
+    if rows.size == font.height(scale, 2) {
+      return [read_line(rows.first_items(height), scale), read_line(rows.last_items(height), scale)]
+    }
+  }
+
+  expect rows.is_empty()
+  []
+}
+
+const alphabet = " …→■,ABCDEFGHIJKLMNOPQRSTUVWXYZ0123456789"
+
+fn read_line(rows: [Text], scale: Scale) -> Text {
+  shapes = alphabet.char_list().map(letter => (letter, font.render("{letter}", scale)))
+  padded = rows.map(row => row + " ".repeat(6 * scale))
+  var rest = padded.map(row => row[..]), text = ""
+  while not rest.all(row => row.is_blank()) {
+    (letter, shape) = shapes.first_where(((_, blocks)) => {
+      every i, row in rest { row.starts_with(blocks[i]) and row[blocks[i].size] == ' ' }
+    }) else panic("the letter after {text} can't be read")
+
+    text.push_char(letter)
+    for i, edit row in rest { row = row[shape[i].size + scale..] }
+  }
+
+  text
+}
+
+fn large_labels(faces: [Face]) -> List<Text> { faces.map(face => face.large.join(" → ")) }
+
+fn captions(faces: [Face]) -> List<Text> { faces.map(face => face.ordinary.join(" → ")) }
+
+fn all_differ(ends: [Text]) -> Bool { Set.of(ends.map(end => end.upper_ascii())).size == ends.size }
+
+// Puts the items in bins B1, B2 and so on.
+fn stocked(names: [Str], lookups: [Size] = []) -> List<Item> {
+  List.filled_by(names.size, i => {
+    Item { name: names[i], bins: ["B{i + 1}"], lookups: lookups.get(i) else 0 }
+  })
+}
+
+fn coach_bolts() -> List<Item> {
+  stocked([
+    "Awl",
+    "Coach bolt galvanised M6 x 20",
+    "Coach bolt galvanised M6 x 40",
+    "Coach bolt stainless M6 x 20",
+    "Coach bolt stainless M6 x 40",
+    "Coach bolt zinc plated M6 x 20",
+    "Coach bolt zinc plated M6 x 40",
+    "Washer",
+  ])
+}
+
+fn cap_screws() -> List<Item> {
+  stocked(
+    [
+      "Awl",
+      "Socket cap screw stainless A2 fine thread M8 x 20",
+      "Socket cap screw stainless A2 fine thread M8 x 30",
+      "Socket cap screw stainless A4 fine thread M8 x 20",
+      "Socket cap screw stainless A4 fine thread M8 x 30",
+    ],
+    lookups: [0, 0, 50, 50, 50],
+  )
+}
+
+fn screen_after(items: [Item], size: (Int, Int), keys: Str) -> Text {
+  var state = App.new(Menu.new(items))
+  draw_screen(edit state, size, keys).text()
+}
+
+test "ranges that differ only in the finish show the finish, in large letters" {
+  faces = first_screen(coach_bolts(), each((80, 24), (80, 34)))
+  ends = faces.flat_map(face => face.large)
+  expect ends.size == 8 and all_differ(ends)
+  expect ends[2].contains("G") and ends[3].contains("S")
+  expect ends[4].contains("S") and ends[5].contains("Z")
+  expect captions(faces)
+    == coach_bolts().map(item => item.name).chunks(2).map(two => two.join(" → "))
+}
+
+test "single items that differ only in the grade show the grade, in large letters" {
+  labels = large_labels(first_screen(cap_screws(), (80, 24)))
+  expect labels[1].contains("A2") and labels[3].contains("A4")
+  expect screen_after(cap_screws(), (80, 24), "2").contains("B3")
+  expect screen_after(cap_screws(), (80, 24), "4").contains("B5")
+}
+
+test "a screen on which nothing reads alike has its usual labels" {
+  expect large_labels(first_screen(coach_bolts(), (200, 24))) == [
+    "A → COACH BOLT GALVANISED M6 X 2",
+    "COACH BOLT…ISED M6 X 4 → COACH BOLT…LESS M6 X 2",
+    "COACH BOLT…LESS M6 X 4 → COACH BOLT…ATED M6 X 2",
+    "COACH BOLT ZINC PLATED M6 X 4 → W",
+  ]
+  expect captions(first_screen(coach_bolts(), (40, 8)))[1] == "…LVANISED M6 X 4 → …TAINLESS M6 X 2"
+
+  expect large_labels(first_screen(stock.parse(example.utf8_lossy()), (80, 24)))
+    == ["A → GLOVES, L", "GLOVES, N → O", "PACKING TAPE", "PAD → Z"]
+}
+
+test "the same presses reach the same item on a terminal of any size" {
+  screen = screen_after(coach_bolts(), each((80, 24), (80, 34), (40, 8)), "31")
+  expect screen.contains("Coach bolt stainless M6 x 40") and screen.contains("B5")
+}
+
+test "ordinary letters that are cut show the finish and the grade too" {
+  ends = first_screen(coach_bolts(), (24, 6)).flat_map(face => face.ordinary)
+  expect ends.size == 8 and all_differ(ends)
+  for i, finish in ["g", "g", "s", "s", "z", "z"] { expect ends[i + 1].contains("…{finish}") }
+
+  names = captions(first_screen(cap_screws(), (24, 6)))
+  expect names[1].contains("A2") and names[3].contains("A4")
+}
