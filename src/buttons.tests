@@ -1,4 +1,5 @@
 // These tests draw the whole screen and read it back, large letters included, as a picker does.
+import random
 import extra/term_ui as ui
 import extra/tui { Run }
 import ./app { App }
@@ -169,4 +170,75 @@ test "ordinary letters that are cut show the finish and the grade too" {
 
   names = captions(first_screen(cap_screws(), (24, 6)))
   expect names[1].contains("A2") and names[3].contains("A4")
+}
+
+const kinds: [Str; 4] = ["Bolt", "Coach bolt", "Coach screw", "Coach screw anchor"]
+const finishes: [Str; 4] = ["stainless A2", "stainless A4", "galvanised", "zinc"]
+const sizes: [Str; 4] = ["M6 x 2", "M6 x 20", "M6 x 40", "M8 x 20"]
+
+// Names like a supplier's: long stretches that they share, between a few words that differ.
+fn catalog(edit rng: random.Rng) -> List<Item> {
+  filler = " with a fine thread".repeat(rng.below(5))
+  var items = Map<Text, Item>()
+  for _ in 0..=rng.below(24) {
+    finish = rng.below(4)
+    spelled = "{kinds[rng.below(4)]}{filler} {finishes[finish]}{filler} {sizes[rng.below(4)]}"
+
+    // Whoever types a stock file isn't consistent about capitals.
+    name = if finish == 1 { spelled.upper_ascii() } else { spelled }
+    items[name] = Item { name, bins: ["A1"], lookups: rng.below(3).pow(4) }
+  }
+
+  items.values()
+}
+
+// Whether the pieces between the ellipses are all in the name, in order.
+fn is_taken_from(end: Str, name: Str) -> Bool {
+  capitals = name.upper_ascii()
+  var rest = capitals[..]
+  for piece in end.upper_ascii().trim_suffix("■").split_text("…") {
+    at = rest.find_bytes(piece) else return false
+    rest = rest[at + piece.size..]
+  }
+
+  true
+}
+
+// Returns the ends that each button shows, once they're known to come from its own names. A range
+// may show the same letters twice, as in H → H, where its label's two ends are the same text.
+fn checked_ends(items: [Item], shown: [List<Text>]) -> List<Text> {
+  stock_menu = Menu.new(items)
+  var all_ends = List<Text>()
+  for index, button in stock_menu.buttons(stock_menu.everything()) {
+    ends = shown[index]
+    if ends.is_empty() { continue }
+    expect is_taken_from(ends[0], stock_menu.items[button.range.start].name)
+    expect is_taken_from(ends[ends.size - 1], stock_menu.items[button.range.end - 1].name)
+
+    has_one_text = button.label.from == button.label.to
+    expect ends.size == 2 or (ends.size == 1 and has_one_text)
+    all_ends.extend(if has_one_text and not all_differ(ends) { ends[..1] } else { ends[..] })
+  }
+
+  all_ends
+}
+
+test "no two ends read the same in large letters" (seed: u64) {
+  var rng = random.new(seed)
+  items = catalog(edit rng)
+  faces = first_screen(items, (40 + rng.below(100), each(20, 24, 34)))
+  expect all_differ(checked_ends(items, faces.map(face => face.large)))
+
+  // A button that loses its large label has its names in bold.
+  if faces.any(face => not face.large.is_empty()) {
+    for face in faces { expect face.is_bold == face.large.is_empty() }
+  }
+}
+
+test "no two ends read the same in ordinary letters" (seed: u64) {
+  var rng = random.new(seed)
+  items = catalog(edit rng)
+  faces = first_screen(items, (60 + rng.below(60), each(6, 12, 20, 24)))
+  expect faces.all(face => not face.ordinary.is_empty())
+  expect all_differ(checked_ends(items, faces.map(face => face.ordinary)))
 }
