@@ -11,9 +11,13 @@
 2. Labels never overlap, and the label that my item's name falls under is on the button that leads
    to it.
 3. The buttons are divided by demand, so what we pick most is fewest presses away.
-4. The same presses reach the same item for the whole shift, even after a restart.
+4. The same presses reach the same item for the whole shift, even after a restart, and whatever the
+   size of the terminal.
 5. I'm shown all of my item's bins, and no other item's.
 6. Each lookup counts once, toward the next shift's menu.
+7. No two buttons on a screen read the same, and two ends that stand for different text never do,
+   on one button or on two. README.md gives the terminals that are too small for this.
+8. What a button shows is taken, in order, from its own first and last names.
 
 ## Other rules
 - Alphabetical order ignores capitals, and accents on A to Z. Otherwise it goes character by
@@ -30,6 +34,12 @@
 - Words that every name on the screen begins with move from the labels to the heading.
 - A label that ends in ■ stops at exactly that name, and longer names are on the next button.
 - A button for one item shows as many whole words of its name as fit.
+- If shortening leaves two large ends alike, every label with an end that begins and finishes with
+  the same letters as another is shortened again. It keeps its first letter, its last, and the one
+  where it parts from each of those others, with the letter before that in its word, as in A2.
+- If a label was alike and those letters don't fit, its button has no large label, and its names are
+  bold. A label that wasn't alike stays as it was.
+- Capitals and accents don't make two ends read differently, unless that's all their names differ in.
 - Only A to Z, digits and common punctuation have large letters. Others are shown at ordinary size,
   and so is everything on a terminal too small for large letters.
 - Bins are shown in the stock file's order, four to a page.

@@ -27,7 +27,8 @@ pub fn draw(edit frame: Frame, menu: Menu, step: Step) {
     var face = Frame.new((frame.columns, rows))
     var row = 0
     draw_key(edit face, index, key_columns, key_rows, if has_large_key { key_scale } else { none })
-    if fitted is some(large) {
+    is_bold = fitted is some(large) and large.lines[index].is_empty()
+    if fitted is some(large) and not is_bold {
       lines = large.lines[index]
       row = (room.rows - font.height(large.scale, lines.size)) / 2
       font.draw(edit face, left, row, lines, large.scale, Style { bold: true })
@@ -35,7 +36,7 @@ pub fn draw(edit frame: Frame, menu: Menu, step: Step) {
     }
 
     for offset, line in caption(menu, button, room.columns, rows - row) {
-      face.put(left, row + offset, line, Style { color: colors[index] })
+      face.put(left, row + offset, line, Style { color: colors[index], bold: is_bold })
     }
 
     frame.put_frame(0, top + index * rows, face)

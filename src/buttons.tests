@@ -242,3 +242,10 @@ test "no two ends read the same in ordinary letters" (seed: u64) {
   expect faces.all(face => not face.ordinary.is_empty())
   expect all_differ(checked_ends(items, faces.map(face => face.ordinary)))
 }
+
+test "where the telling letters don't fit in large ones, just those buttons have bold names" {
+  faces = first_screen(coach_bolts(), (66, 24))
+  expect large_labels(faces) == ["A → COA…GAL…2", "", "", "CO…ZIN…4 → W"]
+  expect faces.map(face => face.is_bold) == [false, true, true, false]
+  expect captions(faces)[1] == "Coach bolt galvanised M6 x 40 → Coach bolt stainless M6 x 20"
+}

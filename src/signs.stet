@@ -1,5 +1,6 @@
 // Fits the buttons' labels into the room that they have, in the largest letters that it can.
 import unicode
+import ./ends { End }
 import ./font { Scale }
 import ./labels
 import ./lookup { Step }
@@ -13,28 +14,29 @@ const arrow = "→"
 pub data Room { columns: Size, rows: Size }
 
 // The lines of large text on each button. They leave out the words that all the names begin with.
+// A button has no lines if there's no room for the letters that tell it from another.
 pub data Signs { scale: Scale, lines: List<List<Text>> }
-
-// What a label says, before it's fitted. `to` is none if the two ends are the same.
-data Wording { from: Text, to: Text? }
 
 // Returns none if there's no room for large letters. All the buttons get letters of one size, so
 // that none looks more important than the others.
 pub fn fit(menu: Menu, step: Step, room: Room) -> Signs? {
   skipped = shared_words(menu, step).size
   wordings = step.buttons.map(button => wording(button, skipped))
-  var signs = try (largest(wordings, room) else shortened(wordings, room))
+  whole_scale = largest_scale(wordings, room)
+  scale: Scale = whole_scale else 1
+  var screen = if whole_scale is none { try shortened(wordings, room) } else { copy wordings }
   for index, button in step.buttons {
     if button.range.size() == 1 and not button.label.is_to_exact {
       name = menu.keys[button.range.start][skipped..]
-      if leading_words(name, room.columns, signs.scale) is some(words)
-          and words.size >= wordings[index].from.size {
-        signs.lines[index] = [words]
+      if leading_words(name, room.columns, scale) is some(words)
+          and words.size >= wordings[index][0].text.size {
+        screen[index] = [End(words, words)]
       }
     }
   }
 
-  signs
+  if ends.is_any_unclear(screen) { screen = told_apart(screen, room, scale) }
+  Signs { scale, lines: screen.map(words => arrange(words, room, scale) else []) }
 }
 
 // Returns the words that the signs leave out.
@@ -42,32 +44,31 @@ pub fn shared_words(menu: Menu, step: Step) -> Text {
   if step.range.size() == 1 { "" } else { labels.shared_words(menu.keys, step.range) }
 }
 
-fn wording(button: Button, skipped: Size) -> Wording {
+// Returns what a label says before it's fitted: its two ends, or one if they're the same.
+fn wording(button: Button, skipped: Size) -> List<End> {
   label = button.label
   from = label.from[skipped..]
   to = label.to[skipped..] + if label.is_to_exact { exact_mark } else { "" }
-  if label.from == label.to { Wording { from: to, to: none } } else { Wording { from, to } }
+  if label.from == label.to { [End(to, to)] } else { [End(from, from), End(to, to)] }
 }
 
-fn largest(wordings: [Wording], room: Room) -> Signs? {
+fn largest_scale(wordings: [List<End>], room: Room) -> Scale? {
   for scale in reverse 1..=room.rows {
-    lines = wordings.filter_map(words => arrange(words, room, scale))
-    if lines.size == wordings.size { return Signs { scale, lines } }
+    if wordings.all(words => arrange(words, room, scale) is not none) { return scale }
   }
 
   none
 }
 
 // Puts the two ends on one line, or else on two.
-fn arrange(words: Wording, room: Room, scale: Scale) -> List<Text>? {
-  if font.height(scale) > room.rows { return none }
+fn arrange(words: [End], room: Room, scale: Scale) -> List<Text>? {
+  if words.is_empty() or font.height(scale) > room.rows { return none }
 
-  one_line: List<Text> = [
-    if words.to is some(to) { "{words.from} {arrow} {to}" } else { words.from },
-  ]
+  one_line: List<Text> = [words.map(end => end.shown).join(" {arrow} ")]
   if fits(one_line, room, scale) { return one_line }
 
-  two_lines: List<Text> = [words.from, "{arrow} {try words.to}"]
+  [from, to] = words else return none
+  two_lines: List<Text> = [from.shown, "{arrow} {to.shown}"]
   if fits(two_lines, room, scale) { two_lines } else { none }
 }
 
@@ -76,30 +77,51 @@ fn fits(lines: [Text], room: Room, scale: Scale) -> Bool {
     and lines.all(line => font.width(line, scale) <= room.columns)
 }
 
-fn shortened(wordings: [Wording], room: Room) -> Signs? {
-  var lines = List<List<Text>>()
-  for words in wordings { lines.push(try shorten_to_fit(words, room)) }
-  Signs { scale: 1, lines }
+fn shortened(wordings: [List<End>], room: Room) -> List<List<End>>? {
+  var screen = List<List<End>>()
+  for words in wordings { screen.push(try shorten_to_fit(words, room)) }
+  screen
 }
 
 // The first letter, and the last with its mark.
 const fewest_letters = 3
 
+// A letter takes at least two columns, with the gap after it.
+fn Room.most_letters(self) -> Size { @columns / 2 }
+
 // Shows as many letters of each end as there's room for.
-fn shorten_to_fit(words: Wording, room: Room) -> List<Text>? {
-  var best: List<Text>? = none
-
-  // A letter takes at least two columns, with the gap after it.
-  for letters in fewest_letters..=room.columns / 2 {
-    short = Wording {
-      from: shorten(words.from, letters),
-      to: words.to.map(to => shorten(to, letters)),
-    }
-
-    if arrange(short, room, 1) is some(lines) { best = lines }
+fn shorten_to_fit(words: [End], room: Room) -> List<End>? {
+  for letters in reverse fewest_letters..=room.most_letters() {
+    short = words.map(end => End(end.text, shorten(end.text, letters)))
+    if arrange(short, room, 1) is not none { return short }
   }
 
-  best
+  none
+}
+
+// Shortens the labels again, on a screen where the usual way left some of their ends alike. That
+// includes those with a rival, or A → COACH…M6 X 2 would stand beside C…S…2 and seem to cover it.
+fn told_apart(usual: [List<End>], room: Room, scale: Scale) -> List<List<End>> {
+  texts = usual.map(words => words.map(end => end.text))
+  outlines = texts.map(own => own.map(text => ends.outline(text)))
+  var screen = ends.tell_apart(texts, room.most_letters(), (_, words) => {
+    arrange(words, room, scale) is not none
+  })
+
+  for index, edit words in screen {
+    has_rival =
+      outlines[index].any(own => outlines.sum(others => others.count(other => other == own)) > 1)
+    if not ends.is_unclear(usual, index) and (words.is_empty() or not has_rival) {
+      words = usual[index]
+    }
+  }
+
+  // A label that was kept as it was could happen to read like a new one.
+  List.filled_by(screen.size, index => if ends.is_unclear(screen, index) {
+    []
+  } else {
+    screen[index]
+  })
 }
 
 // Keeps that many letters, and drops the middle. The first ones place the name in the alphabet, and

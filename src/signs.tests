@@ -78,3 +78,23 @@ test "signs always fit their room" (words: List<List<Piece>>, columns: u8, rows:
     }
   }
 }
+
+test "labels that would read alike keep what tells them apart, and the others stay as they are" {
+  names: List<Str> = [
+    "awl",
+    "screw A2 fine thread M8 x 20",
+    "screw A2 fine thread M8 x 30",
+    "screw A4 fine thread M8 x 20",
+    "screw A4 fine thread M8 x 30",
+    "stud bolt 4 x 50",
+    "stud bolt 4 x 60",
+    "z",
+  ]
+
+  expect shown(names)
+    == "A → SCREW A2…X 2 | S…A2…3 → S…A4…2 | SCR…A4…3 → STU…5 | STUD B…T 4 X 6 → Z"
+}
+
+test "a name with a mark of its own isn't taken for a marked one" {
+  expect shown(["Awl", "Bolt", "Bolt■"]) == "AWL |  | "
+}

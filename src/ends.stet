@@ -1,0 +1,176 @@
+// Keeps the ends of a screen's ranges from reading alike when they're shortened. Each button has a
+// list of its one or two ends.
+import unicode
+import ./menu
+
+// What's shown for a label's end or for a name, and the whole text that it stands for.
+pub type End { pub readonly text: Text, pub readonly shown: Text, in_capitals: Text }
+
+pub fn End.new(text: Str, shown: Str) -> End {
+  End { text, shown, in_capitals: menu.capitals(shown) }
+}
+
+// Capitals and accents don't tell two ends apart, unless their texts differ in nothing else.
+fn End.reads_like(self, other: End) -> Bool {
+  @shown == other.shown
+    or (@in_capitals == other.in_capitals and menu.capitals(@text) != menu.capitals(other.text))
+}
+
+// Whether one of that button's ends reads like another end on the screen, on any button.
+pub fn is_unclear(screen: [List<End>], button: Size) -> Bool {
+  // Every end reads like itself.
+  screen[button].any(end => screen.sum(others => others.count(other => end.reads_like(other))) > 1)
+}
+
+pub fn is_any_unclear(screen: [List<End>]) -> Bool {
+  any button in 0..screen.size { is_unclear(screen, button) }
+}
+
+// Returns the first letter and the last, which are always kept. Two texts with the same outline are
+// rivals, since only they can be cut to read alike.
+pub fn outline(text: Str) -> Text {
+  letters = unicode.graphemes(text).list()
+  menu.capitals(letters[0] + letters[letters.size - 1])
+}
+
+// Shortens each button's texts so that they keep the letters that tell them from their rivals, and
+// then as many more as fit, up to `most`. A button that has no room for those letters gets no ends.
+pub fn tell_apart(
+  texts: [List<Text>],
+  most: Size,
+  fits: fn(Size, [End]) -> Bool,
+) -> List<List<End>> {
+  spellings = texts.map(own => own.map(text => Spelling(text)))
+  all = spellings.flat_map(own => own)
+  plans = spellings.map(own => own.map(spelling => Plan(spelling, all)))
+  var screen = plans.map(own => own.map(plan => plan.cut(0)))
+  for button, edit own in screen {
+    // No cut tells BOLT with its mark from a name that's spelled BOLT■.
+    is_repeated = own.any(end => all.count(other => other.text == end.text) > 1)
+    if is_repeated or not fits(button, own) { own.clear() }
+  }
+
+  // The ends take turns to grow, so that two on one line share its room. In a name that repeats
+  // itself, a longer end could happen to read like another.
+  for steps in 1..=most {
+    for button, own in plans {
+      for side, plan in own {
+        if screen[button].is_empty() or steps > plan.extras.size { continue }
+        shorter = replace(edit screen[button][side], plan.cut(steps))
+        if not fits(button, screen[button]) or is_unclear(screen, button) {
+          screen[button][side] = shorter
+        }
+      }
+    }
+  }
+
+  screen
+}
+
+data Spelling { text: Text, outline: Text, letters: List<Text>, capitals: List<Text> }
+
+fn Spelling.new(text: Str) -> Spelling {
+  letters = unicode.graphemes(text).map(letter => Text(letter))
+  capitals = letters.map(letter => menu.capitals(letter))
+  Spelling { text, outline: outline(text), letters, capitals }
+}
+
+// Returns the positions that tell this text from another. Any two texts keep the same positions
+// until they part, and both keep that one, so they can't be cut to the same thing.
+fn Spelling.telling_places(self, other: Spelling, all: [Spelling]) -> List<Int> {
+  shared = shared_count(@capitals, other.capitals)
+  var places: List<Int> = [shared]
+  if shared == other.letters.size { places.push(shared - 1) }
+
+  // The other text may differ from a third only in a capital or an accent.
+  for third in all {
+    place = shared_count(other.letters, third.letters)
+    if third.capitals == other.capitals and place < shared { places.push(place) }
+  }
+
+  places.filter(place => 0 <= place < @letters.size)
+}
+
+fn shared_count(a: [Text], b: [Text]) -> Size {
+  var count = 0
+  while count < min(a.size, b.size) and a[count] == b[count] { count += 1 }
+  count
+}
+
+// A letter is kept with the one before it in its word, as in A2, and a space with a letter on each
+// side, since it can't be seen beside an ellipsis.
+fn Spelling.with_context(self, place: Int) -> List<Int> {
+  var kept: List<Int> = [place], last = place
+  if place > 0 and @letters[place - 1] != " " { kept.push(place - 1) }
+  while @letters[last] == " " and last + 1 < @letters.size {
+    last += 1
+    kept.push(last)
+  }
+
+  kept
+}
+
+// The positions of the letters that an end has to keep, and of the rest, most useful first.
+data Plan { text: Text, letters: List<Text>, needed: List<Int>, extras: List<List<Int>> }
+
+fn Plan.new(own: Spelling, all: [Spelling]) -> Plan {
+  // A text is its own rival, and that keeps its last letter.
+  var places: List<Int> = [0]
+  rivals = all.filter(other => other.outline == own.outline)
+  for rival in rivals { places.append(own.telling_places(rival, rivals)) }
+  needed = places.flat_map(place => own.with_context(place))
+
+  // Next come the letters that tell it from the screen's other ends, and then the rest one by one.
+  var extras = List<List<Int>>(), planned = Set.of(needed)
+  for place in all.flat_map(other => own.telling_places(other, all)).sorted() {
+    kept = own.with_context(place)
+    if not kept.all(at => planned.has(at)) { extras.push(kept) }
+    planned.extend(kept)
+    places.push_unique(place)
+  }
+
+  for at in by_use(own.letters, places) {
+    if not planned.has(at) { extras.push([at]) }
+  }
+
+  Plan { text: own.text, letters: own.letters, needed, extras }
+}
+
+// Returns every position. The words that have the telling places come first, growing outward from
+// those, and then the rest, growing inward from both ends of the text.
+fn by_use(letters: [Text], places: [Int]) -> List<Int> {
+  var word_of = List<Int>(), word = 0
+  for letter in letters {
+    if letter == " " { word += 1 }
+    word_of.push(word)
+  }
+
+  List.filled_by(letters.size, at => at).sorted_by(at => {
+    nearest = places.filter(place => word_of[place] == word_of[at]).map(place => (at - place).abs())
+    if nearest.min() is some(distance) {
+      (0, distance, -at)
+    } else {
+      (1, min(at, letters.size - 1 - at), -at)
+    }
+  })
+}
+
+fn Plan.cut(self, steps: Size) -> End {
+  var kept = @needed + @extras[..steps].flat_map(extra => extra)
+  kept.sort()
+  kept.dedup()
+
+  var pieces: List<Text> = [""], next = 0
+  for at in kept {
+    // An ellipsis in place of a single letter would save nothing.
+    if at > next + 1 {
+      pieces.push("")
+      next = at
+    }
+
+    pieces[pieces.size - 1].add(@letters[next..at + 1].join(""))
+    next = at + 1
+  }
+
+  End(@text, pieces.map(piece => piece.trim()).filter(piece => not piece.is_empty()).join("…"))
+}
