@@ -39,6 +39,8 @@
   where it parts from each of those others, with the letter before that in its word, as in A2.
 - If a label was alike and those letters don't fit, its button has no large label, and its names are
   bold. A label that wasn't alike stays as it was.
+- If two ends in ordinary letters are alike, or a button has bold names, all the names on the screen
+  that have to be cut are cut that way too. Otherwise they lose their starts.
 - Capitals and accents don't make two ends read differently, unless that's all their names differ in.
 - Only A to Z, digits and common punctuation have large letters. Others are shown at ordinary size,
   and so is everything on a terminal too small for large letters.

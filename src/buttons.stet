@@ -1,10 +1,10 @@
 // Draws the four buttons, one above another. Each has a colored key, its label in large letters,
 // and its first and last names in ordinary ones.
-import unicode
 import extra/tui { Color, Frame, Style }
+import ./captions { Space }
 import ./font { Scale }
 import ./lookup { Step }
-import ./menu { Button, Menu }
+import ./menu { Menu }
 import ./ranges
 import ./signs { Room }
 
@@ -23,23 +23,31 @@ pub fn draw(edit frame: Frame, menu: Menu, step: Step) {
 
   room = Room { columns: max(frame.columns - left, 0), rows: max(key_rows - 1, 0) }
   fitted = signs.fit(menu, step, room)
-  for index, button in step.buttons {
+  var faces = List<Frame>(), spaces = List<Space>()
+  for index in 0..step.buttons.size {
     var face = Frame.new((frame.columns, rows))
     var row = 0
     draw_key(edit face, index, key_columns, key_rows, if has_large_key { key_scale } else { none })
-    is_bold = fitted is some(large) and large.lines[index].is_empty()
-    if fitted is some(large) and not is_bold {
+    replaces_label = fitted is some(large) and large.lines[index].is_empty()
+    if fitted is some(large) and not replaces_label {
       lines = large.lines[index]
       row = (room.rows - font.height(large.scale, lines.size)) / 2
       font.draw(edit face, left, row, lines, large.scale, Style { bold: true })
       row += font.height(large.scale, lines.size)
     }
 
-    for offset, line in caption(menu, button, room.columns, rows - row) {
-      face.put(left, row + offset, line, Style { color: colors[index], bold: is_bold })
+    faces.push(face)
+    spaces.push(Space { columns: room.columns, rows: rows - row, replaces_label })
+  }
+
+  for index, caption in captions.fit(menu, step, spaces) {
+    space = spaces[index]
+    style = Style { color: colors[index], bold: space.replaces_label }
+    for offset, line in caption {
+      faces[index].put(left, rows - space.rows + offset, line, style)
     }
 
-    frame.put_frame(0, top + index * rows, face)
+    frame.put_frame(0, top + index * rows, faces[index])
   }
 }
 
@@ -50,27 +58,4 @@ fn draw_key(edit face: Frame, index: Size, columns: Size, rows: Size, scale: Sca
   large = scale else return face.put(columns / 2, 0, digit, style)
   column = (columns - font.width(digit, large)) / 2
   font.draw(edit face, column, (rows - font.height(large) + 1) / 2, [digit], large, style)
-}
-
-// Returns the first and last names in full, or as much of them as fits in that many rows.
-fn caption(menu: Menu, button: Button, columns: Size, rows: Int) -> List<Text> {
-  first = menu.items[button.range.start].name
-  if button.range.size() == 1 { return [unicode.truncate_start(first, columns)] }
-
-  last = menu.items[button.range.end - 1].name
-  both = "{first}  →  {last}"
-  if unicode.display_width(both) <= columns { return [both] }
-  if rows >= 2 {
-    return [
-      unicode.truncate_start(first, columns),
-      "→  {unicode.truncate_start(last, columns - 3)}",
-    ]
-  }
-
-  // A label's last letter is the one that decides, so its start is what's given up.
-  half = (columns - 3) / 2
-  mark = if button.label.is_to_exact { signs.exact_mark } else { "" }
-  [
-    "{unicode.truncate_start(button.label.from, half)} → {unicode.truncate_start(button.label.to + mark, half)}",
-  ]
 }

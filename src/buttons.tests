@@ -249,3 +249,16 @@ test "where the telling letters don't fit in large ones, just those buttons have
   expect faces.map(face => face.is_bold) == [false, true, true, false]
   expect captions(faces)[1] == "Coach bolt galvanised M6 x 40 → Coach bolt stainless M6 x 20"
 }
+
+test "bold names that are too long keep what tells them apart" {
+  tail = " with a square neck and a hexagon nut, in boxes of 100"
+  items = coach_bolts().map(item => Item { ..item, name: item.name + tail })
+  faces = first_screen(items, (60, 24))
+  expect faces[1].is_bold and faces[2].is_bold
+  expect faces[1].ordinary[0].contains("galvanised") and faces[1].ordinary[1].contains("stainless")
+  expect faces[2].ordinary[0].contains("stainless") and faces[2].ordinary[1].contains("zinc")
+}
+
+test "a terminal with no room for the telling letters shows what fits" {
+  expect captions(first_screen(coach_bolts(), (16, 6)))[1] == "…X 4 → …X 2"
+}
