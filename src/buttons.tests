@@ -262,3 +262,7 @@ test "bold names that are too long keep what tells them apart" {
 test "a terminal with no room for the telling letters shows what fits" {
   expect captions(first_screen(coach_bolts(), (16, 6)))[1] == "…X 4 → …X 2"
 }
+
+test "a label that wasn't alike stays large, even with no room for its telling letters" {
+  expect large_labels(first_screen(coach_bolts(), (48, 24))) == ["A → CO…2", "", "", "CO…4 → W"]
+}

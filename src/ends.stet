@@ -84,8 +84,9 @@ fn Spelling.telling_places(self, other: Spelling, all: [Spelling]) -> List<Int> 
 
   // The other text may differ from a third only in a capital or an accent.
   for third in all {
+    if third.text == other.text or third.capitals != other.capitals { continue }
     place = shared_count(other.letters, third.letters)
-    if third.capitals == other.capitals and place < shared { places.push(place) }
+    if place < shared { places.push(place) }
   }
 
   places.filter(place => 0 <= place < @letters.size)
@@ -145,7 +146,7 @@ fn by_use(letters: [Text], places: [Int]) -> List<Int> {
     word_of.push(word)
   }
 
-  List.filled_by(letters.size, at => at).sorted_by(at => {
+  ranks = List.filled_by(letters.size, at => {
     nearest = places.filter(place => word_of[place] == word_of[at]).map(place => (at - place).abs())
     if nearest.min() is some(distance) {
       (0, distance, -at)
@@ -153,6 +154,8 @@ fn by_use(letters: [Text], places: [Int]) -> List<Int> {
       (1, min(at, letters.size - 1 - at), -at)
     }
   })
+
+  List.filled_by(letters.size, at => at).sorted_by(at => ranks[at])
 }
 
 fn Plan.cut(self, steps: Size) -> End {

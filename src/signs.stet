@@ -117,10 +117,8 @@ fn told_apart(usual: [List<End>], room: Room, scale: Scale) -> List<List<End>> {
   }
 
   // A label that was kept as it was could happen to read like a new one.
-  List.filled_by(screen.size, index => if ends.is_unclear(screen, index) {
-    []
-  } else {
-    screen[index]
+  List.filled_by(screen.size, index => {
+    if ends.is_unclear(screen, index) { [] } else { screen[index] }
   })
 }
 
