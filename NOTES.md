@@ -5,6 +5,9 @@
   as cron, runs `new-shift`. Restarting the screen doesn't end it, and nor does the clock.
 - **Should a bin that moves during a shift show at once?** Here it doesn't. Every change to the
   stock file waits for the next shift.
+- **Do `COACH…M6 X 2` and `COA…X 2` read alike?** Here two ends are alike only if they show the same
+  letters, large against large or ordinary against ordinary. So a screen whose closest ends are those
+  two stays as it is, though neither shows the finish.
 
 ## Rules that must always hold
 1. Every item is under exactly one button at each step, and the buttons are in alphabetical order.
@@ -34,14 +37,14 @@
 - Words that every name on the screen begins with move from the labels to the heading.
 - A label that ends in ■ stops at exactly that name, and longer names are on the next button.
 - A button for one item shows as many whole words of its name as fit.
-- If shortening leaves two large ends alike, every label with an end that begins and finishes with
-  the same letters as another is shortened again. It keeps its first letter, its last, and the one
-  where it parts from each of those others, with the letter before that in its word, as in A2.
+- If shortening leaves two large ends alike, it's done again for each label with an end that has the
+  same first and last letters as another end. An end then keeps those two letters and the one where
+  it parts from each such end, with the letter before it in its word, as in A2.
 - If a label was alike and those letters don't fit, its button has no large label, and its names are
   bold. A label that wasn't alike stays as it was.
 - If two ends in ordinary letters are alike, or a button has bold names, all the names on the screen
   that have to be cut are cut that way too. Otherwise they lose their starts.
-- Capitals and accents don't make two ends read differently, unless that's all their names differ in.
+- Capitals and accents don't make two ends read differently, unless the names differ in nothing else.
 - Only A to Z, digits and common punctuation have large letters. Others are shown at ordinary size,
   and so is everything on a terminal too small for large letters.
 - Bins are shown in the stock file's order, four to a page.

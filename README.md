@@ -24,7 +24,15 @@ Press 3 for the packing tape, then any of 1 to 4 to clear it, and then 4, 1, 1 f
 | Ctrl-C | Quits |
 
 The letters grow with the terminal. At 80 by 24, a long label loses its middle, and the names below
-it are there to settle a doubt. From 34 rows, a label can take two lines.
+it are there to settle a doubt. From 34 rows, a label can take two lines. If two ends would then
+read the same, they keep the letters that tell them apart, as in `C…GA…4 → C…ST…2`. A button with no
+room for those in large letters gives its names in bold ordinary ones instead.
+
+**The smallest terminal.** Names that have to be cut keep those letters too. However long it is, a
+name needs at most 4 columns, and 5 more for each other name on the screen that has the same first
+and last letters. So 80 by 24 is always enough, and so is 90 by 6, and most lists need far less.
+Double-width letters, as in Chinese, can need twice the columns. With less room than its names need,
+a button shows what fits, and two may read the same. Below 6 rows, no buttons are drawn.
 
 **The stock file** is a UTF-8 CSV with the columns `name`, `bin` and `lookups`, and a row for each
 bin. `lookups` is how often the item was wanted before this program began counting, and may be
@@ -40,7 +48,7 @@ between lookups. To forget the lookups made here, remove FOLDER/lookups.jsonl.
 - At each step, every remaining item is under exactly one button, and the buttons keep the order of
   the list. Sorting loses no item.
 - No name falls under two of a step's labels, and each item falls under the label of the button that
-  leads to it.
+  leads to it. That's for whole labels. Shortening them to fit the screen is only tested.
 - Each press reaches an item or rules out at least half of the remaining demand. Of all the ways to
   cut a range that do so, the one chosen leaves the least demand to search, on average.
 - On one menu, the same presses reach the same item. Pressing buttons never changes the menu.
@@ -52,8 +60,9 @@ These are about calls that return. Indexes and sums are checked at run time.
 ## What's only tested
 
 - Reading the stock file, and turning names into the capitals that they're sorted and labeled by.
-- The keys and all that's drawn, including how labels are shortened, and that every one of an item's
-  bins is shown.
+- The keys and all that's drawn, including that every one of an item's bins is shown.
+- That no two ends on a screen read the same once they're shortened, and that each is taken in order
+  from its own name. The tests draw generated lists at many sizes, and read the screen back.
 - That a shift's menu is the same after a restart, and that a crash leaves the old shift or the new.
 - That each lookup counts once toward the next shift, with several screens, a full disk or a crash.
   One that's made just before a crash may be lost, and so may those waiting for a full disk.
