@@ -47,7 +47,8 @@
 - Capitals and accents don't make two ends read differently, unless the names differ in nothing else.
 - Only A to Z, digits and common punctuation have large letters. Others are shown at ordinary size,
   and so is everything on a terminal too small for large letters.
-- Bins are shown in the stock file's order, four to a page.
+- Bins are shown in the stock file's order, four to a page. On a terminal with too few rows for one
+  each, they stand side by side. A bin that's too long for its share of the screen ends in `…`.
 - The screen never times out. It stays as it is until the next press.
 - A lookup that's under way when a shift begins ends on the old menu. The first screen then says NEW
   SHIFT until the next press, unless no item or count has changed.

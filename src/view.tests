@@ -100,13 +100,25 @@ test "a name or a bin that's too long for large letters is wrapped" {
 
 test "each of an item's bins is on one of its pages" {
   count = each(1, 3, 4, 5, 8, 9)
-  size = each((80, 24), (40, 8), (200, 60))
+  size = each((80, 24), (40, 8), (200, 60), (90, 6), (90, 7))
   var state =
     app_for("name,bin,lookups\n" + List.filled_by(count, i => "Tape,Bay {i},0\n").join(""))
   var pages = ""
   for _ in 0..count.ceil_div(4) { pages += screen_after(edit state, "1", size) }
   for i in 0..count { expect pages.count("Bay {i}") == 1 }
   expect screen_after(edit state, "1").contains("1 item")
+}
+
+test "a page has all of its bins and the item's name, on a terminal of any height" {
+  count = each(1..=4)
+  name = "Tape" + each("", " for parcels".repeat(40))
+  stock_file = "name,bin,lookups\n" + List.filled_by(count, i => "{name},Bay {i},0\n").join("")
+  for rows in 4..=40 {
+    var state = app_for(stock_file)
+    screen = screen_after(edit state, "1", (40, rows))
+    expect screen.contains("Tape")
+    for i in 0..count { expect screen.count("Bay {i}") == 1 }
+  }
 }
 
 test "Back turns back a page before it leaves the item" {
