@@ -14,6 +14,17 @@ pub type Menu {
   claim @items.size > 0 and @items.size == @keys.size == @demand.item_count()
   claim labels.is_alphabetical(@keys)
   claim every i, item in @items { @demand.between(i, i + 1) == item.lookups + 1 }
+  // **Own key.** An item is sorted and labeled by its own name.
+  claim every i, item in @items { is_key_of(@keys[i], item.name) }
+  // **No name twice.**
+  claim every j in 0..@items.size {
+    every i in 0..j { @items[i].name != @items[j].name }
+  }
+
+// Whether the key is the name in capitals, with or without its spelling after it.
+pub spec fn is_key_of(key: Str, name: Str) -> Bool {
+  key == capitals(name) or key.bytes == capitals(name).bytes + "  (" + name.bytes + ")"
+}
 
 pub table Problem  | message: LogLine {
   no_items         | "there are no items"
@@ -30,6 +41,8 @@ pub fn Menu.new(items: [Item]) -> Menu {
   claim if succeeds {
     result.items.size == items.size and every item in items { result.items.has(item) }
   }
+
+  claim if succeeds { is_permutation(result.items, items) }
 
   if items.is_empty() { fail Problem.no_items }
 
@@ -51,6 +64,12 @@ data Entry { key: Text, item: Item }
 // added to their keys. No name has two spaces in a row, so such a key can't be another item's.
 fn keyed(items: [Item]) -> List<Entry> {
   claim result.size == items.size and every i, item in items { result[i].item == item }
+  claim every entry in result { is_key_of(entry.key, entry.item.name) }
+  claim every a in result {
+    every b in result {
+      if a.item.name == b.item.name { a.key == b.key }
+    }
+  }
 
   var entries = items.map(item => Entry { key: capitals(item.name), item })
   var uses = Map<Text, Int>()

@@ -33,6 +33,43 @@ test "any names that a stock file can hold make a menu, whatever their order" (n
   expect Menu.new(items).items == Menu.new(items.reversed()).items
 }
 
+// How each is spelled, and where it belongs in the alphabet. A space and the punctuation that twins
+// have in their keys are the ones that could upset the order.
+table Letter | spelled: Str | plain: Str {
+  small      | "e"          | "E"
+  capital    | "E"          | "E"
+  accented   | "é"          | "E"
+  later      | "f"          | "F"
+  word       | " e"         | " E"
+  bracket    | " ("         | " ("
+  lowest     | " !"         | " !"
+}
+
+test "items are in the order of their names, even among names that differ only in accents" (
+  words: List<List<Letter>>,
+) {
+  plain = Map.of(words + [[]], word => {
+    letters = word.first_items(3)
+    (
+      "x" + letters.map(letter => letter.spelled).join(""),
+      "X" + letters.map(letter => letter.plain).join(""),
+    )
+  })
+
+  menu = menu_of(plain.keys().map(name => name[..]))
+  in_order = menu.items.map(item => plain[item.name])
+  expect in_order == plain.values().sorted()
+  for i, key in menu.keys {
+    has_twin = in_order.count(other => other == in_order[i]) > 1
+    expect key == if has_twin { "{in_order[i]}  ({menu.items[i].name})" } else { in_order[i] }
+  }
+}
+
+test "lookups that add up to more than can be counted are refused" {
+  items = List.filled_by(128, i => Item { name: "Part {i}", bins: ["A1"], lookups: 1 << 56 })
+  expect Menu.new(items) fails Problem.too_many_lookups
+}
+
 test "popular items are fewer presses away" {
   // The item of rank r is wanted in proportion to 1 / r, and the ranks are scattered over the list.
   items = List.filled_by(1024, i => {
