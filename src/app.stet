@@ -25,11 +25,28 @@ pub type App {
     @bins_passed == 0
   }
 
-pub fn App.new(take menu: Menu) -> App { App { lookup: Lookup.new(Frozen.of(menu)) } }
+pub fn App.new(take menu: Menu) -> App {
+  claim identical(result.lookup.menu.value, menu) and result.lookup.is_at_start()
+  claim result.unsaved.is_empty()
+
+  App { lookup: Lookup.new(Frozen.of(menu)) }
+}
 
 pub fn App.item(self) -> read Item? { @lookup.menu.items[try @lookup.found()] }
 
+// Where the page that begins at `bins_passed` ends.
+pub spec fn App.page_end(self, item: Item) -> Int { min(@bins_passed + 4, item.bins.size) }
+
+// Whether these are the bins of the item that has been reached, from the page that it's open at.
+pub spec fn App.is_page(self, bins: [Words]) -> Bool {
+  position = @lookup.found() else return bins.is_empty()
+  item = @lookup.menu.items[position]
+  bins == item.bins[@bins_passed..@page_end(item)]
+}
+
 pub fn App.shown_bins(self) -> List<Words> {
+  claim @is_page(result)
+
   item = @item() else return []
   copy item.bins[@bins_passed..].first_items(bins_per_page)
 }
@@ -52,6 +69,43 @@ pub fn App.press(edit self, press: Press) {
 
   claim identical(@lookup.menu, old @lookup.menu)
 
+  // **Where a press leads.** It opens its own button's range, and an item opens at its first bin.
+  claim if (old @lookup).found() is none {
+    if (old @lookup).step().buttons.get(press) is some(button) {
+      @lookup.has_opened(button.range)
+        and @lookup.presses == old @lookup.presses + [press]
+        and @bins_passed == 0
+    } else {
+      identical(@lookup, old @lookup)
+    }
+  }
+
+  // **Never lost.** A picker who presses the label that an item's name falls under is shown that
+  // item, or else fewer items that still include it.
+  claim if (old @lookup).found() is none
+      and (old @lookup).step().buttons.get(press) is some(button) {
+    before = (old @lookup).step().range
+    after = @lookup.step().range
+    every item in before.start..before.end {
+      if button.label.covers(@lookup.menu.keys[item].bytes) {
+        @lookup.found() == some(item)
+          or (@lookup.found() is none and after.has(item) and after.size() < before.size())
+      }
+    }
+  }
+
+  // **No bin is skipped.** A page begins where the one before it ended, and only the last page
+  // leads back to the first screen.
+  claim if (old @lookup).found() is some(position) {
+    item = @lookup.menu.items[position]
+    shown_so_far = (old self).page_end(item)
+    if shown_so_far < item.bins.size {
+      identical(@lookup, old @lookup) and @bins_passed == shown_so_far
+    } else {
+      @lookup.is_at_start()
+    }
+  }
+
   @is_menu_new = false
   if @lookup.found() is none {
     @lookup.press(press)
@@ -66,6 +120,15 @@ pub fn App.press(edit self, press: Press) {
 
 pub fn App.back(edit self) {
   claim @unsaved == old @unsaved and identical(@lookup.menu, old @lookup.menu)
+
+  // **Where Back leads.** It goes to the page before, or else to the screen of the last press.
+  claim if old @bins_passed > 0 {
+    identical(@lookup, old @lookup) and @bins_passed == old @bins_passed - 4
+  } else if (old @lookup.presses).is_empty() {
+    identical(@lookup, old @lookup)
+  } else {
+    @lookup.is_one_back_from(old @lookup)
+  }
 
   if @bins_passed > 0 { @bins_passed -= bins_per_page } else { @lookup.back() }
 }

@@ -29,6 +29,8 @@ pub type Lookup {
   }
 
 pub fn Lookup.new(take menu: Frozen<Menu>) -> Lookup {
+  claim identical(result.menu, menu) and result.is_at_start()
+
   first = Step { range: menu.everything(), buttons: menu.buttons(menu.everything()) }
   Lookup { menu, steps: [first], presses: [] }
 }
@@ -41,6 +43,27 @@ pub fn Lookup.found(self) -> Size? {
   @step().buttons[@presses[@presses.size - 1]].range.start
 }
 
+// Whether the screen shows the buttons for that range, and no item.
+pub spec fn Lookup.is_choosing_in(self, range: Range) -> Bool {
+  @found() is none and @steps[@steps.size - 1].range == range
+}
+
+pub spec fn Lookup.is_at_start(self) -> Bool {
+  @presses.is_empty() and @is_choosing_in(Range { start: 0, end: @menu.items.size })
+}
+
+// Whether the screen is the one that a button with that range leads to.
+pub spec fn Lookup.has_opened(self, range: Range) -> Bool {
+  if range.size() == 1 { @found() == some(range.start) } else { @is_choosing_in(range) }
+}
+
+// Whether this is `earlier` with its last press undone, and so on the screen where that was made.
+pub spec fn Lookup.is_one_back_from(self, earlier: Lookup) -> Bool {
+  earlier.presses.size > 0
+    and @presses == earlier.presses[..earlier.presses.size - 1]
+    and @is_choosing_in(earlier.steps[@presses.size].range)
+}
+
 // A button that has no range does nothing.
 pub fn Lookup.press(edit self, press: Press) {
   require @found() is none
@@ -48,6 +71,12 @@ pub fn Lookup.press(edit self, press: Press) {
   claim identical(@menu, old @menu)
   claim @presses
     == if press < (old self).step().buttons.size { old @presses + [press] } else { old @presses }
+
+  claim if (old self).step().buttons.get(press) is some(button) {
+    @has_opened(button.range)
+  } else {
+    identical(self, old self)
+  }
 
   button = @step().buttons.get(press) else return
   range = button.range
@@ -59,6 +88,11 @@ pub fn Lookup.press(edit self, press: Press) {
 pub fn Lookup.back(edit self) {
   claim identical(@menu, old @menu)
   claim @presses == (old @presses)[..max(old @presses.size - 1, 0)]
+  claim if (old @presses).is_empty() {
+    identical(self, old self)
+  } else {
+    @is_one_back_from(old self)
+  }
 
   if @presses.is_empty() { return }
   @steps.truncate(@presses.size)
@@ -66,7 +100,7 @@ pub fn Lookup.back(edit self) {
 }
 
 pub fn Lookup.start_over(edit self) {
-  claim identical(@menu, old @menu) and @presses.is_empty()
+  claim identical(@menu, old @menu) and @is_at_start()
 
   @steps.truncate(1)
   @presses.clear()
