@@ -24,6 +24,10 @@ pub type App {
   } else {
     @bins_passed == 0
   }
+  // **A new shift waits.** Nothing changes the menu of a lookup that's under way.
+  claim every method {
+    if not (old @lookup.presses).is_empty() { identical(@lookup.menu, old @lookup.menu) }
+  }
 
 pub fn App.new(take menu: Menu) -> App {
   claim identical(result.lookup.menu.value, menu) and result.lookup.is_at_start()
@@ -133,11 +137,20 @@ pub fn App.back(edit self) {
   if @bins_passed > 0 { @bins_passed -= bins_per_page } else { @lookup.back() }
 }
 
+// Whether both are at the same screen and page of the same menu.
+pub spec fn App.is_showing_same_as(self, other: App) -> Bool {
+  identical(@lookup, other.lookup) and @bins_passed == other.bins_passed
+}
+
 pub fn App.is_between_lookups(self) -> Bool { @lookup.presses.is_empty() }
 
 // A picker who has begun a lookup finishes it on the old menu.
 pub fn App.begin_shift(edit self, take menu: Menu) {
   proved require @is_between_lookups()
+
+  claim @lookup.menu.items == menu.items and @lookup.is_at_start()
+  claim @unsaved == old @unsaved
+  claim @is_menu_new == (old @is_menu_new or menu.items != old @lookup.menu.items)
 
   if menu.items == @lookup.menu.items { return }
   @lookup = Lookup.new(Frozen.of(menu))
@@ -145,6 +158,8 @@ pub fn App.begin_shift(edit self, take menu: Menu) {
 }
 
 pub fn App.mark_saved(edit self) {
+  claim @unsaved.is_empty() and @is_showing_same_as(old self)
+
   @unsaved.clear()
   @save_problem = none
 }

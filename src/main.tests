@@ -323,3 +323,39 @@ test "a screen keeps its menu if the shift's file is damaged or removed" with sc
     quit(process)
   })
 }
+
+test "a new shift waits for an item's last page, and for Back to reach the first screen"
+    with scenarios {
+  in_warehouse(() => {
+    write_file("stock.csv", five_tools + "Bolt,B2,\nBolt,B3,\nBolt,B4,\nBolt,B5,\n")
+    expect run_command(start_shift).exit_code == 0
+    process = open_screen()
+    press(process, "12", "Bins 1-4 of 5")
+
+    write_file("stock.csv", five_tools + "Anvil,A9,50\n")
+    expect run_command(start_shift).exit_code == 0
+    for (key, expected) in [("1", "B5"), ("0", "B4"), ("0", "2 items")] {
+      press(process, key, expected)
+      scenarios.wait(10s)
+      expect screen(process).contains(expected) and not screen(process).contains("NEW SHIFT")
+    }
+
+    press(process, "0", "NEW SHIFT")
+    press(process, "1", "A9")
+    quit(process)
+  })
+}
+
+test "a new shift is announced if a bin or a count has changed, and not otherwise" with scenarios {
+  in_warehouse(() => {
+    process = open_screen()
+    stock_file =
+      each(five_tools, five_tools.replace("S1,9", "S2,9"), five_tools.replace("S1,9", "S1,8"))
+    write_file("stock.csv", stock_file)
+    expect run_command(start_shift).exit_code == 0
+    scenarios.wait(10s)
+    expect screen(process).contains("NEW SHIFT") == (stock_file != five_tools)
+    press(process, "4", if stock_file.contains("S2") { "S2" } else { "S1" })
+    quit(process)
+  })
+}

@@ -16,6 +16,12 @@ const at_once = 1ms
 pub type Station { pub app: App, recorder: Recorder, shift_version: io.Stat? }
 
 pub fn Station.open(folder: Path) -> Station {
+  claim if succeeds {
+    any shift.load(from) returned saved {
+      from == folder and identical(result.app.lookup.menu.value, saved)
+    }
+  }
+
   shift_version = shift.version(folder)
   Station { app: App.new(shift.load(folder)), recorder: Recorder.new(), shift_version }
 }
@@ -23,6 +29,18 @@ pub fn Station.open(folder: Path) -> Station {
 // This is part of the view, so it runs after every key or timer. A timer starts afresh whenever its
 // condition becomes true.
 pub fn Station.keep_up(edit self, folder: Path) {
+  // **A new shift waits** for the lookup that's under way, which stays just where it is.
+  claim if not (old @app.lookup.presses).is_empty() { @app.is_showing_same_as(old @app) }
+
+  // The menu only ever changes to the one that's saved in the folder.
+  claim identical(@app.lookup.menu, old @app.lookup.menu) or any shift.load(from) returned saved {
+    from == folder and @app.lookup.menu.items == saved.items
+  }
+
+  // A lookup waits until the log has it, even through a change of shift.
+  claim @app.unsaved == old @app.unsaved
+    or (@app.unsaved.is_empty() and is_logged(old @app.unsaved))
+
   if not @app.unsaved.is_empty()
       and ui.every("save", if @app.save_problem is none { at_once } else { retry_interval }) {
     @save_lookups(folder, log_wait) catch e { @app.save_problem = "{e}" }
@@ -42,7 +60,23 @@ pub fn Station.keep_up(edit self, folder: Path) {
   }
 }
 
+// Whether the log has taken just these lookups.
+spec fn is_logged(waiting: [Text]) -> Bool {
+  any Recorder.record(_, _, names, _) returned _ { names == waiting }
+}
+
 pub fn Station.save_lookups(edit self, folder: Path, wait: Duration) {
+  // **Saved once.** Lookups stop waiting when the log has taken them, and not before.
+  claim before Recorder.record(_, to, names, _) { to == folder and names == old @app.unsaved }
+  claim Recorder.record.calls.size <= 1
+  claim if succeeds {
+    @app.unsaved.is_empty() and ((old @app.unsaved).is_empty() or is_logged(old @app.unsaved))
+  } else {
+    @app.unsaved == old @app.unsaved
+  }
+
+  claim @app.is_showing_same_as(old @app)
+
   if @app.unsaved.is_empty() { return }
   @recorder.record(folder, @app.unsaved, wait)
   @app.mark_saved()
@@ -50,6 +84,10 @@ pub fn Station.save_lookups(edit self, folder: Path, wait: Duration) {
 
 fn Station.follow_shift(edit self, folder: Path) {
   proved require @app.is_between_lookups()
+
+  // A shift that's been read is begun, and one that couldn't be read is tried again.
+  claim every shift.load(_) returned saved { @app.lookup.menu.items == saved.items }
+  claim if fails { @shift_version == old @shift_version }
 
   version = shift.version(folder)
   if version == @shift_version { return }
