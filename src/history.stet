@@ -37,6 +37,10 @@ pub fn Recorder.new() -> Recorder { Recorder { run: codec.hex(Random.bytes(8)) }
 // Adds a lookup for each name. After a failure, the next call has to begin with the same names.
 // Several screens may do this at once, and take turns.
 pub fn Recorder.record(edit self, folder: Path, names: [Text], wait: Duration) {
+  // A save that's tried again uses the same numbers, and a later one never does.
+  claim @run == old @run and @recorded == old @recorded + if succeeds { names.size } else { 0 }
+  claim if succeeds { io.append_lines returned _ or io.save returned _ }
+
   var lines = ""
   for index, name in names {
     lines.add(json.encode(Line { item: name, run: @run, number: @recorded + index + 1 }) + "\n")

@@ -7,12 +7,19 @@ import io
 import screen_io { ScreenIo }
 import terminal
 import extra/term_ui as ui
+import ./app { App }
 import ./history
 import ./menu { Menu }
 import ./shift
 import ./station { Station }
 import ./stock
 import ./view
+
+// The claims on a screen's lookups and its menu are on these, so there's no way around them.
+claim never uses App.mark_saved except [Station.save_lookups]
+claim never uses history.Recorder.record except [Station.save_lookups]
+claim never uses App.begin_shift except [Station.keep_up]
+claim never uses shift.begin except [new_shift]
 
 // Finds an item's bins with four buttons.
 type Command =
@@ -30,6 +37,27 @@ const screen_options = ui.Options { uses_mouse: false, uses_alt: false }
 type Failure { message: LogLine }
 
 fn new_shift(folder: Path, stock_file: Path) {
+  // **The next shift.** It has just the stock file's items, each with its own bins, and with its
+  // logged lookups added to the file's.
+  claim before shift.begin(to, saved) {
+    any history.tally(from) returned logged {
+      any stock.parse(_) returned stocked {
+        from == folder
+          and to == folder
+          and saved.items.size == stocked.size
+          and every item in stocked {
+            any kept in saved.items {
+              kept.name == item.name
+                and kept.bins == item.bins
+                and kept.lookups == item.lookups + (logged.by_name.get(item.name) else 0)
+            }
+          }
+      }
+    }
+  }
+
+  claim if succeeds { shift.begin returned _ }
+
   tally = history.tally(folder) catch e { fail Failure { message: "can't read the lookups: {e}" } }
   next = Menu.new(tally.add_to(stock.parse(io.read_text(stock_file)))) catch e {
     fail Failure { message: "can't use the stock file: {e}" }
