@@ -3,6 +3,7 @@ import unicode
 import ./ends { End }
 import ./lookup { Step }
 import ./menu { Button, Menu }
+import ./pieces { Piece }
 import ./signs
 
 // `replaces_label` is true on a button that lacks the large label that others have.
@@ -47,7 +48,7 @@ fn caption(menu: Menu, button: Button, space: Space) -> Caption {
   last = menu.items[button.range.end - 1].name
   both = "{first}  →  {last}"
   if unicode.display_width(both) <= space.columns {
-    return Caption { ends: [End(first, first), End(last, last)], lines: [both] }
+    return Caption { ends: [End.whole(first), End.whole(last)], lines: [both] }
   }
 
   if space.rows >= 2 {
@@ -67,7 +68,16 @@ fn caption(menu: Menu, button: Button, space: Space) -> Caption {
   }
 }
 
-fn keep_end(text: Str, columns: Int) -> End { End(text, unicode.truncate_start(text, columns)) }
+// Returns the text, or else an ellipsis and as much of its end as fits.
+fn keep_end(text: Str, columns: Int) -> End {
+  claim result.text == text
+
+  fitted = unicode.truncate_start(text, columns)
+  if fitted == text { return End.whole(text) }
+
+  tail = fitted.strip_prefix("…") else return End(text, [])
+  End(text, [Piece { start: 0, end: 0 }, Piece { start: text.size - tail.size, end: text.size }])
+}
 
 // Puts the ends on one line if they fit with room to spare, or else on two, or else close together.
 fn arrange(own: [End], space: Space) -> List<Text>? {

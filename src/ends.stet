@@ -2,12 +2,31 @@
 // list of its one or two ends.
 import unicode
 import ./menu
+import ./pieces { Letters, Piece }
 
 // What's shown for a label's end or for a name, and the whole text that it stands for.
-pub type End { pub readonly text: Text, pub readonly shown: Text, in_capitals: Text }
+pub type End {
+  pub readonly text: Text,
+  pub readonly shown: Text,
+  in_capitals: Text,
+  kept: ProofOnly<List<Piece>>,
+}
+  // **Taken in order.** However an end is shortened, it shows only pieces of its own text.
+  claim pieces.is_cut_from(@shown, @text, @kept)
 
-pub fn End.new(text: Str, shown: Str) -> End {
-  End { text, shown, in_capitals: menu.capitals(shown) }
+pub fn End.new(text: Str, kept: [Piece]) -> End {
+  proved require pieces.are_in_order(kept)
+
+  claim result.text == text
+
+  shown = pieces.cut(text, kept)
+  End { text, shown, in_capitals: menu.capitals(shown), kept: proof_only(kept) }
+}
+
+pub fn End.whole(text: Str) -> End {
+  claim result.text == text and result.shown == text
+
+  End(text, [Piece { start: 0, end: text.size }])
 }
 
 // Capitals and accents don't tell two ends apart, unless their texts differ in nothing else.
@@ -112,7 +131,7 @@ fn Spelling.with_context(self, place: Int) -> List<Int> {
 }
 
 // The positions of the letters that an end has to keep, and of the rest, most useful first.
-data Plan { text: Text, letters: List<Text>, needed: List<Int>, extras: List<List<Int>> }
+data Plan { text: Text, letters: Letters, needed: List<Int>, extras: List<List<Int>> }
 
 fn Plan.new(own: Spelling, all: [Spelling]) -> Plan {
   // A text is its own rival, and that keeps its last letter.
@@ -134,7 +153,7 @@ fn Plan.new(own: Spelling, all: [Spelling]) -> Plan {
     if not planned.has(at) { extras.push([at]) }
   }
 
-  Plan { text: own.text, letters: own.letters, needed, extras }
+  Plan { text: own.text, letters: Letters(own.text), needed, extras }
 }
 
 // Returns every position. The words that have the telling places come first, growing outward from
@@ -159,21 +178,27 @@ fn by_use(letters: [Text], places: [Int]) -> List<Int> {
 }
 
 fn Plan.cut(self, steps: Size) -> End {
+  claim result.text == @text
+
   var kept = @needed + @extras[..steps].flat_map(extra => extra)
   kept.sort()
   kept.dedup()
 
-  var pieces: List<Text> = [""], next = 0
+  var runs = List<Piece>(), first = 0, next = 0
   for at in kept {
+    invariant pieces.are_in_order(runs) and every run in runs { @letters.is_before(run, first) }
+
     // An ellipsis in place of a single letter would save nothing.
     if at > next + 1 {
-      pieces.push("")
-      next = at
+      runs.push(@letters.piece(first, next))
+      first = at
     }
 
-    pieces[pieces.size - 1].add(@letters[next..at + 1].join(""))
     next = at + 1
   }
 
-  End(@text, pieces.map(piece => piece.trim()).filter(piece => not piece.is_empty()).join("…"))
+  runs.push(@letters.piece(first, next))
+  trimmed = runs.map(run => run.trim_start(@text).trim_end(@text))
+  prove pieces.are_in_order(trimmed)
+  End(@text, trimmed.filter(run => run.start < run.end))
 }

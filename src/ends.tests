@@ -31,7 +31,7 @@ test "a text that another begins with, or that differs by a space, is told from 
 }
 
 // Few letters and many repeats make texts that are hard to tell apart.
-const pieces: List<Str> = ["a", "a", "aaaa", "A", "á", "b", " a", " b", "…", "■"]
+const fragments: List<Str> = ["a", "a", "aaaa", "A", "á", "b", " a", " b", "…", "■"]
 
 // Returns up to eight texts, each of which begins as an earlier one does.
 fn similar_texts(edit rng: random.Rng) -> List<Text> {
@@ -39,7 +39,7 @@ fn similar_texts(edit rng: random.Rng) -> List<Text> {
   for _ in 0..7 {
     earlier = texts[rng.below(texts.size)].char_list().map(char => "{char}")
     var text = Text(earlier[..1 + rng.below(earlier.size)].join("").trim())
-    for _ in 0..rng.below(8) { text.add(pieces[rng.below(pieces.size)]) }
+    for _ in 0..rng.below(8) { text.add(fragments[rng.below(fragments.size)]) }
     texts.push_unique(text)
   }
 

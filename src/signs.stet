@@ -1,10 +1,10 @@
 // Fits the buttons' labels into the room that they have, in the largest letters that it can.
-import unicode
 import ./ends { End }
 import ./font { Scale }
 import ./labels
 import ./lookup { Step }
 import ./menu { Button, Menu }
+import ./pieces { Letters }
 
 // Follows the end of a range that stops at exactly that name.
 pub const exact_mark = "■"
@@ -30,7 +30,7 @@ pub fn fit(menu: Menu, step: Step, room: Room) -> Signs? {
       name = menu.keys[button.range.start][skipped..]
       if leading_words(name, room.columns, scale) is some(words)
           and words.size >= wordings[index][0].text.size {
-        screen[index] = [End(words, words)]
+        screen[index] = [End.whole(words)]
       }
     }
   }
@@ -49,7 +49,7 @@ fn wording(button: Button, skipped: Size) -> List<End> {
   label = button.label
   from = label.from[skipped..]
   to = label.to[skipped..] + if label.is_to_exact { exact_mark } else { "" }
-  if label.from == label.to { [End(to, to)] } else { [End(from, from), End(to, to)] }
+  if label.from == label.to { [End.whole(to)] } else { [End.whole(from), End.whole(to)] }
 }
 
 fn largest_scale(wordings: [List<End>], room: Room) -> Scale? {
@@ -92,7 +92,7 @@ fn Room.most_letters(self) -> Size { @columns / 2 }
 // Shows as many letters of each end as there's room for.
 fn shorten_to_fit(words: [End], room: Room) -> List<End>? {
   for letters in reverse fewest_letters..=room.most_letters() {
-    short = words.map(end => End(end.text, shorten(end.text, letters)))
+    short = words.map(end => shorten(end.text, letters))
     if arrange(short, room, 1) is not none { return short }
   }
 
@@ -124,13 +124,16 @@ fn told_apart(usual: [List<End>], room: Room, scale: Scale) -> List<List<End>> {
 
 // Keeps that many letters, and drops the middle. The first ones place the name in the alphabet, and
 // the last is the one that differs from the neighboring label.
-fn shorten(text: Str, kept: Size) -> Text {
-  letters = unicode.graphemes(text).list()
-  if letters.size <= kept + 1 { return text }
+fn shorten(text: Str, kept: Size) -> End {
+  claim result.text == text
 
-  head = letters.first_items(kept / 2).join("")
-  tail = letters.last_items(kept - kept / 2).join("")
-  "{head.trim_end()}…{tail.trim_start()}"
+  letters = Letters(text)
+  count = letters.count()
+  if count <= kept + 1 { return End.whole(text) }
+
+  head = letters.piece(0, kept / 2)
+  tail = letters.piece(count - (kept - kept / 2), count)
+  End(text, [head.trim_end(text), tail.trim_start(text)])
 }
 
 // A button that leads straight to an item shows as many whole words of its name as fit.

@@ -1,3 +1,4 @@
+import unicode
 import ./stock { Item }
 
 // What a button has on a screen of 80 by 24.

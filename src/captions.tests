@@ -1,0 +1,7 @@
+test "a name that's too wide loses just its start" (text: Text) {
+  for columns in -2..12 {
+    for name in [text, "…{text}", "{text}棚e\u{301}"] {
+      expect keep_end(name, columns).shown == unicode.truncate_start(name, columns)
+    }
+  }
+}

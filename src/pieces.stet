@@ -1,0 +1,61 @@
+// Picks out pieces of a text by their positions, so that a shortened name can only be made of its
+// own letters.
+import unicode
+
+// The bytes of a text from `start` up to, but not including, `end`.
+pub data Piece { start: Size, end: Size } where start <= end
+
+// Whether each piece comes after the one before it, with nothing in both.
+pub spec fn are_in_order(pieces: [Piece]) -> Bool {
+  every j in 0..pieces.size {
+    every i in 0..j { pieces[i].end <= pieces[j].start }
+  }
+}
+
+// Whether `shown` is those pieces of the text, in order, with an ellipsis between each two.
+pub spec fn is_cut_from(shown: Str, text: Str, pieces: [Piece]) -> Bool {
+  are_in_order(pieces)
+    and pieces.all(piece => piece.end <= text.size)
+    and shown.bytes == pieces.map(piece => text.bytes[piece.start..piece.end]).join("…")
+}
+
+pub fn cut(text: Str, pieces: [Piece]) -> Text {
+  proved require are_in_order(pieces)
+
+  claim is_cut_from(result, text, pieces)
+
+  pieces.map(piece => text[piece.start..piece.end]).join("…")
+}
+
+pub fn Piece.trim_start(self, text: Str) -> Piece {
+  Piece { ..self, start: @end - text[@start..@end].trim_start().size }
+}
+
+pub fn Piece.trim_end(self, text: Str) -> Piece {
+  Piece { ..self, end: @start + text[@start..@end].trim_end().size }
+}
+
+// Where each of a text's letters begins, and where the last one ends.
+pub type Letters { edges: List<Size> }
+  claim @edges.size > 0
+  claim every j in 0..@edges.size {
+    every i in 0..j { @edges[i] <= @edges[j] }
+  }
+
+pub fn Letters.new(text: Str) -> Letters {
+  var edges: List<Size> = [0]
+  for letter in unicode.graphemes(text) { edges.push(edges[edges.size - 1] + letter.size) }
+  Letters { edges }
+}
+
+pub fn Letters.count(self) -> Size { @edges.size - 1 }
+
+// Returns the letters from `first` up to, but not including, `end`.
+pub fn Letters.piece(self, first: Size, end: Size) -> Piece {
+  Piece { start: @edges[first], end: @edges[end] }
+}
+
+// Whether the piece ends before that letter begins, if there's such a letter.
+pub spec fn Letters.is_before(self, piece: Piece, letter: Int) -> Bool {
+  if @edges.get(letter) is some(edge) { piece.end <= edge }
+}
