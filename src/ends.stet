@@ -29,6 +29,17 @@ pub fn End.whole(text: Str) -> End {
   End(text, [Piece { start: 0, end: text.size }])
 }
 
+// Whether there's an end for each of the texts, in the same order.
+pub spec fn stand_for(own: [End], texts: [Text]) -> Bool {
+  own.size == texts.size and every side, end in own { end.text == texts[side] }
+}
+
+// Whether each button has the ends for its own texts, or none.
+pub spec fn are_cut_from(screen: [List<End>], texts: [List<Text>]) -> Bool {
+  screen.size == texts.size
+    and every button, own in screen { own.is_empty() or stand_for(own, texts[button]) }
+}
+
 // Capitals and accents don't tell two ends apart, unless their texts differ in nothing else.
 fn End.reads_like(self, other: End) -> Bool {
   @shown == other.shown
@@ -59,9 +70,15 @@ pub fn tell_apart(
   most: Size,
   fits: fn(Size, [End]) -> Bool,
 ) -> List<List<End>> {
+  claim are_cut_from(result, texts)
+
   spellings = texts.map(own => own.map(text => Spelling(text)))
   all = spellings.flat_map(own => own)
   plans = spellings.map(own => own.map(spelling => Plan(spelling, all)))
+  prove plans.size == texts.size and every button, own in plans {
+    own.size == texts[button].size and every side, plan in own { plan.text == texts[button][side] }
+  }
+
   var screen = plans.map(own => own.map(plan => plan.cut(0)))
   for button, edit own in screen {
     // No cut tells BOLT with its mark from a name that's spelled BOLT■.
@@ -72,8 +89,14 @@ pub fn tell_apart(
   // The ends take turns to grow, so that two on one line share its room. In a name that repeats
   // itself, a longer end could happen to read like another.
   for steps in 1..=most {
+    invariant are_cut_from(screen, texts)
+
     for button, own in plans {
+      invariant are_cut_from(screen, texts)
+
       for side, plan in own {
+        invariant are_cut_from(screen, texts)
+
         if screen[button].is_empty() or steps > plan.extras.size { continue }
         shorter = replace(edit screen[button][side], plan.cut(steps))
         if not fits(button, screen[button]) or is_unclear(screen, button) {
@@ -134,6 +157,8 @@ fn Spelling.with_context(self, place: Int) -> List<Int> {
 data Plan { text: Text, letters: Letters, needed: List<Int>, extras: List<List<Int>> }
 
 fn Plan.new(own: Spelling, all: [Spelling]) -> Plan {
+  claim result.text == own.text
+
   // A text is its own rival, and that keeps its last letter.
   var places: List<Int> = [0]
   rivals = all.filter(other => other.outline == own.outline)

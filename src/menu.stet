@@ -105,6 +105,13 @@ pub fn Menu.buttons(self, whole: Range) -> List<Button> {
   claim result.size == min(whole.size(), ranges.button_count)
   claim result.map(button => button.range) == @demand.divide(whole)
 
+  // A label's ends are how its own first and last keys begin.
+  claim every button in result {
+    button.range.end <= whole.end
+      and button.label.from.bytes.is_prefix_of(@keys[button.range.start].bytes)
+      and button.label.to.bytes.is_prefix_of(@keys[button.range.end - 1].bytes)
+  }
+
   // **The right button.** An item falls under the label of the button that leads to it, and under
   // no other.
   claim every button in result {

@@ -17,15 +17,65 @@ pub data Room { columns: Size, rows: Size }
 // A button has no lines if there's no room for the letters that tell it from another.
 pub data Signs { scale: Scale, lines: List<List<Text>> }
 
+// Whether the lines show that button's label, after the `skipped` bytes that are in the heading,
+// however much its ends are shortened.
+pub spec fn is_sign_of(lines: [Text], menu: Menu, button: Button, skipped: Size) -> Bool {
+  any own: List<End> {
+    is_layout(lines, own) and are_ends_of(own, menu, button, skipped)
+  }
+}
+
+spec fn is_layout(lines: [Text], own: [End]) -> Bool {
+  match own {
+    [only] => lines == [only.shown]
+    [from, to] => match lines {
+      [line] => line.bytes == from.shown.bytes + " → " + to.shown.bytes
+      [upper, lower] => upper == from.shown and lower.bytes == "→ " + to.shown.bytes
+      else => false
+    }
+    else => false
+  }
+}
+
+// A button for a single item may show more of its key than its label has.
+spec fn are_ends_of(own: [End], menu: Menu, button: Button, skipped: Size) -> Bool {
+  label = button.label
+  if skipped > min(label.from.size, label.to.size) { return false }
+
+  last = label.to.bytes[skipped..] + if label.is_to_exact { "■" } else { "" }
+  match own {
+    [from, to] => from.text.bytes == label.from.bytes[skipped..] and to.text.bytes == last
+    [only] => (label.from == label.to and only.text.bytes == last)
+      or (button.range.size() == 1
+        and not label.is_to_exact
+        and only.text.size >= label.from.size - skipped
+        and menu.keys.get(button.range.start) is some(key)
+        and appears_at(key.bytes, only.text.bytes, skipped))
+    else => false
+  }
+}
+
 // Returns none if there's no room for large letters. All the buttons get letters of one size, so
 // that none looks more important than the others.
 pub fn fit(menu: Menu, step: Step, room: Room) -> Signs? {
+  // **Own label.** A button's large letters are its own label's, if it has any.
+  claim if result is some(signs) {
+    signs.lines.size == step.buttons.size and every press, lines in signs.lines {
+      lines.is_empty()
+        or is_sign_of(lines, menu, step.buttons[press], shared_words(menu, step).size)
+    }
+  }
+
   skipped = shared_words(menu, step).size
   wordings = step.buttons.map(button => wording(button, skipped))
+  prove every i, words in wordings { are_ends_of(words, menu, step.buttons[i], skipped) }
   whole_scale = largest_scale(wordings, room)
   scale: Scale = whole_scale else 1
   var screen = if whole_scale is none { try shortened(wordings, room) } else { copy wordings }
   for index, button in step.buttons {
+    invariant screen.size == step.buttons.size
+    invariant every i, words in screen { are_ends_of(words, menu, step.buttons[i], skipped) }
+
     if button.range.size() == 1 and not button.label.is_to_exact {
       name = menu.keys[button.range.start][skipped..]
       if leading_words(name, room.columns, scale) is some(words)
@@ -36,11 +86,21 @@ pub fn fit(menu: Menu, step: Step, room: Room) -> Signs? {
   }
 
   if ends.is_any_unclear(screen) { screen = told_apart(screen, room, scale) }
+  prove every i, words in screen {
+    words.is_empty() or are_ends_of(words, menu, step.buttons[i], skipped)
+  }
+
   Signs { scale, lines: screen.map(words => arrange(words, room, scale) else []) }
 }
 
 // Returns the words that the signs leave out.
 pub fn shared_words(menu: Menu, step: Step) -> Text {
+  claim if step.range.end <= menu.keys.size {
+    every item in step.range.start..step.range.end {
+      result.bytes.is_prefix_of(menu.keys[item].bytes)
+    }
+  }
+
   if step.range.size() == 1 { "" } else { labels.shared_words(menu.keys, step.range) }
 }
 
@@ -62,6 +122,8 @@ fn largest_scale(wordings: [List<End>], room: Room) -> Scale? {
 
 // Puts the two ends on one line, or else on two.
 fn arrange(words: [End], room: Room, scale: Scale) -> List<Text>? {
+  claim if result is some(lines) and words.size <= 2 { is_layout(lines, words) }
+
   if words.is_empty() or font.height(scale) > room.rows { return none }
 
   one_line: List<Text> = [words.map(end => end.shown).join(" {arrow} ")]
@@ -77,7 +139,16 @@ fn fits(lines: [Text], room: Room, scale: Scale) -> Bool {
     and lines.all(line => font.width(line, scale) <= room.columns)
 }
 
+spec fn have_same_texts(a: [End], b: [End]) -> Bool {
+  a.size == b.size and every side, end in a { end.text == b[side].text }
+}
+
 fn shortened(wordings: [List<End>], room: Room) -> List<List<End>>? {
+  claim if result is some(screen) {
+    screen.size == wordings.size
+      and every i, words in screen { have_same_texts(words, wordings[i]) }
+  }
+
   var screen = List<List<End>>()
   for words in wordings { screen.push(try shorten_to_fit(words, room)) }
   screen
@@ -91,6 +162,8 @@ fn Room.most_letters(self) -> Size { @columns / 2 }
 
 // Shows as many letters of each end as there's room for.
 fn shorten_to_fit(words: [End], room: Room) -> List<End>? {
+  claim if result is some(short) { have_same_texts(short, words) }
+
   for letters in reverse fewest_letters..=room.most_letters() {
     short = words.map(end => shorten(end.text, letters))
     if arrange(short, room, 1) is not none { return short }
@@ -102,6 +175,9 @@ fn shorten_to_fit(words: [End], room: Room) -> List<End>? {
 // Shortens the labels again, on a screen where the usual way left some of their ends alike. That
 // includes those with a rival, or A → COACH…M6 X 2 would stand beside C…S…2 and seem to cover it.
 fn told_apart(usual: [List<End>], room: Room, scale: Scale) -> List<List<End>> {
+  claim result.size == usual.size
+  claim every i, words in result { words.is_empty() or have_same_texts(words, usual[i]) }
+
   texts = usual.map(words => words.map(end => end.text))
   outlines = texts.map(own => own.map(text => ends.outline(text)))
   var screen = ends.tell_apart(texts, room.most_letters(), (_, words) => {
@@ -138,6 +214,8 @@ fn shorten(text: Str, kept: Size) -> End {
 
 // A button that leads straight to an item shows as many whole words of its name as fit.
 fn leading_words(name: Str, columns: Size, scale: Scale) -> Text? {
+  claim if result is some(words) { words.bytes.is_prefix_of(name.bytes) }
+
   var words: Text? = none
   for end in 1..=name.size {
     if end < name.size and name[end] != ' ' { continue }

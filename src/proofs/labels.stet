@@ -31,3 +31,12 @@ proof fn prefix_is_not_later(prefix: [u8], name: [u8]) {
 proof fn ends_before_later_names(label: Label, name: [u8], later: [u8]) {
   claim if label.ends_before(name) and not later.less(name) { label.ends_before(later) }
 }
+
+proof fn prefix_is_shared_between(prefix: [u8], first: [u8], name: [u8], last: [u8]) {
+  claim if prefix.is_prefix_of(first)
+      and prefix.is_prefix_of(last)
+      and not name.less(first)
+      and not last.less(name) {
+    prefix.is_prefix_of(name)
+  }
+}
