@@ -11,11 +11,56 @@ pub data Space { columns: Size, rows: Int, replaces_label: Bool }
 
 data Caption { ends: List<End>, lines: List<Text> }
 
+// A label such as H → H has one text at both ends, and those are meant to read the same.
+fn Caption.distinct_ends(self) -> List<End> {
+  if @ends is [from, to] and from.text == to.text { [to] } else { @ends }
+}
+
+// Whether the lines show that button's first and last names, or else its label, however much
+// they're shortened.
+pub spec fn is_caption_of(lines: [Text], menu: Menu, button: Button) -> Bool {
+  any own: List<End> { is_layout(lines, own) and are_ends_of(own, menu, button) }
+}
+
+spec fn is_layout(lines: [Text], own: [End]) -> Bool {
+  match own {
+    [only] => lines == [only.shown]
+    [from, to] => match lines {
+      [line] => line.bytes == from.shown.bytes + "  →  " + to.shown.bytes
+        or line.bytes == from.shown.bytes + " → " + to.shown.bytes
+      [upper, lower] => upper == from.shown and lower.bytes == "→  " + to.shown.bytes
+      else => false
+    }
+    else => false
+  }
+}
+
+spec fn are_ends_of(own: [End], menu: Menu, button: Button) -> Bool {
+  if button.range.end > menu.items.size { return false }
+
+  first = menu.items[button.range.start].name
+  last = menu.items[button.range.end - 1].name
+  label = button.label
+  mark = if label.is_to_exact { "■" } else { "" }
+  match own {
+    [only] => button.range.size() == 1 and only.text == first
+    [from, to] => (from.text == first and to.text == last)
+      or (from.text == label.from and to.text.bytes == label.to.bytes + mark.bytes)
+    else => false
+  }
+}
+
 // Returns the lines for each button. Names that replace a label always keep their telling letters,
 // since the picker has nothing else to go by.
 pub fn fit(menu: Menu, step: Step, spaces: [Space]) -> List<List<Text>> {
+  require spaces.size == step.buttons.size
+
+  // **Own names.** Every button has ordinary letters, and they're its own.
+  claim result.size == step.buttons.size
+  claim every press, lines in result { is_caption_of(lines, menu, step.buttons[press]) }
+
   usual = List.filled_by(spaces.size, index => caption(menu, step.buttons[index], spaces[index]))
-  if not ends.is_any_unclear(usual.map(own => own.ends))
+  if not ends.is_any_unclear(usual.map(own => own.distinct_ends()))
       and not spaces.any(space => space.replaces_label) {
     return usual.map(own => own.lines)
   }
@@ -23,6 +68,10 @@ pub fn fit(menu: Menu, step: Step, spaces: [Space]) -> List<List<Text>> {
   texts = step.buttons.map(button => outer_names(menu, button))
   most = spaces.map(space => space.columns).max() else 0
   screen = ends.tell_apart(texts, most, (index, own) => arrange(own, spaces[index]) is not none)
+
+  prove every press, own in screen {
+    own.is_empty() or are_ends_of(own, menu, step.buttons[press])
+  }
 
   // With no room even for the telling letters, a button shows what fits.
   List.filled_by(
@@ -39,6 +88,8 @@ fn outer_names(menu: Menu, button: Button) -> List<Text> {
 
 // Returns the first and last names in full, or as much of their ends as fits.
 fn caption(menu: Menu, button: Button, space: Space) -> Caption {
+  claim is_layout(result.lines, result.ends) and are_ends_of(result.ends, menu, button)
+
   first = menu.items[button.range.start].name
   if button.range.size() == 1 {
     only = keep_end(first, space.columns)
@@ -62,10 +113,7 @@ fn caption(menu: Menu, button: Button, space: Space) -> Caption {
   mark = if button.label.is_to_exact { signs.exact_mark } else { "" }
   from = keep_end(button.label.from, half)
   to = keep_end(button.label.to + mark, half)
-  Caption {
-    ends: if from.text == to.text { [to] } else { [from, to] },
-    lines: ["{from.shown} → {to.shown}"],
-  }
+  Caption { ends: [from, to], lines: ["{from.shown} → {to.shown}"] }
 }
 
 // Returns the text, or else an ellipsis and as much of its end as fits.
@@ -81,6 +129,8 @@ fn keep_end(text: Str, columns: Int) -> End {
 
 // Puts the ends on one line if they fit with room to spare, or else on two, or else close together.
 fn arrange(own: [End], space: Space) -> List<Text>? {
+  claim if result is some(lines) { is_layout(lines, own) }
+
   layouts: List<List<Text>> = match own {
     [only] => [[only.shown]]
     [from, to] => [
