@@ -8,6 +8,34 @@ import ./signs
 
 // This runs again after every key or timer, so it changes the state only inside a handler.
 pub fn show(edit app: App) {
+  // **The right key.** A button is only pressed by the digit that's drawn on it, and Back only by 0
+  // or Backspace.
+  claim before App.press(_, press) {
+    last ui.is_pressed(key, _, _) returned true
+      and key is :char(digit)
+      and Int(digit) == Int('1') + press
+  }
+
+  claim before App.back(_) {
+    last ui.is_pressed(key, _, _) returned true and key is :backspace | :char('0')
+  }
+
+  // The buttons that are drawn are the ones that the next press chooses from.
+  claim before buttons.draw(_, menu, step) {
+    (old app).lookup.found() is none
+      and identical(menu, (old app).lookup.menu.value)
+      and step == (old app).lookup.step()
+  }
+
+  // **Own bins.** The name and the bins that are drawn are those of the item that was reached.
+  claim before bins.draw(_, name, page) {
+    (old app).lookup.found() is some(position)
+      and name == (old app).lookup.menu.items[position].name
+      and (old app).is_page(page)
+  }
+
+  claim identical(app.lookup.menu, old app.lookup.menu)
+
   heading(app)
   ui.canvas((edit frame) => {
     if app.item() is some(item) {
