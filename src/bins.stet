@@ -14,29 +14,83 @@ data Entry { large: Text, spelled: Text }
 pub fn draw(edit frame: Frame, name: Str, bins: [Words]) {
   require not bins.is_empty()
 
+  // The name is drawn, and then each bin in turn.
+  claim draw_entry.calls.size == 1 + bins.size
+  claim before draw_entry(_, _, entry, _, _) {
+    done = draw_entry.calls.size
+    if done == 0 {
+      entry.spelled == name
+    } else {
+      bins.get(done - 1) is some(bin) and entry.spelled == bin
+    }
+  }
+
+  // With two rows to draw in, a full page is all on the screen, and no bin is drawn over another.
+  claim Frame.put_frame.calls.size == bins.size
+  claim before Frame.put_frame(_, column, row, cell) {
+    if (old frame).rows >= 2 and (old frame).columns >= 4 and bins.size <= 4 {
+      cell.rows > 0
+        and cell.columns > 0
+        and row + cell.rows <= (old frame).rows
+        and column + cell.columns <= (old frame).columns
+        and every Frame.put_frame(_, left, top, other) returned _ {
+          top + other.rows <= row or left + other.columns <= column
+        }
+    }
+  }
+
   heading = Entry { large: menu.capitals(name), spelled: name }
   name_rows = max(frame.rows / (if bins.size <= 2 { 3 } else { 4 }), 1)
   name_scale = largest_scale([heading], frame.columns - margin, name_rows)
   used = draw_entry(edit frame, name_rows, heading, name_scale, name_style)
 
-  // On a short terminal the blank row below the name is given up, and then the bins share rows.
+  prove frame.rows < 2 or 0 <= used < frame.rows
+
+  // A short terminal has no blank row below the name.
   top = if frame.rows - used > bins.size { used + 1 } else { used }
-  across = bins.size.ceil_div(max(frame.rows - top, 1))
-  columns = frame.columns / across
-  rows = max((frame.rows - top) / bins.size.ceil_div(across), 1)
+  grid = Grid(bins.size, frame.columns, max(frame.rows - top, 1))
 
   // A bin keeps its accents, since aisle Å isn't aisle A.
   entries = bins.map(bin => Entry { large: bin.upper_ascii(), spelled: bin })
-  scale = largest_scale(entries, columns - margin, rows)
+  scale = largest_scale(entries, grid.columns - margin, grid.rows)
   for index, entry in entries {
-    var cell = Frame.new((columns, rows))
-    _ = draw_entry(edit cell, rows, entry, scale, bin_style)
-    frame.put_frame(index % across * columns, top + index / across * rows, cell)
+    var cell = Frame.new((grid.columns, grid.rows))
+    _ = draw_entry(edit cell, grid.rows, entry, scale, bin_style)
+    (column, row) = grid.corners[index]
+    frame.put_frame(column, top + row, cell)
   }
+}
+
+// The room that each bin has, and the column and row at which each begins.
+data Grid { columns: Size, rows: Size, corners: List<(Size, Size)> }
+
+// Puts the bins one above another, or side by side if there are too few rows for that.
+fn Grid.new(count: Size, columns: Size, rows: Size) -> Grid {
+  require count > 0, rows > 0
+
+  claim result.corners.size == count and 0 < result.rows <= rows and result.columns <= columns
+  claim if count <= 4 <= columns { result.columns > 0 }
+  claim every corner in result.corners {
+    corner.0 + result.columns <= columns and corner.1 + result.rows <= rows
+  }
+
+  claim every j, later in result.corners {
+    every earlier in result.corners[..j] {
+      earlier.1 + result.rows <= later.1 or earlier.0 + result.columns <= later.0
+    }
+  }
+
+  across = count.ceil_div(rows)
+  width = columns / across
+  height = rows / count.ceil_div(across)
+  corners = List.filled_by(count, i => (Size(i % across * width), Size(i / across * height)))
+  Grid { columns: width, rows: height, corners }
 }
 
 // Returns the largest scale at which each entry fits, with a row to spare below it.
 fn largest_scale(entries: [Entry], columns: Int, rows: Size) -> Scale? {
+  claim if result is some(scale) { font.height(scale) < rows }
+
   for scale in reverse 1..=rows {
     if font.height(scale) >= rows { continue }
     if entries.all(entry => font.width(entry.large, scale) <= columns) { return scale }
@@ -47,6 +101,9 @@ fn largest_scale(entries: [Entry], columns: Int, rows: Size) -> Scale? {
 
 // Draws in at most the first `rows` rows, and returns how many it used.
 fn draw_entry(edit frame: Frame, rows: Size, entry: Entry, scale: Scale?, style: Style) -> Int {
+  claim frame.rows == (old frame).rows and frame.columns == (old frame).columns
+  claim if scale is none or font.height(scale else 1) < rows { 0 <= result <= rows }
+
   var used = 0
   if scale is some(large) {
     font.draw(edit frame, margin, 0, [entry.large], large, style)
