@@ -8,8 +8,8 @@ import ./view
 
 const example: [u8] = embed "../example/stock.csv"
 
-// The ends that one button shows in large letters, and those that it shows in ordinary ones.
-data Face { large: List<Text>, ordinary: List<Text>, is_bold: Bool }
+// The digit on one button, the ends that it shows in large letters, and those in ordinary ones.
+data Face { digit: Text, large: List<Text>, ordinary: List<Text>, is_bold: Bool }
 
 fn draw_screen(edit state: App, size: (Int, Int), keys: Str = "") -> Frame {
   var session = ui.Session.new(size)
@@ -19,12 +19,27 @@ fn draw_screen(edit state: App, size: (Int, Int), keys: Str = "") -> Frame {
 
 fn first_screen(items: [Item], size: (Int, Int)) -> List<Face> {
   var state = App.new(Menu.new(items))
-  screen = draw_screen(edit state, size).runs()
+  read_faces(draw_screen(edit state, size))
+}
+
+fn read_faces(frame: Frame) -> List<Face> {
+  screen = frame.runs()
 
   // The heading and the status line take a row each.
-  rows = (size.1 - 2) / 4
-  top = 1 + (size.1 - 2) % 4 / 2
-  List.filled_by(min(items.size, 4), index => read_face(screen[top + index * rows..][..rows]))
+  rows = (frame.rows - 2) / 4
+  top = 1 + (frame.rows - 2) % 4 / 2
+  places = List.filled_by(4, index => copy screen[top + index * rows..][..rows])
+  places.filter(place => place[0].any(run => run.style.reverse)).map(place => read_face(place))
+}
+
+// A key is the part of a button that's in reverse video.
+fn read_digit(rows: [List<Run>]) -> Text {
+  key = rows.map(runs => runs.filter(run => run.style.reverse).map(run => run.text).join(""))
+  drawn = key.filter(row => not row.is_blank())
+  if drawn is [only] { return only.trim() }
+
+  indent = drawn.map(row => row.size - row.trim_start().size).min() else 0
+  read_large(drawn.map(row => Text(row[indent..]))).join("")
 }
 
 fn read_face(rows: [List<Run>]) -> Face {
@@ -45,7 +60,12 @@ fn read_face(rows: [List<Run>]) -> Face {
     }
   }
 
-  Face { large: split_ends(read_large(blocks)), ordinary: split_ends(names), is_bold }
+  Face {
+    digit: read_digit(rows),
+    large: split_ends(read_large(blocks)),
+    ordinary: split_ends(names),
+    is_bold,
+  }
 }
 
 fn split_ends(lines: [Text]) -> List<Text> {
@@ -177,8 +197,8 @@ const finishes: [Str; 4] = ["stainless A2", "stainless A4", "galvanised", "zinc"
 const sizes: [Str; 4] = ["M6 x 2", "M6 x 20", "M6 x 40", "M8 x 20"]
 
 // Names like a supplier's: long stretches that they share, between a few words that differ.
-fn catalog(edit rng: random.Rng) -> List<Item> {
-  filler = " with a fine thread".repeat(rng.below(5))
+fn catalog(edit rng: random.Rng, most_filler: Size = 4) -> List<Item> {
+  filler = " with a fine thread".repeat(rng.below(most_filler + 1))
   var items = Map<Text, Item>()
   for _ in 0..=rng.below(24) {
     finish = rng.below(4)
@@ -208,8 +228,13 @@ fn is_taken_from(end: Str, name: Str) -> Bool {
 // may show the same letters twice, as in H → H, where its label's two ends are the same text.
 fn checked_ends(items: [Item], shown: [List<Text>]) -> List<Text> {
   stock_menu = Menu.new(items)
+  checked_ends_of(stock_menu, stock_menu.buttons(stock_menu.everything()), shown)
+}
+
+fn checked_ends_of(stock_menu: Menu, buttons: [menu.Button], shown: [List<Text>]) -> List<Text> {
+  expect shown.size == buttons.size
   var all_ends = List<Text>()
-  for index, button in stock_menu.buttons(stock_menu.everything()) {
+  for index, button in buttons {
     ends = shown[index]
     if ends.is_empty() { continue }
     expect is_taken_from(ends[0], stock_menu.items[button.range.start].name)
@@ -241,6 +266,75 @@ test "no two ends read the same in ordinary letters" (seed: u64) {
   faces = first_screen(items, (60 + rng.below(60), each(6, 12, 20, 24)))
   expect faces.all(face => not face.ordinary.is_empty())
   expect all_differ(checked_ends(items, faces.map(face => face.ordinary)))
+}
+
+test "on later screens too, each digit has its own button's ends, and none read the same" (
+  seed: u64,
+) {
+  var rng = random.new(seed)
+  var state = App.new(Menu.new(catalog(edit rng)))
+  size = (80 + rng.below(60), [6, 12, 24, 34, 50][rng.below(5)])
+  var frame = draw_screen(edit state, size)
+  while state.item() is none {
+    faces = read_faces(frame)
+    for index, face in faces {
+      expect face.digit == "{index + 1}" and not face.ordinary.is_empty()
+    }
+
+    for shown in [faces.map(face => face.large), faces.map(face => face.ordinary)] {
+      expect all_differ(
+        checked_ends_of(state.lookup.menu.value, state.lookup.step().buttons, shown)
+      )
+    }
+
+    frame = draw_screen(edit state, size, faces[rng.below(faces.size)].digit)
+  }
+}
+
+// Whether a picker who has read the heading would take the name to be under this large label.
+fn Face.reads_as_covering(self, heading: Str, name: Str) -> Bool {
+  (start, rest) = heading.cut_text("…")
+  words = if rest is none { "" } else { start }
+  last = words + @large[@large.size - 1]
+  is_before_end = if last.strip_suffix("■") is some(exact) {
+    name <= exact
+  } else {
+    name.first_bytes(last.size) <= last
+  }
+
+  words + @large[0].trim_suffix("■") <= name and is_before_end
+}
+
+// This picker sees only the screen, which is wide enough for whole labels, and can only type.
+test "a picker who types the digit beside a name's label is shown that item's bins, and no others" (
+  seed: u64,
+) {
+  var rng = random.new(seed)
+  var items = catalog(edit rng, most_filler: 0)
+  for i, edit item in items {
+    item.bins = List.filled_by(1 + rng.below(9), bin => stock.Words("bay-{i}-{bin}"))
+  }
+
+  wanted = items[rng.below(items.size)]
+  var state = App.new(Menu.new(items))
+  var frame = draw_screen(edit state, (400, 24))
+  while frame.text().contains("1-4 choose") {
+    heading = Text(frame.text().lines()[0])
+    covering =
+      read_faces(frame).filter(face => face.reads_as_covering(heading, wanted.name.upper_ascii()))
+    expect covering.size == 1
+    frame = draw_screen(edit state, (400, 24), covering[0].digit)
+  }
+
+  size = each((80, 24), (90, 6))
+  var page = draw_screen(edit state, size).text(), seen = List<Text>()
+  while not page.contains("1-4 choose") {
+    expect page.lines().any(line => line.trim() == wanted.name)
+    seen.append(page.words().filter(word => word.starts_with("bay-")).map(word => Text(word)))
+    page = draw_screen(edit state, size, "{1 + rng.below(4)}").text()
+  }
+
+  expect seen == wanted.bins.map(bin => Text(bin)) and state.unsaved == [wanted.name]
 }
 
 test "where the telling letters don't fit in large ones, just those buttons have bold names" {
