@@ -1,4 +1,5 @@
 // A Session runs the view with no terminal.
+import random
 import ./font
 import ./menu { Menu }
 import ./stock
@@ -79,6 +80,58 @@ test "any presses can be drawn on a screen of any size" (columns: u8, rows: u8, 
   for press in presses.first_items(8) {
     _ = screen_after(edit state, "{press % 5}", (Int(columns), Int(rows % 64)))
   }
+}
+
+// Parts of names that are awkward to cut: twins, marks with no letter, wide and joined characters,
+// and the signs that the screen uses itself.
+const awkward: List<Str> = [
+  "a",
+  "A",
+  "á",
+  " ",
+  " a",
+  "aaaaaaaaaaaa",
+  "ß",
+  "\u{301}",
+  "棚",
+  "🇸",
+  "🇪",
+  "👍🏽",
+  "…",
+  "■",
+  "→",
+  " → ",
+  "(",
+  "\u{600}",
+]
+
+// Returns a stock file in which each name begins as an earlier one does.
+fn awkward_stock(edit rng: random.Rng) -> Text {
+  var names: List<Text> = [""], rows = "name,bin,lookups\n"
+  for i in 0..=rng.below(12) {
+    var name = copy names[rng.below(names.size)]
+    for _ in 0..=rng.below(3) { name.add(awkward[rng.below(awkward.size)]) }
+
+    // A blank name is refused, and U+0600 can't be seen.
+    if not name.replace("\u{600}", "").is_blank() {
+      rows.add("{name},Bay {i},{rng.below(3).pow(4)}\n")
+    }
+
+    names.push(name)
+  }
+
+  rows + "a,Bay,0\n"
+}
+
+test "awkward names can be followed to a bin, on a screen of any size" (seed: u64) {
+  var rng = random.new(seed)
+  var state = app_for(awkward_stock(edit rng))
+  while state.item() is none {
+    _ = screen_after(edit state, "", (rng.below(120), rng.below(40)))
+    _ = screen_after(edit state, "{1 + rng.below(state.lookup.step().buttons.size)}")
+  }
+
+  expect screen_after(edit state, "").contains(state.shown_bins()[0])
 }
 
 test "an item's name and bins are shown in large letters, and as they're spelled" {
