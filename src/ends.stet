@@ -46,13 +46,28 @@ fn End.reads_like(self, other: End) -> Bool {
     or (@in_capitals == other.in_capitals and menu.capitals(@text) != menu.capitals(other.text))
 }
 
+// Whether none of that button's ends shows the same letters as another end on the screen.
+pub spec fn stands_out(screen: [List<End>], button: Int) -> Bool {
+  every side, end in screen[button] {
+    every other_button, others in screen {
+      every other_side, other in others {
+        if other.shown == end.shown { other_button == button and other_side == side }
+      }
+    }
+  }
+}
+
 // Whether one of that button's ends reads like another end on the screen, on any button.
 pub fn is_unclear(screen: [List<End>], button: Size) -> Bool {
+  claim result or stands_out(screen, button)
+
   // Every end reads like itself.
   screen[button].any(end => screen.sum(others => others.count(other => end.reads_like(other))) > 1)
 }
 
 pub fn is_any_unclear(screen: [List<End>]) -> Bool {
+  claim result or every button in 0..screen.size { stands_out(screen, button) }
+
   any button in 0..screen.size { is_unclear(screen, button) }
 }
 

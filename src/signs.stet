@@ -66,6 +66,15 @@ pub fn fit(menu: Menu, step: Step, room: Room) -> Signs? {
     }
   }
 
+  // **Never the same.** No two large ends show the same letters, on one button or on two.
+  claim if result is some(signs) {
+    any screen: List<List<End>> {
+      screen.size == signs.lines.size and every press, lines in signs.lines {
+        lines.is_empty() or (is_layout(lines, screen[press]) and ends.stands_out(screen, press))
+      }
+    }
+  }
+
   skipped = shared_words(menu, step).size
   wordings = step.buttons.map(button => wording(button, skipped))
   prove every i, words in wordings { are_ends_of(words, menu, step.buttons[i], skipped) }
@@ -177,6 +186,7 @@ fn shorten_to_fit(words: [End], room: Room) -> List<End>? {
 fn told_apart(usual: [List<End>], room: Room, scale: Scale) -> List<List<End>> {
   claim result.size == usual.size
   claim every i, words in result { words.is_empty() or have_same_texts(words, usual[i]) }
+  claim every i in 0..result.size { ends.stands_out(result, i) }
 
   texts = usual.map(words => words.map(end => end.text))
   outlines = texts.map(own => own.map(text => ends.outline(text)))
