@@ -2,6 +2,39 @@ test "letters are drawn in half blocks, with a column between them" {
   expect render("A-1", 1) == ["▄▀▄    ▄█ ", "█▀█ ▀▀  █ ", "▀ ▀    ▀▀▀"]
 }
 
+fn picture(text: Str) -> List<Text> { render(text, 1).map(row => Text(row.trim_end())) }
+
+// The tests that read a screen back use this font too, so they'd miss two shapes that were swapped.
+test "each character has its own shape" {
+  expect picture("ABCDEFGHIJKLM") == [
+    "▄▀▄ █▀▄ ▄▀▀ █▀▄ █▀▀ █▀▀ ▄▀▀▀ █ █ ▀█▀   █ █ ▄▀ █   █▄ ▄█",
+    "█▀█ █▀▄ █   █ █ █▀  █▀  █ ▀█ █▀█  █  ▄ █ █▀▄  █   █ ▀ █",
+    "▀ ▀ ▀▀   ▀▀ ▀▀  ▀▀▀ ▀    ▀▀  ▀ ▀ ▀▀▀  ▀  ▀  ▀ ▀▀▀ ▀   ▀",
+  ]
+
+  expect picture("NOPQRSTUVWXYZ") == [
+    "█▄ █ ▄▀▀▄ █▀▄ ▄▀▀▄ █▀▄ ▄▀▀ ▀█▀ █ █ █   █ █   █ █ █ █ █ ▀▀█",
+    "█ ▀█ █  █ █▀  █ ▄▀ █▀▄  ▀▄  █  █ █  █ █  █▄▀▄█ ▄▀▄  █  ▄▀",
+    "▀  ▀  ▀▀  ▀    ▀ ▀ ▀ ▀ ▀▀   ▀  ▀▀▀   ▀   ▀   ▀ ▀ ▀  ▀  ▀▀▀",
+  ]
+
+  expect picture("0123456789") == [
+    "█▀█ ▄█  ▀▀█ ▀▀█ █ █ █▀▀ █▀▀ ▀▀█ █▀█ █▀█",
+    "█ █  █  █▀▀  ▀█ ▀▀█ ▀▀█ █▀█   █ █▀█ ▀▀█",
+    "▀▀▀ ▀▀▀ ▀▀▀ ▀▀▀   ▀ ▀▀▀ ▀▀▀   ▀ ▀▀▀ ▀▀▀",
+  ]
+
+  expect picture(`-.,:/+=_()'"!?*#%&…→■`) == [
+    "        ▄   █  ▄  ▄▄▄     ▄▀ ▀▄ █ █ █ █ ▀▀▄ ▀▄▀ ▄█▄█▄ ▀ █ ▄▀▄          ▀▄  ▄▄▄",
+    "▀▀    ▄ ▄ ▄▀  ▀█▀ ▄▄▄     █   █       ▀  ▀  ▀ ▀ ▄█▄█▄ ▄▀  ▄▀▄        ▀▀▀█▀ ███",
+    "   ▀ ▀    ▀           ▀▀▀  ▀ ▀        ▀  ▀       ▀ ▀  ▀ ▀  ▀ ▀ ▀ ▀ ▀   ▀",
+  ]
+}
+
+test "a letter with a mark isn't drawn as the plain letter" {
+  expect picture("Q\u{303}") == ["", "Q\u{303}", ""]
+}
+
 test "a larger scale enlarges each pixel" {
   expect render("T", 2) == ["██████", "  ██  ", "  ██  ", "  ██  ", "  ██  "]
 }
