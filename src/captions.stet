@@ -123,8 +123,13 @@ fn keep_end(text: Str, columns: Int) -> End {
   fitted = unicode.truncate_start(text, columns)
   if fitted == text { return End.whole(text) }
 
-  tail = fitted.strip_prefix("…") else return End(text, [])
-  End(text, [Piece { start: 0, end: 0 }, Piece { start: text.size - tail.size, end: text.size }])
+  // With no columns at all, there's no ellipsis either.
+  tail = Piece { start: text.size - fitted.trim_prefix("…").size, end: text.size }
+  if fitted.starts_with("…") {
+    End(text, [Piece { start: 0, end: 0 }, tail])
+  } else {
+    End(text, [tail])
+  }
 }
 
 // Puts the ends on one line if they fit with room to spare, or else on two, or else close together.

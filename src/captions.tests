@@ -5,3 +5,7 @@ test "a name that's too wide loses just its start" (text: Text) {
     }
   }
 }
+
+test "with no columns, only what takes none is kept" {
+  expect keep_end("Awl", 0).shown == "" and keep_end("Awl\t", 0).shown == "\t"
+}
