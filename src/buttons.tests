@@ -353,6 +353,17 @@ test "bold names that are too long keep what tells them apart" {
   expect faces[2].ordinary[0].contains("stainless") and faces[2].ordinary[1].contains("zinc")
 }
 
+test "bold names keep what tells them apart, even if their last words would differ anyway" {
+  tail = " with a square neck and a hexagon nut, in boxes of 100, lot "
+  items = List.filled_by(8, i => {
+    Item { ..coach_bolts()[i], name: "{coach_bolts()[i].name}{tail}{i}0" }
+  })
+
+  faces = first_screen(items, (60, 24))
+  expect faces[1].is_bold
+  expect faces[1].ordinary[0].contains("galvanised") and faces[1].ordinary[1].contains("stainless")
+}
+
 test "a terminal with no room for the telling letters shows what fits" {
   expect captions(first_screen(coach_bolts(), (16, 6)))[1] == "…X 4 → …X 2"
 }

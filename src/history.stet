@@ -73,6 +73,9 @@ fn rewrite_with(log: Path, lines: Str, wait: Duration) {
 pub data Tally { by_name: Map<Text, Int> = Map(), damaged_lines: Int = 0 }
 
 pub fn tally(folder: Path) -> Tally {
+  // It waits for any save that's under way, whose line would look damaged.
+  claim before io.File.each_line { io.File.lock returned _ }
+
   var counted = Tally {}, last_numbers = Map<Text, Size>()
   file = io.open(file_in(folder)) catch io.Error { reason: :missing, .. } { return counted }
   file.lock(wait: longest_wait, shared: true)

@@ -1,4 +1,5 @@
 import system { FakeDisk }
+import tasks
 
 with Fs, Disk, FileInfo, FileControl = FakeDisk.new()
 
@@ -39,6 +40,22 @@ test "each screen's lookups count once, however their saves are mixed and repeat
     expect (counted.by_name.get(tool.name) else 0)
       == events.count(event => event is :look_up(_, wanted) and wanted == tool)
   }
+}
+
+test "screens that save while the log is being counted lose nothing, and tear no line" {
+  io.make_folders("desk")
+  simulate(only: [], () => {
+    _ = tasks.map([0, 1, 2, 3], task => {
+      if task == 0 {
+        expect tally("desk").damaged_lines == 0
+      } else {
+        var recorder = Recorder.new()
+        for _ in 0..2 { recorder.record("desk", ["Awl"], longest_wait) }
+      }
+    })
+  })
+
+  expect tally("desk") == Tally { by_name: Map.of_pairs([("Awl", 6)]) }
 }
 
 test "a name is counted as it's spelled, whatever it has in it" (name: Text) {

@@ -87,7 +87,18 @@ fn Station.follow_shift(edit self, folder: Path) {
 
   // A shift that's been read is begun, and one that couldn't be read is tried again.
   claim every shift.load(_) returned saved { @app.lookup.menu.items == saved.items }
-  claim if fails { @shift_version == old @shift_version }
+  claim if succeeds {
+    last shift.version returned seen and @shift_version == seen
+  } else {
+    @shift_version == old @shift_version
+  }
+
+  // It's only read when it has changed, and after its version, so that none is missed.
+  claim before shift.load(_) {
+    last shift.version returned seen and seen != old @shift_version
+  }
+
+  claim shift.version.calls.size <= 1
 
   version = shift.version(folder)
   if version == @shift_version { return }

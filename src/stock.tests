@@ -67,6 +67,9 @@ test "an item has the bins and lookups of its own rows, and no others" (
     for bin in Bin.all {
       expect item.bins.has(bin.name) == own.any(row => row.1 == bin)
     }
+
+    // Each is there once, in the file's order.
+    expect item.bins.map(bin => Text(bin)) == Set.of(own.map(row => Text(row.1.name))).keys()
   }
 }
 
