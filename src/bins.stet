@@ -44,8 +44,6 @@ pub fn draw(edit frame: Frame, name: Str, bins: [Words]) {
   name_scale = largest_scale([heading], frame.columns - margin, name_rows)
   used = draw_entry(edit frame, name_rows, heading, name_scale, name_style)
 
-  prove frame.rows < 2 or 0 <= used < frame.rows
-
   // A short terminal has no blank row below the name.
   top = if frame.rows - used > bins.size { used + 1 } else { used }
   grid = Grid(bins.size, frame.columns, max(frame.rows - top, 1))

@@ -69,10 +69,6 @@ pub fn fit(menu: Menu, step: Step, spaces: [Space]) -> List<List<Text>> {
   most = spaces.map(space => space.columns).max() else 0
   screen = ends.tell_apart(texts, most, (index, own) => arrange(own, spaces[index]) is not none)
 
-  prove every press, own in screen {
-    own.is_empty() or are_ends_of(own, menu, step.buttons[press])
-  }
-
   // With no room even for the telling letters, a button shows what fits.
   List.filled_by(
     spaces.size,

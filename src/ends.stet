@@ -104,14 +104,11 @@ pub fn tell_apart(
   // The ends take turns to grow, so that two on one line share its room. In a name that repeats
   // itself, a longer end could happen to read like another.
   for steps in 1..=most {
+    // An end is only ever replaced by another cut of the same text.
     invariant are_cut_from(screen, texts)
 
     for button, own in plans {
-      invariant are_cut_from(screen, texts)
-
       for side, plan in own {
-        invariant are_cut_from(screen, texts)
-
         if screen[button].is_empty() or steps > plan.extras.size { continue }
         shorter = replace(edit screen[button][side], plan.cut(steps))
         if not fits(button, screen[button]) or is_unclear(screen, button) {

@@ -73,14 +73,7 @@ pub fn Label.of(keys: [Text], whole: Range, part: Range) -> Label {
 pub fn shared_words(keys: [Text], range: Range) -> Text {
   proved require is_alphabetical(keys)
 
-  claim every item in range.start..range.end { result.bytes.is_prefix_of(keys[item].bytes) } by {
-    prefix_is_shared_between(
-      result.bytes,
-      keys[range.start].bytes,
-      keys[item].bytes,
-      keys[range.end - 1].bytes,
-    )
-  }
+  claim every item in range.start..range.end { result.bytes.is_prefix_of(keys[item].bytes) }
 
   first = keys[range.start]
   space = first.bytes[..shared_size(first, keys[range.end - 1])].find_last(' ') else return ""

@@ -82,6 +82,7 @@ pub fn fit(menu: Menu, step: Step, room: Room) -> Signs? {
   scale: Scale = whole_scale else 1
   var screen = if whole_scale is none { try shortened(wordings, room) } else { copy wordings }
   for index, button in step.buttons {
+    // Shortened or lengthened, each button's ends still stand for its own label.
     invariant screen.size == step.buttons.size
     invariant every i, words in screen { are_ends_of(words, menu, step.buttons[i], skipped) }
 

@@ -6,8 +6,6 @@ proof fn boundary_is_between(previous: Str, next: Str) {
 
   claim previous.bytes.less(boundary(previous, next))
     and not next.bytes.less(boundary(previous, next))
-
-  less_past(previous.bytes, boundary(previous, next), shared_size(previous, next))
 }
 
 proof fn ends_before_boundary(label: Label, last: Str, next: Str) {
@@ -16,10 +14,6 @@ proof fn ends_before_boundary(label: Label, last: Str, next: Str) {
   require label.is_to_exact == (shared_size(last, next) == last.size)
 
   claim if last < next { label.ends_before(boundary(last, next)) }
-
-  if last < next {
-    less_past(label.to.bytes, boundary(last, next), shared_size(last, next))
-  }
 }
 
 proof fn prefix_is_not_later(prefix: [u8], name: [u8]) {
@@ -30,13 +24,4 @@ proof fn prefix_is_not_later(prefix: [u8], name: [u8]) {
 
 proof fn ends_before_later_names(label: Label, name: [u8], later: [u8]) {
   claim if label.ends_before(name) and not later.less(name) { label.ends_before(later) }
-}
-
-proof fn prefix_is_shared_between(prefix: [u8], first: [u8], name: [u8], last: [u8]) {
-  claim if prefix.is_prefix_of(first)
-      and prefix.is_prefix_of(last)
-      and not name.less(first)
-      and not last.less(name) {
-    prefix.is_prefix_of(name)
-  }
 }
