@@ -32,7 +32,8 @@ room for those in large letters gives its names in bold ordinary ones instead.
 name needs at most 4 columns, and 5 more for each other name on the screen that has the same first
 and last letters. So 80 by 24 is always enough, and so is 90 by 6, and most lists need far less.
 Double-width letters, as in Chinese, can need twice the columns. With less room than its names need,
-a button shows what fits, and two may read the same. Below 6 rows, no buttons are drawn.
+a button shows what fits, and two may read the same. Below 6 rows, no buttons are drawn. All of a
+page's bins are drawn from 4 rows up.
 
 **The stock file** is a UTF-8 CSV with the columns `name`, `bin` and `lookups`, and a row for each
 bin. `lookups` is how often the item was wanted before this program began counting, and may be
@@ -45,27 +46,59 @@ between lookups. To forget the lookups made here, remove FOLDER/lookups.jsonl.
 
 ## What's proved
 
+**The menu**
+- Sorting loses no item and repeats none, and no name is in a menu twice. Each item is sorted and
+  labeled by its own name in capitals, or by that with its spelling after it.
 - At each step, every remaining item is under exactly one button, and the buttons keep the order of
-  the list. Sorting loses no item.
+  the list.
 - No name falls under two of a step's labels, and each item falls under the label of the button that
-  leads to it. That's for whole labels. Shortening them to fit the screen is only tested.
+  leads to it. That's for whole labels, before they're shortened to fit the screen.
 - Each press reaches an item or rules out at least half of the remaining demand. Of all the ways to
   cut a range that do so, the one chosen leaves the least demand to search, on average.
+
+**The presses**
+- A button is pressed only by its own digit, and opens its own range. A picker who presses the label
+  that an item falls under gets that item, or fewer items that still include it.
+- Back goes to the page before, or else to the screen on which the last press was made.
 - On one menu, the same presses reach the same item. Pressing buttons never changes the menu.
+- An item opens at its first bin, each page begins where the one before it ended, and a press on an
+  item only starts over from its last page.
+
+**What's handed over to be drawn**
+- Every button gets rows of its own, and the label and names that go with a digit are those of the
+  range which that digit opens. A button may have no large label.
+- However an end is shortened, it's pieces of its own label or name, in order, with `…` between
+  them. The words that move to the heading begin every name on the screen.
+- No two large ends on a screen show the same letters. That's checked on every screen: labels that
+  are alike are cut again, and one that's still alike is left out.
+- The name and the bins are those of the item that was reached. Given at least 4 columns and two
+  rows to draw in, each bin of the page gets a place there that no other bin shares.
+
+**Shifts and counting**
+- A new shift waits for the lookup that's under way, and leaves it on the same screen and page. A
+  screen's menu only changes to one that it has read from its folder.
 - The press that reaches an item adds one lookup of it to those waiting to be saved, and no other
-  press does.
+  press does. They stop waiting when the log has taken them, and not before.
+- A new shift has just the items that were read from the stock file, each with its own bins, and
+  with the lookups that were counted in the log added to the file's.
 
 These are about calls that return. Indexes and sums are checked at run time.
 
 ## What's only tested
 
-- Reading the stock file, and turning names into the capitals that they're sorted and labeled by.
-- The keys and all that's drawn, including that every one of an item's bins is shown.
-- That no two ends on a screen read the same once they're shortened, and that each is taken in order
-  from its own name. The tests draw generated lists at many sizes, and read the screen back.
+- Reading the stock file, and turning names into capitals. Also that a spelling is added only to
+  names that differ just in capitals or accents, and doesn't upset their order.
+- Turning a label, a digit or a bin into the cells of the screen, including the large letters'
+  shapes and the heading. The tests draw generated lists at many sizes, and read the screen back. In
+  one, a picker goes only by the screen, from the first press to the last bin.
+- Which letters a shortened end keeps, that they fit, and that a button has a large label where
+  there's room. Also that no two ends in ordinary letters read the same, and that capitals and
+  accents alone don't tell two ends apart.
+- That a key is acted on, and that a screen soon notices a new shift and soon saves a lookup.
 - That a shift's menu is the same after a restart, and that a crash leaves the old shift or the new.
-- That each lookup counts once toward the next shift, with several screens, a full disk or a crash.
-  One that's made just before a crash may be lost, and so may those waiting for a full disk.
+- Writing the log and counting it, so that each lookup counts once with several screens, a full disk
+  or a crash. One that's made just before a crash may be lost, and so may those waiting for a full
+  disk.
 - That the whole menu is near the best possible one. The proof covers one press at a time.
-- Size: a script runs 200,000 items. By hand, a million items and two million logged lookups took 7 s
-  for `new-shift`, 2 s to open a screen, 0.1 s for a press and 600 MB of memory.
+- Size: a script runs 200,000 items. By hand, a million items and two million logged lookups took 7
+  s for `new-shift`, 2 s to open a screen, 0.1 s for a press and 600 MB of memory.
