@@ -20,6 +20,12 @@ test "capitals can tell two items apart" {
   expect parse(header + "10 mΩ,A1,1\n10 MΩ,A2,1\n").map(item => item.bins) == [["A1"], ["A2"]]
 }
 
+// Word's Symbol font writes µ and Ω like this.
+test "a character from a private font can tell two items apart" {
+  items = parse(header + "Part 10 \u{f06d},A1,1\nPart 10 \u{f057},A2,1\nPart 10,A3,1\n")
+  expect items.map(item => item.bins) == [["A1"], ["A2"], ["A3"]]
+}
+
 test "a mistake is refused, with its line" {
   expect parse(each("", "name,bin\n", "Bolt,A1,3\n")) fails BadRow {
     line: 1,
