@@ -84,3 +84,30 @@ test "any cell is tidied into single spaces and printable characters" (cell: Tex
   expect not tidied.contains("  ") and tidied == tidied.trim()
   expect tidied.char_list().all(char => not char.is_unsafe_to_print())
 }
+
+// Whether Unicode calls it a space, a control or invisible. The few that stand for the bytes of a
+// broken file name count as controls.
+fn is_unseen(char: Char) -> Bool {
+  label = unicode.category(char).label
+  label.starts_with("Z")
+    or label is "Cc" | "Cf"
+    or unicode.is_default_ignorable(char)
+    or char.is_unsafe_to_print()
+}
+
+test "every character that can be seen is kept in a name and in a bin, and no other is" {
+  set_time_limit(120s)
+  for plane in u32(0)..17 {
+    var rows = Text(header), expected = List<Text>()
+    for code in plane << 16..(plane + 1) << 16 {
+      char = Char.of(code) else continue
+      cell = "{code} {char}".replace("\"", "\"\"")
+      rows.add("\"{cell}\",\"{cell}\",0\n")
+      expected.push(if is_unseen(char) { "{code}" } else { unicode.nfc("{code} {char}") })
+    }
+
+    items = parse(rows)
+    expect items.size == expected.size
+    for i, item in items { expect item.name == expected[i] and item.bins == [item.name] }
+  }
+}
