@@ -27,6 +27,7 @@
   character, by code point, so M10 comes before M8, and Ø after Z.
 - Rows with the same name are one item, and their lookups are added up. Differences in spacing or
   invisible characters don't make a second item, but capitals and accents do, as in 10 mΩ and 10 MΩ.
+  So does a character from a private font, whether or not the terminal can draw it.
 - Where names differ only in capitals or accents, a label can go on to give the spelling in brackets,
   as in `PATE  (Pâté`.
 - Other columns and empty rows in the stock file are ignored. Any other mistake, or a file with no

@@ -72,12 +72,14 @@ fn parse_count(digits: Str) -> Size {
 }
 
 // Removes the differences that nobody could see on the screen: the kind and number of spaces,
-// invisible characters, and how an accent is encoded.
+// invisible characters, and how an accent is encoded. A character that Unicode doesn't define is
+// kept, since the terminal's font may have it.
 fn tidy(cell: Str) -> Text {
   var visible = ""
   for char in cell.chars {
     if unicode.is_default_ignorable(char) { continue }
-    visible.push_char(if unicode.is_printable(char) { char } else { ' ' })
+    is_control = char.is_unsafe_to_print() or unicode.category(char) is :format
+    visible.push_char(if is_control { ' ' } else { char })
   }
 
   unicode.words(unicode.nfc(visible)).join(" ")
