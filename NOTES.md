@@ -56,5 +56,6 @@
 - A lookup that's under way when a shift begins ends on the old menu. The first screen then says NEW
   SHIFT until the next press, unless no item or count has changed.
 - If lookups can't be saved, or a new shift can't be read, the screen says so, keeps working and
-  tries again every 5 seconds. Quitting waits up to a minute for other screens to finish saving, and
-  exits with 1 if its own lookups can't be saved.
+  tries again every 5 seconds.
+- A screen that's stopped, by Ctrl-C, a signal or a closed terminal, waits up to a minute for the log
+  to be free, and ignores further signals meanwhile. It exits with 1 if its lookups can't be saved.

@@ -5,6 +5,7 @@
 import cli
 import io
 import screen_io { ScreenIo }
+import sockets
 import terminal
 import extra/term_ui as ui
 import ./app { App }
@@ -28,8 +29,8 @@ type Command =
 
 Command is cli.Cli
 
-// How long the program has to finish after a signal such as SIGTERM.
-const time_to_stop = 5s
+// How long the view has to finish after a signal such as SIGTERM. It may be saving to a slow disk.
+const time_to_stop = history.longest_wait
 
 // Without Alt, a stray Esc can't swallow the press that follows it.
 const screen_options = ui.Options { uses_mouse: false, uses_alt: false }
@@ -96,14 +97,18 @@ fn pick(folder: Path) {
     fail Failure { message: "can't use the terminal: {e}" }
   }
 
-  // If a signal stopped the program, it exits by that signal once main has returned.
-  if received is some(signal) { Signals.exit_with_signal(signal) }
-
-  station.save_lookups(folder, history.longest_wait) catch e {
+  // A second Ctrl-C, or a terminal that's closed meanwhile, mustn't cut the wait for the log short.
+  sockets.ignore_signals([:term, :hup, :int, :quit], () => {
+    station.save_lookups(folder, history.longest_wait)
+  }) catch e {
     fail Failure {
       message: "couldn't save the last {station.app.unsaved.size} of the lookups: {e}",
     }
   }
+
+  // If a signal stopped the program, it exits by that signal once main has returned. This comes
+  // last, because it starts a countdown to being killed.
+  if received is some(signal) { Signals.exit_with_signal(signal) }
 }
 
 fn run(command: Command) {
