@@ -70,6 +70,10 @@ test "Backspace and 0 go back, and other keys do nothing" {
   expect tools_after(each("3" + backspace, backspace, "q5 \r\t")) == tools_after("")
 }
 
+test "Backspace goes back on a terminal that sends it as Ctrl-H" {
+  expect tools_after("32\x08") == tools_after("3")
+}
+
 test "any of the four buttons clears an item for the next picker" {
   expect tools_after("32").contains("H5")
   expect tools_after("32" + each("1", "2", "3", "4")) == tools_after("")
