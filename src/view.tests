@@ -74,6 +74,23 @@ test "Backspace goes back on a terminal that sends it as Ctrl-H" {
   expect tools_after("32\x08") == tools_after("3")
 }
 
+test "every ASCII byte does what README.md's table of keys says, or else nothing" {
+  byte = each(u8(0)..128)
+  var state = app_for(tools)
+  _ = screen_after(edit state, "3")
+  _ = screen_after(edit state, "{Char(byte)}")
+
+  // This range has two items, so 3 and 4 do nothing.
+  expected: List<Int> = match byte {
+    '1' => [2, 0]
+    '2' => [2, 1]
+    '0' | 8 | 127 => []
+    else => [2]
+  }
+
+  expect state.lookup.presses.map(press => Int(press)) == expected
+}
+
 test "any of the four buttons clears an item for the next picker" {
   expect tools_after("32").contains("H5")
   expect tools_after("32" + each("1", "2", "3", "4")) == tools_after("")
