@@ -17,7 +17,8 @@ pub fn show(edit app: App) {
   }
 
   claim before App.back(_) {
-    last ui.is_pressed(key, _, _) returned true and key is :backspace | :char('0')
+    last ui.is_pressed(key, mods, _) returned true
+      and (key is :backspace | :char('0') or (key is :char('h') and mods == :ctrl))
   }
 
   // The buttons that are drawn are the ones that the next press chooses from.
@@ -51,7 +52,12 @@ pub fn show(edit app: App) {
     if ui.is_pressed(:char(key)) { app.press(press) }
   }
 
-  if ui.is_pressed(:backspace) or ui.is_pressed(:char('0')) { app.back() }
+  // Some terminals send Backspace as Ctrl-H.
+  if ui.is_pressed(:backspace)
+      or ui.is_pressed(:char('h'), mods: :ctrl)
+      or ui.is_pressed(:char('0')) {
+    app.back()
+  }
 
   // No single key quits, since a glove would hit it sooner or later.
   if ui.is_pressed(:char('c'), mods: :ctrl) { ui.quit() }
