@@ -10,6 +10,16 @@ test "it reads what a spreadsheet writes" {
   expect parse(text) == [Item { name: `Pipe, 1/2"`, bins: ["A1"], lookups: 3 }]
 }
 
+test "other columns may share a heading, and an empty row may be anywhere" {
+  text = each(
+    "name,bin,lookups,notes,Notes\nAwl,A1,3,new,sharp\n",
+    ",,\nname,bin,lookups\nAwl,A1,3\n",
+    "name,bin,lookups\nAwl,A1,3\n \n",
+  )
+
+  expect parse(text) == [Item { name: "Awl", bins: ["A1"], lookups: 3 }]
+}
+
 test "differences that can't be seen don't make a second item" {
   twin = each(" Café  cup ", "Cafe\u{301}\u{a0}cup", "\"Café\r\ncup\"", "Ca\u{200b}fé\x1b\tcup")
   expect parse(header + "Café cup,A1,1\n{twin},A2,1\n")
