@@ -89,6 +89,49 @@ test "an item has the bins and lookups of its own rows, and no others" (
   }
 }
 
+table OtherColumn | heading: Str {
+  notes           | "notes"
+  capitalized     | "Notes"
+  bins            | "bins"
+  unnamed         | ""
+  space           | " "
+}
+
+// Each addition begins with where it goes. An empty row then has how many cells it has, and whether
+// they hold a space.
+test "other columns and empty rows change nothing, wherever they are" (
+  columns: List<(u8, OtherColumn)>,
+  empty_rows: List<(u8, u8, Bool)>,
+) {
+  plain = header + "Tape,B2,5\nBolt,A1,\nTape,C3,2\n"
+  var rows = csv.rows(plain, ',')
+  for (place, other) in columns {
+    for i, edit row in rows {
+      row.insert(place % (row.size + 1), if i == 0 { other.heading } else { "7" })
+    }
+  }
+
+  for (place, cells, has_space) in empty_rows {
+    row = List.filled(cells % 8, Text(if has_space { " " } else { "" }))
+    rows.insert(place % (rows.size + 1), row)
+  }
+
+  expect parse(rows.map(row => row.join(",") + "\n").join("")) == parse(plain)
+}
+
+test "it's refused if there's any doubt which cell is the name, the bin or the count" {
+  repeated = each("name", " Bin", "LOOKUPS")
+  expect parse("name,bin,lookups,{repeated}\nBolt,A1,3,4\n") fails csv.ParseError {
+    line: 1,
+    kind: :duplicate_column,
+  }
+
+  expect parse(header + "Carton, large,1,3\n") fails csv.ParseError {
+    line: 2,
+    kind: :wrong_cell_count,
+  }
+}
+
 test "any cell is tidied into single spaces and printable characters" (cell: Text) {
   tidied = tidy(cell)
   expect not tidied.contains("  ") and tidied == tidied.trim()
