@@ -30,8 +30,9 @@
   So does a character from a private font, whether or not the terminal can draw it.
 - Where names differ only in capitals or accents, a label can go on to give the spelling in brackets,
   as in `PATE  (Pâté`.
-- Other columns and empty rows in the stock file are ignored. Any other mistake, or a file with no
-  items, is refused with exit code 1, and the old shift goes on.
+- Other columns and empty rows in the stock file are ignored. Any other mistake, such as a second
+  `bin` column or a row with too few cells, is refused with exit code 1, and the old shift goes on.
+  So is a file with no items.
 - An item's demand is its lookups plus one. Old lookups never fade.
 - A lookup counts when the bins are shown, even if the picker then goes back.
 - Logged lookups go by the item's name, so a renamed item starts again from the stock file's count.

@@ -24,16 +24,19 @@ BadRow is Shown {
 
 // Rows with the same name are one item, which has all of their bins and all of their lookups.
 pub fn parse(text: Str) -> List<Item> {
-  var rows = csv.named_reader(text, ',')
-  rows.rename_columns(name => name.trim().lower_ascii())
-  name_column = column(rows, "name")
-  bin_column = column(rows, "bin")
-  lookups_column = column(rows, "lookups")
+  // A named reader would refuse a heading that other columns share, and a short empty row.
+  var rows = csv.reader(text, ',')
+  if not next_filled(edit rows) { fail BadRow { line: 1, problem: :missing_column } }
+  headings = rows.row.map(cell => cell.trim().lower_ascii())
+  name_column = column(headings, "name", rows.line)
+  bin_column = column(headings, "bin", rows.line)
+  lookups_column = column(headings, "lookups", rows.line)
 
   var items = Map<Text, Item>()
-  while rows.next() {
-    // A spreadsheet writes an empty row as a line of commas.
-    if rows.row.all(cell => cell.is_blank()) { continue }
+  while next_filled(edit rows) {
+    if rows.row.size != headings.size {
+      fail csv.ParseError { line: rows.line, kind: :wrong_cell_count }
+    }
 
     add_row(
       edit items,
@@ -48,9 +51,22 @@ pub fn parse(text: Str) -> List<Item> {
   items.values()
 }
 
-fn column(rows: csv.Reader, name: Str) -> Size {
-  rows.names.find_where(heading => heading == name)
-    else fail BadRow { line: 1, problem: :missing_column }
+// Moves to the next row that isn't empty. A spreadsheet writes an empty row as a line of commas.
+fn next_filled(edit rows: csv.Reader) -> Bool {
+  while rows.next() {
+    if not rows.row.all(cell => cell.is_blank()) { return true }
+  }
+
+  false
+}
+
+fn column(headings: [Text], name: Str, line: Size) -> Size {
+  if headings.count(heading => heading == name) > 1 {
+    fail csv.ParseError { line, kind: :duplicate_column }
+  }
+
+  headings.find_where(heading => heading == name)
+    else fail BadRow { line, problem: :missing_column }
 }
 
 fn add_row(edit items: Map<Text, Item>, name_cell: Str, bin_cell: Str, lookups_cell: Str) {
