@@ -31,5 +31,16 @@ def a_large_warehouse_puts_its_favorite_one_press_away(items):
     screen.quit()
 
 
+def one_item_can_have_every_bin(bins):
+    write_stock(f"EMPTY,Bay-{i:07}," for i in range(bins))
+    assert new_shift("empty") == "The new shift has 1 item, arranged by 0 lookups.\n"
+
+    screen = Screen("pick", "empty")
+    screen.press("", "choose")
+    screen.press("1", f"Bins 1-4 of {bins}")
+    screen.quit()
+
+
 a_lookup_counts_toward_the_next_shift()
 a_large_warehouse_puts_its_favorite_one_press_away(200_000)
+one_item_can_have_every_bin(400_000)

@@ -47,4 +47,5 @@ def write_stock(rows):
 
 def new_shift(folder):
     command = [PROGRAM, "new-shift", folder, "stock.csv"]
-    return subprocess.run(command, check=True, capture_output=True, text=True).stdout
+    # The largest lists here take a few seconds.
+    return subprocess.run(command, check=True, capture_output=True, text=True, timeout=60).stdout
