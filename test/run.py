@@ -41,6 +41,24 @@ def one_item_can_have_every_bin(bins):
     screen.quit()
 
 
+def a_long_list_is_quick_however_its_rows_repeat(rows):
+    def spelling(i):
+        return "".join("Aa"[i >> bit & 1] for bit in range(20))
+
+    shapes = [
+        (1, lambda i: "Awl,A1,1"),
+        (2, lambda i: f"Part {i % 2},Bay-{i:07},1"),
+        (1, lambda i: f"Awl,Bay-{i // 2:07},1"),
+        (rows, lambda i: f"Part {i:07},Floor,1"),
+        (rows, lambda i: f"{spelling(i)},Bay-{i},1"),
+    ]
+    for items, row in shapes:
+        write_stock(row(i) for i in range(rows))
+        counted = f"{items:,} items" if items > 1 else "1 item"
+        assert new_shift("long") == f"The new shift has {counted}, arranged by {rows:,} lookups.\n"
+
+
 a_lookup_counts_toward_the_next_shift()
 a_large_warehouse_puts_its_favorite_one_press_away(200_000)
+a_long_list_is_quick_however_its_rows_repeat(400_000)
 one_item_can_have_every_bin(400_000)
