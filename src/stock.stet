@@ -48,7 +48,8 @@ pub fn parse(text: Str) -> List<Item> {
     }
   }
 
-  items.values()
+  // Repeated bins are dropped only now, since searching an item's bins at each row is slow.
+  items.values().map(item => Item { ..item, bins: Set.of(item.bins).keys() })
 }
 
 // Moves to the next row that isn't empty. A spreadsheet writes an empty row as a line of commas.
@@ -75,7 +76,7 @@ fn add_row(edit items: Map<Text, Item>, name_cell: Str, bin_cell: Str, lookups_c
   lookups = parse_count(lookups_cell.trim())
 
   edit item = items.get_or_insert(name, Item { name, bins: [bin] })
-  item.bins.push_unique(bin)
+  item.bins.push(bin)
   item.lookups = Size.of(item.lookups + lookups) else fail Problem.too_many_lookups
 }
 
