@@ -66,11 +66,15 @@ pub fn fit(menu: Menu, step: Step, room: Room) -> Signs? {
     }
   }
 
-  // **Never the same.** No two large ends show the same letters, on one button or on two.
+  // **Never the same.** No two large ends show the same letters, on one button or on two. They
+  // have to be the label's ends, or a whole line could pass for one.
   claim if result is some(signs) {
     any screen: List<List<End>> {
       screen.size == signs.lines.size and every press, lines in signs.lines {
-        lines.is_empty() or (is_layout(lines, screen[press]) and ends.stands_out(screen, press))
+        lines.is_empty()
+          or (is_layout(lines, screen[press])
+            and are_ends_of(screen[press], menu, step.buttons[press], shared_words(menu, step).size)
+            and ends.stands_out(screen, press))
       }
     }
   }
