@@ -51,10 +51,12 @@ pub fn draw(edit frame: Frame, menu: Menu, step: Step) {
       and captions.is_caption_of(panel.names, menu, button)
   }
 
-  // Every button is drawn, in order, on rows of its own that are on the screen.
+  // Every button is drawn, in order, on rows of its own that are on the screen. With four rows to
+  // draw in, it has at least one.
   claim draw_panel.calls.size == step.buttons.size
   claim before draw_panel(_, layout, panel) {
     panel.press == draw_panel.calls.size
+      and (layout.rows > 0 or (old frame).rows < 4)
       and panel.top + layout.rows <= (old frame).rows
       and every draw_panel(_, _, above) returned _ { above.top + layout.rows <= panel.top }
   }
