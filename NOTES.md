@@ -8,6 +8,23 @@
 - **Do `COACH…M6 X 2` and `COA…X 2` read alike?** Here two ends are alike only if they show the same
   letters, large against large or ordinary against ordinary. So a screen whose closest ends are those
   two stays as it is, though neither shows the finish.
+- **May a shortened label seem to run backward, or to overlap the next?** Here it may, as in
+  `COA…X 8 → COA…X 1`, and the names below it settle the doubt. Always keeping the letters where
+  neighbors part would avoid that, but more buttons would lose their large labels.
+- **Should a page have fewer bins when they don't fit?** Here it always has four, so that the presses
+  are the same on every terminal. At 90 by 6, four bins that share their first 43 letters all read
+  the same, and no key shows the rest.
+- **Should large letters keep a name's small letters?** Here they're capitals, so the item 10 mΩ is
+  headed `10 MΩ`, with its spelling below. Beside the item 10 MΩ its label is `10 MΩ  (10 mΩ)`,
+  which repeats the name and so stretches rule 8.
+- **Are letters that only look alike the same?** Here they aren't. 10 µF with a micro sign and 10 μF
+  with a Greek mu are two items, each with its own bins. Merging them would take a list of look-alikes.
+- **Does a key that's held down count again?** Here each repeat is a press, so leaning on a key can
+  log many lookups a second. Ignoring quick repeats would also drop a fast picker's presses.
+- **Must the top item never be deeper than another?** Here rule 3 holds on average. Of five items
+  with 0, 96, 44, 93 and 24 lookups, the 96 shares a button with the 0, and takes two presses.
+- **Should a stock file that has shrunk be refused?** Here one that's cut off at the end of a row,
+  as by an export that's still running, begins a shift without the rest. `new-shift` prints the count.
 
 ## Rules that must always hold
 1. Every item is under exactly one button at each step, and the buttons are in alphabetical order.

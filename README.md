@@ -33,7 +33,8 @@ name needs at most 4 columns, and 5 more for each other name on the screen that 
 and last letters. So 80 by 24 is always enough, and so is 90 by 6, and most lists need far less.
 Double-width letters, as in Chinese, can need twice the columns. With less room than its names need,
 a button shows what fits, and two may read the same. Below 6 rows, no buttons are drawn. All of a
-page's bins are drawn from 4 rows up.
+page's bins are drawn from 4 rows up, but a long one is cut, and two that are cut may read the same.
+At 90 by 6 a bin may have only 43 columns.
 
 **The stock file** is a UTF-8 CSV with the columns `name`, `bin` and `lookups`, and a row for each
 bin. `lookups` is how often the item was wanted before this program began counting, and may be
@@ -65,14 +66,15 @@ between lookups. To forget the lookups made here, remove FOLDER/lookups.jsonl.
   item only starts over from its last page.
 
 **What's handed over to be drawn**
-- Every button gets rows of its own, and the label and names that go with a digit are those of the
-  range which that digit opens. A button may have no large label.
+- Given at least four rows to draw in, every button gets rows of its own. The label and names that go
+  with a digit are those of the range which that digit opens. A button may have no large label.
 - However an end is shortened, it's pieces of its own label or name, in order, with `…` between
   them. The words that move to the heading begin every name on the screen.
 - No two large ends on a screen show the same letters. That's checked on every screen: labels that
   are alike are cut again, and one that's still alike is left out.
 - The name and the bins are those of the item that was reached. Given at least 4 columns and two
-  rows to draw in, each bin of the page gets a place there that no other bin shares.
+  rows to draw in, each bin of the page gets a place there that no other bin shares. The place may
+  be too small for the whole bin.
 
 **Shifts and counting**
 - A new shift waits for the lookup that's under way, and leaves it on the same screen and page. A
@@ -94,11 +96,13 @@ These are about calls that return. Indexes and sums are checked at run time.
 - Which letters a shortened end keeps, that they fit, and that a button has a large label where
   there's room. Also that no two ends in ordinary letters read the same, and that capitals and
   accents alone don't tell two ends apart.
-- That a key is acted on, and that a screen soon notices a new shift and soon saves a lookup.
+- That a key is acted on, and that a screen soon notices a new shift and soon saves a lookup. Also
+  that it saves those that are still waiting when it's stopped.
 - That a shift's menu is the same after a restart, and that a crash leaves the old shift or the new.
 - Writing the log and counting it, so that each lookup counts once with several screens, a full disk
   or a crash. One that's made just before a crash may be lost, and so may those waiting for a full
   disk.
 - That the whole menu is near the best possible one. The proof covers one press at a time.
-- Size: a script runs 200,000 items. By hand, a million items and two million logged lookups took 7
-  s for `new-shift`, 2 s to open a screen, 0.1 s for a press and 600 MB of memory.
+- Size: a script runs 200,000 items, and an item with 400,000 bins. By hand, a million items and two
+  million logged lookups took 7 s for `new-shift`, 2 s to open a screen, 0.1 s for a press and 600 MB
+  of memory.
