@@ -1,55 +1,43 @@
 # Notes
 
 ## Open questions
-- **When does a shift end?** The spec doesn't say. Here it ends when a supervisor, or a timer such
-  as cron, runs `new-shift`. Restarting the screen doesn't end it, and nor does the clock.
-- **Should a bin that moves during a shift show at once?** Here it doesn't. Every change to the
-  stock file waits for the next shift.
-- **Do `COACH…M6 X 2` and `COA…X 2` read alike?** Here two ends are alike only if they show the same
-  letters, large against large or ordinary against ordinary. So a screen whose closest ends are those
-  two stays as it is, though neither shows the finish.
-- **May a shortened label seem to run backward, or to overlap the next?** Here it may, as in
-  `COA…X 8 → COA…X 1`, and the names below it settle the doubt. Always keeping the letters where
-  neighbors part would avoid that, but more buttons would lose their large labels.
 - **Should a page have fewer bins when they don't fit?** Here it always has four, so that the presses
   are the same on every terminal. At 90 by 6, four bins that share their first 43 letters all read
   the same, and no key shows the rest.
-- **Should large letters keep a name's small letters?** Here they're capitals, so the item 10 mΩ is
-  headed `10 MΩ`, with its spelling below. Beside the item 10 MΩ its label is `10 MΩ  (10 mΩ)`,
-  which repeats the name and so stretches rule 8.
-- **Are letters that only look alike the same?** Here they aren't. 10 µF with a micro sign and 10 μF
-  with a Greek mu are two items, each with its own bins. Merging them would take a list of look-alikes.
 - **Does a key that's held down count again?** Here each repeat is a press, so leaning on a key can
   log many lookups a second. Ignoring quick repeats would also drop a fast picker's presses.
-- **Must the top item never be deeper than another?** Here rule 3 holds on average. Of five items
-  with 0, 96, 44, 93 and 24 lookups, the 96 shares a button with the 0, and takes two presses.
-- **Should a stock file that has shrunk be refused?** Here one that's cut off at the end of a row,
-  as by an export that's still running, begins a shift without the rest. `new-shift` prints the count.
 
 ## Rules that must always hold
 1. Every item is under exactly one button at each step, and the buttons are in alphabetical order.
 2. Labels never overlap, and the label that my item's name falls under is on the button that leads
    to it.
-3. The buttons are divided by demand, so what we pick most is fewest presses away.
+3. The buttons are divided by demand, so on average what we pick most is fewest presses away. One
+   item may still be a press deeper than another that's wanted less.
 4. The same presses reach the same item for the whole shift, even after a restart, and whatever the
    size of the terminal.
 5. I'm shown all of my item's bins, and no other item's.
 6. Each lookup counts once, toward the next shift's menu.
 7. No two buttons on a screen read the same, and two ends that stand for different text never do,
    on one button or on two. README.md gives the terminals that are too small for this.
-8. What a button shows is taken, in order, from its own first and last names.
+8. What a button shows is taken, in order, from its own first and last names, except that a label
+   may repeat a name's spelling in brackets.
 
 ## Other rules
+- A shift ends only by `new-shift`, and not by the clock or a restart. Every change to the stock
+  file waits for that, even a bin that has moved.
 - Alphabetical order ignores capitals, and accents on A to Z. Otherwise it goes character by
   character, by code point, so M10 comes before M8, and Ø after Z.
 - Rows with the same name are one item, and their lookups are added up. Differences in spacing or
   invisible characters don't make a second item, but capitals and accents do, as in 10 mΩ and 10 MΩ.
   So does a character from a private font, whether or not the terminal can draw it.
+- Letters that only look alike are different, so 10 µF with a micro sign and 10 μF with a Greek mu
+  are two items.
 - Where names differ only in capitals or accents, a label can go on to give the spelling in brackets,
   as in `PATE  (Pâté`.
 - Other columns and empty rows in the stock file are ignored. Any other mistake, such as a second
   `bin` column or a row with too few cells, is refused with exit code 1, and the old shift goes on.
   So is a file with no items.
+- A stock file that has shrunk is accepted, even if it was cut off at the end of a row.
 - An item's demand is its lookups plus one. Old lookups never fade.
 - A lookup counts when the bins are shown, even if the picker then goes back.
 - Logged lookups go by the item's name, so a renamed item starts again from the stock file's count.
@@ -58,6 +46,10 @@
 - Words that every name on the screen begins with move from the labels to the heading.
 - A label that ends in ■ stops at exactly that name, and longer names are on the next button.
 - A button for one item shows as many whole words of its name as fit.
+- A shortened label may seem to run backward or to overlap the next, as in `COA…X 8 → COA…X 1`. The
+  names below it settle that.
+- Two ends are alike only if they show the same letters, large against large or ordinary against
+  ordinary. So `COACH…M6 X 2` and `COA…X 2` aren't alike.
 - If shortening leaves two large ends alike, it's done again for each label with an end that has the
   same first and last letters as another end. An end then keeps those two letters and the one where
   it parts from each such end, with the letter before it in its word, as in A2.
@@ -66,6 +58,7 @@
 - If two ends in ordinary letters are alike, or a button has bold names, all the names on the screen
   that have to be cut are cut that way too. Otherwise they lose their starts.
 - Capitals and accents don't make two ends read differently, unless the names differ in nothing else.
+- Large letters are capitals, so the item 10 mΩ is headed `10 MΩ`, with its spelling below.
 - Only A to Z, digits and common punctuation have large letters. Others are shown at ordinary size,
   and so is everything on a terminal too small for large letters.
 - Bins are shown in the stock file's order, four to a page. On a terminal with too few rows for one

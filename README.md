@@ -38,7 +38,9 @@ At 90 by 6 a bin may have only 43 columns.
 
 **The stock file** is a UTF-8 CSV with the columns `name`, `bin` and `lookups`, and a row for each
 bin. `lookups` is how often the item was wanted before this program began counting, and may be
-blank. The program never changes this file.
+blank. The program never changes this file. **Export it under another name, and rename it once it's
+complete.** A file that's only partly written can pass for a shorter list, and the shift would begin
+without the rest.
 
 **A shift** lasts until `new-shift FOLDER STOCK` is run again, by a supervisor or by cron. That
 reads the stock file, adds all the lookups that have been made here, and saves the new menu in
