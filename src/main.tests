@@ -359,3 +359,25 @@ test "a new shift is announced if a bin or a count has changed, and not otherwis
     quit(process)
   })
 }
+
+const example: [u8] = embed "../example/stock.csv"
+
+// Starts a new shift, and expects it to report that many lookups in all.
+fn expect_total(lookups: Int) {
+  (_, total) = run_command(start_shift).stdout.cut_text("arranged by ")
+  expect total == "{lookups.with_noun("lookup", "lookups")}.\n"
+}
+
+test "a key that's held down for 8 seconds counts one lookup" with scenarios {
+  scenarios.run(main, autostart: false, files: [("stock.csv", example.utf8_lossy())], () => {
+    expect_total(3434)
+    process = open_screen()
+    for _ in 0..8 * 30 {
+      process.type_text("1")
+      scenarios.wait(1s / 30)
+    }
+
+    quit(process)
+    expect_total(3435)
+  })
+}
