@@ -212,3 +212,50 @@ test "an accent isn't dropped from a bin" {
   var state = app_for("name,bin,lookups\nTape,Å1,0\n")
   expect has_large(screen_after(edit state, "1"), "Å1", 5)
 }
+
+// These add up to just under 5 seconds, to exactly that, and to more.
+const pauses: [Duration; 6] = [1ms, 33ms, 2s, 3s, 4999ms, 1h]
+
+// The first item has two pages, and a new shift puts another in its place.
+const shifts: [Str; 2] = [
+  "name,bin,lookups\nBolt,B1,\nBolt,B2,\nBolt,B3,\nBolt,B4,\nBolt,B5,\nSaw,S1,\n",
+  "name,bin,lookups\nAwl,A1,\nBolt,B1,\nSaw,S1,\n",
+]
+
+test "only a repeat goes uncounted, and pauses never change where the presses lead" (seed: u64) {
+  var rng = random.new(seed), session = ui.Session.new((60, 6))
+
+  // The second picker makes the same presses, with no pause between them.
+  var state = app_for(shifts[0]), hurried = app_for(shifts[0])
+  var now = 0s, reaches = List<(Text, Duration)>(), counted = List<Text>()
+  for _ in 0..60 {
+    pause = if rng.below(2) == 0 { 0s } else { pauses[rng.below(pauses.size)] }
+    session.advance(pause)
+    now += pause
+
+    if state.is_between_lookups() and rng.below(4) == 0 {
+      next = Menu.new(stock.parse(shifts[rng.below(2)]))
+      state.begin_shift(next)
+      hurried.begin_shift(next)
+    }
+
+    if rng.below(8) == 0 {
+      state.mark_saved()
+      counted.clear()
+    }
+
+    key = ["0", "1", "1", "2", "4"][rng.below(5)]
+    was_choosing = state.item() is none
+    session.send_keys(key)
+    frame = session.render((edit provider) => with ui.View = edit provider { show(edit state) })
+    expect frame.text() == screen_after(edit hurried, key, (60, 6))
+
+    if was_choosing and state.item() is some(item) {
+      is_repeat = reaches.last() is some((name, at)) and name == item.name and now - at < 5s
+      if not is_repeat { counted.push(item.name) }
+      reaches.push((item.name, now))
+    }
+
+    expect state.unsaved == counted
+  }
+}
