@@ -4,8 +4,6 @@
 - **Should a page have fewer bins when they don't fit?** Here it always has four, so that the presses
   are the same on every terminal. At 90 by 6, four bins that share their first 43 letters all read
   the same, and no key shows the rest.
-- **Does a key that's held down count again?** Here each repeat is a press, so leaning on a key can
-  log many lookups a second. Ignoring quick repeats would also drop a fast picker's presses.
 
 ## Rules that must always hold
 1. Every item is under exactly one button at each step, and the buttons are in alphabetical order.
@@ -16,11 +14,13 @@
 4. The same presses reach the same item for the whole shift, even after a restart, and whatever the
    size of the terminal.
 5. I'm shown all of my item's bins, and no other item's.
-6. Each lookup counts once, toward the next shift's menu.
+6. Each lookup counts once, toward the next shift's menu, and only a repeat goes uncounted. README.md
+   says what a repeat is.
 7. No two buttons on a screen read the same, and two ends that stand for different text never do,
    on one button or on two. README.md gives the terminals that are too small for this.
 8. What a button shows is taken, in order, from its own first and last names, except that a label
    may repeat a name's spelling in brackets.
+9. How fast I press never changes where my presses lead.
 
 ## Other rules
 - A shift ends only by `new-shift`, and not by the clock or a restart. Every change to the stock
@@ -40,6 +40,8 @@
 - A stock file that has shrunk is accepted, even if it was cut off at the end of a row.
 - An item's demand is its lookups plus one. Old lookups never fade.
 - A lookup counts when the bins are shown, even if the picker then goes back.
+- A repeat is timed by when the screen acts on the press. That's later than the key was hit if the
+  screen is waiting for the disk.
 - Logged lookups go by the item's name, so a renamed item starts again from the stock file's count.
 - A damaged line in the log is skipped, and `new-shift` says how many there were.
 - A range of fewer than four items has a button for each, and the other keys do nothing.

@@ -47,6 +47,15 @@ reads the stock file, adds all the lookups that have been made here, and saves t
 FOLDER. Any number of screens can run `pick FOLDER`, and they move to a new shift by themselves,
 between lookups. To forget the lookups made here, remove FOLDER/lookups.jsonl.
 
+**Repeats aren't counted,** so a glove or a carton resting on a key costs one or two lookups.
+Reaching an item is a repeat if it's the item that this screen reached last, and less than 5 seconds
+have passed since then, whether or not that reach was counted. A repeat shows the bins as usual.
+Each screen goes by its own reaches, and one that's just been started has none. Items go by name, so
+a new shift in between changes nothing. The rule has two limits:
+- Two pickers who want one item at one screen within 5 seconds count once.
+- No press is dropped, so a held key still presses again and again, unless the keypad's repeat is
+  turned off.
+
 ## What's proved
 
 **The menu**
@@ -81,8 +90,8 @@ between lookups. To forget the lookups made here, remove FOLDER/lookups.jsonl.
 **Shifts and counting**
 - A new shift waits for the lookup that's under way, and leaves it on the same screen and page. A
   screen's menu only changes to one that it has read from its folder.
-- The press that reaches an item adds one lookup of it to those waiting to be saved, and no other
-  press does. They stop waiting when the log has taken them, and not before.
+- The press that reaches an item adds one lookup of it to those waiting to be saved, unless it's a
+  repeat, and no other press does. They stop waiting when the log has taken them, and not before.
 - A new shift has just the items that were read from the stock file, each with its own bins, and
   with the lookups that were counted in the log added to the file's.
 

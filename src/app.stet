@@ -6,12 +6,23 @@ import ./stock { Item, Words }
 // As many as fit in large letters on a screen of 80 by 24.
 const bins_per_page = 4
 
+// A key that's held down reaches one item again and again, well within this time.
+const repeat_window = 5s
+
+// An item that was reached, and how long the screen had been running. It goes by name, since a new
+// shift moves the items.
+pub data Reach { name: Text, at: Duration }
+
+fn Reach.repeats(self, last: Reach) -> Bool { @name == last.name and @at - last.at < repeat_window }
+
 pub type App {
   pub readonly lookup: Lookup,
   // How many of the item's bins were on earlier pages.
   pub readonly bins_passed: Size = 0,
   // The name of the item for each lookup that isn't in the log yet.
   pub readonly unsaved: List<Text> = [],
+  // Whether it was counted or was a repeat.
+  pub readonly last_reach: Reach? = none,
   // True from a change of menu until the next press, to warn pickers who go by habit.
   pub readonly is_menu_new: Bool = false,
   pub save_problem: Text? = none,
@@ -31,7 +42,7 @@ pub type App {
 
 pub fn App.new(take menu: Menu) -> App {
   claim identical(result.lookup.menu.value, menu) and result.lookup.is_at_start()
-  claim result.unsaved.is_empty()
+  claim result.unsaved.is_empty() and result.last_reach is none
 
   App { lookup: Lookup.new(Frozen.of(menu)) }
 }
@@ -60,16 +71,18 @@ pub fn App.has_more_bins(self) -> Bool {
 }
 
 // Once an item is showing, any of the four buttons turns the page, and after the last page it
-// clears the screen for the next picker.
-pub fn App.press(edit self, press: Press) {
-  // **Counted once.** The press that reaches an item counts a lookup of it, and no other press
-  // does.
-  claim @unsaved
-    == if (old @lookup).found() is none and @lookup.found() is some(position) {
-      old @unsaved + [@lookup.menu.items[position].name]
-    } else {
-      old @unsaved
-    }
+// clears the screen for the next picker. `now` only decides whether a lookup is counted.
+pub fn App.press(edit self, press: Press, now: Duration) {
+  // **Counted once.** The press that reaches an item counts a lookup of it, unless it's a repeat,
+  // and no other press does. The 5 seconds start again either way.
+  claim if (old @lookup).found() is none and @lookup.found() is some(position) {
+    name = @lookup.menu.items[position].name
+    is_repeat = (old @last_reach) is some(last) and last.name == name and now - last.at < 5s
+    @last_reach == Reach { name, at: now }
+      and @unsaved == if is_repeat { old @unsaved } else { old @unsaved + [name] }
+  } else {
+    @last_reach == old @last_reach and @unsaved == old @unsaved
+  }
 
   claim identical(@lookup.menu, old @lookup.menu)
 
@@ -113,7 +126,10 @@ pub fn App.press(edit self, press: Press) {
   @is_menu_new = false
   if @lookup.found() is none {
     @lookup.press(press)
-    if @item() is some(item) { @unsaved.push(item.name) }
+    item = @item() else return
+    reach = Reach { name: item.name, at: now }
+    if not (@last_reach is some(last) and reach.repeats(last)) { @unsaved.push(reach.name) }
+    @last_reach = reach
   } else if @has_more_bins() {
     @bins_passed += bins_per_page
   } else {
@@ -123,7 +139,8 @@ pub fn App.press(edit self, press: Press) {
 }
 
 pub fn App.back(edit self) {
-  claim @unsaved == old @unsaved and identical(@lookup.menu, old @lookup.menu)
+  claim @unsaved == old @unsaved and @last_reach == old @last_reach
+  claim identical(@lookup.menu, old @lookup.menu)
 
   // **Where Back leads.** It goes to the page before, or else to the screen of the last press.
   claim if old @bins_passed > 0 {
@@ -149,7 +166,7 @@ pub fn App.begin_shift(edit self, take menu: Menu) {
   proved require @is_between_lookups()
 
   claim @lookup.menu.items == menu.items and @lookup.is_at_start()
-  claim @unsaved == old @unsaved
+  claim @unsaved == old @unsaved and @last_reach == old @last_reach
   claim @is_menu_new == (old @is_menu_new or menu.items != old @lookup.menu.items)
 
   if menu.items == @lookup.menu.items { return }
@@ -158,7 +175,7 @@ pub fn App.begin_shift(edit self, take menu: Menu) {
 }
 
 pub fn App.mark_saved(edit self) {
-  claim @unsaved.is_empty() and @is_showing_same_as(old self)
+  claim @unsaved.is_empty() and @is_showing_same_as(old self) and @last_reach == old @last_reach
 
   @unsaved.clear()
   @save_problem = none

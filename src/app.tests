@@ -25,7 +25,7 @@ fn stocked(count: Size) -> Menu {
 test "Back retraces the screens and pages that the presses went through" (keys: List<Key>) {
   var app = App.new(stocked(each(1, 3, 10, 40)))
   var trail: List<Place> = [app.place()], counted = List<Text>()
-  for key in keys {
+  for index, key in keys {
     here = app.place()
     match key {
       :back => {
@@ -33,7 +33,8 @@ test "Back retraces the screens and pages that the presses went through" (keys: 
         if trail.size > 1 { _ = trail.pop() }
       }
       :button(press) => {
-        app.press(press)
+        // The presses are too far apart for any to be a repeat.
+        app.press(press, 5s * index)
         next = app.place()
         if next.presses.is_empty() { trail.truncate(1) } else if next != here { trail.push(next) }
         if here.bins.is_empty() and not next.bins.is_empty() { counted.push(next.names[0]) }

@@ -129,7 +129,12 @@ Counts is json.Json
 test "lookups change the next shift's menu, and not this one's" with scenarios {
   in_warehouse(() => {
     first = open_screen()
-    press(first, "121".repeat(20) + "12", "B1")
+    for _ in 0..21 {
+      press(first, "12", "B1")
+      press(first, "1", "5 items")
+      scenarios.wait(6s)
+    }
+
     quit(first)
 
     second = open_screen()
@@ -176,12 +181,12 @@ test "screens that save at once, while a shift begins, lose no lookup" with scen
     simulate(only: [], () => {
       for process in screens { process.type_text("41") }
       supervisor = start_command(start_shift)
-      for process in screens { process.type_text("41\x03") }
+      for process in screens { process.type_text("3141\x03") }
       for process in screens { expect process.wait_for_exit(1m) == 0 }
       expect supervisor.wait_for_exit(1m) == 0
     })
 
-    expect lookups_next_shift("Saw") == 9 + 6
+    expect lookups_next_shift("Saw") == 9 + 6 and lookups_next_shift("Rope") == 1 + 3
   })
 }
 
@@ -240,14 +245,15 @@ test "another screen's lookups are kept when the log is rewritten after a disk e
     press(screens[0], "2", "Lookups aren't being saved")
     scenarios.set_disk_fault(:ok)
 
-    // The first screen tries again while the second is still pressing.
-    for _ in 0..60 {
-      screens[1].type_text("41")
+    // The first screen tries again while the second is still pressing, for two items in turn.
+    for turn in 0..60 {
+      screens[1].type_text(if turn % 2 == 0 { "41" } else { "31" })
       scenarios.wait(100ms)
     }
 
     for process in screens { quit(process) }
-    expect lookups_next_shift("Clamp") == 1 and lookups_next_shift("Saw") == 9 + 60
+    expect lookups_next_shift("Clamp") == 1
+    expect lookups_next_shift("Saw") == 9 + 30 and lookups_next_shift("Rope") == 1 + 30
   })
 }
 

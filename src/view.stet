@@ -10,7 +10,7 @@ import ./signs
 pub fn show(edit app: App) {
   // **The right key.** A button is only pressed by the digit that's drawn on it, and Back only by 0
   // or Backspace.
-  claim before App.press(_, press) {
+  claim before App.press(_, press, _) {
     last ui.is_pressed(key, _, _) returned true
       and key is :char(digit)
       and Int(digit) == Int('1') + press
@@ -49,7 +49,7 @@ pub fn show(edit app: App) {
   status_line(app)
 
   for press, key in ['1', '2', '3', '4'] {
-    if ui.is_pressed(:char(key)) { app.press(press) }
+    if ui.is_pressed(:char(key)) { app.press(press, ui.elapsed()) }
   }
 
   // Some terminals send Backspace as Ctrl-H.
