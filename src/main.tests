@@ -387,3 +387,92 @@ test "a key that's held down for 8 seconds counts one lookup" with scenarios {
     expect_total(3435)
   })
 }
+
+// Runs the scene during a first shift with no lookups, whose buttons are Anchor and Bolt.
+fn with_two_items(scene: fn()) {
+  stock_file = "name,bin,lookups\nAnchor,A1,0\nBolt,B1,0\n"
+  scenarios.run(main, autostart: false, files: [("stock.csv", stock_file)], () => {
+    expect_total(0)
+    scene()
+  })
+}
+
+// Spreads the keys over one second, and expects the screen to show each one's text.
+fn press_within_a_second(process: HostProcess, presses: [(Str, Str)]) {
+  for (key, shown) in presses {
+    process.type_text(key)
+    scenarios.wait(1s / presses.size)
+    expect screen(process).contains(shown)
+  }
+}
+
+test "an item counts again at once if another was reached in between" with scenarios {
+  with_two_items(() => {
+    process = open_screen()
+    press_within_a_second(process, [
+      ("1", "A1"),
+      ("1", "choose"),
+      ("2", "B1"),
+      ("1", "choose"),
+      ("1", "A1"),
+    ])
+    quit(process)
+    expect_total(3)
+  })
+}
+
+test "a repeat shows the bins, and the item counts again after a pause" with scenarios {
+  with_two_items(() => {
+    process = open_screen()
+    press_within_a_second(process, [("1", "A1"), ("0", "choose"), ("1", "A1")])
+    scenarios.wait(6s)
+    press(process, "01", "A1")
+    quit(process)
+    expect_total(2)
+  })
+}
+
+test "the 5 seconds run from the last reach, even if that was a repeat" with scenarios {
+  with_two_items(() => {
+    process = open_screen()
+    for _ in 0..4 {
+      press_within_a_second(process, [("1", "A1"), ("1", "choose")])
+      scenarios.wait(2s)
+    }
+
+    quit(process)
+    expect_total(1)
+  })
+}
+
+test "each screen goes by its own reaches, and one that's just been started has none"
+    with scenarios {
+  with_two_items(() => {
+    screens = [open_screen(), open_screen()]
+    for process in screens { process.type_text("1") }
+    for process in screens { press(process, "", "A1") }
+    for process in screens { quit(process) }
+    expect_total(2)
+
+    restarted = open_screen()
+    press(restarted, "1", "A1")
+    quit(restarted)
+    expect_total(3)
+  })
+}
+
+test "a repeat goes by the item's name, when a new shift moves it to another button"
+    with scenarios {
+  with_two_items(() => {
+    process = open_screen()
+    press(process, "2", "B1")
+    write_file("stock.csv", "name,bin,lookups\nBolt,B1,0\nClamp,C1,0\n")
+    expect run_command(start_shift).exit_code == 0
+    press(process, "0", "NEW SHIFT")
+
+    (key, shown, total) = each(("1", "B1", 1), ("2", "C1", 2))
+    press(process, key, shown)
+    quit(process)
+    expect_total(total)
+  })
+}
