@@ -72,7 +72,8 @@ a new shift in between changes nothing. The rule has two limits:
 - A button is pressed only by its own digit, and opens its own range. A picker who presses the label
   that an item falls under gets that item, or fewer items that still include it.
 - Back goes to the page before, or else to the screen on which the last press was made.
-- On one menu, the same presses reach the same item. Pressing buttons never changes the menu.
+- On one menu, the same presses reach the same item, whenever they're made. Pressing buttons never
+  changes the menu.
 - An item opens at its first bin, each page begins where the one before it ended, and a press on an
   item only starts over from its last page.
 
@@ -92,6 +93,7 @@ a new shift in between changes nothing. The rule has two limits:
   screen's menu only changes to one that it has read from its folder.
 - The press that reaches an item adds one lookup of it to those waiting to be saved, unless it's a
   repeat, and no other press does. They stop waiting when the log has taken them, and not before.
+- Back, a save and a new shift don't make a screen forget what it reached last, or when.
 - A new shift has just the items that were read from the stock file, each with its own bins, and
   with the lookups that were counted in the log added to the file's.
 

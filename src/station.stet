@@ -41,6 +41,9 @@ pub fn Station.keep_up(edit self, folder: Path) {
   claim @app.unsaved == old @app.unsaved
     or (@app.unsaved.is_empty() and is_logged(old @app.unsaved))
 
+  // Neither a save nor a new shift makes the screen forget what it reached last.
+  claim @app.last_reach == old @app.last_reach
+
   if not @app.unsaved.is_empty()
       and ui.every("save", if @app.save_problem is none { at_once } else { retry_interval }) {
     @save_lookups(folder, log_wait) catch e { @app.save_problem = "{e}" }
@@ -75,7 +78,7 @@ pub fn Station.save_lookups(edit self, folder: Path, wait: Duration) {
     @app.unsaved == old @app.unsaved
   }
 
-  claim @app.is_showing_same_as(old @app)
+  claim @app.is_showing_same_as(old @app) and @app.last_reach == old @app.last_reach
 
   if @app.unsaved.is_empty() { return }
   @recorder.record(folder, @app.unsaved, wait)

@@ -16,6 +16,9 @@ pub fn show(edit app: App) {
       and Int(digit) == Int('1') + press
   }
 
+  // Repeats are timed by how long the screen has been running, which setting the clock can't upset.
+  claim before App.press(_, _, now) { last ui.elapsed() returned time and now == time }
+
   claim before App.back(_) {
     last ui.is_pressed(key, mods, _) returned true
       and (key is :backspace | :char('0') or (key is :char('h') and mods == :ctrl))
