@@ -1,4 +1,6 @@
 // These tests draw the whole screen, and read the bins back from its ordinary letters.
+import random
+import unicode
 import extra/term_ui as ui
 import ./app { App }
 import ./menu { Menu }
@@ -61,4 +63,99 @@ test "a page has four bins whether or not they're cut, and the fifth is on the n
     == ["shelf 1", "shelf 2", "shelf 3", "shelf 4"]
   expect page(2, shelves(5), size) == shelves(5)[4..]
   expect screen_after(3, shelves(5), size) == screen_after(0, shelves(5), size)
+}
+
+// Few letters and many repeats make bins that are hard to tell apart.
+const fragments: List<Str> = [
+  "a", "aaaaaaaaaaaa", "A", "å", " ", " bay 1", " shelf ", "-", "1", "…",
+]
+
+// Returns up to four bins, each of which is an earlier one with a little added somewhere.
+fn similar_bins(edit rng: random.Rng, parts: [Str]) -> List<Text> {
+  first = List.filled_by(rng.below([8, 30, 150][rng.below(3)]), _ => parts[rng.below(parts.size)])
+  var drafts: List<List<Str>> = [first]
+  for _ in 0..3 {
+    var draft = copy drafts[rng.below(drafts.size)]
+    for _ in 0..=rng.below(2) {
+      draft.insert(rng.below(draft.size + 1), parts[rng.below(parts.size)])
+    }
+
+    drafts.push(draft)
+  }
+
+  Set.of(drafts.map(draft => unicode.words("N" + draft.join("")).join(" "))).keys()
+}
+
+// Whether it's the whole bin, or else its start and its end, with any other pieces in order and an
+// ellipsis between each two. A space can't be seen where a row ends, so spaces are left out.
+fn is_taken_from(rows: [Text], bin: Str) -> Bool {
+  shown = rows.join("").replace(" ", "")
+  whole = bin.replace(" ", "")
+  if shown == whole { return true }
+
+  parts = shown.split_text("…").map(part => Text(part))
+  if parts.size == 1 or not whole.starts_with(parts[0]) { return false }
+
+  var rest = whole[..]
+  for part in parts[..parts.size - 1] {
+    at = rest.find_bytes(part) else return false
+    rest = rest[at + part.size..]
+  }
+
+  rest.ends_with(parts[parts.size - 1]) and shown.char_list().last() == whole.char_list().last()
+}
+
+fn expect_clear_page(bins: [Text], size: (Int, Int)) {
+  shown = read_bins(screen_after(1, bins, size))
+  expect shown.size == bins.size and Set.of(shown).size == bins.size
+  for i, bin in bins {
+    expect is_taken_from(shown[i], bin)
+    if unicode.display_width(bin) <= size.0 / side_by_side(size.1) - 2 { expect shown[i] == [bin] }
+  }
+}
+
+// How many bins of a full page share a row, on a terminal of that height.
+table side_by_side(rows: Int) -> Int {
+  4     => 4
+  5..=6 => 2
+  else  => 1
+}
+
+test "no two bins on a page read the same, and each is taken in order from its own" (seed: u64) {
+  var rng = random.new(seed)
+  for _ in 0..10 {
+    has_wide = rng.below(4) == 0
+    bins = similar_bins(
+      edit rng,
+      if has_wide { fragments + ["棚", "棚棚棚棚", "段"] } else { fragments },
+    )
+
+    // README.md gives these limits.
+    rows = 4 + rng.below([4, 40][rng.below(2)])
+    narrowest = side_by_side(rows) * if has_wide { 40 } else { 21 }
+    for size in [(80, 24), (90, 6), (narrowest, rows), (narrowest + rng.below(80), rows)] {
+      expect_clear_page(bins, size)
+    }
+  }
+}
+
+test "bins that differ only by a space don't read the same, wherever their rows break" {
+  word = each("a", "a-", "棚")
+  size = each((80, 24), (90, 6), (40, 12))
+  for before in 1..90 {
+    (start, end) = ("N" + word.repeat(before), word.repeat(20))
+    expect_clear_page([start + end, start + " " + end], size)
+  }
+}
+
+test "a bin that's cut doesn't read like another that's spelled with an ellipsis" {
+  long = each(far_aisle(11), "N" + "…".repeat(100) + "1")
+  [cut, ..] = page(1, [long, "N1", "N2", "N3"], (90, 6)) else panic("there are four")
+  expect_clear_page([long, cut, "N2", "N3"], (90, 6))
+}
+
+test "any bins can be drawn on a screen of any size" (seed: u64) {
+  var rng = random.new(seed)
+  bins = similar_bins(edit rng, fragments + ["棚", "\u{301}", "👍🏽", "🇸"])
+  for _ in 0..10 { _ = screen_after(1, bins, (rng.below(30), rng.below(30))) }
 }
