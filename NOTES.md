@@ -1,9 +1,7 @@
 # Notes
 
 ## Open questions
-- **Should a page have fewer bins when they don't fit?** Here it always has four, so that the presses
-  are the same on every terminal. At 90 by 6, four bins that share their first 43 letters all read
-  the same, and no key shows the rest.
+None.
 
 ## Rules that must always hold
 1. Every item is under exactly one button at each step, and the buttons are in alphabetical order.
@@ -21,6 +19,8 @@
 8. What a button shows is taken, in order, from its own first and last names, except that a label
    may repeat a name's spelling in brackets.
 9. How fast I press never changes where my presses lead.
+10. No two bins on a page read the same, and what's shown of a bin is taken, in order, from that bin.
+    README.md gives the terminals that are too small for this.
 
 ## Other rules
 - A shift ends only by `new-shift`, and not by the clock or a restart. Every change to the stock
@@ -63,8 +63,13 @@
 - Large letters are capitals, so the item 10 mΩ is headed `10 MΩ`, with its spelling below.
 - Only A to Z, digits and common punctuation have large letters. Others are shown at ordinary size,
   and so is everything on a terminal too small for large letters.
-- Bins are shown in the stock file's order, four to a page. On a terminal with too few rows for one
-  each, they stand side by side. A bin that's too long for its share of the screen ends in `…`.
+- Bins are shown in the stock file's order, four to a page on every terminal. With too few rows for
+  one each, they stand side by side.
+- If cutting leaves two bins alike, every bin on the page that has to be cut is cut again, in the way
+  that ends are. A bin that fits stays whole.
+- Bins wrap between words. If that would hide the space that tells two apart, the page's lines are
+  filled to the edge instead, and a bin is cut if it then doesn't fit.
+- An item's name that's too long for the space above its bins ends in `…`.
 - The screen never times out. It stays as it is until the next press.
 - A lookup that's under way when a shift begins ends on the old menu. The first screen then says NEW
   SHIFT until the next press, unless no item or count has changed.

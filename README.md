@@ -32,9 +32,20 @@ room for those in large letters gives its names in bold ordinary ones instead.
 name needs at most 4 columns, and 5 more for each other name on the screen that has the same first
 and last letters. So 80 by 24 is always enough, and so is 90 by 6, and most lists need far less.
 Double-width letters, as in Chinese, can need twice the columns. With less room than its names need,
-a button shows what fits, and two may read the same. Below 6 rows, no buttons are drawn. All of a
-page's bins are drawn from 4 rows up, but a long one is cut, and two that are cut may read the same.
-At 90 by 6 a bin may have only 43 columns.
+a button shows what fits, and two may read the same. Below 6 rows, no buttons are drawn.
+
+**Long bins.** A bin that doesn't fit loses its middle, as in `North warehouse…bay 3 shelf 1`. If
+two on a page would then read the same, they keep the letters that tell them apart, as in
+`North warehouse…11…top shelf`. However long the bins are, these terminals have room for that, and
+so 80 by 24 and 90 by 6 do:
+
+| Rows | Columns | Columns, if bins have double-width letters |
+|-|-|-|
+| 7 or more | 21 | 40 |
+| 5 or 6 | 42 | 80 |
+| 4 | 84 | 160 |
+
+On a narrower one, a bin shows what fits, and two may read the same. Below 4 rows, no bins are drawn.
 
 **The stock file** is a UTF-8 CSV with the columns `name`, `bin` and `lookups`, and a row for each
 bin. `lookups` is how often the item was wanted before this program began counting, and may be
@@ -80,8 +91,8 @@ a new shift in between changes nothing. The rule has two limits:
 **What's handed over to be drawn**
 - Given at least four rows to draw in, every button gets rows of its own. The label and names that go
   with a digit are those of the range which that digit opens. A button may have no large label.
-- However an end is shortened, it's pieces of its own label or name, in order, with `…` between
-  them. The words that move to the heading begin every name on the screen.
+- However an end or a bin is shortened, it's pieces of its own label, name or bin, in order, with `…`
+  between them. The words that move to the heading begin every name on the screen.
 - No two large ends on a screen show the same letters. That's checked on every screen: labels that
   are alike are cut again, and one that's still alike is left out.
 - The name and the bins are those of the item that was reached. Given at least 4 columns and two
@@ -109,6 +120,8 @@ These are about calls that return. Indexes and sums are checked at run time.
 - Which letters a shortened end keeps, that they fit, and that a button has a large label where
   there's room. Also that no two ends in ordinary letters read the same, and that capitals and
   accents alone don't tell two ends apart.
+- That no two bins on a page read the same, that one that fits is whole, that one that's cut keeps
+  its start and its end, and that breaking it into lines loses no letter.
 - That a key is acted on, and that a screen soon notices a new shift and soon saves a lookup. Also
   that it saves those that are still waiting when it's stopped.
 - That a shift's menu is the same after a restart, and that a crash leaves the old shift or the new.

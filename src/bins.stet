@@ -1,6 +1,8 @@
 // Draws the item that was found: its name, and below that its bins in the largest letters that fit.
 import extra/tui { Frame, Style }
+import ./ends { End }
 import ./font { Scale }
+import ./locations { Room, Wrapped }
 import ./menu
 import ./stock { Words }
 
@@ -8,8 +10,8 @@ const margin = 2
 const name_style = Style { bold: true }
 const bin_style = Style { color: :yellow, bold: true }
 
-// A text in large letters, and below them just as the stock file spells it.
-data Entry { large: Text, spelled: Text }
+// A text in large letters, and below them as the stock file spells it.
+data Entry { large: Text, spelled: Wrapped }
 
 pub fn draw(edit frame: Frame, name: Str, bins: [Words]) {
   require not bins.is_empty()
@@ -19,9 +21,9 @@ pub fn draw(edit frame: Frame, name: Str, bins: [Words]) {
   claim before draw_entry(_, _, entry, _, _) {
     done = draw_entry.calls.size
     if done == 0 {
-      entry.spelled == name
+      entry.spelled.end.shown == name
     } else {
-      bins.get(done - 1) is some(bin) and entry.spelled == bin
+      bins.get(done - 1) is some(bin) and entry.spelled.end.text == bin
     }
   }
 
@@ -39,9 +41,10 @@ pub fn draw(edit frame: Frame, name: Str, bins: [Words]) {
     }
   }
 
-  heading = Entry { large: menu.capitals(name), spelled: name }
   name_rows = max(frame.rows / (if bins.size <= 2 { 3 } else { 4 }), 1)
-  name_scale = largest_scale([heading], frame.columns - margin, name_rows)
+  name_room = Room { columns: max(frame.columns - margin, 1), rows: name_rows }
+  heading = Entry { large: menu.capitals(name), spelled: Wrapped(End.whole(name), name_room) }
+  name_scale = largest_scale([heading.large], frame.columns - margin, name_rows)
   used = draw_entry(edit frame, name_rows, heading, name_scale, name_style)
 
   // A short terminal has no blank row below the name.
@@ -49,11 +52,22 @@ pub fn draw(edit frame: Frame, name: Str, bins: [Words]) {
   grid = Grid(bins.size, frame.columns, max(frame.rows - top, 1))
 
   // A bin keeps its accents, since aisle Å isn't aisle A.
-  entries = bins.map(bin => Entry { large: bin.upper_ascii(), spelled: bin })
-  scale = largest_scale(entries, grid.columns - margin, grid.rows)
-  for index, entry in entries {
+  large = bins.map(bin => bin.upper_ascii())
+  scale = largest_scale(large, grid.columns - margin, grid.rows)
+
+  // Large letters leave a row, and that's enough for any bin that they can show.
+  room = Room { columns: max(grid.columns - margin, 1), rows: grid.rows }
+  page = locations.fit(bins.map(bin => Text(bin)), room)
+  for index, spelled in page {
+    // The bins that have been drawn are at the grid's earlier corners.
+    invariant every Frame.put_frame(_, left, upper, other) returned _ {
+      other.rows == grid.rows
+        and other.columns == grid.columns
+        and any corner in grid.corners[..index] { left == corner.0 and upper == top + corner.1 }
+    }
+
     var cell = Frame.new((grid.columns, grid.rows))
-    _ = draw_entry(edit cell, grid.rows, entry, scale, bin_style)
+    _ = draw_entry(edit cell, grid.rows, Entry { large: large[index], spelled }, scale, bin_style)
     (column, row) = grid.corners[index]
     frame.put_frame(column, top + row, cell)
   }
@@ -85,13 +99,13 @@ fn Grid.new(count: Size, columns: Size, rows: Size) -> Grid {
   Grid { columns: width, rows: height, corners }
 }
 
-// Returns the largest scale at which each entry fits, with a row to spare below it.
-fn largest_scale(entries: [Entry], columns: Int, rows: Size) -> Scale? {
+// Returns the largest scale at which each text fits, with a row to spare below it.
+fn largest_scale(texts: [Text], columns: Int, rows: Size) -> Scale? {
   claim if result is some(scale) { font.height(scale) < rows }
 
   for scale in reverse 1..=rows {
     if font.height(scale) >= rows { continue }
-    if entries.all(entry => font.width(entry.large, scale) <= columns) { return scale }
+    if texts.all(text => font.width(text, scale) <= columns) { return scale }
   }
 
   none
@@ -108,13 +122,13 @@ fn draw_entry(edit frame: Frame, rows: Size, entry: Entry, scale: Scale?, style:
     used = font.height(large)
   }
 
-  for line in tui.wrap([tui.Run { text: entry.spelled, style }], max(frame.columns - margin, 1)) {
+  for line in entry.spelled.lines {
     if used == rows {
       frame.put(frame.columns - 1, used - 1, "…", style)
       break
     }
 
-    frame.put_row(margin, used, line)
+    frame.put(margin, used, line, style)
     used += 1
   }
 

@@ -1,10 +1,10 @@
 // Keeps the ends of a screen's ranges from reading alike when they're shortened. Each button has a
-// list of its one or two ends.
+// list of its one or two ends. A page's bins are kept apart in the same way, with one end each.
 import unicode
 import ./menu
 import ./pieces { Letters, Piece }
 
-// What's shown for a label's end or for a name, and the whole text that it stands for.
+// What's shown for a label's end, a name or a bin, and the whole text that it stands for.
 pub type End {
   pub readonly text: Text,
   pub readonly shown: Text,
@@ -27,6 +27,19 @@ pub fn End.whole(text: Str) -> End {
   claim result.text == text and result.shown == text
 
   End(text, [Piece { start: 0, end: text.size }])
+}
+
+// Keeps that many letters, and drops the middle.
+pub fn shorten(text: Str, kept: Size) -> End {
+  claim result.text == text
+
+  letters = Letters(text)
+  count = letters.count()
+  if count <= kept + 1 { return End.whole(text) }
+
+  head = letters.piece(0, kept / 2)
+  tail = letters.piece(count - (kept - kept / 2), count)
+  End(text, [head.trim_end(text), tail.trim_start(text)])
 }
 
 // Whether there's an end for each of the texts, in the same order.

@@ -4,7 +4,6 @@ import ./font { Scale }
 import ./labels
 import ./lookup { Step }
 import ./menu { Button, Menu }
-import ./pieces { Letters }
 
 // Follows the end of a range that stops at exactly that name.
 pub const exact_mark = "■"
@@ -174,12 +173,13 @@ const fewest_letters = 3
 // A letter takes at least two columns, with the gap after it.
 fn Room.most_letters(self) -> Size { @columns / 2 }
 
-// Shows as many letters of each end as there's room for.
+// Shows as many letters of each end as there's room for. The first ones place the name in the
+// alphabet, and the last is the one that differs from the neighboring label.
 fn shorten_to_fit(words: [End], room: Room) -> List<End>? {
   claim if result is some(short) { have_same_texts(short, words) }
 
   for letters in reverse fewest_letters..=room.most_letters() {
-    short = words.map(end => shorten(end.text, letters))
+    short = words.map(end => ends.shorten(end.text, letters))
     if arrange(short, room, 1) is not none { return short }
   }
 
@@ -211,20 +211,6 @@ fn told_apart(usual: [List<End>], room: Room, scale: Scale) -> List<List<End>> {
   List.filled_by(screen.size, index => {
     if ends.is_unclear(screen, index) { [] } else { screen[index] }
   })
-}
-
-// Keeps that many letters, and drops the middle. The first ones place the name in the alphabet, and
-// the last is the one that differs from the neighboring label.
-fn shorten(text: Str, kept: Size) -> End {
-  claim result.text == text
-
-  letters = Letters(text)
-  count = letters.count()
-  if count <= kept + 1 { return End.whole(text) }
-
-  head = letters.piece(0, kept / 2)
-  tail = letters.piece(count - (kept - kept / 2), count)
-  End(text, [head.trim_end(text), tail.trim_start(text)])
 }
 
 // A button that leads straight to an item shows as many whole words of its name as fit.

@@ -1,0 +1,85 @@
+// Fits a page's bins into the room that each has for ordinary letters, so that no two read the
+// same.
+import unicode
+import extra/tui
+import ./ends { End }
+
+pub data Room { columns: Size, rows: Size, splits_words: Bool = false }
+
+// What's shown of a text, and the lines that it's broken into.
+pub type Wrapped { pub readonly end: End, pub readonly lines: List<Text> }
+
+pub fn Wrapped.new(take end: End, room: Room) -> Wrapped {
+  claim result.end.text == end.text and result.end.shown == end.shown
+
+  lines = room.wrap(end.shown)
+  Wrapped { end, lines }
+}
+
+fn Room.wrap(self, text: Str) -> List<Text> {
+  if @splits_words { return wrap_by_letters(text, @columns) }
+  tui.wrap([tui.Run { text }], @columns)
+    .map(runs => { Text(runs.map(run => run.text).join("").trim_end()) })
+}
+
+// Fills each line to its edge. No line ends in a space, which couldn't be seen there.
+fn wrap_by_letters(text: Str, columns: Size) -> List<Text> {
+  var lines = List<Text>(), line = "", next = ""
+  for letter in unicode.graphemes(text) {
+    next.add(letter)
+    if letter == " " { continue }
+    if not line.is_empty() and unicode.display_width(line + next) > columns {
+      lines.push(replace(edit line, ""))
+    }
+
+    line.add(replace(edit next, ""))
+  }
+
+  lines + [line]
+}
+
+fn Room.holds(self, text: Str) -> Bool { @wrap(text).size <= @rows }
+
+fn Room.most_letters(self) -> Size { @columns * @rows }
+
+pub fn fit(bins: [Text], room: Room) -> List<Wrapped> {
+  // **Own bin.** Whatever is cut, each place on the page shows pieces of its own bin.
+  claim result.size == bins.size and every i, own in result { own.end.text == bins[i] }
+
+  page = shortened(bins, room).map(end => Wrapped(end, room))
+
+  // Two bins may differ only by a space, which is lost if their lines break there.
+  hides_a_space = page.any(a => page.any(b => a.lines == b.lines and a.end.shown != b.end.shown))
+  if not hides_a_space { return page }
+
+  exact = Room { ..room, splits_words: true }
+  shortened(bins, exact).map(end => Wrapped(end, exact))
+}
+
+fn shortened(bins: [Text], room: Room) -> List<End> {
+  claim ends.stand_for(result, bins)
+  claim every i, bin in bins {
+    if room.holds(bin) { result[i].shown == bin }
+  }
+
+  usual = bins.map(bin => if room.holds(bin) { End.whole(bin) } else { without_middle(bin, room) })
+  if not ends.is_any_unclear(usual.map(end => [end])) { return usual }
+
+  // A bin that's shown whole may have an ellipsis of its own, so no cut may spell one.
+  told = ends.tell_apart(bins.map(bin => [bin]), room.most_letters(), (_, own) => {
+    room.holds(own[0].shown) and not bins.has(own[0].shown)
+  })
+
+  // With no room even for the telling letters, a bin shows what fits.
+  List.filled_by(bins.size, i => {
+    if told[i] is [end] and not room.holds(bins[i]) { end } else { usual[i] }
+  })
+}
+
+// Keeps as much of the start and the end as there's room for.
+fn without_middle(bin: Str, room: Room) -> End {
+  claim result.text == bin
+
+  counts = List.filled_by(room.most_letters(), i => i + 1)
+  ends.shorten(bin, counts.partition_point(kept => room.holds(ends.shorten(bin, kept).shown)))
+}
