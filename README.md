@@ -129,6 +129,6 @@ These are about calls that return. Indexes and sums are checked at run time.
   or a crash. One that's made just before a crash may be lost, and so may those waiting for a full
   disk.
 - That the whole menu is near the best possible one. The proof covers one press at a time.
-- Size: a script runs 200,000 items, and an item with 400,000 bins. By hand, a million items and two
-  million logged lookups took 7 s for `new-shift`, 2 s to open a screen, 0.1 s for a press and 600 MB
-  of memory.
+- Size: a script runs 200,000 items, an item with 400,000 bins, and bins of 200,000 letters. By hand,
+  a million items and two million logged lookups took 7 s for `new-shift`, 2 s to open a screen, 0.1 s
+  for a press and 600 MB of memory. Four bins of a million letters took 3 s to tell apart.

@@ -2,6 +2,7 @@
 """Presses buttons in the built program, $PROGRAM, on a pseudo-terminal."""
 import json
 import os
+import time
 
 from screens import Screen, new_shift, write_stock
 
@@ -15,6 +16,33 @@ def a_lookup_counts_toward_the_next_shift():
     screen.press("2", "S-42")
     screen.quit()
     assert new_shift("small") == "The new shift has 2 items, arranged by 10 lookups.\n"
+
+
+def a_held_key_counts_once_and_again_after_a_pause():
+    write_stock(["Awl,A-17,0", "Saw,S-42,0"])
+    new_shift("held")
+
+    screen = Screen("pick", "held")
+    screen.press("", "choose")
+    for _ in range(8 * 15):
+        for expected in ["A-17", "choose"]:
+            screen.press("1", expected)
+            time.sleep(1 / 30)
+    time.sleep(6)
+    screen.press("1", "A-17")
+    screen.quit()
+    assert new_shift("held") == "The new shift has 2 items, arranged by 2 lookups.\n"
+
+
+def very_long_bins_are_told_apart(words):
+    filler = "far " * words
+    write_stock(f"Tape,North {filler}aisle {aisle} {filler}shelf,0" for aisle in range(11, 15))
+    new_shift("far")
+
+    screen = Screen("pick", "far")
+    screen.press("", "choose")
+    screen.press("1", "14…")
+    screen.quit()
 
 
 def a_large_warehouse_puts_its_favorite_one_press_away(items):
@@ -59,6 +87,8 @@ def a_long_list_is_quick_however_its_rows_repeat(rows):
 
 
 a_lookup_counts_toward_the_next_shift()
+a_held_key_counts_once_and_again_after_a_pause()
+very_long_bins_are_told_apart(25_000)
 a_large_warehouse_puts_its_favorite_one_press_away(200_000)
 a_long_list_is_quick_however_its_rows_repeat(400_000)
 one_item_can_have_every_bin(400_000)
