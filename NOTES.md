@@ -1,7 +1,9 @@
 # Notes
 
 ## Open questions
-None.
+- **Does rule 9 reach across a change of shift?** Here it holds on one menu. A screen takes up to a
+  second to notice a new shift, and a press that comes before then goes by the old menu. Looking for
+  a new shift at each press would close that gap, but could send a picker by buttons never drawn.
 
 ## Rules that must always hold
 1. Every item is under exactly one button at each step, and the buttons are in alphabetical order.
