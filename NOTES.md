@@ -1,14 +1,15 @@
 # Notes
 
 ## Open questions
-- **Does rule 9 reach across a change of shift?** Here it holds on one menu. A screen takes up to a
-  second to notice a new shift, and a press that comes before then goes by the old menu. Looking for
-  a new shift at each press would close that gap, but could send a picker by buttons never drawn.
+- **Is the item's name above its bins a heading that must keep numbers whole?** Here the heading is
+  the screen's top line, and the page of bins is drawn as it is without `--by-size`. So the `…` that
+  ends a name that's too long for that page can fall inside a number.
 
 ## Rules that must always hold
 1. Every item is under exactly one button at each step, and the buttons are in alphabetical order.
+   In a shift that began with `--by-size`, numbers go by size in that order.
 2. Labels never overlap, and the label that my item's name falls under is on the button that leads
-   to it.
+   to it. With `--by-size`, that's when numbers are read by size.
 3. The buttons are divided by demand, so on average what we pick most is fewest presses away. One
    item may still be a press deeper than another that's wanted less.
 4. The same presses reach the same item for the whole shift, even after a restart, and whatever the
@@ -20,15 +21,18 @@
    on one button or on two. README.md gives the terminals that are too small for this.
 8. What a button shows is taken, in order, from its own first and last names, except that a label
    may repeat a name's spelling in brackets.
-9. How fast I press never changes where my presses lead.
+9. On one menu, how fast I press never changes where my presses lead. A press goes by the buttons
+   that are on the screen, even if a new shift has begun that the screen hasn't noticed yet.
 10. No two bins on a page read the same, and what's shown of a bin is taken, in order, from that bin.
     README.md gives the terminals that are too small for this.
+11. With `--by-size`, a number in a button's large letters is all of a number in its first or last
+    name, never part of one. README.md says what a number is.
 
 ## Other rules
 - A shift ends only by `new-shift`, and not by the clock or a restart. Every change to the stock
   file waits for that, even a bin that has moved.
 - Alphabetical order ignores capitals, and accents on A to Z. Otherwise it goes character by
-  character, by code point, so M10 comes before M8, and Ø after Z.
+  character, by code point, so Ø comes after Z, and without `--by-size`, M10 comes before M8.
 - Rows with the same name are one item, and their lookups are added up. Differences in spacing or
   invisible characters don't make a second item, but capitals and accents do, as in 10 mΩ and 10 MΩ.
   So does a character from a private font, whether or not the terminal can draw it.
@@ -74,8 +78,21 @@
 - An item's name that's too long for the space above its bins ends in `…`.
 - The screen never times out. It stays as it is until the next press.
 - A lookup that's under way when a shift begins ends on the old menu. The first screen then says NEW
-  SHIFT until the next press, unless no item or count has changed.
+  SHIFT until the next press, unless the items, their counts and the choice of `--by-size` are all
+  as they were.
 - If lookups can't be saved, or a new shift can't be read, the screen says so, keeps working and
   tries again every 5 seconds.
 - A screen that's stopped, by Ctrl-C, a signal or a closed terminal, waits up to a minute for the log
   to be free, and ignores further signals meanwhile. It exits with 1 if its lookups can't be saved.
+
+## Other rules with `--by-size`
+- A fraction is more than 0 and less than 1, so `0/8` and `8/8` are each two numbers. Its parts go by
+  their values, so `2/4` and `03/08` are each one.
+- A shortened large end keeps a number that it begins or finishes with, and one that has a letter
+  that tells it from another end. If those don't fit, just that button has bold names. A terminal
+  that would be too narrow even if numbers were cut has no large labels.
+- A name that loses its start loses all of a number that the cut falls in. If its last number doesn't
+  fit, all the names on the screen are cut as they are when two are alike.
+- A button with no room for its telling letters in whole numbers cuts a number if its names were
+  alike or are bold. Otherwise they lose their starts, and only a last number that's too long is cut.
+- A heading that's too long ends before a number that doesn't fit.
