@@ -56,6 +56,21 @@ const number_chars = ascii_set("0123456789./-")
 
 pub fn numbers_in(text: Str) -> List<Text> { pieces_of(text).filter(piece => piece[0].is_digit()) }
 
+// Compares two names by their pieces.
+pub fn is_before(a: [Text], b: [Text]) -> Bool {
+  for i in 0..min(a.size, b.size) {
+    if a[i] == b[i] { continue }
+    if value_of(a[i]) is some(left) and value_of(b[i]) is some(right) {
+      if left.is_below(right) { return true }
+      if right.is_below(left) { return false }
+    }
+
+    return a[i] < b[i]
+  }
+
+  a.size < b.size
+}
+
 // Side by side, these make every form of number, and many near misses.
 const fragments: List<Str> = [
   "0", "1", "2", "5", "8", "10", "64", "999999999", "0.5", "1/2", "3/8", "/16", "-1/2", ".", "/",
