@@ -104,7 +104,7 @@ pub fn App.press(edit self, press: Press, now: Duration) {
     before = (old @lookup).step().range
     after = @lookup.step().range
     every item in before.start..before.end {
-      if button.label.covers(@lookup.menu.keys[item].bytes) {
+      if button.label.covers(@lookup.menu.keys[item]) {
         @lookup.found() == some(item)
           or (@lookup.found() is none and after.has(item) and after.size() < before.size())
       }

@@ -1,77 +1,86 @@
 // Labels a range with just enough of its first and last names, as a dictionary's guide words do.
-// The names here are keys (see stock.stet), so comparing their bytes gives alphabetical order.
+// The names here are keys (see menu.stet), and are compared by their ranks (see orders.stet).
 part proofs/labels
 
+import ./orders { Order }
 import ./ranges { Range }
 
 // "BO" to "CA" stands for every name from BO onward, through all of those that begin with CA.
+// By size, M1 X 5 begins with M1, and M10 doesn't.
 pub data Label {
+  order: Order,
   from: Text,
   to: Text,
   // The range stops at exactly `to`, since longer names that begin with it are on the next button.
   is_to_exact: Bool = false,
 }
 
-pub spec fn Label.ends_before(self, name: [u8]) -> Bool {
-  @to.bytes.less(name) and (@is_to_exact or not @to.bytes.is_prefix_of(name))
+pub spec fn Label.ends_before(self, rank: [u8]) -> Bool {
+  to = @order.ranked(@to.bytes)
+  to.less(rank) and (@is_to_exact or not to.is_prefix_of(rank))
 }
 
 // Whether a picker who wants this name would choose this label.
-pub spec fn Label.covers(self, name: [u8]) -> Bool {
-  not name.less(@from.bytes) and not @ends_before(name)
+pub spec fn Label.covers(self, name: Str) -> Bool {
+  rank = @order.ranked(name.bytes)
+  not rank.less(@order.ranked(@from.bytes)) and not @ends_before(rank)
 }
 
-pub spec fn is_alphabetical(keys: [Text]) -> Bool {
+pub spec fn are_in_order(keys: [Text], order: Order) -> Bool {
   every j in 0..keys.size {
-    every i in 0..j { keys[i] < keys[j] }
+    every i in 0..j {
+      order.ranked(keys[i].bytes).less(order.ranked(keys[j].bytes))
+    }
   }
 }
 
 // Returns the label for `part`, which is one of the ranges that `whole` is divided into.
-pub fn Label.of(keys: [Text], whole: Range, part: Range) -> Label {
+pub fn Label.of(keys: [Text], order: Order, whole: Range, part: Range) -> Label {
   require whole.start <= part.start, part.end <= whole.end <= keys.size
 
+  claim result.order == order
   claim result.from.bytes.is_prefix_of(keys[part.start].bytes)
   claim result.to.bytes.is_prefix_of(keys[part.end - 1].bytes)
   claim if result.is_to_exact { result.to == keys[part.end - 1] }
   claim if whole.start < part.start {
-    boundary(keys[part.start - 1], keys[part.start]).is_prefix_of(result.from.bytes)
+    boundary_at(keys, order, part.start).is_prefix_of(order.ranked(result.from.bytes))
   }
 
-  claim if part.end < whole.end and keys[part.end - 1] < keys[part.end] {
-    result.ends_before(boundary(keys[part.end - 1], keys[part.end]))
+  claim if part.end < whole.end and are_in_order(keys, order) {
+    result.ends_before(boundary_at(keys, order, part.end))
   }
 
-  first = keys[part.start]
-  last = keys[part.end - 1]
+  first = order.rank(keys[part.start])
+  last = order.rank(keys[part.end - 1])
   has_previous = whole.start < part.start
   has_next = part.end < whole.end
 
-  // An end has to go one letter past what it shares with its neighbor. Where it has none, it goes
+  // An end has to go one piece past what it shares with its neighbor. Where it has none, it goes
   // one past what all the names on the screen share.
-  common = shared_size(keys[whole.start], keys[whole.end - 1])
-  before = if has_previous { shared_size(keys[part.start - 1], first) } else { common }
-  after = if has_next { shared_size(last, keys[part.end]) } else { common }
+  common = shared_size(order.rank(keys[whole.start]), order.rank(keys[whole.end - 1]))
+  before = if has_previous { shared_size(order.rank(keys[part.start - 1]), first) } else { common }
+  after = if has_next { shared_size(last, order.rank(keys[part.end])) } else { common }
 
   // A short end is lengthened until it differs from the other or equals it, since "BOLT M to B"
   // would seem to run backward.
   inside = shared_size(first, last)
   label = Label {
-    from: through_next_letter(first, max(before, min(after, inside))),
-    to: through_next_letter(last, max(after, min(before, inside))),
+    order,
+    from: through_next_piece(keys[part.start], order, max(before, min(after, inside))),
+    to: through_next_piece(keys[part.end - 1], order, max(after, min(before, inside))),
     is_to_exact: has_next and after == last.size,
   }
 
   if has_next {
-    proof ends_before_boundary(label, last, keys[part.end])
+    proof ends_before_boundary(label, last, order.ranked(keys[part.end].bytes))
   }
 
   label
 }
 
 // Returns the whole words that all the names in the range begin with, and the space after them.
-pub fn shared_words(keys: [Text], range: Range) -> Text {
-  proved require is_alphabetical(keys)
+pub fn shared_words(keys: [Text], order: Order, range: Range) -> Text {
+  proved require are_in_order(keys, order)
 
   claim every item in range.start..range.end { result.bytes.is_prefix_of(keys[item].bytes) }
 
@@ -80,9 +89,9 @@ pub fn shared_words(keys: [Text], range: Range) -> Text {
   first[..space + 1]
 }
 
-// Returns how many bytes the two names begin with in common.
-fn shared_size(a: Str, b: Str) -> Size {
-  claim result <= min(a.size, b.size) and a.bytes[..result] == b.bytes[..result]
+// Returns how many bytes the two begin with in common.
+fn shared_size(a: [u8], b: [u8]) -> Size {
+  claim result <= min(a.size, b.size) and a[..result] == b[..result]
   claim result == min(a.size, b.size) or a[result] != b[result]
 
   var size = 0
@@ -90,59 +99,91 @@ fn shared_size(a: Str, b: Str) -> Size {
   size
 }
 
-// Returns the first `shared` bytes and one more letter, if there is one. A space can't be seen at
-// the end of a label, so it doesn't count as a letter.
-fn through_next_letter(name: Str, shared: Size) -> Str {
-  claim result.bytes.is_prefix_of(name.bytes) and result.size >= min(shared + 1, name.size)
+// Returns the pieces that make the first `shared` bytes of the name's rank, and one more letter or
+// number, if there is one. A space can't be seen at the end of a label, so it doesn't count.
+fn through_next_piece(name: Str, order: Order, shared: Size) -> Str {
+  claim result.bytes.is_prefix_of(name.bytes)
+  claim order.ranked(result.bytes).is_prefix_of(order.ranked(name.bytes))
+  claim order.ranked(result.bytes).size >= min(shared + 1, order.ranked(name.bytes).size)
 
-  var size = min(shared + 1, name.size)
-  while size < name.size and (name[size - 1] == ' ' or not name.is_boundary(size)) { size += 1 }
+  var size = 0, rank_size = 0
+  while size < name.size
+      and (rank_size <= shared or name[size - 1] == ' ' or not name.is_boundary(size)) {
+    end = size + order.piece_size(name.bytes[size..])
+    rank_size += order.rank(name.bytes[size..end]).size
+    size = end
+  }
+
   name[..size]
 }
 
 // **No overlap.** No name, whether or not it's in stock, falls under the labels of two buttons.
-pub proof fn labels_never_overlap(keys: [Text], whole: Range, a: Range, b: Range, name: Text) {
-  require is_alphabetical(keys)
+pub proof fn labels_never_overlap(
+  keys: [Text],
+  order: Order,
+  whole: Range,
+  a: Range,
+  b: Range,
+  name: Text,
+) {
+  require are_in_order(keys, order)
   require whole.start <= a.start, a.end <= b.start, b.end <= whole.end <= keys.size
 
-  claim not Label.of(keys, whole, a).covers(name.bytes)
-    or not Label.of(keys, whole, b).covers(name.bytes)
+  claim not Label.of(keys, order, whole, a).covers(name)
+    or not Label.of(keys, order, whole, b).covers(name)
 
-  left = Label.of(keys, whole, a)
-  right = Label.of(keys, whole, b)
-  after_left = boundary(keys[a.end - 1], keys[a.end])
-  before_right = boundary(keys[b.start - 1], keys[b.start])
-  prove not right.from.bytes.less(after_left) by {
-    boundary_is_between(keys[a.end - 1], keys[a.end])
-    boundary_is_between(keys[b.start - 1], keys[b.start])
-    prefix_is_not_later(before_right, right.from.bytes)
+  left = Label.of(keys, order, whole, a)
+  right = Label.of(keys, order, whole, b)
+  after_left = boundary_at(keys, order, a.end)
+  before_right = boundary_at(keys, order, b.start)
+  prove not order.ranked(right.from.bytes).less(after_left) by {
+    boundary_is_between(keys, order, a.end)
+    boundary_is_between(keys, order, b.start)
+    prefix_is_not_later(before_right, order.ranked(right.from.bytes))
   }
 
-  ends_before_later_names(left, after_left, name.bytes)
+  ends_before_later_names(left, after_left, order.ranked(name.bytes))
 }
 
 // **The right button.** Each item on the screen falls under its own button's label, and no other.
-pub proof fn labels_lead_to_their_items(keys: [Text], whole: Range, part: Range, item: Size) {
-  require is_alphabetical(keys), whole.has(item)
+pub proof fn labels_lead_to_their_items(
+  keys: [Text],
+  order: Order,
+  whole: Range,
+  part: Range,
+  item: Size,
+) {
+  require are_in_order(keys, order), whole.has(item)
   require whole.start <= part.start, part.end <= whole.end <= keys.size
 
-  claim Label.of(keys, whole, part).covers(keys[item].bytes) == part.has(item)
+  claim Label.of(keys, order, whole, part).covers(keys[item]) == part.has(item)
 
-  label = Label.of(keys, whole, part)
+  label = Label.of(keys, order, whole, part)
+  from = order.ranked(label.from.bytes)
+  rank = order.ranked(keys[item].bytes)
   if item < part.start {
-    boundary_is_between(keys[part.start - 1], keys[part.start])
-    prefix_is_not_later(boundary(keys[part.start - 1], keys[part.start]), label.from.bytes)
+    boundary_is_between(keys, order, part.start)
+    prefix_is_not_later(boundary_at(keys, order, part.start), from)
   } else if item >= part.end {
-    boundary_is_between(keys[part.end - 1], keys[part.end])
-    ends_before_later_names(label, boundary(keys[part.end - 1], keys[part.end]), keys[item].bytes)
+    boundary_is_between(keys, order, part.end)
+    ends_before_later_names(label, boundary_at(keys, order, part.end), rank)
   } else {
-    prefix_is_not_later(label.from.bytes, keys[part.start].bytes)
-    ends_before_later_names(label, keys[item].bytes, keys[part.end - 1].bytes)
+    prefix_is_not_later(from, order.ranked(keys[part.start].bytes))
+    ends_before_later_names(label, rank, order.ranked(keys[part.end - 1].bytes))
   }
+}
+
+// The boundary between that item and the one before it.
+pub spec fn boundary_at(keys: [Text], order: Order, item: Int) -> [u8] {
+  require 0 < item < keys.size
+
+  boundary(order.ranked(keys[item - 1].bytes), order.ranked(keys[item].bytes))
 }
 
 // The shortest start of `next` that comes after `previous`. One label ends before it, and the
 // following label begins with it.
-pub spec fn boundary(previous: Str, next: Str) -> [u8] {
-  next.bytes[..min(shared_size(previous, next) + 1, next.size)]
+spec fn boundary(previous: [u8], next: [u8]) -> [u8] {
+  if next.is_empty() { return [] }
+  if previous.is_empty() or previous[0] != next[0] { return next[..1] }
+  next[..1] + boundary(previous[1..], next[1..])
 }

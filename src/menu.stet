@@ -2,17 +2,19 @@
 // Nothing changes a Menu once it's made.
 import unicode
 import ./labels { Label }
+import ./orders { Order }
 import ./ranges { Demand, Range }
 import ./stock { Item }
 
 // `keys[i]` is the name of `items[i]` as it's sorted and labeled.
 pub type Menu {
+  pub readonly order: Order,
   pub readonly items: List<Item>,
   pub readonly keys: List<Text>,
   pub readonly demand: Demand,
 }
   claim @items.size > 0 and @items.size == @keys.size == @demand.item_count()
-  claim labels.is_alphabetical(@keys)
+  claim labels.are_in_order(@keys, @order)
   claim every i, item in @items { @demand.between(i, i + 1) == item.lookups + 1 }
   // **Own key.** An item is sorted and labeled by its own name.
   claim every i, item in @items { is_key_of(@keys[i], item.name) }
@@ -36,18 +38,23 @@ Problem is Shown {
   fn text(self) -> LogLine { @message }
 }
 
-pub fn Menu.new(items: [Item]) -> Menu {
+pub fn Menu.new(items: [Item], order: Order = :by_letter) -> Menu {
   // No item is lost or repeated.
   claim if succeeds {
     result.items.size == items.size and every item in items { result.items.has(item) }
   }
 
   claim if succeeds { is_permutation(result.items, items) }
+  claim if succeeds { result.order == order }
 
   if items.is_empty() { fail Problem.no_items }
 
   var entries = keyed(items)
-  entries.sort_by(entry => entry.key[..])
+  match order {
+    :by_letter => entries.sort_by(entry => entry.key[..])  // A key is its own rank, with no copy.
+    :by_size => entries.sort_by(entry => order.rank(entry.key))
+  }
+
   keys = entries.map(entry => entry.key)
   for i in 1..keys.size {
     if keys[i - 1] == keys[i] { fail Problem.repeated_name }
@@ -55,7 +62,7 @@ pub fn Menu.new(items: [Item]) -> Menu {
 
   sorted = entries.map(entry => entry.item)
   demand = Demand.new(sorted.map(item => item.lookups)) catch _ { fail Problem.too_many_lookups }
-  Menu { items: sorted, keys, demand }
+  Menu { order, items: sorted, keys, demand }
 }
 
 data Entry { key: Text, item: Item }
@@ -116,7 +123,7 @@ pub fn Menu.buttons(self, whole: Range) -> List<Button> {
   // no other.
   claim every button in result {
     every item in whole.start..whole.end {
-      button.label.covers(@keys[item].bytes) == button.range.has(item)
+      button.label.covers(@keys[item]) == button.range.has(item)
     }
   }
 
@@ -124,7 +131,7 @@ pub fn Menu.buttons(self, whole: Range) -> List<Button> {
   claim every j in 0..result.size {
     every i in 0..j {
       every name: Text {
-        not result[i].label.covers(name.bytes) or not result[j].label.covers(name.bytes)
+        not result[i].label.covers(name) or not result[j].label.covers(name)
       }
     }
   }
@@ -132,22 +139,22 @@ pub fn Menu.buttons(self, whole: Range) -> List<Button> {
   parts = @demand.divide(whole)
   prove every part in parts {
     every item in whole.start..whole.end {
-      Label.of(@keys, whole, part).covers(@keys[item].bytes) == part.has(item)
+      Label.of(@keys, @order, whole, part).covers(@keys[item]) == part.has(item)
     }
   } by {
-    labels.labels_lead_to_their_items(@keys, whole, part, item)
+    labels.labels_lead_to_their_items(@keys, @order, whole, part, item)
   }
 
   prove every j in 0..parts.size {
     every i in 0..j {
       every name: Text {
-        not Label.of(@keys, whole, parts[i]).covers(name.bytes)
-          or not Label.of(@keys, whole, parts[j]).covers(name.bytes)
+        not Label.of(@keys, @order, whole, parts[i]).covers(name)
+          or not Label.of(@keys, @order, whole, parts[j]).covers(name)
       }
     }
   } by {
-    labels.labels_never_overlap(@keys, whole, parts[i], parts[j], name)
+    labels.labels_never_overlap(@keys, @order, whole, parts[i], parts[j], name)
   }
 
-  parts.map(range => Button { range, label: Label.of(@keys, whole, range) })
+  parts.map(range => Button { range, label: Label.of(@keys, @order, whole, range) })
 }

@@ -1,4 +1,9 @@
-fn menu_of(names: [Str]) -> Menu { Menu.new(names.map(name => Item { name, bins: ["A1"] })) }
+import random
+import ./size_model { is_before, pieces_of }
+
+fn menu_of(names: [Str], order: Order = :by_letter) -> Menu {
+  Menu.new(names.map(name => Item { name, bins: ["A1"] }), order)
+}
 
 // Returns how many presses each item takes.
 fn depths(menu: Menu, range: Range) -> List<Int> {
@@ -24,7 +29,7 @@ test "names that differ only in capitals or accents stay apart, and side by side
 
 test "a menu needs items, with different names" {
   expect menu_of([]) fails Problem.no_items
-  expect menu_of(["Bolt", "Nut", "Bolt"]) fails Problem.repeated_name
+  expect menu_of(["Bolt", "Nut", "Bolt"], each(Order.all)) fails Problem.repeated_name
 }
 
 test "any names that a stock file can hold make a menu, whatever their order" (names: List<Text>) {
@@ -84,4 +89,47 @@ test "popular items are fewer presses away" {
   var total = 0
   for i, item in items { total += item.lookups * presses[i] }
   expect 10 * total < 44 * items.sum(item => item.lookups)
+}
+
+test "by size, the items are in the order of their numbers" {
+  (kind, sizes) = each(
+    ("Pipe", "1/16,0.1,1/4,1/4-20,3/8,0.5,1/2,1,1-1/2,1.75,2,3/7,10,12/24,A"),
+    (
+      "Shim",
+      "08 mm,8 in,8.0 cm,9 cm,99999999999999999999,100000000000000000000,100000000000000000001",
+    ),
+    ("Resistor", "4.7 MΩ,4.7 mΩ,4.7 mΩ wound,10 MΩ,10 mΩ"),
+  )
+
+  names = sizes.split(',').map(size => "{kind} {size}")
+  menu = menu_of(names.map(name => name[..]).reversed(), :by_size)
+  expect menu.items.map(item => Text(item.name)) == names
+}
+
+// Reads each label under the range as the model does, and expects it to cover just its own items.
+fn expect_clear_labels(menu: Menu, readings: [List<Text>], range: Range) {
+  for button in menu.buttons(range) {
+    from = pieces_of(button.label.from)
+    to = pieces_of(button.label.to)
+    expect readings[button.range.start].first_items(from.size) == from
+    expect readings[button.range.end - 1].first_items(to.size) == to
+    for item in range.start..range.end {
+      name = readings[item]
+      compared = if button.label.is_to_exact { name[..] } else { name.first_items(to.size) }
+      expect (not is_before(name, from) and not is_before(to, compared)) == button.range.has(item)
+    }
+
+    if button.range.size() > 1 { expect_clear_labels(menu, readings, button.range) }
+  }
+}
+
+test "by size, every label has whole numbers, and leads to the names that fall under it" (
+  seed: u64,
+) {
+  var rng = random.new(seed)
+  names = size_model.similar_names(edit rng, 20)
+  menu = Menu.new(names.map(name => Item { name, bins: ["A1"], lookups: rng.below(9) }), :by_size)
+  readings = menu.keys.map(key => pieces_of(key))
+  for i in 1..readings.size { expect is_before(readings[i - 1], readings[i]) }
+  expect_clear_labels(menu, readings, menu.everything())
 }

@@ -15,6 +15,8 @@ pub fn Order.piece_size(self, text: [u8]) -> Size {
 // Returns bytes that compare as the names do. One name's rank begins with another's just when it
 // begins with the same pieces, so the rank of M1 begins that of M1 X 5, and not that of M10.
 pub fn Order.rank(self, name: [u8]) -> List<u8> {
+  claim result == @ranked(name)
+
   if self is :by_letter { return name }
 
   var rank = List<u8>(), rest = name
@@ -32,4 +34,20 @@ pub fn Order.rank(self, name: [u8]) -> List<u8> {
   }
 
   rank
+}
+
+// A name's rank, for claims to use.
+pub spec fn Order.ranked(self, name: [u8]) -> [u8] {
+  require name.size <= Size.max_items()
+  decreases name.size
+
+  if self is :by_letter or name.is_empty() { return name }
+  size = @piece_size(name)
+  piece_rank(name[..size]) + @ranked(name[size..])
+}
+
+spec fn piece_rank(piece: [u8]) -> [u8] {
+  require 0 < piece.size <= Size.max_items()
+
+  if piece[0].is_digit() { numbers.value_key(piece) + " " + piece + " " } else { piece }
 }

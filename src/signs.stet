@@ -114,7 +114,7 @@ pub fn shared_words(menu: Menu, step: Step) -> Text {
     }
   }
 
-  if step.range.size() == 1 { "" } else { labels.shared_words(menu.keys, step.range) }
+  if step.range.size() == 1 { "" } else { labels.shared_words(menu.keys, menu.order, step.range) }
 }
 
 // Returns what a label says before it's fitted: its two ends, or one if they're the same.

@@ -1,19 +1,21 @@
 // Lemmas about prefixes and alphabetical order, for the claims in labels.stet.
 part of labels
 
-proof fn boundary_is_between(previous: Str, next: Str) {
-  require previous < next
+proof fn boundary_is_between(keys: [Text], order: Order, item: Int) {
+  require are_in_order(keys, order), 0 < item < keys.size
 
-  claim previous.bytes.less(boundary(previous, next))
-    and not next.bytes.less(boundary(previous, next))
+  claim order.ranked(keys[item - 1].bytes).less(boundary_at(keys, order, item))
+    and not order.ranked(keys[item].bytes).less(boundary_at(keys, order, item))
 }
 
-proof fn ends_before_boundary(label: Label, last: Str, next: Str) {
-  require label.to.bytes.is_prefix_of(last.bytes),
-    label.to.size >= min(shared_size(last, next) + 1, last.size)
-  require label.is_to_exact == (shared_size(last, next) == last.size)
+proof fn ends_before_boundary(label: Label, last: [u8], next: [u8]) {
+  require label.order.ranked(label.to.bytes).is_prefix_of(last)
 
-  claim if last < next { label.ends_before(boundary(last, next)) }
+  claim if last.less(next)
+      and label.order.ranked(label.to.bytes).size >= min(boundary(last, next).size, last.size)
+      and label.is_to_exact == last.is_prefix_of(next) {
+    label.ends_before(boundary(last, next))
+  }
 }
 
 proof fn prefix_is_not_later(prefix: [u8], name: [u8]) {
