@@ -165,11 +165,15 @@ pub fn App.is_between_lookups(self) -> Bool { @lookup.presses.is_empty() }
 pub fn App.begin_shift(edit self, take menu: Menu) {
   proved require @is_between_lookups()
 
-  claim @lookup.menu.items == menu.items and @lookup.is_at_start()
+  claim @lookup.menu.items == menu.items and @lookup.menu.order == menu.order
+  claim @lookup.is_at_start()
   claim @unsaved == old @unsaved and @last_reach == old @last_reach
-  claim @is_menu_new == (old @is_menu_new or menu.items != old @lookup.menu.items)
+  claim @is_menu_new
+    == (old @is_menu_new
+      or menu.items != old @lookup.menu.items
+      or menu.order != old @lookup.menu.order)
 
-  if menu.items == @lookup.menu.items { return }
+  if @lookup.menu.is_same_as(menu) { return }
   @lookup = Lookup.new(Frozen.of(menu))
   @is_menu_new = true
 }

@@ -1,4 +1,4 @@
-// four-big-buttons new-shift FOLDER STOCK
+// four-big-buttons new-shift FOLDER STOCK [--by-size]
 // four-big-buttons pick FOLDER
 //
 // A stock lookup for gloved hands.
@@ -11,6 +11,7 @@ import extra/term_ui as ui
 import ./app { App }
 import ./history
 import ./menu { Menu }
+import ./orders { Order }
 import ./shift
 import ./station { Station }
 import ./stock
@@ -24,10 +25,15 @@ claim never uses shift.begin except [new_shift]
 
 // Finds an item's bins with four buttons.
 type Command =
-  | new_shift(folder: cli.File, stock: cli.File)  // build the next shift's menu in FOLDER
-  | pick(folder: cli.File)                        // show the buttons for the current shift
+  | new_shift(folder: cli.File, stock: cli.File, Options)  // build the next shift's menu in FOLDER
+  | pick(folder: cli.File)                                 // show the buttons for the current shift
+
+data Options {
+  by_size: Bool,  // put numbers in order of size, so that M4 comes before M10
+}
 
 Command is cli.Cli
+Options is cli.Cli
 
 // How long the view has to finish after a signal such as SIGTERM. It may be saving to a slow disk.
 const time_to_stop = history.longest_wait
@@ -37,7 +43,7 @@ const screen_options = ui.Options { uses_mouse: false, uses_alt: false }
 
 type Failure { message: LogLine }
 
-fn new_shift(folder: Path, stock_file: Path) {
+fn new_shift(folder: Path, stock_file: Path, order: Order) {
   // **The next shift.** It has just the stock file's items, each with its own bins, and with its
   // logged lookups added to the file's.
   claim before shift.begin(to, saved) {
@@ -57,10 +63,11 @@ fn new_shift(folder: Path, stock_file: Path) {
     }
   }
 
+  claim before shift.begin(_, saved) { saved.order == order }
   claim if succeeds { shift.begin returned _ }
 
   tally = history.tally(folder) catch e { fail Failure { message: "can't read the lookups: {e}" } }
-  next = Menu.new(tally.add_to(stock.parse(io.read_text(stock_file)))) catch e {
+  next = Menu.new(tally.add_to(stock.parse(io.read_text(stock_file))), order) catch e {
     fail Failure { message: "can't use the stock file: {e}" }
   }
 
@@ -69,6 +76,7 @@ fn new_shift(folder: Path, stock_file: Path) {
   items = next.items.size.with_noun("item", "items")
   lookups = next.items.sum(item => item.lookups).with_noun("lookup", "lookups")
   Console.print("The new shift has {items}, arranged by {lookups}.")
+  if order is :by_size { Console.print("Numbers go by size.") }
   if tally.damaged_lines > 0 {
     lines = tally.damaged_lines.with_noun("damaged line", "damaged lines")
     io.print_error("four-big-buttons: skipped {lines} in the log of lookups")
@@ -113,7 +121,10 @@ fn pick(folder: Path) {
 
 fn run(command: Command) {
   match command {
-    :new_shift(folder, stock_file) => new_shift(folder.path(), stock_file.path())
+    :new_shift(folder, stock_file, options) => {
+      order: Order = if options.by_size { :by_size } else { :by_letter }
+      new_shift(folder.path(), stock_file.path(), order)
+    }
     :pick(folder) => pick(folder.path())
   }
 }

@@ -4,6 +4,7 @@ import extra/tui
 import server/scenarios {
   CommandResult, HostProcess, becomes_true, read_file, run_command, start_command, write_file,
 }
+import ./font
 
 const five_tools = "name,bin,lookups\nAwl,A1,0\nBolt,B1,0\nClamp,C1,0\nRope,R1,1\nSaw,S1,9\n"
 
@@ -474,5 +475,109 @@ test "a repeat goes by the item's name, when a new shift moves it to another but
     press(process, key, shown)
     quit(process)
     expect_total(total)
+  })
+}
+
+const start_shift_by_size = "new-shift desk stock.csv --by-size"
+
+// Runs the scene before any shift has begun. Bolt M4 is in bin B-4-1, and so on.
+fn with_bolts(sizes: [Int], scene: fn()) {
+  rows = sizes.map(size => "Bolt M{size},B-{size}-1,0\n").join("")
+  scenarios.run(main, autostart: false, files: [("stock.csv", "name,bin,lookups\n{rows}")], scene)
+}
+
+const bolt_sizes: List<Int> = [4, 5, 6, 8, 10, 12, 16, 20]
+const labels_by_letter: List<Str> = ["M10 → M12", "M16 → M2", "M4 → M5", "M6 → M8"]
+const labels_by_size: List<Str> = ["M4 → M5", "M6 → M8", "M10 → M12", "M16 → M20"]
+
+// At 80 by 24, the buttons begin at the third row, and have five each.
+fn expect_labels(process: HostProcess, labels: [Str]) {
+  shown = screen(process)
+  for button, label in labels {
+    for row, blocks in font.render(label, 1) {
+      expect shown.lines()[2 + 5 * button + row].trim_end().ends_with(blocks.trim_end())
+    }
+  }
+}
+
+test "with --by-size, the buttons are in order of size, and their numbers are whole"
+    with scenarios {
+  with_bolts(bolt_sizes, () => {
+    expect run_command(start_shift_by_size).exit_code == 0
+    process = open_screen()
+    expect screen(process).starts_with("BOLT")
+    expect_labels(process, labels_by_size)
+    press(process, "42", "B-20-1")
+    quit(process)
+  })
+}
+
+test "each shift chooses its order, and every screen follows once its lookup ends" with scenarios {
+  with_bolts(bolt_sizes, () => {
+    expect_total(0)
+    first = open_screen()
+    expect_labels(first, labels_by_letter)
+    press(first, "1", "2 items")
+    expect run_command(start_shift_by_size).exit_code == 0
+    scenarios.wait(2s)
+    press(first, "1", "B-10-1")
+    press(first, "1", "NEW SHIFT")
+    for process in [first, open_screen()] {
+      expect_labels(process, labels_by_size)
+      quit(process)
+    }
+
+    expect run_command(start_shift)
+      == CommandResult { stdout: "The new shift has 8 items, arranged by 1 lookup.\n" }
+    last = open_screen()
+    press(last, "1", "B-10-1")
+    quit(last)
+    expect run_command(start_shift_by_size).stdout.contains("2 lookups")
+  })
+}
+
+test "a shift that differs only in its choice of order is new, and lookups carry over"
+    with scenarios {
+  with_bolts([4, 5], () => {
+    (earlier, later) = each((start_shift, start_shift_by_size), (start_shift_by_size, start_shift))
+    expect run_command(earlier).exit_code == 0
+    process = open_screen()
+    expect run_command(earlier).exit_code == 0
+    scenarios.wait(2s)
+    expect not screen(process).contains("NEW SHIFT")
+
+    expect run_command(later).exit_code == 0
+    press(process, "", "NEW SHIFT")
+    press(process, "2", "B-5-1")
+    quit(process)
+    expect run_command(earlier).stdout.contains("1 lookup.")
+  })
+}
+
+test "a shift that was saved before there was a choice goes by letter" with scenarios {
+  items = bolt_sizes.map(size => `{"name":"Bolt M` + "{size}" + `","bins":["A1"],"lookups":0}`)
+  saved = `{"items":[` + items.sorted().join(",") + "]}"
+  scenarios.run(main, autostart: false, files: [("desk/shift.json", saved)], () => {
+    process = open_screen()
+    expect_labels(process, labels_by_letter)
+    quit(process)
+  })
+}
+
+fn saved_names() -> List<Text> {
+  json.decode<Counts>(read_file("desk/shift.json") else "").items.map(item => item.name)
+}
+
+test "in the example stock, --by-size moves only the fuses" with scenarios {
+  scenarios.run(main, autostart: false, files: [("stock.csv", example.utf8_lossy())], () => {
+    expect_total(3434)
+    var names = saved_names()
+    expect run_command(start_shift_by_size) == CommandResult {
+      stdout: "The new shift has 74 items, arranged by 3,434 lookups.\nNumbers go by size.\n",
+    }
+
+    fuse = names.find("Fuse 13 A") else panic("it's stocked")
+    names.swap(fuse, fuse + 1)
+    expect names[fuse] == "Fuse 5 A" and saved_names() == names
   })
 }

@@ -101,6 +101,11 @@ pub fn capitals(text: Str) -> Text {
   unicode.nfc(plain)
 }
 
+// The items and the order decide all the rest.
+pub fn Menu.is_same_as(self, other: Menu) -> Bool {
+  @order == other.order and @items == other.items
+}
+
 pub fn Menu.everything(self) -> Range { Range { start: 0, end: @items.size } }
 
 pub data Button { range: Range, label: Label }

@@ -34,7 +34,9 @@ pub fn Station.keep_up(edit self, folder: Path) {
 
   // The menu only ever changes to the one that's saved in the folder.
   claim identical(@app.lookup.menu, old @app.lookup.menu) or any shift.load(from) returned saved {
-    from == folder and @app.lookup.menu.items == saved.items
+    from == folder
+      and @app.lookup.menu.items == saved.items
+      and @app.lookup.menu.order == saved.order
   }
 
   // A lookup waits until the log has it, even through a change of shift.
@@ -89,7 +91,10 @@ fn Station.follow_shift(edit self, folder: Path) {
   proved require @app.is_between_lookups()
 
   // A shift that's been read is begun, and one that couldn't be read is tried again.
-  claim every shift.load(_) returned saved { @app.lookup.menu.items == saved.items }
+  claim every shift.load(_) returned saved {
+    @app.lookup.menu.items == saved.items and @app.lookup.menu.order == saved.order
+  }
+
   claim if succeeds {
     last shift.version returned seen and @shift_version == seen
   } else {
