@@ -3,6 +3,8 @@ import random
 import extra/term_ui as ui
 import extra/tui { Run }
 import ./app { App }
+import ./orders { Order }
+import ./size_model
 import ./stock { Item }
 import ./view
 
@@ -17,8 +19,8 @@ fn draw_screen(edit state: App, size: (Int, Int), keys: Str = "") -> Frame {
   session.render((edit provider) => with ui.View = edit provider { view.show(edit state) })
 }
 
-fn first_screen(items: [Item], size: (Int, Int)) -> List<Face> {
-  var state = App.new(Menu.new(items))
+fn first_screen(items: [Item], size: (Int, Int), order: Order = :by_letter) -> List<Face> {
+  var state = App.new(Menu.new(items, order))
   read_faces(draw_screen(edit state, size))
 }
 
@@ -86,7 +88,7 @@ fn read_large(rows: [Text]) -> List<Text> {
   []
 }
 
-const alphabet = " …→■,ABCDEFGHIJKLMNOPQRSTUVWXYZ0123456789"
+const alphabet = " …→■,ABCDEFGHIJKLMNOPQRSTUVWXYZ0123456789./-"
 
 fn read_line(rows: [Text], scale: Scale) -> Text {
   shapes = alphabet.char_list().map(letter => (letter, font.render("{letter}", scale)))
@@ -370,4 +372,96 @@ test "a terminal with no room for the telling letters shows what fits" {
 
 test "a label that wasn't alike stays large, even with no room for its telling letters" {
   expect large_labels(first_screen(coach_bolts(), (48, 24))) == ["A → CO…2", "", "", "CO…4 → W"]
+}
+
+test "by size, a label that stops at a number needs no mark to rule out longer numbers" {
+  screws = stocked(["Screw M1", "Screw M1.6", "Screw M2", "Screw M10"])
+  var state = App.new(Menu.new(screws, :by_size))
+  frame = draw_screen(edit state, (80, 24))
+  expect large_labels(read_faces(frame)) == ["M1", "M1.6", "M2", "M10"]
+  expect not frame.text().contains("■")
+}
+
+fn galvanised_bolts() -> List<Item> {
+  ["Coach bolt galvanised M12", "Hex bolt galvanised M16"].flat_map(kind => {
+    [8, 16, 40, 100].map(length => Item { name: "{kind} x {length}", bins: ["A1"] })
+  })
+}
+
+test "by size, shortened large ends finish with their whole numbers" {
+  ends = first_screen(galvanised_bolts(), (80, 24), :by_size).flat_map(face => face.large)
+  expect ends.filter_map(end => size_model.pieces_of(end).last()).join(" ")
+    == "8 16 40 100 8 16 40 100"
+}
+
+const shims: List<Str> = [
+  "Shim 08 mm",
+  "Shim 8 in",
+  "Shim 8.0 cm",
+  "Shim 9 cm",
+  "Shim 99999999999999999999",
+  "Shim 100000000000000000000",
+  "Shim 100000000000000000001",
+]
+
+test "by size, only a button whose number is too long for large letters has bold names" {
+  faces = first_screen(stocked(shims), (80, 24), :by_size)
+  expect large_labels(faces) == ["08 MM", "8 → 8.0", "", ""]
+  expect faces.map(face => face.is_bold) == [false, false, true, true]
+  expect faces.flat_map(face => face.ordinary) == shims.map(name => Text(name))
+  for i, keys in ["1", "21", "22", "31", "32", "41", "42"] {
+    var state = App.new(Menu.new(stocked(shims), :by_size))
+    expect draw_screen(edit state, (80, 24), keys).text().contains("B{i + 1}")
+  }
+}
+
+const measures: List<Str> = [
+  "1", "8", "08", "8.0", "12", "40", "100", "1.6", "3/8", "1-1/2", "1/4-20", "12/24",
+  "1000000000000",
+]
+
+// Names with numbers at the start, in the middle and at the end, and long stretches between them.
+fn sized_catalog(edit rng: random.Rng) -> Menu {
+  few = List.filled_by(3, _ => measures[rng.below(measures.size)])
+  filler = " with a fine thread".repeat(rng.below(3))
+  var items = Map<Text, Item>()
+  for _ in 0..=rng.below(24) {
+    kind = ["", "Coach bolt M"][rng.below(2)]
+    unit = ["", "", "mm", " mm"][rng.below(4)]
+    name = "{kind}{few[rng.below(3)]}{filler} x {few[rng.below(3)]}{unit}"
+    items[name] = Item { name, bins: ["A1"], lookups: rng.below(3).pow(4) }
+  }
+
+  Menu.new(items.values(), :by_size)
+}
+
+// Expects each number that a button shows to be all of one in its first or last name.
+fn expect_whole_numbers(state: App, shown: [List<Text>]) {
+  items = state.lookup.menu.items
+  for index, button in state.lookup.step().buttons {
+    for side, end in shown[index] {
+      name = items[if side == 0 { button.range.start } else { button.range.end - 1 }].name
+      for number in size_model.numbers_in(end) { expect size_model.numbers_in(name).has(number) }
+    }
+  }
+}
+
+test "by size, large letters never show part of a number, and no two ends read the same" (
+  seed: u64,
+) {
+  var rng = random.new(seed)
+  var state = App.new(sized_catalog(edit rng))
+  size = (40 + rng.below(100), [20, 24, 34][rng.below(3)])
+  var frame = draw_screen(edit state, size)
+  while state.item() is none {
+    faces = read_faces(frame)
+    large = faces.map(face => face.large)
+    expect_whole_numbers(state, large)
+    expect all_differ(checked_ends_of(state.lookup.menu.value, state.lookup.step().buttons, large))
+    if large.any(ends => not ends.is_empty()) {
+      for face in faces { expect face.is_bold == face.large.is_empty() }
+    }
+
+    frame = draw_screen(edit state, size, faces[rng.below(faces.size)].digit)
+  }
 }

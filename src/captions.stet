@@ -4,7 +4,6 @@ import ./ends { End }
 import ./lookup { Step }
 import ./menu { Button, Menu }
 import ./pieces { Piece }
-import ./signs
 
 // `replaces_label` is true on a button that lacks the large label that others have.
 pub data Space { columns: Size, rows: Int, replaces_label: Bool }
@@ -67,7 +66,12 @@ pub fn fit(menu: Menu, step: Step, spaces: [Space]) -> List<List<Text>> {
 
   texts = step.buttons.map(button => outer_names(menu, button))
   most = spaces.map(space => space.columns).max() else 0
-  screen = ends.tell_apart(texts, most, (index, own) => arrange(own, spaces[index]) is not none)
+  screen = ends.tell_apart(
+    texts,
+    :by_letter,
+    most,
+    (index, own) => arrange(own, spaces[index]) is not none,
+  )
 
   // With no room even for the telling letters, a button shows what fits.
   List.filled_by(
@@ -106,7 +110,7 @@ fn caption(menu: Menu, button: Button, space: Space) -> Caption {
 
   // A label's last letter is the one that decides, so its start is what's given up.
   half = (space.columns - 3) / 2
-  mark = if button.label.is_to_exact { signs.exact_mark } else { "" }
+  mark = if button.label.is_to_exact { ends.exact_mark } else { "" }
   from = keep_end(button.label.from, half)
   to = keep_end(button.label.to + mark, half)
   Caption { ends: [from, to], lines: ["{from.shown} → {to.shown}"] }

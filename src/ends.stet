@@ -2,7 +2,11 @@
 // list of its one or two ends. A page's bins are kept apart in the same way, with one end each.
 import unicode
 import ./menu
+import ./orders { Order }
 import ./pieces { Letters, Piece }
+
+// Follows the end of a range that stops at exactly that name.
+pub const exact_mark = "■"
 
 // What's shown for a label's end, a name or a bin, and the whole text that it stands for.
 pub type End {
@@ -29,17 +33,35 @@ pub fn End.whole(text: Str) -> End {
   End(text, [Piece { start: 0, end: text.size }])
 }
 
-// Keeps that many letters, and drops the middle.
-pub fn shorten(text: Str, kept: Size) -> End {
+// Keeps that many letters, and drops the middle. A number that this would split is dropped too,
+// unless the text begins or finishes with it, and then all of it is kept.
+pub fn shorten(text: Str, order: Order, kept: Size) -> End {
   claim result.text == text
 
-  letters = Letters(text)
+  letters = Letters(text, order)
   count = letters.count()
   if count <= kept + 1 { return End.whole(text) }
 
-  head = letters.piece(0, kept / 2)
-  tail = letters.piece(count - (kept - kept / 2), count)
+  var head_end = kept / 2, tail_start = count - (kept - kept / 2)
+  if letters.splits_number(head_end) {
+    head_end = max(letters.round_down(head_end), letters.round_up(1))
+  }
+
+  if letters.splits_number(tail_start) {
+    tail_start = min(letters.round_up(tail_start), finish_start(text, letters))
+  }
+
+  if tail_start <= head_end + 1 { return End.whole(text) }
+
+  head = letters.piece(0, head_end)
+  tail = letters.piece(tail_start, count)
   End(text, [head.trim_end(text), tail.trim_start(text)])
+}
+
+// Returns where the text's last letter or number begins, not counting a mark after it.
+fn finish_start(text: Str, letters: Letters) -> Size {
+  has_mark = letters.count() > 1 and text.ends_with(exact_mark)
+  letters.round_down(letters.count() - if has_mark { 2 } else { 1 })
 }
 
 // Whether there's an end for each of the texts, in the same order.
@@ -84,25 +106,29 @@ pub fn is_any_unclear(screen: [List<End>]) -> Bool {
   any button in 0..screen.size { is_unclear(screen, button) }
 }
 
-// Returns the first letter and the last, which are always kept. Two texts with the same outline are
-// rivals, since only they can be cut to read alike.
-pub fn outline(text: Str) -> Text {
-  letters = unicode.graphemes(text).list()
-  menu.capitals(letters[0] + letters[letters.size - 1])
+// Returns the first letter or number and the last, which are always kept. Two texts with the same
+// outline are rivals, since only they can be cut to read alike.
+pub fn outline(text: Str, order: Order) -> Text {
+  letters = Letters(text, order)
+  first = letters.piece(0, letters.round_up(1))
+  last = letters.piece(letters.round_down(letters.count() - 1), letters.count())
+  menu.capitals(text[..first.end] + text[last.start..])
 }
 
 // Shortens each button's texts so that they keep the letters that tell them from their rivals, and
 // then as many more as fit, up to `most`. A button that has no room for those letters gets no ends.
+// By size, a letter that's part of a number is kept with all of that number.
 pub fn tell_apart(
   texts: [List<Text>],
+  order: Order,
   most: Size,
   fits: fn(Size, [End]) -> Bool,
 ) -> List<List<End>> {
   claim are_cut_from(result, texts)
 
-  spellings = texts.map(own => own.map(text => Spelling(text)))
+  spellings = texts.map(own => own.map(text => Spelling(text, order)))
   all = spellings.flat_map(own => own)
-  plans = spellings.map(own => own.map(spelling => Plan(spelling, all)))
+  plans = spellings.map(own => own.map(spelling => Plan(spelling, all, order)))
   prove plans.size == texts.size and every button, own in plans {
     own.size == texts[button].size and every side, plan in own { plan.text == texts[button][side] }
   }
@@ -136,10 +162,10 @@ pub fn tell_apart(
 
 data Spelling { text: Text, outline: Text, letters: List<Text>, capitals: List<Text> }
 
-fn Spelling.new(text: Str) -> Spelling {
+fn Spelling.new(text: Str, order: Order) -> Spelling {
   letters = unicode.graphemes(text).map(letter => Text(letter))
   capitals = letters.map(letter => menu.capitals(letter))
-  Spelling { text, outline: outline(text), letters, capitals }
+  Spelling { text, outline: outline(text, order), letters, capitals }
 }
 
 // Returns the positions that tell this text from another. Any two texts keep the same positions
@@ -181,29 +207,43 @@ fn Spelling.with_context(self, place: Int) -> List<Int> {
 // The positions of the letters that an end has to keep, and of the rest, most useful first.
 data Plan { text: Text, letters: Letters, needed: List<Int>, extras: List<List<Int>> }
 
-fn Plan.new(own: Spelling, all: [Spelling]) -> Plan {
+fn Plan.new(own: Spelling, all: [Spelling], order: Order) -> Plan {
   claim result.text == own.text
 
   // A text is its own rival, and that keeps its last letter.
   var places: List<Int> = [0]
   rivals = all.filter(other => other.outline == own.outline)
   for rival in rivals { places.append(own.telling_places(rival, rivals)) }
-  needed = places.flat_map(place => own.with_context(place))
+  letters = Letters(own.text, order)
+  needed = with_numbers(letters, places.flat_map(place => own.with_context(place)))
 
   // Next come the letters that tell it from the screen's other ends, and then the rest one by one.
   var extras = List<List<Int>>(), planned = Set.of(needed)
   for place in all.flat_map(other => own.telling_places(other, all)).sorted() {
-    kept = own.with_context(place)
+    kept = with_numbers(letters, own.with_context(place))
     if not kept.all(at => planned.has(at)) { extras.push(kept) }
     planned.extend(kept)
     places.push_unique(place)
   }
 
-  for at in by_use(own.letters, places) {
-    if not planned.has(at) { extras.push([at]) }
+  for at in by_use(own.letters, places.map(place => letters.round_down(place))) {
+    if planned.has(at) { continue }
+    kept = with_numbers(letters, [at])
+    if kept.size > 1 { planned.extend(kept) }
+    extras.push(kept)
   }
 
-  Plan { text: own.text, letters: Letters(own.text), needed, extras }
+  Plan { text: own.text, letters, needed, extras }
+}
+
+// Returns the positions, and all of each number that they're in.
+fn with_numbers(letters: Letters, places: [Int]) -> List<Int> {
+  var kept = List<Int>()
+  for place in places {
+    for at in letters.round_down(place)..letters.round_up(place + 1) { kept.push(at) }
+  }
+
+  kept
 }
 
 // Returns every position. The words that have the telling places come first, growing outward from

@@ -1,9 +1,10 @@
 import random
 
 // Cuts each text to a button of its own.
-fn cut_to(columns: Size, texts: [Str]) -> List<Text> {
+fn cut_to(columns: Size, texts: [Str], order: Order = :by_letter) -> List<Text> {
   buttons: List<List<Text>> = texts.map(text => [Text(text)])
-  screen = tell_apart(buttons, columns, (_, own) => unicode.display_width(own[0].shown) <= columns)
+  screen =
+    tell_apart(buttons, order, columns, (_, own) => unicode.display_width(own[0].shown) <= columns)
   screen.map(own => own.map(end => end.shown).join(""))
 }
 
@@ -30,6 +31,21 @@ test "a text that another begins with, or that differs by a space, is told from 
   expect cut_to(8, ["Steel hack saw blade", "Steel hacksaw blade"]) == ["S…k s…de", "S…ksa…de"]
 }
 
+test "by size, a shortened end has all of a number or none of it" {
+  expect shorten("M12 BOLT 100 X 8", :by_size, 4).shown == "M…8"
+  expect shorten("M12 BOLT 100 X 8", :by_size, 11).shown == "M12 B…X 8"
+  expect shorten("1-1/2 INCH PIPE 1000■", :by_size, 3).shown == "1-1/2…1000■"
+  whole = each("1000000", "1000000■", "1000 1000")
+  expect shorten(whole, :by_size, 3).shown == whole
+}
+
+test "by size, an end keeps all of a number that tells it from a rival, and needs no other" {
+  expect cut_to(9, ["Bolt M120 zinc 40", "Bolt M160 zinc 40"], :by_size)
+    == ["B…M120…40", "B…M160…40"]
+  expect cut_to(7, ["Bolt M120 zinc 40", "Bolt M160 zinc 40"], :by_size) == ["", ""]
+  expect cut_to(5, ["Bolt M120 zinc 40", "Bolt M160 zinc 140"], :by_size) == ["B…40", "B…140"]
+}
+
 // Few letters and many repeats make texts that are hard to tell apart.
 const fragments: List<Str> = ["a", "a", "aaaa", "A", "á", "b", " a", " b", "…", "■"]
 
@@ -51,7 +67,8 @@ test "any texts are told apart in four columns, and five for each rival" (seed: 
   var rng = random.new(seed)
   for _ in 0..20 {
     texts = similar_texts(edit rng)
-    rivals = texts.map(text => texts.count(other => outline(other) == outline(text)) - 1)
+    outlines = texts.map(text => outline(text, :by_letter))
+    rivals = outlines.map(own => outlines.count(other => other == own) - 1)
     shown = cut_to(4 + 5 * (rivals.max() else 0), texts.map(text => text[..]))
     expect not shown.has("") and Set.of(shown).size == texts.size
   }

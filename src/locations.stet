@@ -3,6 +3,10 @@
 import unicode
 import extra/tui
 import ./ends { End }
+import ./orders { Order }
+
+// A bin is a code and not a size, so it's cut in the same way in every shift.
+const order: Order = :by_letter
 
 pub data Room { columns: Size, rows: Size, splits_words: Bool = false }
 
@@ -66,7 +70,7 @@ fn shortened(bins: [Text], room: Room) -> List<End> {
   if not ends.is_any_unclear(usual.map(end => [end])) { return usual }
 
   // A bin that's shown whole may have an ellipsis of its own, so no cut may spell one.
-  told = ends.tell_apart(bins.map(bin => [bin]), room.most_letters(), (_, own) => {
+  told = ends.tell_apart(bins.map(bin => [bin]), order, room.most_letters(), (_, own) => {
     room.holds(own[0].shown) and not bins.has(own[0].shown)
   })
 
@@ -81,5 +85,6 @@ fn without_middle(bin: Str, room: Room) -> End {
   claim result.text == bin
 
   counts = List.filled_by(room.most_letters(), i => i + 1)
-  ends.shorten(bin, counts.partition_point(kept => room.holds(ends.shorten(bin, kept).shown)))
+  most = counts.partition_point(kept => room.holds(ends.shorten(bin, order, kept).shown))
+  ends.shorten(bin, order, most)
 }

@@ -12,6 +12,18 @@ pub fn Order.piece_size(self, text: [u8]) -> Size {
   }
 }
 
+// Returns each position at which a cut would split a number.
+pub fn Order.places_in_numbers(self, text: [u8]) -> Set<Size> {
+  var places = Set<Size>(), start = 0
+  while self is :by_size and start < text.size {
+    end = start + @piece_size(text[start..])
+    for at in start + 1..end { places.add(at) }
+    start = end
+  }
+
+  places
+}
+
 // Returns bytes that compare as the names do. One name's rank begins with another's just when it
 // begins with the same pieces, so the rank of M1 begins that of M1 X 5, and not that of M10.
 pub fn Order.rank(self, name: [u8]) -> List<u8> {

@@ -1,6 +1,7 @@
 // Picks out pieces of a text by their positions, so that a shortened name can only be made of its
 // own letters.
 import unicode
+import ./orders { Order }
 
 // The bytes of a text from `start` up to, but not including, `end`.
 pub data Piece { start: Size, end: Size } where start <= end
@@ -36,19 +37,36 @@ pub fn Piece.trim_end(self, text: Str) -> Piece {
 }
 
 // Where each of a text's letters begins, and where the last one ends.
-pub type Letters { edges: List<Size> }
+pub type Letters { edges: List<Size>, in_numbers: Set<Size> }
   claim @edges.size > 0
   claim every j in 0..@edges.size {
     every i in 0..j { @edges[i] <= @edges[j] }
   }
 
-pub fn Letters.new(text: Str) -> Letters {
+pub fn Letters.new(text: Str, order: Order) -> Letters {
   var edges: List<Size> = [0]
   for letter in unicode.graphemes(text) { edges.push(edges[edges.size - 1] + letter.size) }
-  Letters { edges }
+  Letters { edges, in_numbers: order.places_in_numbers(text) }
 }
 
 pub fn Letters.count(self) -> Size { @edges.size - 1 }
+
+// Whether a cut just before that letter would split a number. By letter, there are no numbers.
+pub fn Letters.splits_number(self, letter: Size) -> Bool { @in_numbers.has(@edges[letter]) }
+
+// Moves a cut that would split a number to that number's start.
+pub fn Letters.round_down(self, letter: Size) -> Size {
+  var at = letter
+  while @splits_number(at) { at -= 1 }
+  at
+}
+
+// Moves a cut that would split a number to that number's end.
+pub fn Letters.round_up(self, letter: Size) -> Size {
+  var at = letter
+  while @splits_number(at) { at += 1 }
+  at
+}
 
 // Returns the letters from `first` up to, but not including, `end`.
 pub fn Letters.piece(self, first: Size, end: Size) -> Piece {

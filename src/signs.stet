@@ -4,9 +4,7 @@ import ./font { Scale }
 import ./labels
 import ./lookup { Step }
 import ./menu { Button, Menu }
-
-// Follows the end of a range that stops at exactly that name.
-pub const exact_mark = "■"
+import ./orders { Order }
 
 const arrow = "→"
 
@@ -83,11 +81,18 @@ pub fn fit(menu: Menu, step: Step, room: Room) -> Signs? {
   prove every i, words in wordings { are_ends_of(words, menu, step.buttons[i], skipped) }
   whole_scale = largest_scale(wordings, room)
   scale: Scale = whole_scale else 1
-  var screen = if whole_scale is none { try shortened(wordings, room) } else { copy wordings }
+  var screen = if whole_scale is none {
+    try shortened(wordings, menu.order, room)
+  } else {
+    copy wordings
+  }
+
   for index, button in step.buttons {
     // Shortened or lengthened, each button's ends still stand for its own label.
     invariant screen.size == step.buttons.size
-    invariant every i, words in screen { are_ends_of(words, menu, step.buttons[i], skipped) }
+    invariant every i, words in screen {
+      words.is_empty() or are_ends_of(words, menu, step.buttons[i], skipped)
+    }
 
     if button.range.size() == 1 and not button.label.is_to_exact {
       name = menu.keys[button.range.start][skipped..]
@@ -98,7 +103,7 @@ pub fn fit(menu: Menu, step: Step, room: Room) -> Signs? {
     }
   }
 
-  if ends.is_any_unclear(screen) { screen = told_apart(screen, room, scale) }
+  if ends.is_any_unclear(screen) { screen = told_apart(screen, menu.order, room, scale) }
   prove every i, words in screen {
     words.is_empty() or are_ends_of(words, menu, step.buttons[i], skipped)
   }
@@ -121,7 +126,7 @@ pub fn shared_words(menu: Menu, step: Step) -> Text {
 fn wording(button: Button, skipped: Size) -> List<End> {
   label = button.label
   from = label.from[skipped..]
-  to = label.to[skipped..] + if label.is_to_exact { exact_mark } else { "" }
+  to = label.to[skipped..] + if label.is_to_exact { ends.exact_mark } else { "" }
   if label.from == label.to { [End.whole(to)] } else { [End.whole(from), End.whole(to)] }
 }
 
@@ -156,14 +161,22 @@ spec fn have_same_texts(a: [End], b: [End]) -> Bool {
   a.size == b.size and every side, end in a { end.text == b[side].text }
 }
 
-fn shortened(wordings: [List<End>], room: Room) -> List<List<End>>? {
+// A label gets no ends if it's only its numbers that don't fit. Returns none if the room is too
+// small whatever is cut.
+fn shortened(wordings: [List<End>], order: Order, room: Room) -> List<List<End>>? {
   claim if result is some(screen) {
-    screen.size == wordings.size
-      and every i, words in screen { have_same_texts(words, wordings[i]) }
+    screen.size == wordings.size and every i, words in screen {
+      have_same_texts(words, wordings[i]) or (order is :by_size and words.is_empty())
+    }
   }
 
   var screen = List<List<End>>()
-  for words in wordings { screen.push(try shorten_to_fit(words, room)) }
+  for words in wordings {
+    short = shorten_to_fit(words, order, room)
+    if short is none and shorten_to_fit(words, :by_letter, room) is none { return none }
+    screen.push(short else [])
+  }
+
   screen
 }
 
@@ -175,11 +188,11 @@ fn Room.most_letters(self) -> Size { @columns / 2 }
 
 // Shows as many letters of each end as there's room for. The first ones place the name in the
 // alphabet, and the last is the one that differs from the neighboring label.
-fn shorten_to_fit(words: [End], room: Room) -> List<End>? {
+fn shorten_to_fit(words: [End], order: Order, room: Room) -> List<End>? {
   claim if result is some(short) { have_same_texts(short, words) }
 
   for letters in reverse fewest_letters..=room.most_letters() {
-    short = words.map(end => ends.shorten(end.text, letters))
+    short = words.map(end => ends.shorten(end.text, order, letters))
     if arrange(short, room, 1) is not none { return short }
   }
 
@@ -188,14 +201,14 @@ fn shorten_to_fit(words: [End], room: Room) -> List<End>? {
 
 // Shortens the labels again, on a screen where the usual way left some of their ends alike. That
 // includes those with a rival, or A → COACH…M6 X 2 would stand beside C…S…2 and seem to cover it.
-fn told_apart(usual: [List<End>], room: Room, scale: Scale) -> List<List<End>> {
+fn told_apart(usual: [List<End>], order: Order, room: Room, scale: Scale) -> List<List<End>> {
   claim result.size == usual.size
   claim every i, words in result { words.is_empty() or have_same_texts(words, usual[i]) }
   claim every i in 0..result.size { ends.stands_out(result, i) }
 
   texts = usual.map(words => words.map(end => end.text))
-  outlines = texts.map(own => own.map(text => ends.outline(text)))
-  var screen = ends.tell_apart(texts, room.most_letters(), (_, words) => {
+  outlines = texts.map(own => own.map(text => ends.outline(text, order)))
+  var screen = ends.tell_apart(texts, order, room.most_letters(), (_, words) => {
     arrange(words, room, scale) is not none
   })
 

@@ -4,6 +4,7 @@ import extra/tui { Style }
 import ./app { App }
 import ./bins
 import ./buttons
+import ./ends
 import ./signs
 
 // This runs again after every key or timer, so it changes the state only inside a handler.
@@ -108,5 +109,5 @@ fn help(app: App) -> Text {
   if app.item() is not none { return "1-4 next lookup   {others}" }
 
   has_mark = app.lookup.step().buttons.any(button => button.label.is_to_exact)
-  "1-4 choose   {others}" + if has_mark { "   {signs.exact_mark} the name ends there" } else { "" }
+  "1-4 choose   {others}" + if has_mark { "   {ends.exact_mark} the name ends there" } else { "" }
 }
