@@ -436,13 +436,11 @@ fn sized_catalog(edit rng: random.Rng) -> Menu {
 }
 
 // Expects each number that a button shows to be all of one in its first or last name.
-fn expect_whole_numbers(state: App, shown: [List<Text>]) {
-  items = state.lookup.menu.items
-  for index, button in state.lookup.step().buttons {
-    for side, end in shown[index] {
-      name = items[if side == 0 { button.range.start } else { button.range.end - 1 }].name
-      for number in size_model.numbers_in(end) { expect size_model.numbers_in(name).has(number) }
-    }
+fn expect_whole_numbers(state: App, button: menu.Button, ends: [Text]) {
+  for side, end in ends {
+    item = if side == 0 { button.range.start } else { button.range.end - 1 }
+    own = size_model.numbers_in(state.lookup.menu.items[item].name)
+    for number in size_model.numbers_in(end) { expect own.has(number) }
   }
 }
 
@@ -456,12 +454,86 @@ test "by size, large letters never show part of a number, and no two ends read t
   while state.item() is none {
     faces = read_faces(frame)
     large = faces.map(face => face.large)
-    expect_whole_numbers(state, large)
-    expect all_differ(checked_ends_of(state.lookup.menu.value, state.lookup.step().buttons, large))
+    buttons = state.lookup.step().buttons
+    for index, button in buttons { expect_whole_numbers(state, button, large[index]) }
+    expect all_differ(checked_ends_of(state.lookup.menu.value, buttons, large))
     if large.any(ends => not ends.is_empty()) {
       for face in faces { expect face.is_bold == face.large.is_empty() }
     }
 
     frame = draw_screen(edit state, size, faces[rng.below(faces.size)].digit)
   }
+}
+
+test "by size, ordinary letters show no part of a number, however they're cut" {
+  for size in [(80, 24)] + List.filled_by(51, extra => (40 + extra, 6)) {
+    var state = App.new(Menu.new(galvanised_bolts(), :by_size))
+    for keys in ["", "1", "02", "03", "04"] {
+      faces = read_faces(draw_screen(edit state, size, keys))
+      expect all_differ(faces.flat_map(face => face.ordinary))
+      for end in faces.flat_map(face => face.large + face.ordinary) {
+        numbers = size_model.numbers_in(end)
+        expect not numbers.is_empty()
+        for number in numbers { expect number is "8" | "12" | "16" | "40" | "100" }
+      }
+    }
+  }
+}
+
+test "by size, a long number is only cut on a button that has no room for it" {
+  for columns in 31..=90 {
+    faces = first_screen(stocked(shims), (columns, 6), :by_size)
+    expect all_differ(faces.flat_map(face => face.ordinary))
+    expect faces[2].ordinary[1].ends_with("99999999999999999999")
+
+    numbers = faces[3].ordinary.flat_map(end => size_model.numbers_in(end))
+    expect (numbers == ["100000000000000000000", "100000000000000000001"]) == (columns >= 52)
+  }
+}
+
+test "by size, numbers that are longer than the screen is wide are still told apart" {
+  zeros = "0".repeat(100)
+  items = List.filled_by(8, i => Item { name: "Shim 1{zeros}{i + 2}{zeros}", bins: ["A1"] })
+  faces = first_screen(items, each((80, 24), (90, 6)), :by_size)
+  expect faces.all(face => face.large.is_empty())
+  for i, end in faces.flat_map(face => face.ordinary) { expect end.contains("{i + 2}") }
+}
+
+test "by size, ordinary letters never read the same, and have whole numbers where there's room" (
+  seed: u64,
+) {
+  var rng = random.new(seed)
+  var state = App.new(sized_catalog(edit rng))
+  size = (50 + rng.below(60), [6, 6, 12, 24][rng.below(4)])
+  var frame = draw_screen(edit state, size)
+  while state.item() is none {
+    shown = read_faces(frame).map(face => face.ordinary)
+    buttons = state.lookup.step().buttons
+    expect all_differ(checked_ends_of(state.lookup.menu.value, buttons, shown))
+
+    // The most that one of these names can need is its numbers and C…M w…x mm.
+    for index, button in buttons {
+      needed = [button.range.start, button.range.end - 1].sum(item => {
+        12 + size_model.numbers_in(state.lookup.menu.items[item].name).join(" ").size
+      })
+
+      if needed + " → ".char_count() <= size.0 - 5 {
+        expect_whole_numbers(state, button, shown[index])
+      }
+    }
+
+    frame = draw_screen(edit state, size, "{1 + rng.below(shown.size)}")
+  }
+}
+
+test "names with no numbers are drawn the same in both orders" (seed: u64) {
+  var rng = random.new(seed)
+  items = catalog(edit rng).map(item => {
+    letters = item.name.bytes.map(byte => if byte.is_digit() { byte - '0' + 'a' } else { byte })
+    Item { ..item, name: letters.utf8_lossy() }
+  })
+
+  size = (16 + rng.below(100), 6 + rng.below(30))
+  var by_size = App.new(Menu.new(items, :by_size))
+  expect draw_screen(edit by_size, size).text() == screen_after(items, size, "")
 }

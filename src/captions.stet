@@ -3,7 +3,8 @@ import unicode
 import ./ends { End }
 import ./lookup { Step }
 import ./menu { Button, Menu }
-import ./pieces { Piece }
+import ./orders { Order }
+import ./pieces { Letters, Piece }
 
 // `replaces_label` is true on a button that lacks the large label that others have.
 pub data Space { columns: Size, rows: Int, replaces_label: Bool }
@@ -59,24 +60,56 @@ pub fn fit(menu: Menu, step: Step, spaces: [Space]) -> List<List<Text>> {
   claim every press, lines in result { is_caption_of(lines, menu, step.buttons[press]) }
 
   usual = List.filled_by(spaces.size, index => caption(menu, step.buttons[index], spaces[index]))
-  if not ends.is_any_unclear(usual.map(own => own.distinct_ends()))
-      and not spaces.any(space => space.replaces_label) {
+  usual_ends = usual.map(own => own.distinct_ends())
+  needs_telling = List.filled_by(spaces.size, index => {
+    spaces[index].replaces_label or ends.is_unclear(usual_ends, index)
+  })
+
+  if not needs_telling.has(true)
+      and not usual.any(own => own.ends.any(end => begins_in_number(end, menu.order))) {
     return usual.map(own => own.lines)
   }
 
   texts = step.buttons.map(button => outer_names(menu, button))
-  most = spaces.map(space => space.columns).max() else 0
-  screen = ends.tell_apart(
-    texts,
-    :by_letter,
-    most,
-    (index, own) => arrange(own, spaces[index]) is not none,
-  )
+  var screen = told_apart(texts, menu.order, spaces, may_split_numbers: false)
+
+  // It's better to split a number than for two names to read the same.
+  if menu.order is :by_size {
+    split = told_apart(texts, menu.order, spaces, may_split_numbers: true)
+    for index, edit own in screen {
+      if own.is_empty() and needs_telling[index] { own = split[index] }
+    }
+
+    // Names are only sure to differ if they were all cut in one way.
+    shown = List.filled_by(spaces.size, index => {
+      if screen[index].is_empty() { usual_ends[index] } else { screen[index] }
+    })
+
+    if ends.is_any_unclear(shown) { screen = split }
+  }
 
   // With no room even for the telling letters, a button shows what fits.
   List.filled_by(
     spaces.size,
     index => arrange(screen[index], spaces[index]) else usual[index].lines,
+  )
+}
+
+fn told_apart(
+  texts: [List<Text>],
+  order: Order,
+  spaces: [Space],
+  may_split_numbers: Bool,
+) -> List<List<End>> {
+  claim ends.are_cut_from(result, texts)
+
+  most = spaces.map(space => space.columns).max() else 0
+  ends.tell_apart(
+    texts,
+    order,
+    most,
+    (index, own) => arrange(own, spaces[index]) is not none,
+    may_split_numbers,
   )
 }
 
@@ -92,7 +125,7 @@ fn caption(menu: Menu, button: Button, space: Space) -> Caption {
 
   first = menu.items[button.range.start].name
   if button.range.size() == 1 {
-    only = keep_end(first, space.columns)
+    only = keep_end(first, menu.order, space.columns)
     return Caption { ends: [only], lines: [only.shown] }
   }
 
@@ -103,33 +136,67 @@ fn caption(menu: Menu, button: Button, space: Space) -> Caption {
   }
 
   if space.rows >= 2 {
-    upper = keep_end(first, space.columns)
-    lower = keep_end(last, space.columns - 3)
+    upper = keep_end(first, menu.order, space.columns)
+    lower = keep_end(last, menu.order, space.columns - 3)
     return Caption { ends: [upper, lower], lines: [upper.shown, "→  {lower.shown}"] }
   }
 
   // A label's last letter is the one that decides, so its start is what's given up.
-  half = (space.columns - 3) / 2
   mark = if button.label.is_to_exact { ends.exact_mark } else { "" }
-  from = keep_end(button.label.from, half)
-  to = keep_end(button.label.to + mark, half)
+  (left, right) = share(space.columns - 3, button.label.from, button.label.to + mark, menu.order)
+  from = keep_end(button.label.from, menu.order, left)
+  to = keep_end(button.label.to + mark, menu.order, right)
   Caption { ends: [from, to], lines: ["{from.shown} → {to.shown}"] }
 }
 
+// Gives each end half of the columns, unless one needs more for its last number, and the other can
+// spare them.
+fn share(columns: Int, from: Str, to: Str, order: Order) -> (Int, Int) {
+  half = columns / 2
+  if order is :by_letter { return (half, half) }
+
+  left = fewest_columns(from, order)
+  right = fewest_columns(to, order)
+  if left + right > columns { return (half, half) }
+  (half.clamp(left, columns - right), half.clamp(right, columns - left))
+}
+
+// Returns the width of the text's last letter or number, with any ellipsis and mark.
+fn fewest_columns(text: Str, order: Order) -> Int {
+  letters = Letters(text, order)
+  finish = letters.piece(ends.finish_start(text, letters), letters.count())
+  unicode.display_width(text[finish.start..]) + if finish.start > 0 { 1 } else { 0 }
+}
+
 // Returns the text, or else an ellipsis and as much of its end as fits.
-fn keep_end(text: Str, columns: Int) -> End {
+fn keep_end(text: Str, order: Order, columns: Int) -> End {
   claim result.text == text
 
   fitted = unicode.truncate_start(text, columns)
   if fitted == text { return End.whole(text) }
 
+  start = past_number(text, order, text.size - fitted.trim_prefix("…").size)
+  tail = Piece { start, end: text.size }
+
   // With no columns at all, there's no ellipsis either.
-  tail = Piece { start: text.size - fitted.trim_prefix("…").size, end: text.size }
   if fitted.starts_with("…") {
     End(text, [Piece { start: 0, end: 0 }, tail])
   } else {
     End(text, [tail])
   }
+}
+
+// Moves a cut past a number that it would split, unless the text finishes with that number.
+fn past_number(text: Str, order: Order, byte: Size) -> Size {
+  letters = Letters(text, order)
+  cut = letters.count_before(byte)
+  if not letters.splits_number(cut) or cut > ends.finish_start(text, letters) { return byte }
+  letters.piece(0, letters.round_up(cut)).end
+}
+
+// Whether an end that has lost its start was cut inside a number.
+fn begins_in_number(end: End, order: Order) -> Bool {
+  order.places_in_numbers(end.text).has(end.text.size - end.shown.trim_prefix("…").size)
 }
 
 // Puts the ends on one line if they fit with room to spare, or else on two, or else close together.

@@ -59,7 +59,7 @@ pub fn shorten(text: Str, order: Order, kept: Size) -> End {
 }
 
 // Returns where the text's last letter or number begins, not counting a mark after it.
-fn finish_start(text: Str, letters: Letters) -> Size {
+pub fn finish_start(text: Str, letters: Letters) -> Size {
   has_mark = letters.count() > 1 and text.ends_with(exact_mark)
   letters.round_down(letters.count() - if has_mark { 2 } else { 1 })
 }
@@ -117,18 +117,22 @@ pub fn outline(text: Str, order: Order) -> Text {
 
 // Shortens each button's texts so that they keep the letters that tell them from their rivals, and
 // then as many more as fit, up to `most`. A button that has no room for those letters gets no ends.
-// By size, a letter that's part of a number is kept with all of that number.
+// By size, a letter that's part of a number is kept with all of that number. With
+// `may_split_numbers`, the rest of the number only comes first among the letters that may not fit.
 pub fn tell_apart(
   texts: [List<Text>],
   order: Order,
   most: Size,
   fits: fn(Size, [End]) -> Bool,
+  may_split_numbers: Bool = false,
 ) -> List<List<End>> {
   claim are_cut_from(result, texts)
 
-  spellings = texts.map(own => own.map(text => Spelling(text, order)))
+  // Once numbers are split, 40 and 140 can be cut to read alike.
+  rivalry: Order = if may_split_numbers { :by_letter } else { order }
+  spellings = texts.map(own => own.map(text => Spelling(text, rivalry)))
   all = spellings.flat_map(own => own)
-  plans = spellings.map(own => own.map(spelling => Plan(spelling, all, order)))
+  plans = spellings.map(own => own.map(spelling => Plan(spelling, all, order, may_split_numbers)))
   prove plans.size == texts.size and every button, own in plans {
     own.size == texts[button].size and every side, plan in own { plan.text == texts[button][side] }
   }
@@ -207,7 +211,7 @@ fn Spelling.with_context(self, place: Int) -> List<Int> {
 // The positions of the letters that an end has to keep, and of the rest, most useful first.
 data Plan { text: Text, letters: Letters, needed: List<Int>, extras: List<List<Int>> }
 
-fn Plan.new(own: Spelling, all: [Spelling], order: Order) -> Plan {
+fn Plan.new(own: Spelling, all: [Spelling], order: Order, may_split_numbers: Bool) -> Plan {
   claim result.text == own.text
 
   // A text is its own rival, and that keeps its last letter.
@@ -215,10 +219,16 @@ fn Plan.new(own: Spelling, all: [Spelling], order: Order) -> Plan {
   rivals = all.filter(other => other.outline == own.outline)
   for rival in rivals { places.append(own.telling_places(rival, rivals)) }
   letters = Letters(own.text, order)
-  needed = with_numbers(letters, places.flat_map(place => own.with_context(place)))
+  telling = places.flat_map(place => own.with_context(place))
+  whole = with_numbers(letters, telling)
+
+  var extras = List<List<Int>>(), planned = Set.of(whole)
+  if may_split_numbers {
+    numbers = Set.of(telling.map(at => with_numbers(letters, [at])))
+    extras = numbers.keys().filter(number => number.size > 1).sorted_by(number => number.size)
+  }
 
   // Next come the letters that tell it from the screen's other ends, and then the rest one by one.
-  var extras = List<List<Int>>(), planned = Set.of(needed)
   for place in all.flat_map(other => own.telling_places(other, all)).sorted() {
     kept = with_numbers(letters, own.with_context(place))
     if not kept.all(at => planned.has(at)) { extras.push(kept) }
@@ -233,6 +243,7 @@ fn Plan.new(own: Spelling, all: [Spelling], order: Order) -> Plan {
     extras.push(kept)
   }
 
+  needed = if may_split_numbers { telling } else { whole }
   Plan { text: own.text, letters, needed, extras }
 }
 

@@ -1,10 +1,20 @@
 import random
 
 // Cuts each text to a button of its own.
-fn cut_to(columns: Size, texts: [Str], order: Order = :by_letter) -> List<Text> {
+fn cut_to(
+  columns: Size,
+  texts: [Str],
+  order: Order = :by_letter,
+  may_split_numbers: Bool = false,
+) -> List<Text> {
   buttons: List<List<Text>> = texts.map(text => [Text(text)])
-  screen =
-    tell_apart(buttons, order, columns, (_, own) => unicode.display_width(own[0].shown) <= columns)
+  screen = tell_apart(
+    buttons,
+    order,
+    columns,
+    (_, own) => unicode.display_width(own[0].shown) <= columns,
+    may_split_numbers,
+  )
   screen.map(own => own.map(end => end.shown).join(""))
 }
 
@@ -48,14 +58,15 @@ test "by size, an end keeps all of a number that tells it from a rival, and need
 
 // Few letters and many repeats make texts that are hard to tell apart.
 const fragments: List<Str> = ["a", "a", "aaaa", "A", "á", "b", " a", " b", "…", "■"]
+const number_fragments: List<Str> = ["0", "0", "1", "0000000000", "-1", "/2", ".", " 1", "a", "■"]
 
 // Returns up to eight texts, each of which begins as an earlier one does.
-fn similar_texts(edit rng: random.Rng) -> List<Text> {
+fn similar_texts(edit rng: random.Rng, parts: [Str]) -> List<Text> {
   var texts: List<Text> = ["a".repeat(1 + rng.below(30))]
   for _ in 0..7 {
     earlier = texts[rng.below(texts.size)].char_list().map(char => "{char}")
     var text = Text(earlier[..1 + rng.below(earlier.size)].join("").trim())
-    for _ in 0..rng.below(8) { text.add(fragments[rng.below(fragments.size)]) }
+    for _ in 0..rng.below(8) { text.add(parts[rng.below(parts.size)]) }
     texts.push_unique(text)
   }
 
@@ -65,11 +76,13 @@ fn similar_texts(edit rng: random.Rng) -> List<Text> {
 // README.md gives this limit.
 test "any texts are told apart in four columns, and five for each rival" (seed: u64) {
   var rng = random.new(seed)
+  order = each(Order.all)
   for _ in 0..20 {
-    texts = similar_texts(edit rng)
+    texts = similar_texts(edit rng, if order is :by_size { number_fragments } else { fragments })
     outlines = texts.map(text => outline(text, :by_letter))
     rivals = outlines.map(own => outlines.count(other => other == own) - 1)
-    shown = cut_to(4 + 5 * (rivals.max() else 0), texts.map(text => text[..]))
+    shown =
+      cut_to(4 + 5 * (rivals.max() else 0), texts.map(text => text[..]), order, order is :by_size)
     expect not shown.has("") and Set.of(shown).size == texts.size
   }
 }

@@ -51,6 +51,11 @@ pub fn Letters.new(text: Str, order: Order) -> Letters {
 
 pub fn Letters.count(self) -> Size { @edges.size - 1 }
 
+// Returns how many letters begin before that byte.
+pub fn Letters.count_before(self, byte: Size) -> Size {
+  @edges.partition_point(edge => edge < byte)
+}
+
 // Whether a cut just before that letter would split a number. By letter, there are no numbers.
 pub fn Letters.splits_number(self, letter: Size) -> Bool { @in_numbers.has(@edges[letter]) }
 
