@@ -1,10 +1,13 @@
 // What the screen shows, and what each key does.
+import unicode
 import extra/term_ui as ui
 import extra/tui { Style }
 import ./app { App }
 import ./bins
 import ./buttons
 import ./ends
+import ./orders { Order }
+import ./pieces { Letters }
 import ./signs
 
 // This runs again after every key or timer, so it changes the state only inside a handler.
@@ -71,7 +74,10 @@ pub fn show(edit app: App) {
 fn heading(app: App) {
   presses = app.lookup.presses.map(press => "{press + 1}")
   ui.row(gap: 2, () => {
-    ui.label(title(app), style: Style { bold: true, reverse: app.has_more_bins() }, width: :fill)
+    ui.with_size(height: :fixed(1), (columns, _) => {
+      ui.label(title(app, columns), style: Style { bold: true, reverse: app.has_more_bins() })
+    })
+
     if app.is_menu_new {
       ui.label(" NEW SHIFT: read the buttons ", style: Style { bold: true, reverse: true })
     }
@@ -80,7 +86,7 @@ fn heading(app: App) {
   })
 }
 
-fn title(app: App) -> Text {
+fn title(app: App, columns: Size) -> Text {
   if app.item() is some(item) {
     shown = app.shown_bins().size
     if shown == item.bins.size { return shown.with_noun("bin", "bins") }
@@ -89,7 +95,16 @@ fn title(app: App) -> Text {
 
   count = app.lookup.step().range.size().with_noun("item", "items")
   words = signs.shared_words(app.lookup.menu.value, app.lookup.step())
-  if words.is_empty() { count } else { "{words}…  ({count})" }
+  whole = if words.is_empty() { count } else { "{words}…  ({count})" }
+  without_split_number(whole, app.lookup.menu.order, columns)
+}
+
+// A label that's too long loses its end. If that would split a number, this cuts it sooner.
+fn without_split_number(text: Str, order: Order, columns: Size) -> Text {
+  letters = Letters(text, order)
+  cut = letters.count_before(unicode.truncate(text, columns).trim_suffix("…").size)
+  if not letters.splits_number(cut) { return text }
+  text[..letters.piece(0, letters.round_down(cut)).end] + "…"
 }
 
 fn status_line(app: App) {

@@ -2,6 +2,7 @@
 import random
 import ./font
 import ./menu { Menu }
+import ./size_model
 import ./stock
 
 const example: [u8] = embed "../example/stock.csv"
@@ -58,6 +59,26 @@ test "the words that the labels leave out are in the heading" {
   screen = tools_after("3")
   expect screen.lines()[0].contains("HEX NUT …") and screen.lines()[0].contains("Pressed 3")
   expect has_large(screen, "M5", 1) and screen.contains("Hex nut M5")
+}
+
+test "by size, a heading that's too long has all of a number or none of it" {
+  rows = List.filled_by(48, i => "Pipe 1-1/2 x 1000 grade {i},A1,0\n").join("")
+  items = stock.parse("name,bin,lookups\n{rows}")
+  var state = App.new(Menu.new(items))
+  expect screen_after(edit state, "", (16, 6)).starts_with("PIPE 1-1/2 X 10…\n")
+
+  // The heading shares its row with NEW SHIFT, or the presses, or nothing.
+  state.begin_shift(Menu.new(items, :by_size))
+  for keys in ["", "1", "0"] {
+    expect screen_after(edit state, keys).starts_with("PIPE 1-1/2 X 1000 GRADE …")
+    for columns in 0..80 {
+      screen = screen_after(edit state, "", (columns, 6))
+      (top, _) = screen.cut('\n').0.cut_text("Pressed")
+      for number in size_model.numbers_in(top) { expect number is "1-1/2" | "1000" | "48" | "12" }
+    }
+  }
+
+  expect screen_after(edit state, "", (16, 6)).starts_with("PIPE 1-1/2 X …\n")
 }
 
 test "a screen that's too small for large letters has ordinary ones" {
