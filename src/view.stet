@@ -6,7 +6,6 @@ import ./app { App }
 import ./bins
 import ./buttons
 import ./ends
-import ./orders { Order }
 import ./pieces { Letters }
 import ./signs
 
@@ -74,9 +73,14 @@ pub fn show(edit app: App) {
 fn heading(app: App) {
   presses = app.lookup.presses.map(press => "{press + 1}")
   ui.row(gap: 2, () => {
-    ui.with_size(height: :fixed(1), (columns, _) => {
-      ui.label(title(app, columns), style: Style { bold: true, reverse: app.has_more_bins() })
-    })
+    style = Style { bold: true, reverse: app.has_more_bins() }
+    if app.lookup.menu.order is :by_size and app.item() is none {
+      ui.with_size(height: :fixed(1), (columns, _) => {
+        ui.label(without_split_number(title(app), columns), style)
+      })
+    } else {
+      ui.label(title(app), style, width: :fill)
+    }
 
     if app.is_menu_new {
       ui.label(" NEW SHIFT: read the buttons ", style: Style { bold: true, reverse: true })
@@ -86,7 +90,7 @@ fn heading(app: App) {
   })
 }
 
-fn title(app: App, columns: Size) -> Text {
+fn title(app: App) -> Text {
   if app.item() is some(item) {
     shown = app.shown_bins().size
     if shown == item.bins.size { return shown.with_noun("bin", "bins") }
@@ -95,13 +99,12 @@ fn title(app: App, columns: Size) -> Text {
 
   count = app.lookup.step().range.size().with_noun("item", "items")
   words = signs.shared_words(app.lookup.menu.value, app.lookup.step())
-  whole = if words.is_empty() { count } else { "{words}…  ({count})" }
-  without_split_number(whole, app.lookup.menu.order, columns)
+  if words.is_empty() { count } else { "{words}…  ({count})" }
 }
 
 // A label that's too long loses its end. If that would split a number, this cuts it sooner.
-fn without_split_number(text: Str, order: Order, columns: Size) -> Text {
-  letters = Letters(text, order)
+fn without_split_number(text: Str, columns: Size) -> Text {
+  letters = Letters(text, :by_size)
   cut = letters.count_before(unicode.truncate(text, columns).trim_suffix("…").size)
   if not letters.splits_number(cut) { return text }
   text[..letters.piece(0, letters.round_down(cut)).end] + "…"

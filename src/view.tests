@@ -66,6 +66,8 @@ test "by size, a heading that's too long has all of a number or none of it" {
   items = stock.parse("name,bin,lookups\n{rows}")
   var state = App.new(Menu.new(items))
   expect screen_after(edit state, "", (16, 6)).starts_with("PIPE 1-1/2 X 10…\n")
+  expect screen_after(edit state, "11", (13, 6)).starts_with("…  Pressed 1…\n")
+  _ = screen_after(edit state, "00")
 
   // The heading shares its row with NEW SHIFT, or the presses, or nothing.
   state.begin_shift(Menu.new(items, :by_size))
