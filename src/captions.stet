@@ -3,7 +3,7 @@ import unicode
 import ./ends { End }
 import ./lookup { Step }
 import ./menu { Button, Menu }
-import ./orders { Order }
+import ./orders { NumberPlaces, Order }
 import ./pieces { Letters, Piece }
 
 // `replaces_label` is true on a button that lacks the large label that others have.
@@ -74,7 +74,7 @@ pub fn fit(menu: Menu, step: Step, spaces: [Space]) -> List<List<Text>> {
   var screen = told_apart(texts, menu.order, spaces, may_split_numbers: false)
 
   // It's better to split a number than for two names to read the same.
-  if menu.order is :by_size {
+  if menu.order is :by_size and (screen.any(own => own.is_empty()) or ends.is_any_unclear(screen)) {
     split = told_apart(texts, menu.order, spaces, may_split_numbers: true)
     for index, edit own in screen {
       if own.is_empty() and needs_telling[index] { own = split[index] }
@@ -196,7 +196,7 @@ fn past_number(text: Str, order: Order, byte: Size) -> Size {
 
 // Whether an end that has lost its start was cut inside a number.
 fn begins_in_number(end: End, order: Order) -> Bool {
-  order.places_in_numbers(end.text).has(end.text.size - end.shown.trim_prefix("…").size)
+  NumberPlaces(end.text, order).has(end.text.size - end.shown.trim_prefix("…").size)
 }
 
 // Puts the ends on one line if they fit with room to spare, or else on two, or else close together.

@@ -208,7 +208,8 @@ fn Spelling.with_context(self, place: Int) -> List<Int> {
   kept
 }
 
-// The positions of the letters that an end has to keep, and of the rest, most useful first.
+// The positions of the letters that an end has to keep, and of the rest, most useful first. Among
+// the rest, a number is only listed by its first letter.
 data Plan { text: Text, letters: Letters, needed: List<Int>, extras: List<List<Int>> }
 
 fn Plan.new(own: Spelling, all: [Spelling], order: Order, may_split_numbers: Bool) -> Plan {
@@ -218,32 +219,30 @@ fn Plan.new(own: Spelling, all: [Spelling], order: Order, may_split_numbers: Boo
   var places: List<Int> = [0]
   rivals = all.filter(other => other.outline == own.outline)
   for rival in rivals { places.append(own.telling_places(rival, rivals)) }
-  letters = Letters(own.text, order)
   telling = places.flat_map(place => own.with_context(place))
-  whole = with_numbers(letters, telling)
 
-  var extras = List<List<Int>>(), planned = Set.of(whole)
+  letters = Letters(own.text, order)
+  var extras = List<List<Int>>(), planned = Set.of(telling.map(at => letters.round_down(at)))
+  needed = if may_split_numbers { telling } else { with_numbers(letters, planned.keys()) }
+
+  // The numbers that were split are made whole first, from the shortest.
   if may_split_numbers {
-    numbers = Set.of(telling.map(at => with_numbers(letters, [at])))
-    extras = numbers.keys().filter(number => number.size > 1).sorted_by(number => number.size)
+    numbers = planned.keys().filter(at => letters.splits_number(at + 1))
+    for at in numbers.sorted_by(start => letters.round_up(start + 1) - start) { extras.push([at]) }
   }
 
   // Next come the letters that tell it from the screen's other ends, and then the rest one by one.
   for place in all.flat_map(other => own.telling_places(other, all)).sorted() {
-    kept = with_numbers(letters, own.with_context(place))
+    kept = own.with_context(place).map(at => letters.round_down(at))
     if not kept.all(at => planned.has(at)) { extras.push(kept) }
     planned.extend(kept)
     places.push_unique(place)
   }
 
   for at in by_use(own.letters, places.map(place => letters.round_down(place))) {
-    if planned.has(at) { continue }
-    kept = with_numbers(letters, [at])
-    if kept.size > 1 { planned.extend(kept) }
-    extras.push(kept)
+    if not planned.has(at) and not letters.splits_number(at) { extras.push([at]) }
   }
 
-  needed = if may_split_numbers { telling } else { whole }
   Plan { text: own.text, letters, needed, extras }
 }
 
@@ -281,7 +280,7 @@ fn by_use(letters: [Text], places: [Int]) -> List<Int> {
 fn Plan.cut(self, steps: Size) -> End {
   claim result.text == @text
 
-  var kept = @needed + @extras[..steps].flat_map(extra => extra)
+  var kept = @needed + with_numbers(@letters, @extras[..steps].flat_map(extra => extra))
   kept.sort()
   kept.dedup()
 

@@ -12,17 +12,21 @@ pub fn Order.piece_size(self, text: [u8]) -> Size {
   }
 }
 
-// Returns each position at which a cut would split a number.
-pub fn Order.places_in_numbers(self, text: [u8]) -> Set<Size> {
-  var places = Set<Size>(), start = 0
-  while self is :by_size and start < text.size {
-    end = start + @piece_size(text[start..])
-    for at in start + 1..end { places.add(at) }
-    start = end
+// The positions in a text at which a cut would split a number.
+pub type NumberPlaces { is_inside: List<Bool> }
+
+pub fn NumberPlaces.new(text: [u8], order: Order) -> NumberPlaces {
+  var is_inside = List<Bool>()
+  while order is :by_size and is_inside.size < text.size {
+    size = order.piece_size(text[is_inside.size..])
+    is_inside.push(false)
+    is_inside.grow_by(size - 1, true)
   }
 
-  places
+  NumberPlaces { is_inside }
 }
+
+pub fn NumberPlaces.has(self, byte: Int) -> Bool { @is_inside.get(byte) == some(true) }
 
 // Returns bytes that compare as the names do. One name's rank begins with another's just when it
 // begins with the same pieces, so the rank of M1 begins that of M1 X 5, and not that of M10.

@@ -1,7 +1,7 @@
 // Picks out pieces of a text by their positions, so that a shortened name can only be made of its
 // own letters.
 import unicode
-import ./orders { Order }
+import ./orders { NumberPlaces, Order }
 
 // The bytes of a text from `start` up to, but not including, `end`.
 pub data Piece { start: Size, end: Size } where start <= end
@@ -37,7 +37,7 @@ pub fn Piece.trim_end(self, text: Str) -> Piece {
 }
 
 // Where each of a text's letters begins, and where the last one ends.
-pub type Letters { edges: List<Size>, in_numbers: Set<Size> }
+pub type Letters { edges: List<Size>, in_numbers: NumberPlaces }
   claim @edges.size > 0
   claim every j in 0..@edges.size {
     every i in 0..j { @edges[i] <= @edges[j] }
@@ -46,7 +46,7 @@ pub type Letters { edges: List<Size>, in_numbers: Set<Size> }
 pub fn Letters.new(text: Str, order: Order) -> Letters {
   var edges: List<Size> = [0]
   for letter in unicode.graphemes(text) { edges.push(edges[edges.size - 1] + letter.size) }
-  Letters { edges, in_numbers: order.places_in_numbers(text) }
+  Letters { edges, in_numbers: NumberPlaces(text, order) }
 }
 
 pub fn Letters.count(self) -> Size { @edges.size - 1 }
