@@ -34,6 +34,19 @@ pub spec fn are_in_order(keys: [Text], order: Order) -> Bool {
   }
 }
 
+// Whether the ends are how the part's first and last names begin, and go far enough to rule out the
+// names beside those.
+pub spec fn Label.is_clear_for(self, keys: [Text], whole: Range, part: Range) -> Bool {
+  from = @order.ranked(@from.bytes)
+  whole.start <= part.start
+    and part.end <= whole.end <= keys.size
+    and from.is_prefix_of(@order.ranked(keys[part.start].bytes))
+    and @order.ranked(@to.bytes).is_prefix_of(@order.ranked(keys[part.end - 1].bytes))
+    and (not @is_to_exact or @to == keys[part.end - 1])
+    and (part.start == whole.start or boundary_at(keys, @order, part.start).is_prefix_of(from))
+    and (part.end == whole.end or @ends_before(boundary_at(keys, @order, part.end)))
+}
+
 // Returns the label for `part`, which is one of the ranges that `whole` is divided into.
 pub fn Label.of(keys: [Text], order: Order, whole: Range, part: Range) -> Label {
   require whole.start <= part.start, part.end <= whole.end <= keys.size
@@ -42,13 +55,11 @@ pub fn Label.of(keys: [Text], order: Order, whole: Range, part: Range) -> Label 
   claim result.from.bytes.is_prefix_of(keys[part.start].bytes)
   claim result.to.bytes.is_prefix_of(keys[part.end - 1].bytes)
   claim if result.is_to_exact { result.to == keys[part.end - 1] }
-  claim if whole.start < part.start {
-    boundary_at(keys, order, part.start).is_prefix_of(order.ranked(result.from.bytes))
-  }
+  claim if are_in_order(keys, order) { result.is_clear_for(keys, whole, part) }
 
-  claim if part.end < whole.end and are_in_order(keys, order) {
-    result.ends_before(boundary_at(keys, order, part.end))
-  }
+  // **Whole numbers.** An end never stops inside a number.
+  claim order.is_edge(keys[part.start].bytes, result.from.size)
+  claim order.is_edge(keys[part.end - 1].bytes, result.to.size)
 
   first = order.rank(keys[part.start])
   last = order.rank(keys[part.end - 1])
@@ -86,13 +97,24 @@ pub fn shared_words(keys: [Text], order: Order, range: Range) -> Text {
 
   first = keys[range.start]
   space = first.bytes[..shared_size(first, keys[range.end - 1])].find_last(' ') else return ""
+  prove every item in range.start..range.end {
+    first.bytes[..space + 1].is_prefix_of(keys[item].bytes)
+  } by {
+    words_begin_names_between(
+      order,
+      space + 1,
+      first.bytes,
+      keys[item].bytes,
+      keys[range.end - 1].bytes,
+    )
+  }
+
   first[..space + 1]
 }
 
 // Returns how many bytes the two begin with in common.
 fn shared_size(a: [u8], b: [u8]) -> Size {
-  claim result <= min(a.size, b.size) and a[..result] == b[..result]
-  claim result == min(a.size, b.size) or a[result] != b[result]
+  claim result == common_size(a, b)
 
   var size = 0
   while size < min(a.size, b.size) and a[size] == b[size] { size += 1 }
@@ -102,38 +124,43 @@ fn shared_size(a: [u8], b: [u8]) -> Size {
 // Returns the pieces that make the first `shared` bytes of the name's rank, and one more letter or
 // number, if there is one. A space can't be seen at the end of a label, so it doesn't count.
 fn through_next_piece(name: Str, order: Order, shared: Size) -> Str {
-  claim result.bytes.is_prefix_of(name.bytes)
+  claim result.bytes.is_prefix_of(name.bytes) and order.is_edge(name.bytes, result.size)
   claim order.ranked(result.bytes).is_prefix_of(order.ranked(name.bytes))
-  claim order.ranked(result.bytes).size >= min(shared + 1, order.ranked(name.bytes).size)
+  claim order.ranked(result.bytes).size > shared or result == name
 
   var size = 0, rank_size = 0
   while size < name.size
       and (rank_size <= shared or name[size - 1] == ' ' or not name.is_boundary(size)) {
+    invariant 0 <= size <= name.size and order.is_edge(name.bytes, size)
+    invariant rank_size + order.ranked(name.bytes[size..]).size == order.ranked(name.bytes).size
+
     end = size + order.piece_size(name.bytes[size..])
+    proof orders.next_edge(order, name.bytes, size)
+    proof orders.ranks_join(order, name.bytes[size..], end - size)
     rank_size += order.rank(name.bytes[size..end]).size
     size = end
   }
 
+  proof orders.ranks_join(order, name.bytes, size)
   name[..size]
 }
 
 // **No overlap.** No name, whether or not it's in stock, falls under the labels of two buttons.
 pub proof fn labels_never_overlap(
   keys: [Text],
-  order: Order,
   whole: Range,
   a: Range,
+  left: Label,
   b: Range,
+  right: Label,
   name: Text,
 ) {
-  require are_in_order(keys, order)
-  require whole.start <= a.start, a.end <= b.start, b.end <= whole.end <= keys.size
+  require are_in_order(keys, left.order), right.order == left.order, a.end <= b.start
+  require left.is_clear_for(keys, whole, a), right.is_clear_for(keys, whole, b)
 
-  claim not Label.of(keys, order, whole, a).covers(name)
-    or not Label.of(keys, order, whole, b).covers(name)
+  claim not left.covers(name) or not right.covers(name)
 
-  left = Label.of(keys, order, whole, a)
-  right = Label.of(keys, order, whole, b)
+  order = left.order
   after_left = boundary_at(keys, order, a.end)
   before_right = boundary_at(keys, order, b.start)
   prove not order.ranked(right.from.bytes).less(after_left) by {
@@ -148,17 +175,16 @@ pub proof fn labels_never_overlap(
 // **The right button.** Each item on the screen falls under its own button's label, and no other.
 pub proof fn labels_lead_to_their_items(
   keys: [Text],
-  order: Order,
   whole: Range,
   part: Range,
+  label: Label,
   item: Size,
 ) {
-  require are_in_order(keys, order), whole.has(item)
-  require whole.start <= part.start, part.end <= whole.end <= keys.size
+  require are_in_order(keys, label.order), label.is_clear_for(keys, whole, part), whole.has(item)
 
-  claim Label.of(keys, order, whole, part).covers(keys[item]) == part.has(item)
+  claim label.covers(keys[item]) == part.has(item)
 
-  label = Label.of(keys, order, whole, part)
+  order = label.order
   from = order.ranked(label.from.bytes)
   rank = order.ranked(keys[item].bytes)
   if item < part.start {
@@ -183,7 +209,14 @@ pub spec fn boundary_at(keys: [Text], order: Order, item: Int) -> [u8] {
 // The shortest start of `next` that comes after `previous`. One label ends before it, and the
 // following label begins with it.
 spec fn boundary(previous: [u8], next: [u8]) -> [u8] {
-  if next.is_empty() { return [] }
-  if previous.is_empty() or previous[0] != next[0] { return next[..1] }
-  next[..1] + boundary(previous[1..], next[1..])
+  next[..min(common_size(previous, next) + 1, next.size)]
+}
+
+spec fn common_size(a: [u8], b: [u8]) -> Int {
+  decreases a.size
+
+  claim 0 <= result <= min(a.size, b.size) and a[..result] == b[..result]
+  claim result == min(a.size, b.size) or a[result] != b[result]
+
+  if a.is_empty() or b.is_empty() or a[0] != b[0] { 0 } else { 1 + common_size(a[1..], b[1..]) }
 }

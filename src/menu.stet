@@ -60,6 +60,19 @@ pub fn Menu.new(items: [Item], order: Order = :by_letter) -> Menu {
     if keys[i - 1] == keys[i] { fail Problem.repeated_name }
   }
 
+  prove every i in 1..keys.size {
+    order.ranked(keys[i - 1].bytes) != order.ranked(keys[i].bytes)
+  } by {
+    orders.ranks_tell_names_apart(order, keys[i - 1].bytes, keys[i].bytes)
+    orders.ranks_tell_names_apart(order, keys[i].bytes, keys[i - 1].bytes)
+  }
+
+  prove every j in 0..keys.size {
+    every i in 0..j {
+      not order.ranked(keys[j].bytes).less(order.ranked(keys[i].bytes))
+    }
+  }
+
   sorted = entries.map(entry => entry.item)
   demand = Demand.new(sorted.map(item => item.lookups)) catch _ { fail Problem.too_many_lookups }
   Menu { order, items: sorted, keys, demand }
@@ -124,6 +137,14 @@ pub fn Menu.buttons(self, whole: Range) -> List<Button> {
       and button.label.to.bytes.is_prefix_of(@keys[button.range.end - 1].bytes)
   }
 
+  // **Whole numbers.** A label is read in the menu's order, and its ends don't stop inside a
+  // number.
+  claim every button in result {
+    button.label.order == @order
+      and @order.is_edge(@keys[button.range.start].bytes, button.label.from.size)
+      and @order.is_edge(@keys[button.range.end - 1].bytes, button.label.to.size)
+  }
+
   // **The right button.** An item falls under the label of the button that leads to it, and under
   // no other.
   claim every button in result {
@@ -142,24 +163,36 @@ pub fn Menu.buttons(self, whole: Range) -> List<Button> {
   }
 
   parts = @demand.divide(whole)
-  prove every part in parts {
-    every item in whole.start..whole.end {
-      Label.of(@keys, @order, whole, part).covers(@keys[item]) == part.has(item)
-    }
-  } by {
-    labels.labels_lead_to_their_items(@keys, @order, whole, part, item)
+  buttons = parts.map(range => Button { range, label: Label.of(@keys, @order, whole, range) })
+  prove every button in buttons {
+    button.label.order == @order and button.label.is_clear_for(@keys, whole, button.range)
   }
 
-  prove every j in 0..parts.size {
+  prove every button in buttons {
+    every item in whole.start..whole.end {
+      button.label.covers(@keys[item]) == button.range.has(item)
+    }
+  } by {
+    labels.labels_lead_to_their_items(@keys, whole, button.range, button.label, item)
+  }
+
+  prove every j in 0..buttons.size {
     every i in 0..j {
       every name: Text {
-        not Label.of(@keys, @order, whole, parts[i]).covers(name)
-          or not Label.of(@keys, @order, whole, parts[j]).covers(name)
+        not buttons[i].label.covers(name) or not buttons[j].label.covers(name)
       }
     }
   } by {
-    labels.labels_never_overlap(@keys, @order, whole, parts[i], parts[j], name)
+    labels.labels_never_overlap(
+      @keys,
+      whole,
+      parts[i],
+      buttons[i].label,
+      parts[j],
+      buttons[j].label,
+      name,
+    )
   }
 
-  parts.map(range => Button { range, label: Label.of(@keys, @order, whole, range) })
+  buttons
 }
