@@ -131,7 +131,6 @@ fn through_next_piece(name: Str, order: Order, shared: Size) -> Str {
   var size = 0, rank_size = 0
   while size < name.size
       and (rank_size <= shared or name[size - 1] == ' ' or not name.is_boundary(size)) {
-    invariant 0 <= size <= name.size and order.is_edge(name.bytes, size)
     invariant rank_size + order.ranked(name.bytes[size..]).size == order.ranked(name.bytes).size
 
     end = size + order.piece_size(name.bytes[size..])
@@ -141,7 +140,6 @@ fn through_next_piece(name: Str, order: Order, shared: Size) -> Str {
     size = end
   }
 
-  proof orders.ranks_join(order, name.bytes, size)
   name[..size]
 }
 
@@ -169,6 +167,7 @@ pub proof fn labels_never_overlap(
     prefix_is_not_later(before_right, order.ranked(right.from.bytes))
   }
 
+  // So a name that the right label covers is past the end of the left one.
   ends_before_later_names(left, after_left, order.ranked(name.bytes))
 }
 
@@ -187,6 +186,8 @@ pub proof fn labels_lead_to_their_items(
   order = label.order
   from = order.ranked(label.from.bytes)
   rank = order.ranked(keys[item].bytes)
+
+  // An item outside the part is beyond a boundary, and one inside it is between the label's ends.
   if item < part.start {
     boundary_is_between(keys, order, part.start)
     prefix_is_not_later(boundary_at(keys, order, part.start), from)

@@ -164,9 +164,6 @@ pub fn Menu.buttons(self, whole: Range) -> List<Button> {
 
   parts = @demand.divide(whole)
   buttons = parts.map(range => Button { range, label: Label.of(@keys, @order, whole, range) })
-  prove every button in buttons {
-    button.label.order == @order and button.label.is_clear_for(@keys, whole, button.range)
-  }
 
   prove every button in buttons {
     every item in whole.start..whole.end {

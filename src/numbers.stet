@@ -79,6 +79,4 @@ pub proof fn cut_keeps_leading_number(text: [u8], at: Int) {
   require not (text[at - 1].is_digit() and text[at].is_digit())
 
   claim leading_size(text[..at]) == leading_size(text)
-
-  prove every from in 0..at { text[..at].skip(from, digits) == text.skip(from, digits) }
 }

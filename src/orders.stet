@@ -105,9 +105,6 @@ pub proof fn ranks_join(order: Order, name: [u8], at: Int) {
     ranks_join(order, name[size..], at - size)
     no_edge_between_digits(name, at)
     numbers.cut_keeps_leading_number(name, at)
-    prove name[..at][..size] == name[..size]
-    prove name[..at][size..] == name[size..][..at - size]
-    prove name[size..][at - size..] == name[at..]
   }
 }
 

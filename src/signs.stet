@@ -88,8 +88,9 @@ pub fn fit(menu: Menu, step: Step, room: Room) -> Signs? {
   }
 
   for index, button in step.buttons {
-    // Shortened or lengthened, each button's ends still stand for its own label.
     invariant screen.size == step.buttons.size
+
+    // Shortened or lengthened, each button's ends still stand for its own label.
     invariant every i, words in screen {
       words.is_empty() or are_ends_of(words, menu, step.buttons[i], skipped)
     }

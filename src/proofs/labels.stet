@@ -43,12 +43,11 @@ proof fn words_begin_names_between(order: Order, size: Int, first: [u8], name: [
 
   claim first[..size].is_prefix_of(name)
 
-  prove first[..size] == last[..size] and last[size - 1] == ' '
-
   orders.edge_after_space(order, first, size)
-  orders.edge_after_space(order, last, size)
   orders.ranks_join(order, first, size)
   orders.ranks_join(order, last, size)
+
+  // The words' rank begins the first rank and the last, and so every rank between them.
   words = order.ranked(first[..size])
   prefix_of_all_between(words, order.ranked(first), order.ranked(name), order.ranked(last))
   orders.ranks_tell_names_apart(order, first[..size], name)

@@ -8,10 +8,7 @@ pub proof fn next_edge(order: Order, name: [u8], at: Int) {
   claim order.is_edge(name, at + order.piece_size(name[at..]))
 
   size = order.piece_size(name)
-  if at > 0 {
-    next_edge(order, name[size..], at - size)
-    prove name[size..][at - size..] == name[at..]
-  }
+  if at > 0 { next_edge(order, name[size..], at - size) }
 }
 
 pub proof fn edge_after_space(order: Order, name: [u8], at: Int) {
@@ -34,19 +31,6 @@ proof fn no_edge_between_digits(name: [u8], at: Int) {
   if at > size { no_edge_between_digits(name[size..], at - size) }
 }
 
-// Neither word has a space, so the first space shows where each ends.
-proof fn same_first_word(a: [u8], after_a: [u8], b: [u8], after_b: [u8]) {
-  require not a.has(' '), not b.has(' '), (a + " " + after_a).is_prefix_of(b + " " + after_b)
-
-  claim a == b and after_a.is_prefix_of(after_b)
-
-  left = a + " " + after_a
-  right = b + " " + after_b
-  prove left[min(a.size, b.size)] == right[min(a.size, b.size)]
-  prove a.size == b.size
-  prove every i in 0..after_a.size { left[a.size + 1 + i] == right[a.size + 1 + i] }
-}
-
 spec fn is_piece(piece: [u8]) -> Bool {
   0 < piece.size <= Size.max_items()
     and if piece[0].is_digit() { not piece.has(' ') } else { piece.size == 1 }
@@ -58,9 +42,4 @@ proof fn same_first_piece(a: [u8], after_a: [u8], b: [u8], after_b: [u8]) {
   claim a == b and after_a.is_prefix_of(after_b)
 
   prove piece_rank(a)[0] == piece_rank(b)[0]
-
-  if a[0].is_digit() {
-    same_first_word(value_of(a), a + " " + after_a, value_of(b), b + " " + after_b)
-    same_first_word(a, after_a, b, after_b)
-  }
 }
