@@ -2,6 +2,7 @@
 import random
 import ./font
 import ./menu { Menu }
+import ./orders { Order }
 import ./size_model
 import ./stock
 
@@ -149,12 +150,25 @@ const awkward: List<Str> = [
   "\u{600}",
 ]
 
+// Digits that share a letter with a mark before or after them, and numbers beside the screen's
+// signs.
+const awkward_numbers: List<Str> = [
+  "1",
+  "20",
+  "/2",
+  "-1/2",
+  ".5",
+  "1\u{20e3}",
+  "\u{d4e}12",
+  "1234567890123456",
+]
+
 // Returns a stock file in which each name begins as an earlier one does.
-fn awkward_stock(edit rng: random.Rng) -> Text {
+fn awkward_stock(edit rng: random.Rng, parts: [Str]) -> Text {
   var names: List<Text> = [""], rows = "name,bin,lookups\n"
   for i in 0..=rng.below(12) {
     var name = copy names[rng.below(names.size)]
-    for _ in 0..=rng.below(3) { name.add(awkward[rng.below(awkward.size)]) }
+    for _ in 0..=rng.below(3) { name.add(parts[rng.below(parts.size)]) }
 
     // A blank name is refused, and U+0600 can't be seen.
     if not name.replace("\u{600}", "").is_blank() {
@@ -169,13 +183,28 @@ fn awkward_stock(edit rng: random.Rng) -> Text {
 
 test "awkward names can be followed to a bin, on a screen of any size" (seed: u64) {
   var rng = random.new(seed)
-  var state = app_for(awkward_stock(edit rng))
+  order = each(Order.all)
+  parts = if order is :by_size { awkward + awkward_numbers } else { awkward }
+  var state = App.new(Menu.new(stock.parse(awkward_stock(edit rng, parts)), order))
   while state.item() is none {
     _ = screen_after(edit state, "", (rng.below(120), rng.below(40)))
     _ = screen_after(edit state, "{1 + rng.below(state.lookup.step().buttons.size)}")
   }
 
   expect screen_after(edit state, "").contains(state.shown_bins()[0])
+}
+
+test "by size, awkward names have only whole numbers in large letters" (seed: u64) {
+  var rng = random.new(seed)
+  items = stock.parse(awkward_stock(edit rng, awkward + awkward_numbers + awkward_numbers))
+  lookup = App.new(Menu.new(items, :by_size)).lookup
+  room = signs.Room { columns: 40 + rng.below(60), rows: 3 + rng.below(4) }
+  fitted = signs.fit(lookup.menu.value, lookup.step(), room) else return
+  for press, button in lookup.step().buttons {
+    outer = [button.range.start, button.range.end - 1]
+    own = outer.flat_map(item => size_model.numbers_in(lookup.menu.items[item].name))
+    for number in size_model.numbers_in(fitted.lines[press].join(" ")) { expect own.has(number) }
+  }
 }
 
 test "an item's name and bins are shown in large letters, and as they're spelled" {

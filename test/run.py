@@ -1,6 +1,7 @@
 #!/usr/bin/env python3
 """Presses buttons in the built program, $PROGRAM, on a pseudo-terminal."""
 import json
+import math
 import os
 import time
 
@@ -59,6 +60,27 @@ def a_large_warehouse_puts_its_favorite_one_press_away(items):
     screen.quit()
 
 
+def a_long_list_goes_by_size(items):
+    write_stock(f"Pipe {i * 7919 % items + 2}-1/2,Bay-{i * 7919 % items + 2}.,0" for i in range(items))
+    printed = new_shift("sized", "--by-size")
+    assert printed == f"The new shift has {items:,} items, arranged by 0 lookups.\nNumbers go by size.\n"
+
+    screen = Screen("pick", "sized")
+    screen.press("", "choose")
+    screen.press("1" * round(math.log(items, 4)), "Bay-2.")
+    screen.quit()
+
+
+def very_long_numbers_go_by_size(digits):
+    write_stock([f"Shim 1{'0' * digits},Larger,0", f"Shim {'9' * digits},Smaller,0"])
+    new_shift("shims", "--by-size")
+
+    screen = Screen("pick", "shims")
+    screen.press("", "choose")
+    screen.press("1", "Smaller")
+    screen.quit()
+
+
 def one_item_can_have_every_bin(bins):
     write_stock(f"EMPTY,Bay-{i:07}," for i in range(bins))
     assert new_shift("empty") == "The new shift has 1 item, arranged by 0 lookups.\n"
@@ -91,4 +113,6 @@ a_held_key_counts_once_and_again_after_a_pause()
 very_long_bins_are_told_apart(25_000)
 a_large_warehouse_puts_its_favorite_one_press_away(200_000)
 a_long_list_is_quick_however_its_rows_repeat(400_000)
+a_long_list_goes_by_size(4**9)
+very_long_numbers_go_by_size(100_000)
 one_item_can_have_every_bin(400_000)

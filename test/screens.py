@@ -45,7 +45,7 @@ def write_stock(rows):
         stock.writelines(f"{row}\n" for row in rows)
 
 
-def new_shift(folder):
-    command = [PROGRAM, "new-shift", folder, "stock.csv"]
+def new_shift(folder, *options):
+    command = [PROGRAM, "new-shift", folder, "stock.csv", *options]
     # The largest lists here take a few seconds.
     return subprocess.run(command, check=True, capture_output=True, text=True, timeout=60).stdout
