@@ -58,6 +58,25 @@ reads the stock file, adds all the lookups that have been made here, and saves t
 FOLDER. Any number of screens can run `pick FOLDER`, and they move to a new shift by themselves,
 between lookups. To forget the lookups made here, remove FOLDER/lookups.jsonl.
 
+**Sizes.** Names usually go character by character, which suits part codes, but puts M10 before M4.
+With `new-shift FOLDER STOCK --by-size`, a number is one piece, and numbers go by their exact values.
+Each `new-shift` chooses afresh, every screen follows the shift, and lookups carry over. A name is
+read from the left, taking each run of the digits 0 to 9 whole, and the longest of these forms:
+- A whole number of any length, such as `40` or `008`.
+- A decimal with digits on both sides of its point, such as `4.5`.
+- A fraction between 0 and 1 that's over 2, 4, 8, 16, 32 or 64, such as `3/8`.
+- A whole number, a hyphen and such a fraction, such as `1-1/2`.
+
+Anything else is an ordinary character. So `12/24`, `1,000` and `1 1/2` are each two numbers, `.5` is
+a point and a 5, and `½` isn't a number. There are no minus signs or units, so 2 m comes before 5 mm.
+Two spellings of one value, such as `0.5` and `1/2`, are different, and go character by character.
+
+By size, an end that stops at a number means that very number: `M1` covers `M1 x 5`, but not `M10` or
+`M1.6`. Large letters show all of a number or none of it, and a button with no room for the numbers
+that it needs has bold names. The heading and the names on a button keep numbers whole too, unless a
+button has no other room to show its names or to tell them from others. So the smallest terminals are
+the same. Bins are shown in the same way in every shift.
+
 **Repeats aren't counted,** so a glove or a carton resting on a key costs one or two lookups.
 Reaching an item is a repeat if it's the item that this screen reached last, and less than 5 seconds
 have passed since then, whether or not that reach was counted. A repeat shows the bins as usual.
@@ -75,7 +94,10 @@ a new shift in between changes nothing. The rule has two limits:
 - At each step, every remaining item is under exactly one button, and the buttons keep the order of
   the list.
 - No name falls under two of a step's labels, and each item falls under the label of the button that
-  leads to it. That's for whole labels, before they're shortened to fit the screen.
+  leads to it. That's for whole labels, before they're shortened to fit the screen, and in either
+  order.
+- By size, a whole label's ends never stop inside a number, and a name only counts as beginning with
+  an end if it has those very numbers. Finding a name's numbers, and their values, is only tested.
 - Each press reaches an item or rules out at least half of the remaining demand. Of all the ways to
   cut a range that do so, the one chosen leaves the least demand to search, on average.
 
@@ -101,12 +123,13 @@ a new shift in between changes nothing. The rule has two limits:
 
 **Shifts and counting**
 - A new shift waits for the lookup that's under way, and leaves it on the same screen and page. A
-  screen's menu only changes to one that it has read from its folder.
+  screen's menu only changes to one that it has read from its folder, with that shift's order. A change
+  of order alone makes a menu new.
 - The press that reaches an item adds one lookup of it to those waiting to be saved, unless it's a
   repeat, and no other press does. They stop waiting when the log has taken them, and not before.
 - Back, a save and a new shift don't make a screen forget what it reached last, or when.
 - A new shift has just the items that were read from the stock file, each with its own bins, and
-  with the lookups that were counted in the log added to the file's.
+  with the lookups that were counted in the log added to the file's. It has the order that was chosen.
 
 These are about calls that return. Indexes and sums are checked at run time.
 
@@ -114,6 +137,9 @@ These are about calls that return. Indexes and sums are checked at run time.
 
 - Reading the stock file, and turning names into capitals. Also that a spelling is added only to
   names that differ just in capitals or accents, and doesn't upset their order.
+- What a number is, and that names go by their numbers' exact values. The tests compare generated
+  names with a slow, plain model.
+- That shortening keeps numbers whole, in large letters, in ordinary ones and in the heading.
 - Turning a label, a digit or a bin into the cells of the screen, including the large letters'
   shapes and the heading. The tests draw generated lists at many sizes, and read the screen back. In
   one, a picker goes only by the screen, from the first press to the last bin.
@@ -124,7 +150,8 @@ These are about calls that return. Indexes and sums are checked at run time.
   its start and its end, and that breaking it into lines loses no letter.
 - That a key is acted on, and that a screen soon notices a new shift and soon saves a lookup. Also
   that it saves those that are still waiting when it's stopped.
-- That a shift's menu is the same after a restart, and that a crash leaves the old shift or the new.
+- Reading `--by-size`. That a shift's menu and its order are the same after a restart, and that a
+  crash leaves the old shift or the new.
 - Writing the log and counting it, so that each lookup counts once with several screens, a full disk
   or a crash. One that's made just before a crash may be lost, and so may those waiting for a full
   disk.
@@ -132,3 +159,6 @@ These are about calls that return. Indexes and sums are checked at run time.
 - Size: a script runs 200,000 items, an item with 400,000 bins, and bins of 200,000 letters. By hand,
   a million items and two million logged lookups took 7 s for `new-shift`, 2 s to open a screen, 0.1 s
   for a press and 600 MB of memory. Four bins of a million letters took 3 s to tell apart.
+  By size, a script runs 262,144 items and numbers of 100,000 digits. By hand, a million items took
+  0.3 s longer than by letter, both for `new-shift` and to open a screen, and a press among eight
+  numbers of 100,000 digits took 5 s.
