@@ -1,9 +1,11 @@
 # Notes
 
 ## Open questions
-- **Is the item's name above its bins a heading that must keep numbers whole?** Here the heading is
-  the screen's top line, and the page of bins is drawn as it is without `--by-size`. So the `…` that
-  ends a name that's too long for that page can fall inside a number.
+- **Should a refresh add and remove items, or take new counts?** Each would move other items to other
+  buttons, which rule 4 forbids. So here a refresh changes only bins, and the rest waits for
+  `new-shift`. Until then, a new item can't be looked up.
+- **What should an item show once it's gone from the stock file?** Here it keeps the bins that it
+  last had until the next shift, though they may be empty or hold something else by then.
 
 ## Rules that must always hold
 1. Every item is under exactly one button at each step, and the buttons are in alphabetical order.
@@ -12,8 +14,8 @@
    to it. With `--by-size`, that's when numbers are read by size.
 3. The buttons are divided by demand, so on average what we pick most is fewest presses away. One
    item may still be a press deeper than another that's wanted less.
-4. The same presses reach the same item for the whole shift, even after a restart, and whatever the
-   size of the terminal.
+4. The same presses reach the same item for the whole shift, even after a restart or a refresh, and
+   whatever the size of the terminal.
 5. I'm shown all of my item's bins, and no other item's.
 6. Each lookup counts once, toward the next shift's menu, and only a repeat goes uncounted. README.md
    says what a repeat is.
@@ -27,10 +29,18 @@
     README.md gives the terminals that are too small for this.
 11. With `--by-size`, a number in a button's large letters is all of a number in its first or last
     name, never part of one. README.md says what a number is.
+12. Once a screen has taken a refresh, an item that has moved shows all of its new bins, and none
+    that it has left, also after a restart.
+13. A refresh takes effect whole or not at all, even if it crashes.
 
 ## Other rules
 - A shift ends only by `new-shift`, and not by the clock or a restart. Every change to the stock
-  file waits for that, even a bin that has moved.
+  file waits for that, except that `refresh` takes the bins of the shift's items.
+- A refresh goes by the item's name, so a renamed item is one that's gone and one that's new. It says
+  on standard error how many are gone and how many are new, and still exits with 0.
+- `refresh` and `new-shift` take turns in a folder, and wait for as long as that takes. So neither
+  undoes the other.
+- If there's no shift, or it can't be read, `refresh` says that before any mistake in the stock file.
 - Alphabetical order ignores capitals, and accents on A to Z. Otherwise it goes character by
   character, by code point, so Ø comes after Z, and without `--by-size`, M10 comes before M8.
 - Rows with the same name are one item, and their lookups are added up. Differences in spacing or
@@ -77,9 +87,9 @@
   filled to the edge instead, and a bin is cut if it then doesn't fit.
 - An item's name that's too long for the space above its bins ends in `…`.
 - The screen never times out. It stays as it is until the next press.
-- A lookup that's under way when a shift begins ends on the old menu. The first screen then says NEW
-  SHIFT until the next press, unless the items, their counts and the choice of `--by-size` are all
-  as they were.
+- A lookup that's under way at a new shift or a refresh ends on the old menu, with the old bins. The
+  first screen then says NEW SHIFT until the next press, unless the names, their counts and the
+  choice of `--by-size` are all as they were. A change of bins neither shows nor clears it.
 - If lookups can't be saved, or a new shift can't be read, the screen says so, keeps working and
   tries again every 5 seconds.
 - A screen that's stopped, by Ctrl-C, a signal or a closed terminal, waits up to a minute for the log
@@ -95,4 +105,5 @@
   fit, all the names on the screen are cut as they are when two are alike.
 - A button with no room for its telling letters in whole numbers cuts a number if its names were
   alike or are bold. Otherwise they lose their starts, and only a last number that's too long is cut.
-- A heading that's too long ends before a number that doesn't fit.
+- A heading that's too long ends before a number that doesn't fit, and so does an item's name above
+  its bins. That name's rows only break inside a number that's longer than a row.
