@@ -23,7 +23,7 @@ pub type App {
   pub readonly unsaved: List<Text> = [],
   // Whether it was counted or was a repeat.
   pub readonly last_reach: Reach? = none,
-  // True from a change of menu until the next press, to warn pickers who go by habit.
+  // True from a change of more than bins until the next press, to warn pickers who go by habit.
   pub readonly is_menu_new: Bool = false,
   pub save_problem: Text? = none,
   pub shift_problem: Text? = none,
@@ -168,14 +168,18 @@ pub fn App.begin_shift(edit self, take menu: Menu) {
   claim @lookup.menu.items == menu.items and @lookup.menu.order == menu.order
   claim @lookup.is_at_start()
   claim @unsaved == old @unsaved and @last_reach == old @last_reach
+
+  // A change of order, names or counts makes the menu new. One of bins leaves that as it was.
   claim @is_menu_new
     == (old @is_menu_new
-      or menu.items != old @lookup.menu.items
-      or menu.order != old @lookup.menu.order)
+      or menu.order != old @lookup.menu.order
+      or menu.items.size != old @lookup.menu.items.size
+      or any i, had in old @lookup.menu.items {
+        menu.items[i].name != had.name or menu.items[i].lookups != had.lookups
+      })
 
-  if @lookup.menu.is_same_as(menu) { return }
+  if not @lookup.menu.is_arranged_as(menu) { @is_menu_new = true }
   @lookup = Lookup.new(Frozen.of(menu))
-  @is_menu_new = true
 }
 
 pub fn App.mark_saved(edit self) {

@@ -353,15 +353,21 @@ test "a new shift waits for an item's last page, and for Back to reach the first
   })
 }
 
-test "a new shift is announced if a bin or a count has changed, and not otherwise" with scenarios {
+test "a new shift is announced if a name or a count has changed, and not for a bin" with scenarios {
   in_warehouse(() => {
     process = open_screen()
-    stock_file =
-      each(five_tools, five_tools.replace("S1,9", "S2,9"), five_tools.replace("S1,9", "S1,8"))
+    (row, is_announced) = each(
+      ("Saw,S1,9", false),
+      ("Saw,S2,9", false),
+      ("Saw,S1,8", true),
+      ("Saw,S2,8", true),
+      ("SAW,S1,9", true),
+    )
+    stock_file = five_tools.replace("Saw,S1,9", row)
     write_file("stock.csv", stock_file)
     expect run_command(start_shift).exit_code == 0
     scenarios.wait(10s)
-    expect screen(process).contains("NEW SHIFT") == (stock_file != five_tools)
+    expect screen(process).contains("NEW SHIFT") == is_announced
     press(process, "4", if stock_file.contains("S2") { "S2" } else { "S1" })
     quit(process)
   })
@@ -579,5 +585,39 @@ test "in the example stock, --by-size moves only the fuses" with scenarios {
     fuse = names.find("Fuse 13 A") else panic("it's stocked")
     names.swap(fuse, fuse + 1)
     expect names[fuse] == "Fuse 5 A" and saved_names() == names
+  })
+}
+
+// The example stock, with the padlock in another bin.
+fn moved_stock() -> Text {
+  example.utf8_lossy().replace("Padlock,B01-5", "Padlock,G02-1")
+}
+
+// Runs the scene during a shift of the example stock, once the padlock has moved in the file.
+fn with_padlock_moved(scene: fn()) {
+  scenarios.run(main, autostart: false, files: [("stock.csv", example.utf8_lossy())], () => {
+    expect_total(3434)
+    write_file("stock.csv", moved_stock())
+    scene()
+  })
+}
+
+// Types the keys, and expects the page to have just that name and those bins in ordinary letters.
+fn expect_page(process: HostProcess, keys: Str, name: Str, bins: [Str]) {
+  press(process, keys, bins[0])
+  shown = screen(process)
+  spelled =
+    shown.lines()[1..23].map(line => line.trim()).filter(line => line != "" and line.is_ascii())
+  expect spelled[0] == name and spelled[1..] == bins
+}
+
+test "a new shift that only moves a bin is taken without a word" with scenarios {
+  with_padlock_moved(() => {
+    process = open_screen()
+    expect_total(3434)
+    scenarios.wait(2s)
+    expect not screen(process).contains("NEW SHIFT")
+    expect_page(process, "411", "Padlock", ["G02-1"])
+    quit(process)
   })
 }

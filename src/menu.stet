@@ -114,9 +114,11 @@ pub fn capitals(text: Str) -> Text {
   unicode.nfc(plain)
 }
 
-// The items and the order decide all the rest.
-pub fn Menu.is_same_as(self, other: Menu) -> Bool {
-  @order == other.order and @items == other.items
+// The names, their counts and the order decide the buttons. Bins have no part in that.
+pub fn Menu.is_arranged_as(self, other: Menu) -> Bool {
+  @order == other.order and @items.size == other.items.size and every i, item in @items {
+    item.name == other.items[i].name and item.lookups == other.items[i].lookups
+  }
 }
 
 pub fn Menu.everything(self) -> Range { Range { start: 0, end: @items.size } }
