@@ -121,6 +121,43 @@ pub fn Menu.is_arranged_as(self, other: Menu) -> Bool {
   }
 }
 
+// Returns this menu with the bins that its items have in `stocked`. An item that isn't there keeps
+// its own. Nothing else is taken, since it would move items to other buttons.
+pub fn Menu.with_bins_of(self, stocked: Menu) -> Menu {
+  claim result.is_arranged_as(self)
+
+  // **New bins.** An item has all of those that it's stocked in, in their order, and no others.
+  claim every item in result.items {
+    every listed in stocked.items {
+      if listed.name == item.name { item.bins == listed.bins }
+    }
+  }
+
+  claim every i, item in result.items {
+    item.bins == @items[i].bins or any listed in stocked.items { listed.name == item.name }
+  }
+
+  bins = Map.of(stocked.items, item => (Text(item.name), item.bins))
+  Menu {
+    ..self,
+    items: @items.map(item => Item { ..item, bins: bins.get(item.name) else item.bins }),
+  }
+}
+
+// Returns how many items have other bins than they had, or the same ones in another order.
+pub fn Menu.count_moved_since(self, earlier: Menu) -> Size {
+  proved require @is_arranged_as(earlier)
+
+  claim (result == 0) == (@items == earlier.items)
+
+  var moved = 0
+  for i, item in @items {
+    if item.bins != earlier.items[i].bins { moved += 1 }
+  }
+
+  moved
+}
+
 pub fn Menu.everything(self) -> Range { Range { start: 0, end: @items.size } }
 
 pub data Button { range: Range, label: Label }

@@ -133,3 +133,38 @@ test "by size, every label has whole numbers, and leads to the names that fall u
   for i in 1..readings.size { expect is_before(readings[i - 1], readings[i]) }
   expect_clear_labels(menu, readings, menu.everything())
 }
+
+// Some of a few names, with few bins, so that two such lists have much in common.
+fn some_stock(edit rng: random.Rng) -> List<Item> {
+  var names: List<Str> = ["Awl", "AWL", "Åwl", "Bolt M4", "Bolt M10", "Rope", "Saw", "Tape"]
+  rng.shuffle(edit names)
+  names[..=rng.below(names.size)].map(name => {
+    var bins: List<stock.Words> = ["A1", "B1", "C1"]
+    rng.shuffle(edit bins)
+    Item { name, bins: copy bins[..=rng.below(bins.size)], lookups: rng.below(50) }
+  })
+}
+
+test "new bins go to the items of those very names, and move no button" (seed: u64) {
+  var rng = random.new(seed)
+  running = Menu.new(some_stock(edit rng), each(Order.all))
+  stocked = some_stock(edit rng)
+  refreshed = running.with_bins_of(Menu.new(stocked))
+
+  var expected = copy running.items, moved = 0
+  for edit item in expected {
+    for listed in stocked {
+      if listed.name == item.name and listed.bins != item.bins {
+        item.bins = listed.bins
+        moved += 1
+      }
+    }
+  }
+
+  expect refreshed.items == expected and refreshed.count_moved_since(running) == moved
+
+  // A screen builds its menu again from the saved items.
+  reloaded = Menu.new(refreshed.items, refreshed.order)
+  expect reloaded.items == expected and reloaded.is_arranged_as(running)
+  expect reloaded.buttons(reloaded.everything()) == running.buttons(running.everything())
+}
