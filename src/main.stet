@@ -1,4 +1,5 @@
 // four-big-buttons new-shift FOLDER STOCK [--by-size]
+// four-big-buttons refresh FOLDER STOCK
 // four-big-buttons pick FOLDER
 //
 // A stock lookup for gloved hands.
@@ -22,10 +23,12 @@ claim never uses App.mark_saved except [Station.save_lookups]
 claim never uses history.Recorder.record except [Station.save_lookups]
 claim never uses App.begin_shift except [Station.keep_up]
 claim never uses shift.begin except [new_shift]
+claim never uses shift.refresh except [refresh]
 
 // Finds an item's bins with four buttons.
 type Command =
   | new_shift(folder: cli.File, stock: cli.File, Options)  // build the next shift's menu in FOLDER
+  | refresh(folder: cli.File, stock: cli.File)             // update the current shift's bins
   | pick(folder: cli.File)                                 // show the buttons for the current shift
 
 data Options {
@@ -42,6 +45,20 @@ const time_to_stop = history.longest_wait
 const screen_options = ui.Options { uses_mouse: false, uses_alt: false }
 
 type Failure { message: LogLine }
+
+fn shift_failure(is_missing: Bool, reason: LogLine) -> Failure {
+  if is_missing {
+    Failure { message: "no shift has begun in that folder, so run new-shift first" }
+  } else {
+    Failure { message: "can't read the shift: {reason}" }
+  }
+}
+
+fn read_stock(stock_file: Path, tally: history.Tally, order: Order) -> Menu {
+  Menu.new(tally.add_to(stock.parse(io.read_text(stock_file))), order) catch e {
+    fail Failure { message: "can't use the stock file: {e}" }
+  }
+}
 
 fn new_shift(folder: Path, stock_file: Path, order: Order) {
   // **The next shift.** It has just the stock file's items, each with its own bins, and with its
@@ -67,10 +84,7 @@ fn new_shift(folder: Path, stock_file: Path, order: Order) {
   claim if succeeds { shift.begin returned _ }
 
   tally = history.tally(folder) catch e { fail Failure { message: "can't read the lookups: {e}" } }
-  next = Menu.new(tally.add_to(stock.parse(io.read_text(stock_file))), order) catch e {
-    fail Failure { message: "can't use the stock file: {e}" }
-  }
-
+  next = read_stock(stock_file, tally, order)
   shift.begin(folder, next) catch e { fail Failure { message: "can't save the shift: {e}" } }
 
   items = next.items.size.with_noun("item", "items")
@@ -83,13 +97,40 @@ fn new_shift(folder: Path, stock_file: Path, order: Order) {
   }
 }
 
+fn refresh(folder: Path, stock_file: Path) {
+  // It's this folder's shift that gets the bins, and they're this file's.
+  claim before shift.refresh(to, running, stocked) {
+    to == folder
+      and (any shift.load(from) returned saved { from == folder and identical(saved, running) })
+      and any read_stock(file, _, _) returned listed {
+        file == stock_file and identical(listed, stocked)
+      }
+  }
+
+  claim if succeeds { shift.refresh returned _ }
+
+  running = shift.load(folder) catch e {
+    fail shift_failure(e is io.Error { reason: :missing, .. }, "{e}")
+  }
+
+  stocked = read_stock(stock_file, history.Tally {}, running.order)
+  moved = shift.refresh(folder, running, stocked) catch e {
+    fail Failure { message: "can't save the shift: {e}" }
+  }
+
+  Console.print("Refreshed {moved.with_noun("item", "items")}.")
+  in_both = running.count_names_shared_with(stocked)
+  added = stocked.items.size - in_both
+  gone = running.items.size - in_both
+  if added > 0 or gone > 0 {
+    waiting = "{added.with_commas()} to add, {gone.with_commas()} to remove"
+    io.print_error("four-big-buttons: items that wait for new-shift: {waiting}")
+  }
+}
+
 fn pick(folder: Path) {
   var station = Station.open(folder) catch e {
-    if e is io.Error { reason: :missing, .. } {
-      fail Failure { message: "no shift has begun in that folder, so run new-shift first" }
-    }
-
-    fail Failure { message: "can't read the shift: {e}" }
+    fail shift_failure(e is io.Error { reason: :missing, .. }, "{e}")
   }
 
   (_, received) = terminal.full_screen(time_to_stop, screen => with ScreenIo = screen.io() {
@@ -125,6 +166,7 @@ fn run(command: Command) {
       order: Order = if options.by_size { :by_size } else { :by_letter }
       new_shift(folder.path(), stock_file.path(), order)
     }
+    :refresh(folder, stock_file) => refresh(folder.path(), stock_file.path())
     :pick(folder) => pick(folder.path())
   }
 }

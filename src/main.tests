@@ -621,3 +621,188 @@ test "a new shift that only moves a bin is taken without a word" with scenarios 
     quit(process)
   })
 }
+
+const refresh_shift = "refresh desk stock.csv"
+
+fn expect_refreshed(items: Str) {
+  expect run_command(refresh_shift) == CommandResult { stdout: "Refreshed {items}.\n" }
+}
+
+test "a refresh moves an item on screens that are open, and on those that open later"
+    with scenarios {
+  with_padlock_moved(() => {
+    first = open_screen()
+    expect_refreshed("1 item")
+    scenarios.wait(2s)
+    for process in [first, open_screen()] {
+      expect not screen(process).contains("NEW SHIFT")
+      expect_page(process, "411", "Padlock", ["G02-1"])
+      quit(process)
+    }
+
+    expect_refreshed("0 items")
+  })
+}
+
+// The moved stock, with the packing tape in five bins.
+fn spread_stock() -> Text {
+  moved_stock().replace(
+    "Packing tape,A06-4,940\nPacking tape,F13-4,\nPacking tape,B01-2,\n",
+    ["B01-2,940", "G03-1,", "G03-2,", "G03-3,", "A06-4,"]
+      .map(rest => "Packing tape,{rest}\n")
+      .join(""),
+  )
+}
+
+test "a refresh takes all of an item's bins in the file's order, and another order is a change"
+    with scenarios {
+  with_padlock_moved(() => {
+    write_file("stock.csv", spread_stock())
+    expect_refreshed("2 items")
+    process = open_screen()
+    expect_page(process, "3", "Packing tape", ["B01-2", "G03-1", "G03-2", "G03-3"])
+    expect screen(process).starts_with("Bins 1-4 of 5")
+    expect_page(process, "1", "Packing tape", ["A06-4"])
+    press(process, "1", "74 items")
+
+    write_file(
+      "stock.csv",
+      spread_stock().replace("G03-1,\nPacking tape,G03-2", "G03-2,\nPacking tape,G03-1"),
+    )
+    expect_refreshed("1 item")
+    scenarios.wait(2s)
+    expect_page(process, "3", "Packing tape", ["B01-2", "G03-2", "G03-1", "G03-3"])
+    quit(process)
+  })
+}
+
+test "a lookup that's under way at a refresh ends with the bins that it had" with scenarios {
+  with_padlock_moved(() => {
+    process = open_screen()
+    press(process, "4", "Pressed 4")
+    expect_refreshed("1 item")
+    scenarios.wait(2s)
+    expect_page(process, "11", "Padlock", ["B01-5"])
+    press(process, "1", "74 items")
+    scenarios.wait(2s)
+    expect_page(process, "411", "Padlock", ["G02-1"])
+    quit(process)
+  })
+}
+
+test "a refresh with a mistake in the file moves nothing" with scenarios {
+  with_padlock_moved(() => {
+    write_file("stock.csv", moved_stock().replace("Allen key set,B10-1", "Allen key set,"))
+    expect run_command(refresh_shift) == CommandResult {
+      exit_code: 1,
+      stderr: "four-big-buttons: can't use the stock file: line 2: the bin is blank\n",
+    }
+
+    process = open_screen()
+    expect_page(process, "411", "Padlock", ["B01-5"])
+    quit(process)
+  })
+}
+
+test "a refresh refuses a stock file in the words that new-shift does" with scenarios {
+  in_warehouse(() => {
+    saved = read_file("desk/shift.json")
+    too_many = List.filled_by(128, i => "Part {i},A1,{1 << 56}\n").join("")
+    write_file("empty.csv", "name,bin,lookups\n")
+    write_file("columns.csv", "name,bin\nSaw,S2\n")
+    write_file("count.csv", five_tools + "Saw,S2,many\n")
+    write_file("total.csv", five_tools + "Saw,S2,\n" + too_many)
+    write_file("latin.csv", concat([five_tools, "Saw,", [u8(0xc5)], "1,\n"]))
+    for file in ["empty", "columns", "count", "total", "latin", "missing"] {
+      outcome = run_command("refresh desk {file}.csv")
+      expect outcome.exit_code == 1 and outcome == run_command("new-shift desk {file}.csv")
+      expect read_file("desk/shift.json") == saved
+    }
+  })
+}
+
+test "with no shift to read, a refresh fails as pick does, and creates nothing" with scenarios {
+  with_padlock_moved(() => {
+    expect run_command("refresh elsewhere stock.csv") == CommandResult {
+      exit_code: 1,
+      stderr: "four-big-buttons: no shift has begun in that folder, so run new-shift first\n",
+    }
+
+    if each(true, false) {
+      write_file("desk/shift.json", "oops")
+    } else {
+      scenarios.remove_file("desk/shift.json")
+    }
+
+    saved = read_file("desk/shift.json")
+    for file in ["stock.csv", "missing.csv"] {
+      outcome = run_command("refresh desk {file}")
+      expect outcome.exit_code == 1 and outcome == run_command("pick desk")
+    }
+
+    expect read_file("desk/shift.json") == saved and read_file("elsewhere/shift.json") is none
+  })
+}
+
+test "a refresh takes no option" with scenarios {
+  in_warehouse(() => {
+    expect run_command("{refresh_shift} --by-size").exit_code == 2
+  })
+}
+
+test "a refresh keeps the order by size, and NEW SHIFT stays until the next press" with scenarios {
+  with_bolts(bolt_sizes, () => {
+    expect_total(0)
+    process = open_screen()
+    expect run_command(start_shift_by_size).exit_code == 0
+    press(process, "", "NEW SHIFT")
+
+    write_file("stock.csv", (read_file("stock.csv") else "").replace("B-20-1", "G04-1"))
+    expect_refreshed("1 item")
+    scenarios.wait(2s)
+    expect screen(process).contains("NEW SHIFT")
+    expect_page(process, "42", "Bolt M20", ["G04-1"])
+    expect not screen(process).contains("NEW SHIFT")
+    quit(process)
+  })
+}
+
+test "after a refresh the same presses reach the same items, whatever the file and the log have"
+    with scenarios {
+  in_warehouse(() => {
+    first = open_screen()
+    log = List.filled_by(50, i => log_line("Awl", i + 1)).join("") + "damaged\n"
+    write_file("desk/lookups.jsonl", log)
+    (rows, waiting) = each(
+      ("Clamp,C1,500\n", ""),
+      ("Clamp,C1,0\nAnvil,A9,50\nTape,T1,50\n", "2 to add, 0 to remove"),
+      ("", "0 to add, 1 to remove"),
+      ("CLAMP,C2,0\n", "1 to add, 1 to remove"),
+    )
+    write_file("stock.csv", five_tools.replace("Clamp,C1,0\n", rows).replace("S1", "S2"))
+    warning = "four-big-buttons: items that wait for new-shift: {waiting}\n"
+    expect run_command(refresh_shift) == CommandResult {
+      stdout: "Refreshed 1 item.\n",
+      stderr: if waiting == "" { "" } else { warning },
+    }
+
+    expect read_file("desk/lookups.jsonl") == log
+    scenarios.wait(2s)
+    for process in [first, open_screen()] {
+      expect not screen(process).contains("NEW SHIFT")
+      for (keys, bin) in [("11", "A1"), ("12", "B1"), ("2", "C1"), ("3", "R1"), ("4", "S2")] {
+        press(process, keys, bin)
+        press(process, "1", "5 items")
+      }
+
+      quit(process)
+    }
+  })
+}
+
+test "whatever fails, a refresh takes effect whole or not at all" with scenarios {
+  in_warehouse(() => {
+    write_file("stock.csv", five_tools.replace("A1", "A2").replace("S1", "S2"))
+    scenarios.check_all_or_nothing(refresh_shift)
+  })
+}

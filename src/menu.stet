@@ -121,21 +121,21 @@ pub fn Menu.is_arranged_as(self, other: Menu) -> Bool {
   }
 }
 
-// Returns this menu with the bins that its items have in `stocked`. An item that isn't there keeps
-// its own. Nothing else is taken, since it would move items to other buttons.
+// **New bins.** Each item has all of those that it's stocked in, in their order, and no others. One
+// that isn't stocked keeps its own, and nothing else has changed.
+pub spec fn Menu.is_refreshed_from(self, earlier: Menu, stocked: Menu) -> Bool {
+  @order == earlier.order and @items.size == earlier.items.size and every i, item in @items {
+    item.name == earlier.items[i].name
+      and item.lookups == earlier.items[i].lookups
+      and (every listed in stocked.items { listed.name != item.name or item.bins == listed.bins })
+      and (item.bins == earlier.items[i].bins
+        or any listed in stocked.items { listed.name == item.name })
+  }
+}
+
+// Only bins are taken from `stocked`, since its names and counts would move items to other buttons.
 pub fn Menu.with_bins_of(self, stocked: Menu) -> Menu {
-  claim result.is_arranged_as(self)
-
-  // **New bins.** An item has all of those that it's stocked in, in their order, and no others.
-  claim every item in result.items {
-    every listed in stocked.items {
-      if listed.name == item.name { item.bins == listed.bins }
-    }
-  }
-
-  claim every i, item in result.items {
-    item.bins == @items[i].bins or any listed in stocked.items { listed.name == item.name }
-  }
+  claim result.is_refreshed_from(self, stocked)
 
   bins = Map.of(stocked.items, item => (Text(item.name), item.bins))
   Menu {
@@ -156,6 +156,11 @@ pub fn Menu.count_moved_since(self, earlier: Menu) -> Size {
   }
 
   moved
+}
+
+pub fn Menu.count_names_shared_with(self, other: Menu) -> Size {
+  names = Set.of(other.items.map(item => Text(item.name)))
+  @items.count(item => names.has(item.name))
 }
 
 pub fn Menu.everything(self) -> Range { Range { start: 0, end: @items.size } }

@@ -1,6 +1,6 @@
-// The current shift's items and their order, as they were when it began. They're saved so that
-// every screen shows the same menu, however often it's restarted and whatever happens to the stock
-// file.
+// The current shift's items and their order, as they were when it began, with the bins of the last
+// refresh. They're saved so that every screen shows the same menu, however often it's restarted and
+// whatever happens to the stock file.
 import io
 import json { Json }
 import ./menu { Menu }
@@ -16,6 +16,28 @@ fn file_in(folder: Path) -> Path { "{folder}/shift.json" }
 // Replaces the current shift, all at once.
 pub fn begin(folder: Path, next: Menu) {
   io.make_folders(folder)
+  save(folder, next)
+}
+
+// Gives the current shift the bins that are in `stocked`, all at once, and returns how many of its
+// items that moved.
+pub fn refresh(folder: Path, running: Menu, stocked: Menu) -> Size {
+  claim before save(to, saved) { to == folder and saved.is_refreshed_from(running, stocked) }
+  claim save.calls.size <= 1
+  claim if succeeds {
+    save returned _ or running.is_refreshed_from(running, stocked)
+  }
+
+  next = running.with_bins_of(stocked)
+  moved = next.count_moved_since(running)
+
+  // A needless save would have every screen load the shift again. But if the last refresh crashed,
+  // what it saved may not be on the disk yet.
+  if moved > 0 { save(folder, next) } else { io.sync_parent(file_in(folder)) }
+  moved
+}
+
+fn save(folder: Path, next: Menu) {
   io.save(file_in(folder), json.encode(Saved { items: next.items, order: next.order }))
 }
 
@@ -24,6 +46,6 @@ pub fn load(folder: Path) -> Menu {
   Menu.new(saved.items, saved.order)
 }
 
-// Returns something that changes whenever a shift begins. Ask for it before `load`, so that a shift
-// that begins in between isn't missed.
+// Returns something that changes whenever a shift begins or gets new bins. Ask for it before
+// `load`, so that a change in between isn't missed.
 pub fn version(folder: Path) -> io.Stat? { io.stat(file_in(folder)) }
