@@ -63,7 +63,7 @@ fn read_stock(stock_file: Path, tally: history.Tally, order: Order) -> Menu {
 fn new_shift(folder: Path, stock_file: Path, order: Order) {
   // **The next shift.** It has just the stock file's items, each with its own bins, and with its
   // logged lookups added to the file's.
-  claim before shift.begin(to, saved) {
+  claim before shift.begin(to, saved, _) {
     any history.tally(from) returned logged {
       any stock.parse(_) returned stocked {
         from == folder
@@ -80,12 +80,17 @@ fn new_shift(folder: Path, stock_file: Path, order: Order) {
     }
   }
 
-  claim before shift.begin(_, saved) { saved.order == order }
+  claim before shift.begin(_, saved, _) { saved.order == order }
   claim if succeeds { shift.begin returned _ }
 
   tally = history.tally(folder) catch e { fail Failure { message: "can't read the lookups: {e}" } }
+  turn: io.Lock? = shift.take_turn(folder) catch e {
+    if e.reason is not :missing { fail Failure { message: "can't save the shift: {e}" } }
+    none
+  }
+
   next = read_stock(stock_file, tally, order)
-  shift.begin(folder, next) catch e { fail Failure { message: "can't save the shift: {e}" } }
+  shift.begin(folder, next, turn) catch e { fail Failure { message: "can't save the shift: {e}" } }
 
   items = next.items.size.with_noun("item", "items")
   lookups = next.items.sum(item => item.lookups).with_noun("lookup", "lookups")
@@ -109,6 +114,7 @@ fn refresh(folder: Path, stock_file: Path) {
 
   claim if succeeds { shift.refresh returned _ }
 
+  _turn = shift.take_turn(folder) catch e { fail shift_failure(e.reason is :missing, "{e}") }
   running = shift.load(folder) catch e {
     fail shift_failure(e is io.Error { reason: :missing, .. }, "{e}")
   }

@@ -1,5 +1,6 @@
 // These tests run the real main on a simulated machine. Time is simulated too, so waiting is free.
 import json
+import sim
 import extra/tui
 import server/scenarios {
   CommandResult, HostProcess, becomes_true, read_file, run_command, start_command, write_file,
@@ -804,5 +805,33 @@ test "whatever fails, a refresh takes effect whole or not at all" with scenarios
   in_warehouse(() => {
     write_file("stock.csv", five_tools.replace("A1", "A2").replace("S1", "S2"))
     scenarios.check_all_or_nothing(refresh_shift)
+  })
+}
+
+test "refreshes and new shifts that run at once end as if they'd run in turn" with scenarios {
+  in_warehouse(() => {
+    write_file("stock.csv", five_tools.replace("S1", "S2"))
+    write_file("next.csv", five_tools.replace("A1", "A2") + "Tape,T1,50\n")
+    other = each("new-shift desk next.csv --by-size", "refresh desk next.csv")
+    (first, second) = each((refresh_shift, other), (other, refresh_shift))
+    scenarios.check_concurrent(first, second)
+  })
+}
+
+test "a slow command that read an older export doesn't put an item back in its old bin"
+    with scenarios {
+  in_warehouse(() => {
+    write_file("stock.csv", five_tools.replace("S1", "S2"))
+    command = each(start_shift, refresh_shift)
+    simulate(only: [], () => {
+      sim.set_max_delay(4s)
+      slow = start_command(command)
+      scenarios.wait(1s)
+      write_file("stock.csv", five_tools.replace("S1", "S3"))
+      expect start_command(refresh_shift).wait_for_exit(10m) == 0
+      expect slow.wait_for_exit(10m) == 0
+    })
+
+    expect_refreshed("0 items")
   })
 }

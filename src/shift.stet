@@ -13,14 +13,20 @@ Saved is Json { is_saved = true }
 
 fn file_in(folder: Path) -> Path { "{folder}/shift.json" }
 
-// Replaces the current shift, all at once.
-pub fn begin(folder: Path, next: Menu) {
+// Waits until no other command is changing the shift, and keeps them out until the result is
+// dropped. Take it before reading the shift or the stock file, or what's saved could undo a newer
+// change. Screens only read, and never wait for it.
+pub fn take_turn(folder: Path) -> io.Lock { io.lock("{folder}/") }
+
+// Replaces the current shift, all at once. `turn` is none if there was no folder to take one in.
+pub fn begin(folder: Path, next: Menu, take turn: io.Lock?) {
   io.make_folders(folder)
+  _turn = turn else take_turn(folder)
   save(folder, next)
 }
 
 // Gives the current shift the bins that are in `stocked`, all at once, and returns how many of its
-// items that moved.
+// items that moved. The caller has held its turn since it loaded `running`.
 pub fn refresh(folder: Path, running: Menu, stocked: Menu) -> Size {
   claim before save(to, saved) { to == folder and saved.is_refreshed_from(running, stocked) }
   claim save.calls.size <= 1
