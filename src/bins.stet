@@ -1,9 +1,9 @@
 // Draws the item that was found: its name, and below that its bins in the largest letters that fit.
 import extra/tui { Frame, Style }
-import ./ends { End }
 import ./font { Scale }
 import ./locations { Room, Wrapped }
 import ./menu
+import ./orders { Order }
 import ./stock { Words }
 
 const margin = 2
@@ -13,7 +13,7 @@ const bin_style = Style { color: :yellow, bold: true }
 // A text in large letters, and below them as the stock file spells it.
 data Entry { large: Text, spelled: Wrapped }
 
-pub fn draw(edit frame: Frame, name: Str, bins: [Words]) {
+pub fn draw(edit frame: Frame, name: Str, bins: [Words], order: Order) {
   require not bins.is_empty()
 
   // The name is drawn, and then each bin in turn.
@@ -43,7 +43,7 @@ pub fn draw(edit frame: Frame, name: Str, bins: [Words]) {
 
   name_rows = max(frame.rows / (if bins.size <= 2 { 3 } else { 4 }), 1)
   name_room = Room { columns: max(frame.columns - margin, 1), rows: name_rows }
-  heading = Entry { large: menu.capitals(name), spelled: Wrapped(End.whole(name), name_room) }
+  heading = Entry { large: menu.capitals(name), spelled: Wrapped.of_name(name, order, name_room) }
   name_scale = largest_scale([heading.large], frame.columns - margin, name_rows)
   used = draw_entry(edit frame, name_rows, heading, name_scale, name_style)
 

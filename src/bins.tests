@@ -1,9 +1,10 @@
-// These tests draw the whole screen, and read the bins back from its ordinary letters.
+// These tests draw the whole screen, and read the name and bins back from its ordinary letters.
 import random
 import unicode
 import extra/term_ui as ui
 import ./app { App }
 import ./menu { Menu }
+import ./size_model
 import ./stock { Item }
 import ./view
 
@@ -158,4 +159,76 @@ test "any bins can be drawn on a screen of any size" (seed: u64) {
   var rng = random.new(seed)
   bins = similar_bins(edit rng, fragments + ["棚", "\u{301}", "👍🏽", "🇸"])
   for _ in 0..10 { _ = screen_after(1, bins, (rng.below(30), rng.below(30))) }
+}
+
+// Returns the rows of ordinary letters above the item's only bin.
+fn name_rows(name: Str, order: Order, size: (Int, Int)) -> List<Text> {
+  var state = App.new(Menu.new([Item { name, bins: ["Q1"] }], order))
+  var session = ui.Session.new(size)
+  session.send_keys("1")
+  screen =
+    session.render((edit provider) => with ui.View = edit provider { view.show(edit state) }).text()
+  rows = screen.cut_text("Q1").0.lines()[1..].map(line => Text(line.trim()))
+  rows.filter(row => row != "" and not row.chars.any(c => c is '█' | '▀' | '▄'))
+}
+
+test "by size, a name that's too long ends before the number that doesn't fit" {
+  start = "Socket cap screw stainless A2 DIN 912 M12 x"
+  expect name_rows("{start} 100 mm", :by_size, (49, 6)) == ["{start}…"]
+  expect name_rows("{start} 100 mm", :by_letter, (49, 6)) == ["{start} 10…"]
+  expect name_rows("{start} 100 mm", :by_size, (50, 6)) == ["{start} 100…"]
+  expect name_rows("{start} 100", :by_size, (49, 6)) == ["{start} 100"]
+}
+
+test "by size, a name's row only breaks inside a number that's longer than a row" {
+  expect name_rows("Screw_M12x100", :by_size, (14, 8)) == ["Screw_M12x", "100"]
+  expect name_rows("Screw_M12x100", :by_letter, (14, 8)) == ["Screw_M12x10", "0"]
+  expect name_rows("Shim 12345678901234", :by_size, (14, 11)) == ["Shim", "123456789012", "34"]
+  expect name_rows("Shim {"9".repeat(25)}", :by_size, (14, 11)) == ["Shim", "…"]
+  expect name_rows("9".repeat(25), :by_size, (14, 8)) == ["…"]
+}
+
+const plain_parts: List<Str> = ["a", "screw", " ", " x ", "-", "/", ".", "(", "å", "棚", "👍🏽"]
+const number_parts: List<Str> = ["1", "20", " 100", "4.5", "3/8", " 1-1/2", "M12", "1234567"]
+
+fn long_name(edit rng: random.Rng, parts: [Str]) -> Text {
+  drawn = List.filled_by(1 + rng.below(40), _ => parts[rng.below(parts.size)])
+  unicode.words(drawn.join("") + "z").join(" ")
+}
+
+test "by size, the name above the bins is whole, or is its start with only whole numbers" (
+  seed: u64,
+) {
+  var rng = random.new(seed)
+  name = long_name(edit rng, plain_parts + number_parts)
+  numbers = size_model.numbers_in(name)
+  for _ in 0..10 {
+    columns = 6 + rng.below(50)
+    rows = name_rows(name, :by_size, (columns, 4 + rng.below(14)))
+    (shown, after) = rows.join("").replace(" ", "").cut_text("…")
+    whole = name.replace(" ", "")
+    expect if after is none { shown == whole } else { after == "" and whole.starts_with(shown) }
+
+    // Only a number that's longer than a row is read in parts.
+    var next = 0, digits = ""
+    for part in rows.flat_map(row => size_model.numbers_in(row)) {
+      expect part == numbers[next] or numbers[next].size > columns - 2
+      digits.add(digits_of(part))
+      if digits == digits_of(numbers[next]) {
+        next += 1
+        digits.clear()
+      }
+    }
+
+    expect digits == ""
+  }
+}
+
+fn digits_of(number: Str) -> Text { number.replace(".", "").replace("/", "").replace("-", "") }
+
+test "a name with no numbers is drawn the same in both orders" (seed: u64) {
+  var rng = random.new(seed)
+  name = long_name(edit rng, plain_parts)
+  size = (4 + rng.below(80), 4 + rng.below(24))
+  expect name_rows(name, :by_size, size) == name_rows(name, :by_letter, size)
 }

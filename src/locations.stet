@@ -1,9 +1,10 @@
 // Fits a page's bins into the room that each has for ordinary letters, so that no two read the
-// same.
+// same, and wraps the item's name above them.
 import unicode
 import extra/tui
 import ./ends { End }
 import ./orders { Order }
+import ./pieces { Letters, Piece }
 
 // A bin is a code and not a size, so it's cut in the same way in every shift.
 const order: Order = :by_letter
@@ -18,6 +19,52 @@ pub fn Wrapped.new(take end: End, room: Room) -> Wrapped {
 
   lines = room.wrap(end.shown)
   Wrapped { end, lines }
+}
+
+// If there are more lines than rows, an ellipsis is drawn over the last row's last column.
+pub fn Wrapped.of_name(name: Str, shift_order: Order, room: Room) -> Wrapped {
+  require room.columns > 0, room.rows > 0
+
+  claim result.end.shown == name
+
+  lines = if shift_order is :by_size { room.wrap_by_size(name) } else { room.wrap(name) }
+  Wrapped { end: End.whole(name), lines }
+}
+
+// If that ellipsis would split a number, the lines end before the number, with one of their own.
+fn Room.wrap_by_size(self, name: Str) -> List<Text> {
+  letters = Letters(name, :by_size)
+  rows = @rows_around_numbers(name, letters)
+  if rows.size > @rows {
+    last = rows[@rows - 1]
+    cut = last.start + unicode.truncate(name[last.start..last.end], @columns - 1, "").size
+    end = letters.back_out_of_number(cut)
+    if end < cut {
+      return rows.filter(row => row.start <= end).map(row => {
+        name[row.start..min(row.end, end)].trim_end() + if end < row.end { "…" } else { "" }
+      })
+    }
+  }
+
+  rows.map(row => Text(name[row.start..row.end].trim_end()))
+}
+
+// A row only ends inside a number that fills it. This stops at the first row that doesn't fit.
+fn Room.rows_around_numbers(self, name: Str, letters: Letters) -> List<Piece> {
+  var rows = List<Piece>(), start = 0
+  while start < name.size {
+    for runs in tui.wrap([tui.Run { text: name[start..] }], @columns) {
+      usual = start + runs.sum(run => run.text.size)
+      sooner = letters.back_out_of_number(usual)
+      end = if sooner > start { sooner } else { usual }
+      rows.push(Piece { start, end })
+      if rows.size > @rows { return rows }
+      start = end
+      if end < usual { break }  // A number has moved down, so the rest is wrapped again.
+    }
+  }
+
+  rows
 }
 
 fn Room.wrap(self, text: Str) -> List<Text> {

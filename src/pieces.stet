@@ -73,6 +73,11 @@ pub fn Letters.round_up(self, letter: Size) -> Size {
   at
 }
 
+// Does as `round_down` does, for a cut that's given as a byte.
+pub fn Letters.back_out_of_number(self, byte: Size) -> Size {
+  if @in_numbers.has(byte) { @edges[@round_down(@count_before(byte + 1) - 1)] } else { byte }
+}
+
 // Returns the letters from `first` up to, but not including, `end`.
 pub fn Letters.piece(self, first: Size, end: Size) -> Piece {
   Piece { start: @edges[first], end: @edges[end] }

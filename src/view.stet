@@ -35,10 +35,11 @@ pub fn show(edit app: App) {
   }
 
   // **Own bins.** The name and the bins that are drawn are those of the item that was reached.
-  claim before bins.draw(_, name, page) {
+  claim before bins.draw(_, name, page, order) {
     (old app).lookup.found() is some(position)
       and name == (old app).lookup.menu.items[position].name
       and (old app).is_page(page)
+      and order == (old app).lookup.menu.order
   }
 
   claim identical(app.lookup.menu, old app.lookup.menu)
@@ -46,7 +47,7 @@ pub fn show(edit app: App) {
   heading(app)
   ui.canvas((edit frame) => {
     if app.item() is some(item) {
-      bins.draw(edit frame, item.name, app.shown_bins())
+      bins.draw(edit frame, item.name, app.shown_bins(), app.lookup.menu.order)
     } else {
       buttons.draw(edit frame, app.lookup.menu.value, app.lookup.step())
     }

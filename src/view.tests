@@ -191,6 +191,10 @@ test "awkward names can be followed to a bin, on a screen of any size" (seed: u6
     _ = screen_after(edit state, "{1 + rng.below(state.lookup.step().buttons.size)}")
   }
 
+  for _ in 0..5 {
+    _ = screen_after(edit state, "", (rng.below(30), rng.below(15)))
+  }
+
   expect screen_after(edit state, "").contains(state.shown_bins()[0])
 }
 
