@@ -161,7 +161,7 @@ pub spec fn App.is_showing_same_as(self, other: App) -> Bool {
 
 pub fn App.is_between_lookups(self) -> Bool { @lookup.presses.is_empty() }
 
-// A picker who has begun a lookup finishes it on the old menu.
+// A refresh arrives this way too. A picker who has begun a lookup finishes it on the old menu.
 pub fn App.begin_shift(edit self, take menu: Menu) {
   proved require @is_between_lookups()
 

@@ -106,21 +106,44 @@ pub fn Lookup.start_over(edit self) {
   @presses.clear()
 }
 
-// **Same presses.** On one menu, the presses that haven't been undone decide which item is reached,
-// whatever was looked up before.
+// **Same presses.** The presses that haven't been undone decide which item is reached, whatever was
+// looked up before, and whatever bins have changed since.
 pub proof fn same_presses_reach_the_same_item(a: Lookup, b: Lookup) {
-  require identical(a.menu, b.menu), a.presses == b.presses
+  require a.menu.is_arranged_as(b.menu.value), a.presses == b.presses
 
   claim a.found() == b.found()
+  claim if a.found() is some(position) {
+    a.menu.items[position].name == b.menu.items[position].name
+  }
 
+  same_totals(a.menu.value, b.menu.value, a.menu.items.size)
   same_steps(a, b, min(a.steps.size, b.steps.size) - 1)
 }
 
+// **Habits are safe.** A refresh never sends the presses that a picker knows to another item.
+pub proof fn a_refresh_keeps_the_presses(earlier: Lookup, later: Lookup, stocked: Menu) {
+  require later.menu.is_refreshed_from(earlier.menu.value, stocked)
+  require later.presses == earlier.presses
+
+  claim earlier.found().map(position => earlier.menu.items[position].name)
+    == later.found().map(position => later.menu.items[position].name)
+
+  same_presses_reach_the_same_item(earlier, later)
+}
+
+proof fn same_totals(a: Menu, b: Menu, count: Int) {
+  require a.is_arranged_as(b), 0 <= count <= a.items.size
+
+  claim every i in 0..=count { a.demand.totals[i] == b.demand.totals[i] }
+
+  if count > 0 { same_totals(a, b, count - 1) }
+}
+
 proof fn same_steps(a: Lookup, b: Lookup, depth: Int) {
-  require identical(a.menu, b.menu), a.presses == b.presses
+  require identical(a.menu.demand, b.menu.demand), a.presses == b.presses
   require 0 <= depth < min(a.steps.size, b.steps.size)
 
-  claim a.steps[depth] == b.steps[depth]
+  claim a.steps[depth].range == b.steps[depth].range
 
   if depth > 0 { same_steps(a, b, depth - 1) }
 }

@@ -15,6 +15,7 @@ pub type Menu {
 }
   claim @items.size > 0 and @items.size == @keys.size == @demand.item_count()
   claim labels.are_in_order(@keys, @order)
+  claim @demand.totals[0] == 0
   claim every i, item in @items { @demand.between(i, i + 1) == item.lookups + 1 }
   // **Own key.** An item is sorted and labeled by its own name.
   claim every i, item in @items { is_key_of(@keys[i], item.name) }

@@ -22,7 +22,10 @@ pub data TooManyLookups {}
 // An item weighs one more than its lookups, so that items nobody has asked for yet are still spread
 // evenly, and don't pile up behind one button.
 pub fn Demand.new(lookups: [Size]) -> Demand {
-  claim if succeeds { result.item_count() == lookups.size }
+  claim if succeeds {
+    result.item_count() == lookups.size and result.totals[0] == 0
+  }
+
   claim if succeeds {
     every item, count in lookups { result.between(item, item + 1) == count + 1 }
   }

@@ -29,7 +29,7 @@ pub fn Station.open(folder: Path) -> Station {
 // This is part of the view, so it runs after every key or timer. A timer starts afresh whenever its
 // condition becomes true.
 pub fn Station.keep_up(edit self, folder: Path) {
-  // **A new shift waits** for the lookup that's under way, which stays just where it is.
+  // **A new shift or a refresh waits** for the lookup that's under way, which stays where it is.
   claim if not (old @app.lookup.presses).is_empty() { @app.is_showing_same_as(old @app) }
 
   // The menu only ever changes to the one that's saved in the folder.
