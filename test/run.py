@@ -5,7 +5,7 @@ import math
 import os
 import time
 
-from screens import Screen, new_shift, write_stock
+from screens import Screen, new_shift, refresh, write_stock
 
 
 def a_lookup_counts_toward_the_next_shift():
@@ -91,6 +91,29 @@ def one_item_can_have_every_bin(bins):
     screen.quit()
 
 
+def a_refresh_can_move_every_item(items):
+    write_stock(f"Part {i:07},Old-{i}.,0" for i in range(items))
+    new_shift("moved")
+    screen = Screen("pick", "moved")
+    screen.press("", "choose")
+    presses = "1" * round(math.log(items, 4))
+    screen.press(presses, "Old-0.")
+
+    write_stock(f"Part {i:07},New-{i}.,0" for i in reversed(range(items)))
+    assert refresh("moved") == (0, f"Refreshed {items:,} items.\n")
+    screen.press("1", "choose")
+    assert refresh("moved") == (0, "Refreshed 0 items.\n")
+    screen.press(presses, "New-0.")
+    screen.quit()
+
+
+def a_refresh_with_no_shift_creates_nothing():
+    write_stock(["Awl,A-17,0"])
+    assert refresh("unused") == (1, "") and not os.path.exists("unused")
+    os.mkdir("unused")
+    assert refresh("unused") == (1, "") and os.listdir("unused") == []
+
+
 def a_long_list_is_quick_however_its_rows_repeat(rows):
     def spelling(i):
         return "".join("Aa"[i >> bit & 1] for bit in range(20))
@@ -116,3 +139,5 @@ a_long_list_is_quick_however_its_rows_repeat(400_000)
 a_long_list_goes_by_size(4**9)
 very_long_numbers_go_by_size(100_000)
 one_item_can_have_every_bin(400_000)
+a_refresh_can_move_every_item(4**9)
+a_refresh_with_no_shift_creates_nothing()

@@ -49,3 +49,9 @@ def new_shift(folder, *options):
     command = [PROGRAM, "new-shift", folder, "stock.csv", *options]
     # The largest lists here take a few seconds.
     return subprocess.run(command, check=True, capture_output=True, text=True, timeout=60).stdout
+
+
+def refresh(folder):
+    command = [PROGRAM, "refresh", folder, "stock.csv"]
+    outcome = subprocess.run(command, capture_output=True, text=True, timeout=60)
+    return outcome.returncode, outcome.stdout
