@@ -15,7 +15,10 @@ popular items are fewer presses away.
     tmp/main new-shift run example/stock.csv
     tmp/main pick run
 
-Press 3 for the packing tape, then any of 1 to 4 to clear it, and then 4, 1, 1 for the padlock.
+Press 3 for the packing tape, then any of 1 to 4 to clear it, and then 4, 1, 1 for the padlock. Once
+a bin has changed in the stock file, this brings the screens up to date:
+
+    tmp/main refresh run example/stock.csv
 
 | Key | What it does |
 |-|-|
@@ -51,12 +54,19 @@ On a narrower one, a bin shows what fits, and two may read the same. Below 4 row
 bin. `lookups` is how often the item was wanted before this program began counting, and may be
 blank. The program never changes this file. **Export it under another name, and rename it once it's
 complete.** A file that's only partly written can pass for a shorter list, and the shift would begin
-without the rest.
+without the rest. A refresh from it could drop some of an item's bins.
 
 **A shift** lasts until `new-shift FOLDER STOCK` is run again, by a supervisor or by cron. That
 reads the stock file, adds all the lookups that have been made here, and saves the new menu in
 FOLDER. Any number of screens can run `pick FOLDER`, and they move to a new shift by themselves,
 between lookups. To forget the lookups made here, remove FOLDER/lookups.jsonl.
+
+**Moved stock.** `refresh FOLDER STOCK` gives the running shift's items the bins that the stock file
+has now, and prints how many items changed, as in `Refreshed 2 items.` Run it after each export.
+Screens take it by themselves, between lookups, and don't say NEW SHIFT. **It changes only bins,** so
+that the same presses reach the same item all shift. An item that's new, renamed or gone waits for
+`new-shift`, and so does a changed count. Until then, one that's gone keeps the bins that it had.
+`refresh` says on standard error how many items are waiting to be added and removed.
 
 **Sizes.** Names usually go character by character, which suits part codes, but puts M10 before M4.
 With `new-shift FOLDER STOCK --by-size`, a number is one piece, and numbers go by their exact values.
@@ -75,7 +85,8 @@ By size, an end that stops at a number means that very number: `M1` covers `M1 x
 `M1.6`. Large letters show all of a number or none of it, and a button with no room for the numbers
 that it needs has bold names. The heading and the names on a button keep numbers whole too, unless a
 button has no other room to show its names or to tell them from others. So the smallest terminals are
-the same. Bins are shown in the same way in every shift.
+the same. If the name above an item's bins is too long, its `…` comes before a number that doesn't
+fit. Bins are shown in the same way in every shift.
 
 **Repeats aren't counted,** so a glove or a carton resting on a key costs one or two lookups.
 Reaching an item is a repeat if it's the item that this screen reached last, and less than 5 seconds
@@ -105,8 +116,8 @@ a new shift in between changes nothing. The rule has two limits:
 - A button is pressed only by its own digit, and opens its own range. A picker who presses the label
   that an item falls under gets that item, or fewer items that still include it.
 - Back goes to the page before, or else to the screen on which the last press was made.
-- On one menu, the same presses reach the same item, whenever they're made. Pressing buttons never
-  changes the menu.
+- On one menu, the same presses reach the same item, whenever they're made, and whatever bins have
+  changed. Pressing buttons never changes the menu.
 - An item opens at its first bin, each page begins where the one before it ended, and a press on an
   item only starts over from its last page.
 
@@ -122,14 +133,18 @@ a new shift in between changes nothing. The rule has two limits:
   be too small for the whole bin.
 
 **Shifts and counting**
-- A new shift waits for the lookup that's under way, and leaves it on the same screen and page. A
-  screen's menu only changes to one that it has read from its folder, with that shift's order. A change
-  of order alone makes a menu new.
+- A new shift or a refresh waits for the lookup that's under way, and leaves it on the same screen and
+  page. A screen's menu only changes to one that it has read from its folder, with that shift's bins
+  and order. A change of order alone makes a menu new. A change of bins alone leaves it new if it was,
+  and not otherwise.
 - The press that reaches an item adds one lookup of it to those waiting to be saved, unless it's a
   repeat, and no other press does. They stop waiting when the log has taken them, and not before.
 - Back, a save and a new shift don't make a screen forget what it reached last, or when.
 - A new shift has just the items that were read from the stock file, each with its own bins, and
   with the lookups that were counted in the log added to the file's. It has the order that was chosen.
+- A refresh hands over at most one menu to be saved. Each item in it has just the bins that were read
+  for its name, in their order, or keeps its own if none were. The names, counts and order are the
+  shift's. A refresh that succeeds only skips the save if no bin has changed.
 
 These are about calls that return. Indexes and sums are checked at run time.
 
@@ -139,7 +154,8 @@ These are about calls that return. Indexes and sums are checked at run time.
   names that differ just in capitals or accents, and doesn't upset their order.
 - What a number is, and that names go by their numbers' exact values. The tests compare generated
   names with a slow, plain model.
-- That shortening keeps numbers whole, in large letters, in ordinary ones and in the heading.
+- That shortening keeps numbers whole, in large letters, in ordinary ones, in the heading and in the
+  name above the bins.
 - Turning a label, a digit or a bin into the cells of the screen, including the large letters'
   shapes and the heading. The tests draw generated lists at many sizes, and read the screen back. In
   one, a picker goes only by the screen, from the first press to the last bin.
@@ -148,10 +164,12 @@ These are about calls that return. Indexes and sums are checked at run time.
   accents alone don't tell two ends apart.
 - That no two bins on a page read the same, that one that fits is whole, that one that's cut keeps
   its start and its end, and that breaking it into lines loses no letter.
-- That a key is acted on, and that a screen soon notices a new shift and soon saves a lookup. Also
-  that it saves those that are still waiting when it's stopped.
+- That a key is acted on, and that a screen soon notices a new shift or a refresh, and soon saves a
+  lookup. Also that it saves those that are still waiting when it's stopped.
 - Reading `--by-size`. That a shift's menu and its order are the same after a restart, and that a
   crash leaves the old shift or the new.
+- Saving a refresh and reading it back, that a crash leaves all of it or none, and the numbers that it
+  prints. Also that refreshes and new shifts that run at once don't undo each other.
 - Writing the log and counting it, so that each lookup counts once with several screens, a full disk
   or a crash. One that's made just before a crash may be lost, and so may those waiting for a full
   disk.
@@ -161,4 +179,6 @@ These are about calls that return. Indexes and sums are checked at run time.
   for a press and 600 MB of memory. Four bins of a million letters took 3 s to tell apart.
   By size, a script runs 262,144 items and numbers of 100,000 digits. By hand, a million items took
   0.3 s longer than by letter, both for `new-shift` and to open a screen, and a press among eight
-  numbers of 100,000 digits took 5 s.
+  numbers of 100,000 digits took 5 s. A script refreshes 262,144 items. By hand, a refresh of a million
+  took twice as long as `new-shift` with an empty log, and 660 MB. If a bin has changed, each screen
+  then loads the shift again, and presses wait for that.
