@@ -99,18 +99,19 @@ a new shift in between changes nothing. The rule has two limits:
 
 ## What's proved
 
+A label's *ends* are the texts on either side of its arrow. An item's *demand* is its lookups plus one.
+
 **The menu**
 - Sorting loses no item and repeats none, and no name is in a menu twice. Each item is sorted and
-  labeled by its own name in capitals, or by that with its spelling after it.
+  labeled by its own name in capitals, which may have its spelling after it in brackets.
 - At each step, every remaining item is under exactly one button, and the buttons keep the order of
   the list.
 - No name falls under two of a step's labels, and each item falls under the label of the button that
-  leads to it. That's for whole labels, before they're shortened to fit the screen, and in either
-  order.
-- By size, a whole label's ends never stop inside a number, and a name only counts as beginning with
-  an end if it has those very numbers. Finding a name's numbers, and their values, is only tested.
+  leads to it. That's with or without `--by-size`, and before labels are shortened to fit the screen.
+- By size, a label that isn't shortened never stops inside a number, and a longer number doesn't pass
+  for the one that it stops at. Finding a name's numbers, and their values, is only tested.
 - Each press reaches an item or rules out at least half of the remaining demand. Of all the ways to
-  cut a range that do so, the one chosen leaves the least demand to search, on average.
+  divide a range that do so, the one chosen leaves the least demand to search, on average.
 
 **The presses**
 - A button is pressed only by its own digit, and opens its own range. A picker who presses the label
@@ -121,32 +122,40 @@ a new shift in between changes nothing. The rule has two limits:
 - An item opens at its first bin, each page begins where the one before it ended, and a press on an
   item only starts over from its last page.
 
-**What's handed over to be drawn**
-- Given at least four rows to draw in, every button gets rows of its own. The label and names that go
-  with a digit are those of the range which that digit opens. A button may have no large label.
-- However an end or a bin is shortened, it's pieces of its own label, name or bin, in order, with `…`
-  between them. The words that move to the heading begin every name on the screen.
-- No two large ends on a screen show the same letters. That's checked on every screen: labels that
-  are alike are cut again, and one that's still alike is left out.
-- The name and the bins are those of the item that was reached. Given at least 4 columns and two
-  rows to draw in, each bin of the page gets a place there that no other bin shares. The place may
-  be too small for the whole bin.
+These go by the menu that the screen has when it acts on a press. It isn't proved that the picker saw
+that menu: a press made while the screen loads a new shift goes by the new one (see REVIEWS.md).
 
-**Shifts and counting**
+**What's chosen for the screen.** Drawing it is only tested.
+- On a terminal of at least 6 rows, every button gets rows of its own. The label and names that go
+  with a digit are those of the range which that digit opens. A button may have no large label, or
+  may have its label in place of its names.
+- A shortened label, name or bin has only pieces of its own text, in order, with `…` between them.
+  The words that move to the heading begin every name on the screen.
+- No two ends in large letters on a screen have exactly the same characters. That's checked on every
+  screen: labels that are alike are cut again, and one that's still alike is left out. Different
+  characters can still look alike, as the capitals of m and µ do (see REVIEWS.md).
+- The name and the bins are those of the item that was reached. On a terminal of at least 4 columns
+  and 4 rows, each bin of the page gets a place that no other bin shares. The place may be too small
+  for the whole bin.
+
+Those sizes allow one row for the heading and one for the bottom line, which is only tested.
+
+**Shifts and counting.** Reading and writing the files is only tested.
 - A new shift or a refresh waits for the lookup that's under way, and leaves it on the same screen and
   page. A screen's menu only changes to one that it has read from its folder, with that shift's bins
-  and order. A change of order alone makes a menu new. A change of bins alone leaves it new if it was,
-  and not otherwise.
+  and order.
+- A change of names, counts or `--by-size` turns NEW SHIFT on. A change of bins alone turns it neither
+  on nor off.
 - The press that reaches an item adds one lookup of it to those waiting to be saved, unless it's a
-  repeat, and no other press does. They stop waiting when the log has taken them, and not before.
+  repeat, and no other press does. They stop waiting when a write to the log succeeds, and not before.
 - Back, a save and a new shift don't make a screen forget what it reached last, or when.
 - A new shift has just the items that were read from the stock file, each with its own bins, and
   with the lookups that were counted in the log added to the file's. It has the order that was chosen.
-- A refresh hands over at most one menu to be saved. Each item in it has just the bins that were read
-  for its name, in their order, or keeps its own if none were. The names, counts and order are the
-  shift's. A refresh that succeeds only skips the save if no bin has changed.
+- A refresh gives each item just the bins that were read for its name, in their order. An item with
+  none keeps its own, and no name, count or order changes. It saves the shift at most once, and if it
+  succeeds without saving, no bin had changed.
 
-These are about calls that return. Indexes and sums are checked at run time.
+The proofs don't rule out a crash or a hang. Indexes and sums are checked at run time.
 
 ## What's only tested
 
