@@ -64,3 +64,66 @@ README.md or NOTES.md allows each of these. I tried them, and they could hurt a 
   that nobody wrote to, `new-shift` waited until I killed it. It did say what it was waiting for.
 - **Lookups that wait for a busy log are lost if the screen is killed.** The screen does say that
   they aren't being saved.
+
+## 2027-01-07, a second review, at fdc14e2
+
+The code is as it was above, so those two bugs stand. I looked where that review didn't, and tried:
+- Full and failing disks, by making writes, syncs, renames and locks fail in all three commands, and
+  by a limit on a file's size. No lookup was counted twice, or lost without a message and exit code 1.
+- Renaming, recreating and relinking the folder under a screen, and odd paths and arguments.
+- 7,500 item pages after a refresh, with `--by-size` and at many sizes. No name was cut inside a
+  number that would fit a row, and no page had an old bin.
+- Hindi, Thai, Tamil, Japanese, Arabic and emoji in tmux, keypad codes, and a terminal with no size.
+- A key held on a million items, a screen's memory over 60 refreshes, and names of 4,000 letters.
+- Whether a picker can choose by what's shown, where no two buttons read the same.
+
+Nothing panicked. I didn't try a power cut or a network disk. I found two more bugs.
+
+### Bugs
+
+**3. With long names, the screen doesn't show which button an item is under.**
+- Input: twelve items, each with one bin and no lookups, at 80 by 24. Six are Anchor, Awl, Screw hook,
+  Screw pin, Tape and Washer. The others are `Screw cap T 40` and 60, `Screw machine T 70` and 80, and
+  `Screw set T 20` and 30, where T stands for
+  `stainless steel A4-80 passivated fully threaded metric coarse pitch M12 x`. Look for Screw hook.
+- Right answer: a screen that shows that it's under button 2, which runs from Screw cap to Screw
+  machine. SPEC.md asks for enough of the names "to be clear", and README.md and NOTES.md say that the
+  names below a shortened label settle a doubt. NOTES.md lets a name lose its start, but here that
+  leaves nothing to settle it.
+- What it did: `cap`, `machine` and `set` are nowhere on the screen. Buttons 2 and 3 are:
+
+      2   SCR…X 6 → SCR…X 7
+          …ess steel A4-80 passivated fully threaded metric coarse pitch M12 x 60
+          →  … steel A4-80 passivated fully threaded metric coarse pitch M12 x 70
+      3   SCR…X 8 → SCR…X 2
+          …ess steel A4-80 passivated fully threaded metric coarse pitch M12 x 80
+          →  … steel A4-80 passivated fully threaded metric coarse pitch M12 x 20
+
+  Change `machine` to `grub` and `pin` to `eye`, and the screen is the same in every cell, but Screw
+  hook is now under button 3. So a picker can only guess. That's so with `--by-size` too.
+- At 90 by 6, names of 60 letters are enough, and even their first letters go. A button from a coach
+  bolt to a hex bolt read `…GALVANISED GRADE 8.8 FULL THREAD M12 X 6 → …GALVANISED GRADE 8.8 FULL
+  THREAD M12 X 7`, with nothing below it.
+
+**4. A screen that has lost its folder stops saying that its shift may be old.**
+- Input: run `new-shift run` on the example stock, and open a screen. Rename `run` to `away`, to stand
+  for a shared folder that the screen can't reach. Run `refresh away` with Padlock moved to G02-1. The
+  screen says `This may be an old shift`. Press 3, 1, wait 20 seconds, and press 4, 1, 1.
+- Right answer: it still warns that the shift may be old. NOTES.md says that if a new shift can't be
+  read, the screen says so, and that's a picker's only sign that a bin may be wrong.
+- What it did: from the first lookup on, it said only `Lookups aren't being saved: …`. It showed
+  Padlock at B01-5, with no word that the bins may be out of date.
+
+### For the owner to decide
+
+- **On a very slow disk, a held key counts again and again.** With each sync taking 2.6 s, holding 3
+  for 20 seconds logged five lookups of Packing tape, and not one or two. Each save freezes the screen
+  for longer than a repeat's 5 seconds. NOTES.md allows for that timing.
+- **Bins that wrap can run together.** At 40 by 12, with four bins, `North warehouse mezzanine level
+  aisle 11 bay 3` takes two lines, and `Yard cage 2` is right below, with nothing to part them.
+- **A keypad does nothing with Num Lock off, or in application mode,** and the screen doesn't say why.
+- **Two stray quotes can swallow the rows between them.** With `"Big bag` on one row and `Pipe 3/4"`
+  three rows later, `new-shift` made one item of the four, and exited with 0. It's valid CSV.
+- **The `new-shift` that creates a folder can undo a refresh,** though NOTES.md says that neither
+  undoes the other. I stalled it on a pipe while a second `new-shift` and a refresh ran, and Padlock
+  then went back to B01-5. I didn't count it, since it takes two first shifts at once.
