@@ -835,3 +835,54 @@ test "a slow command that read an older export doesn't put an item back in its o
     expect_refreshed("0 items")
   })
 }
+
+const gone_warning = "NOT IN THE STOCK FILE"
+
+// Refreshes from the example stock, with that row in place of the padlock's.
+fn refresh_with_padlock_as(row: Str) -> CommandResult {
+  write_file("stock.csv", example.utf8_lossy().replace("Padlock,B01-5,29", row))
+  outcome = run_command(refresh_shift)
+  scenarios.wait(2s)
+  outcome
+}
+
+fn expect_padlock(process: HostProcess, bin: Str, is_gone: Bool) {
+  expect not screen(process).contains("NEW SHIFT")
+  expect_page(process, "411", "Padlock", [bin])
+  expect screen(process).contains(gone_warning) == is_gone
+  press(process, "1", "74 items")
+  scenarios.wait(5s)  // So that the next lookup isn't a repeat.
+}
+
+test "an item that's gone says so above its last bins, until a refresh finds its name"
+    with scenarios {
+  with_padlock_moved(() => {
+    process = open_screen()
+    stderr = "four-big-buttons: items that wait for new-shift: 1 to add, 1 to remove\n"
+    for printed in ["Refreshed 1 item.\n", "Refreshed 0 items.\n"] {
+      expect refresh_with_padlock_as("Anvil,B01-5,0") == CommandResult { stdout: printed, stderr }
+      expect_padlock(process, "B01-5", is_gone: true)
+      press(process, "3", "A06-4")
+      expect not screen(process).contains(gone_warning)
+      press(process, "1", "74 items")
+    }
+
+    later = open_screen()
+    later.resize(90, 6)
+    press(later, "411", gone_warning)
+    quit(later)
+
+    for (row, bin, is_gone) in [
+      ("Padlock,B01-5,29", "B01-5", false),
+      ("PADLOCK,G02-1,29", "B01-5", true),
+      ("Padlock,G02-1,29", "G02-1", false),
+    ] {
+      expect refresh_with_padlock_as(row).stdout == "Refreshed 1 item.\n"
+      expect_padlock(process, bin, is_gone)
+    }
+
+    // All six lookups count, with the warning or without.
+    quit(process)
+    expect lookups_next_shift("Padlock") == 29 + 6
+  })
+}
