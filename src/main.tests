@@ -1,5 +1,6 @@
 // These tests run the real main on a simulated machine. Time is simulated too, so waiting is free.
 import json
+import random
 import sim
 import extra/tui
 import server/scenarios {
@@ -884,5 +885,55 @@ test "an item that's gone says so above its last bins, until a refresh finds its
     // All six lookups count, with the warning or without.
     quit(process)
     expect lookups_next_shift("Padlock") == 29 + 6
+  })
+}
+
+// Up to four of a few names, in the menu's order, so that each has a button of its own.
+fn some_bins_by_name(edit rng: random.Rng) -> Map<Text, List<Text>> {
+  var names: List<Text> = ["AWL", "Awl", "Bolt", "Saw"]
+  for _ in 0..rng.below(4) { _ = names.remove(rng.below(names.size)) }
+  Map.of(names, name => {
+    (name, List.filled_by([1, 1, 5][rng.below(3)], i => "Bay-{i}-{rng.below(2)}"))
+  })
+}
+
+test "each page of an item warns exactly when the last stock file lacked its name" (seed: u64)
+    with scenarios {
+  scenarios.run(main, autostart: false, () => {
+    var rng = random.new(seed), process: HostProcess? = none
+    var shown = Map<Text, List<Text>>(), listed = Map<Text, List<Text>>()
+    for turn in 0..5 {
+      earlier = replace(edit listed, some_bins_by_name(edit rng))
+      rows = listed.map((name, bins) => bins.map(bin => "{name},{bin},\n").join(""))
+      write_file("stock.csv", "name,bin,lookups\n{rows.join("")}")
+      is_new_shift = turn == 0 or rng.below(4) == 0
+      if is_new_shift {
+        expect run_command(start_shift).exit_code == 0
+        shown = copy listed
+      } else {
+        changed = shown.count((name, _) => listed.get(name) != earlier.get(name))
+        expect run_command(refresh_shift).stdout
+          == "Refreshed {changed.with_noun("item", "items")}.\n"
+        for name, bins in listed {
+          if shown.has(name) { shown[name] = bins }
+        }
+      }
+
+      if rng.below(3) == 0 and process.take() is some(running) { quit(running) }
+      current = process else start_command("pick desk", has_terminal: true)
+      process = current
+      scenarios.wait(2s)
+      expect is_new_shift or not screen(current).contains("NEW SHIFT")
+      for button, name in shown.keys() {
+        for page in shown[name].chunks(4) {
+          expect_page(current, "{button + 1}", name, page.map(bin => bin[..]))
+          expect screen(current).contains(gone_warning) == not listed.has(name)
+        }
+
+        press(current, "1", "choose")
+      }
+    }
+
+    if process is some(running) { quit(running) }
   })
 }
