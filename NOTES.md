@@ -1,11 +1,7 @@
 # Notes
 
 ## Open questions
-- **Should a refresh add and remove items, or take new counts?** Each would move other items to other
-  buttons, which rule 4 forbids. So here a refresh changes only bins, and the rest waits for
-  `new-shift`. Until then, a new item can't be looked up.
-- **What should an item show once it's gone from the stock file?** Here it keeps the bins that it
-  last had until the next shift, though they may be empty or hold something else by then.
+None.
 
 ## Rules that must always hold
 1. Every item is under exactly one button at each step, and the buttons are in alphabetical order.
@@ -32,10 +28,12 @@
 12. Once a screen has taken a refresh, an item that has moved shows all of its new bins, and none
     that it has left, also after a restart.
 13. A refresh takes effect whole or not at all, even if it crashes.
+14. Once a screen has taken a refresh, an item warns exactly when that stock file lacked it.
 
 ## Other rules
 - A shift ends only by `new-shift`, and not by the clock or a restart. Every change to the stock
-  file waits for that, except that `refresh` takes the bins of the shift's items.
+  file waits for that, except that `refresh` takes the bins of the shift's items, and marks those
+  that are gone.
 - A refresh goes by the item's name, so a renamed item is one that's gone and one that's new. It says
   on standard error how many are gone and how many are new, and still exits with 0.
 - `refresh` and `new-shift` take turns in a folder, and wait for as long as that takes. So neither
@@ -89,7 +87,8 @@
 - The screen never times out. It stays as it is until the next press.
 - A lookup that's under way at a new shift or a refresh ends on the old menu, with the old bins. The
   first screen then says NEW SHIFT until the next press, unless the names, their counts and the
-  choice of `--by-size` are all as they were. A change of bins neither shows nor clears it.
+  choice of `--by-size` are all as they were. A change of bins, or of which items are gone, neither
+  shows nor clears it.
 - If lookups can't be saved, or a new shift can't be read, the screen says so, keeps working and
   tries again every 5 seconds.
 - A screen that's stopped, by Ctrl-C, a signal or a closed terminal, waits up to a minute for the log

@@ -63,10 +63,15 @@ between lookups. To forget the lookups made here, remove FOLDER/lookups.jsonl.
 
 **Moved stock.** `refresh FOLDER STOCK` gives the running shift's items the bins that the stock file
 has now, and prints how many items changed, as in `Refreshed 2 items.` Run it after each export.
-Screens take it by themselves, between lookups, and don't say NEW SHIFT. **It changes only bins,** so
-that the same presses reach the same item all shift. An item that's new, renamed or gone waits for
-`new-shift`, and so does a changed count. Until then, one that's gone keeps the bins that it had.
-`refresh` says on standard error how many items are waiting to be added and removed.
+Screens take it by themselves, between lookups, and don't say NEW SHIFT. **It moves no item to another
+button,** so that the same presses reach the same item all shift. An item that's new, renamed or gone
+waits for `new-shift`, and so does a changed count. `refresh` says on standard error how many items
+are waiting to be added and removed.
+
+**An item that's gone or renamed** keeps its button and its last bins, and its lookups still count.
+Each of its pages says `NOT IN THE STOCK FILE`, highlighted, at the top left, which takes 22 columns.
+That lasts until a refresh or a new shift finds the name again. Gaining or losing the warning is a
+change, and `refresh` counts each changed item once.
 
 **Sizes.** Names usually go character by character, which suits part codes, but puts M10 before M4.
 With `new-shift FOLDER STOCK --by-size`, a number is one piece, and numbers go by their exact values.
@@ -144,16 +149,17 @@ Those sizes allow one row for the heading and one for the bottom line, which is 
 - A new shift or a refresh waits for the lookup that's under way, and leaves it on the same screen and
   page. A screen's menu only changes to one that it has read from its folder, with that shift's bins
   and order.
-- A change of names, counts or `--by-size` turns NEW SHIFT on. A change of bins alone turns it neither
-  on nor off.
+- A change of names, counts or `--by-size` turns NEW SHIFT on. A change of bins, or of which items are
+  gone, turns it neither on nor off.
 - The press that reaches an item adds one lookup of it to those waiting to be saved, unless it's a
   repeat, and no other press does. They stop waiting when a write to the log succeeds, and not before.
 - Back, a save and a new shift don't make a screen forget what it reached last, or when.
 - A new shift has just the items that were read from the stock file, each with its own bins, and
-  with the lookups that were counted in the log added to the file's. It has the order that was chosen.
+  with the lookups that were counted in the log added to the file's. It has the order that was chosen,
+  and no item is marked as gone.
 - A refresh gives each item just the bins that were read for its name, in their order. An item with
-  none keeps its own, and no name, count or order changes. It saves the shift at most once, and if it
-  succeeds without saving, no bin had changed.
+  none keeps its own, and just those items are marked as gone. No name, count or order changes. It
+  saves the shift at most once, and if it succeeds without saving, no bin or mark had changed.
 
 The proofs don't rule out a crash or a hang. Indexes and sums are checked at run time.
 
@@ -179,6 +185,7 @@ The proofs don't rule out a crash or a hang. Indexes and sums are checked at run
   crash leaves the old shift or the new.
 - Saving a refresh and reading it back, that a crash leaves all of it or none, and the numbers that it
   prints. Also that refreshes and new shifts that run at once don't undo each other.
+- That each page of an item that's marked as gone shows the warning, and that no other page does.
 - Writing the log and counting it, so that each lookup counts once with several screens, a full disk
   or a crash. One that's made just before a crash may be lost, and so may those waiting for a full
   disk.

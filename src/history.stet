@@ -101,6 +101,7 @@ pub fn Tally.add_to(self, items: [Item]) -> List<Item> {
     result.size == items.size and every i, item in items {
       result[i].name == item.name
         and result[i].bins == item.bins
+        and result[i].is_gone == item.is_gone
         and result[i].lookups == item.lookups + (@by_name.get(item.name) else 0)
     }
   }

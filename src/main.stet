@@ -62,7 +62,7 @@ fn read_stock(stock_file: Path, tally: history.Tally, order: Order) -> Menu {
 
 fn new_shift(folder: Path, stock_file: Path, order: Order) {
   // **The next shift.** It has just the stock file's items, each with its own bins, and with its
-  // logged lookups added to the file's.
+  // logged lookups added to the file's. None of them is gone.
   claim before shift.begin(to, saved, _) {
     any history.tally(from) returned logged {
       any stock.parse(_) returned stocked {
@@ -73,6 +73,7 @@ fn new_shift(folder: Path, stock_file: Path, order: Order) {
             any kept in saved.items {
               kept.name == item.name
                 and kept.bins == item.bins
+                and not kept.is_gone
                 and kept.lookups == item.lookups + (logged.by_name.get(item.name) else 0)
             }
           }
@@ -120,11 +121,11 @@ fn refresh(folder: Path, stock_file: Path) {
   }
 
   stocked = read_stock(stock_file, history.Tally {}, running.order)
-  moved = shift.refresh(folder, running, stocked) catch e {
+  changed = shift.refresh(folder, running, stocked) catch e {
     fail Failure { message: "can't save the shift: {e}" }
   }
 
-  Console.print("Refreshed {moved.with_noun("item", "items")}.")
+  Console.print("Refreshed {changed.with_noun("item", "items")}.")
   in_both = running.count_names_shared_with(stocked)
   added = stocked.items.size - in_both
   gone = running.items.size - in_both

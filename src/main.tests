@@ -568,6 +568,8 @@ test "a shift that was saved before there was a choice goes by letter" with scen
   scenarios.run(main, autostart: false, files: [("desk/shift.json", saved)], () => {
     process = open_screen()
     expect_labels(process, labels_by_letter)
+    press(process, "11", "A1")
+    expect not screen(process).contains(gone_warning)
     quit(process)
   })
 }
@@ -775,16 +777,16 @@ test "after a refresh the same presses reach the same items, whatever the file a
     first = open_screen()
     log = List.filled_by(50, i => log_line("Awl", i + 1)).join("") + "damaged\n"
     write_file("desk/lookups.jsonl", log)
-    (rows, waiting) = each(
-      ("Clamp,C1,500\n", ""),
-      ("Clamp,C1,0\nAnvil,A9,50\nTape,T1,50\n", "2 to add, 0 to remove"),
-      ("", "0 to add, 1 to remove"),
-      ("CLAMP,C2,0\n", "1 to add, 1 to remove"),
+    (rows, changed, waiting) = each(
+      ("Clamp,C1,500\n", "1 item", ""),
+      ("Clamp,C1,0\nAnvil,A9,50\nTape,T1,50\n", "1 item", "2 to add, 0 to remove"),
+      ("", "2 items", "0 to add, 1 to remove"),
+      ("CLAMP,C2,0\n", "2 items", "1 to add, 1 to remove"),
     )
     write_file("stock.csv", five_tools.replace("Clamp,C1,0\n", rows).replace("S1", "S2"))
     warning = "four-big-buttons: items that wait for new-shift: {waiting}\n"
     expect run_command(refresh_shift) == CommandResult {
-      stdout: "Refreshed 1 item.\n",
+      stdout: "Refreshed {changed}.\n",
       stderr: if waiting == "" { "" } else { warning },
     }
 

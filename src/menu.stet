@@ -123,14 +123,14 @@ pub fn Menu.is_arranged_as(self, other: Menu) -> Bool {
 }
 
 // **New bins.** Each item has all of those that it's stocked in, in their order, and no others. One
-// that isn't stocked keeps its own, and nothing else has changed.
+// that isn't stocked keeps its own, just those are gone, and nothing else has changed.
 pub spec fn Menu.is_refreshed_from(self, earlier: Menu, stocked: Menu) -> Bool {
   @order == earlier.order and @items.size == earlier.items.size and every i, item in @items {
     item.name == earlier.items[i].name
       and item.lookups == earlier.items[i].lookups
       and (every listed in stocked.items { listed.name != item.name or item.bins == listed.bins })
-      and (item.bins == earlier.items[i].bins
-        or any listed in stocked.items { listed.name == item.name })
+      and item.is_gone == (every listed in stocked.items { listed.name != item.name })
+      and (item.bins == earlier.items[i].bins or not item.is_gone)
   }
 }
 
@@ -141,22 +141,24 @@ pub fn Menu.with_bins_of(self, stocked: Menu) -> Menu {
   bins = Map.of(stocked.items, item => (Text(item.name), item.bins))
   Menu {
     ..self,
-    items: @items.map(item => Item { ..item, bins: bins.get(item.name) else item.bins }),
+    items: @items.map(item => {
+      Item { ..item, bins: bins.get(item.name) else item.bins, is_gone: not bins.has(item.name) }
+    }),
   }
 }
 
-// Returns how many items have other bins than they had, or the same ones in another order.
-pub fn Menu.count_moved_since(self, earlier: Menu) -> Size {
+// Returns how many items have gone or come back, or have other bins or the same in another order.
+pub fn Menu.count_changed_since(self, earlier: Menu) -> Size {
   proved require @is_arranged_as(earlier)
 
   claim (result == 0) == (@items == earlier.items)
 
-  var moved = 0
+  var changed = 0
   for i, item in @items {
-    if item.bins != earlier.items[i].bins { moved += 1 }
+    if item != earlier.items[i] { changed += 1 }
   }
 
-  moved
+  changed
 }
 
 pub fn Menu.count_names_shared_with(self, other: Menu) -> Size {

@@ -151,17 +151,19 @@ test "new bins go to the items of those very names, and move no button" (seed: u
   stocked = some_stock(edit rng)
   refreshed = running.with_bins_of(Menu.new(stocked))
 
-  var expected = copy running.items, moved = 0
+  var expected = copy running.items, changed = 0
   for edit item in expected {
+    item.is_gone = not stocked.any(listed => listed.name == item.name)
+    if item.is_gone { changed += 1 }
     for listed in stocked {
       if listed.name == item.name and listed.bins != item.bins {
         item.bins = listed.bins
-        moved += 1
+        changed += 1
       }
     }
   }
 
-  expect refreshed.items == expected and refreshed.count_moved_since(running) == moved
+  expect refreshed.items == expected and refreshed.count_changed_since(running) == changed
 
   // A screen builds its menu again from the saved items.
   reloaded = Menu.new(refreshed.items, refreshed.order)

@@ -26,7 +26,7 @@ pub fn begin(folder: Path, next: Menu, take turn: io.Lock?) {
 }
 
 // Gives the current shift the bins that are in `stocked`, all at once, and returns how many of its
-// items that moved. The caller has held its turn since it loaded `running`.
+// items that changed. The caller has held its turn since it loaded `running`.
 pub fn refresh(folder: Path, running: Menu, stocked: Menu) -> Size {
   claim before save(to, saved) { to == folder and saved.is_refreshed_from(running, stocked) }
   claim save.calls.size <= 1
@@ -35,12 +35,12 @@ pub fn refresh(folder: Path, running: Menu, stocked: Menu) -> Size {
   }
 
   next = running.with_bins_of(stocked)
-  moved = next.count_moved_since(running)
+  changed = next.count_changed_since(running)
 
   // A needless save would have every screen load the shift again. But if the last refresh crashed,
   // what it saved may not be on the disk yet.
-  if moved > 0 { save(folder, next) } else { io.sync_parent(file_in(folder)) }
-  moved
+  if changed > 0 { save(folder, next) } else { io.sync_parent(file_in(folder)) }
+  changed
 }
 
 fn save(folder: Path, next: Menu) {

@@ -6,7 +6,8 @@ import unicode
 pub type Words = Text where not it.is_empty(), "can't be blank"
 pub type Bins = List<Words> where not it.is_empty(), "can't be empty"
 
-pub data Item { name: Words, bins: Bins, lookups: Size = 0 }
+// An item is gone if the last refresh's stock file lacked its name. It keeps the bins that it had.
+pub data Item { name: Words, bins: Bins, lookups: Size = 0, is_gone: Bool = false }
 
 pub table Problem  | message: LogLine {
   missing_column   | "the first row has to name the columns name, bin and lookups"
@@ -24,6 +25,10 @@ BadRow is Shown {
 
 // Rows with the same name are one item, which has all of their bins and all of their lookups.
 pub fn parse(text: Str) -> List<Item> {
+  claim if succeeds {
+    every item in result { not item.is_gone }
+  }
+
   // A named reader would refuse a heading that other columns share, and a short empty row.
   var rows = csv.reader(text, ',')
   if not next_filled(edit rows) { fail BadRow { line: 1, problem: :missing_column } }

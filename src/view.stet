@@ -9,6 +9,8 @@ import ./ends
 import ./pieces { Letters }
 import ./signs
 
+const gone_warning = "NOT IN THE STOCK FILE"
+
 // This runs again after every key or timer, so it changes the state only inside a handler.
 pub fn show(edit app: App) {
   // **The right key.** A button is only pressed by the digit that's drawn on it, and Back only by 0
@@ -74,6 +76,12 @@ pub fn show(edit app: App) {
 fn heading(app: App) {
   presses = app.lookup.presses.map(press => "{press + 1}")
   ui.row(gap: 2, () => {
+    // This comes first and keeps its width, so that nothing else on the row can crowd it out.
+    if app.item() is some(item) and item.is_gone {
+      alarm = Style { color: :red, bold: true, reverse: true }
+      ui.label(gone_warning, alarm, width: :fixed(gone_warning.size))
+    }
+
     style = Style { bold: true, reverse: app.has_more_bins() }
     if app.lookup.menu.order is :by_size and app.item() is none {
       ui.with_size(height: :fixed(1), (columns, _) => {

@@ -315,3 +315,32 @@ test "only a repeat goes uncounted, and pauses never change where the presses le
     expect state.unsaved == counted
   }
 }
+
+test "each page of an item that's gone has its warning highlighted, however full the screen is" {
+  // Each item is wanted twice as often as the one before it, so the first is many presses away.
+  items = List.filled_by(50, i => stock.Item {
+    name: "Part {i.zero_pad(2)}",
+    bins: List.filled_by(5, bin => stock.Words("Bay {bin}")),
+    lookups: Size(1 << i),
+    is_gone: true,
+  })
+
+  var state = App.new(Menu.new(items, each(Order.all)))
+  state.save_problem = "the disk is full"
+  state.shift_problem = "no such file"
+  while state.item() is none {
+    expect not screen_after(edit state, "").contains("NOT IN")
+    state.press(0, 0s)
+  }
+
+  for _ in 0..2 {
+    for size in [(80, 24), (90, 6), (22, 7), (42, 5), (84, 4)] {
+      var session = ui.Session.new(size)
+      frame = session.render((edit provider) => with ui.View = edit provider { show(edit state) })
+      expect ui.highlighted_text(frame).contains("NOT IN THE STOCK FILE")
+      for bin in state.shown_bins() { expect frame.text().contains(bin) }
+    }
+
+    state.press(0, 0s)
+  }
+}
