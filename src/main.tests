@@ -939,3 +939,29 @@ test "each page of an item warns exactly when the last stock file lacked its nam
     if process is some(running) { quit(running) }
   })
 }
+
+const both_warnings = "This may be an old shift, and lookups aren't being saved"
+
+fn bottom_line(process: HostProcess) -> Text { screen(process).lines()[23] }
+
+fn rename_folder(from: Path, to: Path) {
+  scenarios.main_host().run_function(() => io.rename(from, to))
+}
+
+test "a screen that has lost its folder gives both warnings, until the folder is back"
+    with scenarios {
+  with_padlock_moved(() => {
+    process = open_screen()
+    rename_folder("desk", "away")
+    scenarios.wait(2s)
+    press(process, "31411", "B01-5")
+    scenarios.wait(100ms)
+    expect bottom_line(process).starts_with(both_warnings)
+
+    rename_folder("away", "desk")
+    process.type_text("1")
+    expect becomes_true(6s, () => bottom_line(process).starts_with("1-4 choose"))
+    expect lookups_next_shift("Packing tape") == 941 and lookups_next_shift("Padlock") == 30
+    quit(process)
+  })
+}
