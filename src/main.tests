@@ -944,7 +944,7 @@ const both_warnings = "This may be an old shift, and lookups aren't being saved"
 
 fn bottom_line(process: HostProcess) -> Text { screen(process).lines()[23] }
 
-fn rename_folder(from: Path, to: Path) {
+fn rename(from: Path, to: Path) {
   scenarios.main_host().run_function(() => io.rename(from, to))
 }
 
@@ -952,16 +952,61 @@ test "a screen that has lost its folder gives both warnings, until the folder is
     with scenarios {
   with_padlock_moved(() => {
     process = open_screen()
-    rename_folder("desk", "away")
+    rename("desk", "away")
     scenarios.wait(2s)
     press(process, "31411", "B01-5")
     scenarios.wait(100ms)
     expect bottom_line(process).starts_with(both_warnings)
 
-    rename_folder("away", "desk")
+    rename("away", "desk")
     process.type_text("1")
     expect becomes_true(6s, () => bottom_line(process).starts_with("1-4 choose"))
     expect lookups_next_shift("Packing tape") == 941 and lookups_next_shift("Padlock") == 30
+    quit(process)
+  })
+}
+
+test "the bottom line tells of each trouble for as long as it lasts, on any screen" (seed: u64)
+    with scenarios {
+  in_warehouse(() => {
+    var rng = random.new(seed), is_shift_lost = false, is_disk_full = false
+    var is_on_item = false, has_unsaved = false
+    process = open_screen()
+    for _ in 0..8 {
+      match rng.below(3) {
+        0 => {
+          if is_shift_lost {
+            rename("away.json", "desk/shift.json")
+          } else {
+            rename("desk/shift.json", "away.json")
+          }
+
+          is_shift_lost = not is_shift_lost
+        }
+        1 => {
+          is_disk_full = not is_disk_full
+          scenarios.set_disk_fault(if is_disk_full { :full } else { :ok }, optional: true)
+        }
+        else => {
+          process.type_text("4")
+          is_on_item = not is_on_item
+          has_unsaved = has_unsaved or is_on_item
+        }
+      }
+
+      scenarios.wait(6s)
+      has_unsaved = has_unsaved and is_disk_full
+      expected = match (is_shift_lost, has_unsaved) {
+        (true, true) => both_warnings
+        (true, false) => "This may be an old shift: "
+        (false, true) => "Lookups aren't being saved: "
+        (false, false) => "1-4 "
+      }
+
+      expect bottom_line(process).starts_with(expected)
+    }
+
+    scenarios.set_disk_fault(:ok)
     quit(process)
   })
 }
