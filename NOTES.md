@@ -90,7 +90,10 @@ None.
   choice of `--by-size` are all as they were. A change of bins, or of which items are gone, neither
   shows nor clears it.
 - If lookups can't be saved, or a new shift can't be read, the screen says so, keeps working and
-  tries again every 5 seconds.
+  tries again every 5 seconds. If both hold, the bottom line begins `This may be an old shift, and
+  lookups aren't being saved`. Each warning goes when its trouble ends.
+- A screen notices that its shift is lost or back during a lookup too. If the shift has changed
+  meanwhile, the warning stays until that lookup ends, since its bins are old.
 - A screen that's stopped, by Ctrl-C, a signal or a closed terminal, waits up to a minute for the log
   to be free, and ignores further signals meanwhile. It exits with 1 if its lookups can't be saved.
 

@@ -181,6 +181,8 @@ The proofs don't rule out a crash or a hang. Indexes and sums are checked at run
   its start and its end, and that breaking it into lines loses no letter.
 - That a key is acted on, and that a screen soon notices a new shift or a refresh, and soon saves a
   lookup. Also that it saves those that are still waiting when it's stopped.
+- That the bottom line warns of a shift that can't be read and of lookups that can't be saved, each
+  for as long as it lasts.
 - Reading `--by-size`. That a shift's menu and its order are the same after a restart, and that a
   crash leaves the old shift or the new.
 - Saving a refresh and reading it back, that a crash leaves all of it or none, and the numbers that it

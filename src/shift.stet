@@ -54,4 +54,6 @@ pub fn load(folder: Path) -> Menu {
 
 // Returns something that changes whenever a shift begins or gets new bins. Ask for it before
 // `load`, so that a change in between isn't missed.
-pub fn version(folder: Path) -> io.Stat? { io.stat(file_in(folder)) }
+pub fn version(folder: Path) -> io.Stat {
+  io.stat(file_in(folder)) else fail io.error(file_in(folder), :missing)
+}

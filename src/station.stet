@@ -13,7 +13,7 @@ const shift_check_interval = 1s
 // A timer this short goes off once the screen has been drawn, so the picker isn't kept waiting.
 const at_once = 1ms
 
-pub type Station { pub app: App, recorder: Recorder, shift_version: io.Stat? }
+pub type Station { pub app: App, recorder: Recorder, shift_version: io.Stat }
 
 pub fn Station.open(folder: Path) -> Station {
   claim if succeeds {
@@ -52,16 +52,14 @@ pub fn Station.keep_up(edit self, folder: Path) {
   }
 
   // It looks as soon as a lookup ends, so that the buttons don't change once they're being read.
-  if @app.is_between_lookups() {
-    has_just_ended = ui.after("lookup ended", at_once)
-    is_due = ui.every(
-      "shift",
-      if @app.shift_problem is none { shift_check_interval } else { retry_interval },
-    )
-    if has_just_ended or is_due {
-      @app.shift_problem = none
-      @follow_shift(folder) catch e { @app.shift_problem = "{e}" }
-    }
+  has_just_ended = @app.is_between_lookups() and ui.after("lookup ended", at_once)
+  is_due = ui.every(
+    "shift",
+    if @app.shift_problem is none { shift_check_interval } else { retry_interval },
+  )
+
+  if has_just_ended or is_due {
+    @follow_shift(folder) catch e { @app.shift_problem = "{e}" }
   }
 }
 
@@ -87,15 +85,14 @@ pub fn Station.save_lookups(edit self, folder: Path, wait: Duration) {
   @app.mark_saved()
 }
 
+// During a lookup, this only finds out whether the shift can be reached and is still the same.
 fn Station.follow_shift(edit self, folder: Path) {
-  proved require @app.is_between_lookups()
-
   // A shift that's been read is begun, and one that couldn't be read is tried again.
   claim every shift.load(_) returned saved {
     @app.lookup.menu.items == saved.items and @app.lookup.menu.order == saved.order
   }
 
-  claim if succeeds {
+  claim if succeeds and (old @app).is_between_lookups() {
     last shift.version returned seen and @shift_version == seen
   } else {
     @shift_version == old @shift_version
@@ -109,7 +106,11 @@ fn Station.follow_shift(edit self, folder: Path) {
   claim shift.version.calls.size <= 1
 
   version = shift.version(folder)
-  if version == @shift_version { return }
-  @app.begin_shift(shift.load(folder))
-  @shift_version = version
+  if version != @shift_version {
+    if not @app.is_between_lookups() { return }
+    @app.begin_shift(shift.load(folder))
+    @shift_version = version
+  }
+
+  @app.shift_problem = none
 }

@@ -120,14 +120,16 @@ fn without_split_number(text: Str, columns: Size) -> Text {
 }
 
 fn status_line(app: App) {
-  warning = Style { color: :red, bold: true }
-  if app.save_problem is some(problem) {
-    ui.label("Lookups aren't being saved: {problem}", style: warning)
-  } else if app.shift_problem is some(problem) {
-    ui.label("This may be an old shift: {problem}", style: warning)
-  } else {
-    ui.label(help(app), style: Style { dim: true })
+  warning = match (app.shift_problem, app.save_problem) {
+    (none, none) => return ui.label(help(app), style: Style { dim: true })
+    (some(reading), none) => "This may be an old shift: {reading}"
+    (none, some(saving)) => "Lookups aren't being saved: {saving}"
+    (some(reading), some(saving)) => {
+      "This may be an old shift, and lookups aren't being saved: {reading}; {saving}"
+    }
   }
+
+  ui.label(warning, style: Style { color: :red, bold: true })
 }
 
 fn help(app: App) -> Text {
