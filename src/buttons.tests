@@ -537,3 +537,26 @@ test "names with no numbers are drawn the same in both orders" (seed: u64) {
   var by_size = App.new(Menu.new(items, :by_size))
   expect draw_screen(edit by_size, size).text() == screen_after(items, size, "")
 }
+
+// Twelve items, whose long names are decided by their second word.
+fn long_screws(middle: Str, short: Str) -> List<Item> {
+  thread = "stainless steel A4-80 passivated fully threaded metric coarse pitch M12 x"
+  long = [("cap", 40), ("cap", 60), (middle, 70), (middle, 80), ("set", 20), ("set", 30)]
+  names = ["Anchor", "Awl", "Screw hook", "Screw {short}", "Tape", "Washer"].map(name => Text(name))
+    + long.map(((kind, length)) => "Screw {kind} {thread} {length}")
+  stocked(names.map(name => name[..]))
+}
+
+test "long names keep the word that shows which button an item is under" {
+  (middle, short, keys) = each(("machine", "pin", "22"), ("grub", "eye", "32"))
+  size = each((80, 24), (90, 6))
+  var state = App.new(Menu.new(long_screws(middle, short), each(Order.all)))
+  faces = read_faces(draw_screen(edit state, size))
+  shown = faces[1].ordinary + faces[2].ordinary
+  for i, kind in ["cap", middle, middle, "set"] {
+    expect shown[i].lower_ascii().starts_with("screw {kind}")
+  }
+
+  expect draw_screen(edit state, size, keys).text().contains("Screw hook")
+  expect state.item()?.name == "Screw hook"
+}
