@@ -560,3 +560,69 @@ test "long names keep the word that shows which button an item is under" {
   expect draw_screen(edit state, size, keys).text().contains("Screw hook")
   expect state.item()?.name == "Screw hook"
 }
+
+const choices: [Str; 6] = ["cap", "caps", "machine", "set", "m8", "m12"]
+
+// Names that may part at any of three words, before, between and after two long stretches.
+fn wordy_catalog(edit rng: random.Rng, order: Order) -> Menu {
+  fillers = List.filled_by(2, _ => " with a fine thread".repeat(rng.below(5)))
+  var names = Set<Text>()
+  for _ in 0..=rng.below(24) {
+    words = List.filled_by(3, _ => choices[rng.below(choices.size)])
+    names.add("{words[0]}{fillers[0]} {words[1]}{fillers[1]} {words[2]} x {10 * rng.below(12)}")
+  }
+
+  Menu.new(stocked(names.keys().map(name => name[..])), order)
+}
+
+// Returns the words that a name, or a label that's the start of it, should keep when it's cut.
+fn words_to_keep(text: Str, name: Str, names: [Text]) -> List<Text> {
+  own = name.words().list()
+  others = names.map(other => other.words().list())
+  words = text.words().map(word => Text(word))
+  List
+    .filled_by(words.size, i => i)
+    .filter(i => {
+      i == words.size - 1
+        or others.any(other => other.first_items(i) == own[..i] and other.get(i) != own[i])
+    })
+    .map(i => words[i])
+}
+
+test "a cut name or label keeps each word at which it parts from another, if there's room" (
+  seed: u64,
+) {
+  var rng = random.new(seed)
+  var state = App.new(wordy_catalog(edit rng, each(Order.all)))
+  size = (40 + rng.below(70), [6, 6, 12, 24][rng.below(4)])
+  var frame = draw_screen(edit state, size)
+  while state.item() is none {
+    faces = read_faces(frame)
+    buttons = state.lookup.step().buttons
+    names = buttons
+      .flat_map(button => [button.range.start, button.range.end - 1])
+      .map(item => Text(state.lookup.menu.items[item].name))
+    for index, face in faces {
+      // These names have no capitals, so an end that has one is a label.
+      label = buttons[index].label
+      is_label = face.ordinary.any(end => end != end.lower_ascii())
+      needed = List.filled_by(face.ordinary.size, side => {
+        name = names[2 * index + side]
+        words_to_keep(if is_label { [label.from, label.to][side] } else { name }, name, names)
+      })
+
+      // The key takes up to 9 columns, and the arrow 3.
+      if needed.sum(words => words.sum(word => word.size + 1)) + 12 > size.0 { continue }
+      for side, end in face.ordinary {
+        var rest = end.replace("…", " ").words().map(word => Text(word))
+        expect rest.last() == needed[side].last()
+        for word in needed[side] {
+          expect rest.has(word)
+          rest = rest.split_off((rest.find(word) else 0) + 1)
+        }
+      }
+    }
+
+    frame = draw_screen(edit state, size, "{1 + rng.below(faces.size)}")
+  }
+}
