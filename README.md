@@ -37,6 +37,12 @@ and last letters. So 80 by 24 is always enough, and so is 90 by 6, and most list
 Double-width letters, as in Chinese, can need twice the columns. With less room than its names need,
 a button shows what fits, and two may read the same. Below 6 rows, no buttons are drawn.
 
+**Long names.** A name or a label that's cut in ordinary letters keeps its end, and each word at which
+it first differs from another name on the screen, as in `Screw cap…coarse pitch M12 x 60`. That takes
+room for those words, for its last letter or number, and for a space or `…` before each. Two ends on
+one line share its room. **If those don't fit,** the name loses its start, or keeps only the letters
+that tell it from an end that would read the same, so the word that decides may not be shown.
+
 **Long bins.** A bin that doesn't fit loses its middle, as in `North warehouse…bay 3 shelf 1`. If
 two on a page would then read the same, they keep the letters that tell them apart, as in
 `North warehouse…11…top shelf`. However long the bins are, these terminals have room for that, and
@@ -177,6 +183,7 @@ The proofs don't rule out a crash or a hang. Indexes and sums are checked at run
 - Which letters a shortened end keeps, that they fit, and that a button has a large label where
   there's room. Also that no two ends in ordinary letters read the same, and that capitals and
   accents alone don't tell two ends apart.
+- That a cut name or label in ordinary letters keeps the words at which it first differs from others.
 - That no two bins on a page read the same, that one that fits is whole, that one that's cut keeps
   its start and its end, and that breaking it into lines loses no letter.
 - That a key is acted on, and that a screen soon notices a new shift or a refresh, and soon saves a

@@ -626,3 +626,27 @@ test "a cut name or label keeps each word at which it parts from another, if the
     frame = draw_screen(edit state, size, "{1 + rng.below(faces.size)}")
   }
 }
+
+test "where the words that decide don't fit, just that name loses its start" {
+  long = "stainless steel A4-80 passivated fully threaded"
+  items = stocked([
+    "Awl",
+    "Bolt",
+    "Screw cap {long} 40",
+    "Screw {"machine".repeat(9)} {long} 70",
+    "Tape",
+    "Twine",
+    "Vise",
+    "Washer",
+  ])
+
+  expect captions(first_screen(items, (50, 10)))[1]
+    == "Screw cap…A4-80 passivated fully threaded 40 → … steel A4-80 passivated fully threaded 70"
+}
+
+test "a last word that's too long keeps its end, beside the words that decide" {
+  code = "stainless-steel-A4-80-passivated-fully-threaded"
+  items = stocked(["Screw cap {code}-40", "Screw set {code}-20"])
+  expect captions(first_screen(items, (37, 6)))
+    == ["…cap…assivated-fully-threaded-40", "…set…assivated-fully-threaded-20"]
+}

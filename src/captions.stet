@@ -1,6 +1,7 @@
 // Fits each button's first and last names into the space that it has for ordinary letters.
 import unicode
 import ./ends { End }
+import ./keywords
 import ./lookup { Step }
 import ./menu { Button, Menu }
 import ./orders { NumberPlaces, Order }
@@ -50,14 +51,62 @@ spec fn are_ends_of(own: [End], menu: Menu, button: Button) -> Bool {
   }
 }
 
-// Returns the lines for each button. Names that replace a label always keep their telling letters,
-// since the picker has nothing else to go by.
+spec fn Caption.is_of(self, menu: Menu, button: Button) -> Bool {
+  is_layout(@lines, @ends) and are_ends_of(@ends, menu, button)
+}
+
+// Returns the lines for each button.
 pub fn fit(menu: Menu, step: Step, spaces: [Space]) -> List<List<Text>> {
   require spaces.size == step.buttons.size
 
   // **Own names.** Every button has ordinary letters, and they're its own.
   claim result.size == step.buttons.size
   claim every press, lines in result { is_caption_of(lines, menu, step.buttons[press]) }
+
+  var screen = distinct_captions(menu, step, spaces)
+  for index, space in spaces {
+    invariant screen.size == step.buttons.size
+    invariant every press, own in screen { own.is_of(menu, step.buttons[press]) }
+
+    worded = with_keywords(screen[index], menu, step, step.buttons[index], space) else continue
+    earlier = replace(edit screen[index], worded)
+    if ends.is_unclear(screen.map(own => own.distinct_ends()), index) { screen[index] = earlier }
+  }
+
+  screen.map(own => own.lines)
+}
+
+// Returns none if the caption has its keywords already, or has no room for them.
+fn with_keywords(own: Caption, menu: Menu, step: Step, button: Button, space: Space) -> Caption? {
+  claim if result is some(worded) and own.is_of(menu, button) { worded.is_of(menu, button) }
+
+  if own.ends.all(end => end.shown == end.text) { return none }
+
+  // A label is the start of a key, so it goes by the keys.
+  others = step.buttons.flat_map(other => outer_items(other))
+  places = List.filled_by(own.ends.size, side => {
+    item = outer_items(button)[side]
+    if own.ends[side].text == menu.items[item].name {
+      keywords.places(menu.items[item].name, others.map(other => Text(menu.items[other].name)))
+    } else {
+      keywords.places(menu.keys[item], others.map(other => menu.keys[other]))
+    }
+  })
+
+  worded = try keywords.restore(own.ends, places, space.columns, cut => {
+    arrange(cut, space) is not none
+  })
+
+  arrange(worded, space)
+}
+
+// Cuts the names so that no two read the same. Names that replace a label always keep their telling
+// letters, since the picker has nothing else to go by.
+fn distinct_captions(menu: Menu, step: Step, spaces: [Space]) -> List<Caption> {
+  require spaces.size == step.buttons.size
+
+  claim result.size == step.buttons.size
+  claim every press, own in result { own.is_of(menu, step.buttons[press]) }
 
   usual = List.filled_by(spaces.size, index => caption(menu, step.buttons[index], spaces[index]))
   usual_ends = usual.map(own => own.distinct_ends())
@@ -67,10 +116,10 @@ pub fn fit(menu: Menu, step: Step, spaces: [Space]) -> List<List<Text>> {
 
   if not needs_telling.has(true)
       and not usual.any(own => own.ends.any(end => begins_in_number(end, menu.order))) {
-    return usual.map(own => own.lines)
+    return usual
   }
 
-  texts = step.buttons.map(button => outer_names(menu, button))
+  texts = step.buttons.map(button => outer_items(button).map(item => Text(menu.items[item].name)))
   var screen = told_apart(texts, menu.order, spaces, may_split_numbers: false)
 
   // It's better to split a number than for two names to read the same.
@@ -89,10 +138,7 @@ pub fn fit(menu: Menu, step: Step, spaces: [Space]) -> List<List<Text>> {
   }
 
   // With no room even for the telling letters, a button shows what fits.
-  List.filled_by(
-    spaces.size,
-    index => arrange(screen[index], spaces[index]) else usual[index].lines,
-  )
+  List.filled_by(spaces.size, index => arrange(screen[index], spaces[index]) else usual[index])
 }
 
 fn told_apart(
@@ -113,15 +159,15 @@ fn told_apart(
   )
 }
 
-// Returns the first and last names, or the one name of a single item.
-fn outer_names(menu: Menu, button: Button) -> List<Text> {
-  first = menu.items[button.range.start].name
-  if button.range.size() == 1 { [first] } else { [first, menu.items[button.range.end - 1].name] }
+// Returns the first and last items, or the only one.
+fn outer_items(button: Button) -> List<Size> {
+  range = button.range
+  if range.size() == 1 { [range.start] } else { [range.start, range.end - 1] }
 }
 
 // Returns the first and last names in full, or as much of their ends as fits.
 fn caption(menu: Menu, button: Button, space: Space) -> Caption {
-  claim is_layout(result.lines, result.ends) and are_ends_of(result.ends, menu, button)
+  claim result.is_of(menu, button)
 
   first = menu.items[button.range.start].name
   if button.range.size() == 1 {
@@ -200,8 +246,8 @@ fn begins_in_number(end: End, order: Order) -> Bool {
 }
 
 // Puts the ends on one line if they fit with room to spare, or else on two, or else close together.
-fn arrange(own: [End], space: Space) -> List<Text>? {
-  claim if result is some(lines) { is_layout(lines, own) }
+fn arrange(own: [End], space: Space) -> Caption? {
+  claim if result is some(fitted) { is_layout(fitted.lines, own) and identical(fitted.ends, own) }
 
   layouts: List<List<Text>> = match own {
     [only] => [[only.shown]]
@@ -213,7 +259,9 @@ fn arrange(own: [End], space: Space) -> List<Text>? {
     else => []
   }
 
-  layouts.first_where(lines => {
+  fitted = try layouts.first_where(lines => {
     lines.size <= space.rows and lines.all(line => unicode.display_width(line) <= space.columns)
   })
+
+  Caption { ends: own, lines: fitted }
 }

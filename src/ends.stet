@@ -13,7 +13,7 @@ pub type End {
   pub readonly text: Text,
   pub readonly shown: Text,
   in_capitals: Text,
-  kept: ProofOnly<List<Piece>>,
+  kept: List<Piece>,
 }
   // **Taken in order.** However an end is shortened, it shows only pieces of its own text.
   claim pieces.is_cut_from(@shown, @text, @kept)
@@ -24,13 +24,17 @@ pub fn End.new(text: Str, kept: [Piece]) -> End {
   claim result.text == text
 
   shown = pieces.cut(text, kept)
-  End { text, shown, in_capitals: menu.capitals(shown), kept: proof_only(kept) }
+  End { text, shown, in_capitals: menu.capitals(shown), kept }
 }
 
 pub fn End.whole(text: Str) -> End {
   claim result.text == text and result.shown == text
 
   End(text, [Piece { start: 0, end: text.size }])
+}
+
+pub fn End.shows(self, part: Piece) -> Bool {
+  @kept.any(piece => piece.start <= part.start and part.end <= piece.end)
 }
 
 // Keeps that many letters, and drops the middle. A number that this would split is dropped too,
@@ -67,6 +71,10 @@ pub fn finish_start(text: Str, letters: Letters) -> Size {
 // Whether there's an end for each of the texts, in the same order.
 pub spec fn stand_for(own: [End], texts: [Text]) -> Bool {
   own.size == texts.size and every side, end in own { end.text == texts[side] }
+}
+
+pub spec fn have_same_texts(a: [End], b: [End]) -> Bool {
+  a.size == b.size and every side, end in a { end.text == b[side].text }
 }
 
 // Whether each button has the ends for its own texts, or none.

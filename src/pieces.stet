@@ -28,6 +28,24 @@ pub fn cut(text: Str, pieces: [Piece]) -> Text {
   pieces.map(piece => text[piece.start..piece.end]).join("…")
 }
 
+// Puts pieces in order, and joins those that overlap or have only a byte between them.
+pub fn joined(pieces: [Piece]) -> List<Piece> {
+  claim are_in_order(result)
+
+  var runs = List<Piece>()
+  for piece in pieces.sorted_by(piece => piece.start) {
+    invariant are_in_order(runs)
+
+    if runs.last() is some(last) and piece.start <= last.end + 1 {
+      runs[runs.size - 1] = Piece { ..last, end: max(last.end, piece.end) }
+    } else {
+      runs.push(piece)
+    }
+  }
+
+  runs
+}
+
 pub fn Piece.trim_start(self, text: Str) -> Piece {
   Piece { ..self, start: @end - text[@start..@end].trim_start().size }
 }

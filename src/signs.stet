@@ -1,5 +1,5 @@
 // Fits the buttons' labels into the room that they have, in the largest letters that it can.
-import ./ends { End }
+import ./ends { End, have_same_texts }
 import ./font { Scale }
 import ./labels
 import ./lookup { Step }
@@ -156,10 +156,6 @@ fn arrange(words: [End], room: Room, scale: Scale) -> List<Text>? {
 fn fits(lines: [Text], room: Room, scale: Scale) -> Bool {
   font.height(scale, lines.size) <= room.rows
     and lines.all(line => font.width(line, scale) <= room.columns)
-}
-
-spec fn have_same_texts(a: [End], b: [End]) -> Bool {
-  a.size == b.size and every side, end in a { end.text == b[side].text }
 }
 
 // A label gets no ends if it's only its numbers that don't fit. Returns none if the room is too
