@@ -1010,3 +1010,27 @@ test "the bottom line tells of each trouble for as long as it lasts, on any scre
     quit(process)
   })
 }
+
+test "a press that's made while a new shift loads goes by the old buttons" with scenarios {
+  with_two_items(() => {
+    process = open_screen()
+    press(process, "1", "A1")
+    write_file("stock.csv", "name,bin,lookups\nAdze,Z9,0\nAnchor,A1,0\nBolt,B1,0\n")
+    expect_total(1)
+
+    scenarios.set_disk_fault(:stalled("desk/shift.json"))
+    press(process, "1", "2 items")
+    scenarios.wait(300ms)
+    process.type_text("1")
+    scenarios.wait(300ms)
+    scenarios.set_disk_fault(:ok)
+    scenarios.wait(2s)
+    expect_page(process, "", "Anchor", ["A1"])
+
+    press(process, "1", "NEW SHIFT")
+    scenarios.wait(10s)
+    expect screen(process).contains("NEW SHIFT") and screen(process).contains("3 items")
+    quit(process)
+    expect lookups_next_shift("Adze") == 0
+  })
+}

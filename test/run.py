@@ -107,6 +107,34 @@ def a_refresh_can_move_every_item(items):
     screen.quit()
 
 
+def a_press_while_a_long_list_loads_goes_by_the_old_buttons(items):
+    rows = [f"Part {i:07},A{i}.,{0 if i else 10_000_000}" for i in range(items)]
+    write_stock(rows)
+    new_shift("loading")
+    screen = Screen("pick", "loading")
+    screen.press("", "choose")
+    screen.press("1", "A0.")
+
+    write_stock([*rows, "Anvil,Z9,100000000"])
+    new_shift("loading")
+
+    # The screen reads the new shift from a pipe, so that the press is sure to come while it loads.
+    os.rename("loading/shift.json", "next.json")
+    os.mkfifo("loading/shift.json")
+    screen.press("1", "choose")
+    with open("loading/shift.json", "wb") as pipe, open("next.json", "rb") as shift:
+        screen.press("1", "")
+        os.rename("next.json", "loading/shift.json")
+        pipe.write(shift.read())
+
+    screen.press("", "A0.")
+    screen.press("1", "NEW SHIFT")
+    with open("loading/lookups.jsonl") as log:
+        assert "Anvil" not in log.read()
+    screen.press("1", "Z9")
+    screen.quit()
+
+
 def a_refresh_with_no_shift_creates_nothing():
     write_stock(["Awl,A-17,0"])
     assert refresh("unused") == (1, "") and not os.path.exists("unused")
@@ -140,4 +168,5 @@ a_long_list_goes_by_size(4**9)
 very_long_numbers_go_by_size(100_000)
 one_item_can_have_every_bin(400_000)
 a_refresh_can_move_every_item(4**9)
+a_press_while_a_long_list_loads_goes_by_the_old_buttons(200_000)
 a_refresh_with_no_shift_creates_nothing()
