@@ -1034,3 +1034,56 @@ test "a press that's made while a new shift loads goes by the old buttons" with 
     expect lookups_next_shift("Adze") == 0
   })
 }
+
+// Begins a shift whose first screen says which one it is, and whose first item's bin does too.
+fn begin_shift_of(items: Int) {
+  rows = List.filled_by(items, i => "{i},Shift-{items}.,{if i == 0 { 1000 } else { 0 }}\n")
+  write_file("stock.csv", "name,bin,lookups\n{rows.join("")}")
+  expect run_command(start_shift).exit_code == 0
+}
+
+const slow_disks: List<scenarios.DiskFault> = [
+  :ok,
+  :slow(700ms),
+  :stalled("desk/shift.json"),
+  :stalled("desk/lookups.jsonl"),
+]
+
+const short_pauses: [Duration; 8] = [0s, 500us, 1ms, 2ms, 3ms, 20ms, 300ms, 1s]
+
+test "whatever a screen is waiting for, a press goes by the buttons that it's showing" (seed: u64)
+    with scenarios {
+  scenarios.run(main, autostart: false, () => {
+    var rng = random.new(seed)
+    begin_shift_of(2)
+    process = open_screen()
+    press(process, "1", "Shift-2.")
+    for items in 3..7 {
+      scenarios.wait(5s)  // So that the next lookup isn't a repeat.
+      begin_shift_of(items)
+
+      // The screen may have a lookup to save as well, and its disk may be slow at any point.
+      process.type_text(["1", "111"][rng.below(2)])
+      for _ in 0..2 {
+        scenarios.set_disk_fault(slow_disks[rng.below(slow_disks.size)], optional: true)
+        scenarios.wait(short_pauses[rng.below(short_pauses.size)])
+      }
+
+      var showing = screen(process)
+      if not showing.contains("choose") {
+        scenarios.set_disk_fault(:ok)
+        press(process, "", "choose")
+        showing = screen(process)
+      }
+
+      process.type_text("1")
+      scenarios.wait(short_pauses[rng.below(short_pauses.size)])
+      scenarios.set_disk_fault(:ok)
+      scenarios.wait(5s)
+      expect screen(process).contains("Shift-{showing.cut(' ').0}.")
+    }
+
+    press(process, "1", "6 items")
+    quit(process)
+  })
+}
