@@ -20,7 +20,8 @@ None.
 8. What a button shows is taken, in order, from its own first and last names, except that a label
    may repeat a name's spelling in brackets.
 9. On one menu, how fast I press never changes where my presses lead. A press goes by the buttons
-   that are on the screen, even if a new shift has begun that the screen hasn't noticed yet.
+   that were on the screen when it was made, even if the screen is loading a new shift, and no press
+   is dropped. README.md gives the limit for the instant of drawing.
 10. No two bins on a page read the same, and what's shown of a bin is taken, in order, from that bin.
     README.md gives the terminals that are too small for this.
 11. With `--by-size`, a number in a button's large letters is all of a number in its first or last
@@ -89,10 +90,10 @@ None.
   filled to the edge instead, and a bin is cut if it then doesn't fit.
 - An item's name that's too long for the space above its bins ends in `…`.
 - The screen never times out. It stays as it is until the next press.
-- A lookup that's under way at a new shift or a refresh ends on the old menu, with the old bins. The
-  first screen then says NEW SHIFT until the next press, unless the names, their counts and the
-  choice of `--by-size` are all as they were. A change of bins, or of which items are gone, neither
-  shows nor clears it.
+- A lookup that's under way at a new shift or a refresh ends on the old menu, with the old bins. So
+  does one that begins before the new buttons are drawn. The first screen then says NEW SHIFT until
+  the next press, unless the names, their counts and the choice of `--by-size` are all as they were.
+  A change of bins, or of which items are gone, neither shows nor clears it.
 - If lookups can't be saved, or a new shift can't be read, the screen says so, keeps working and
   tries again every 5 seconds. If both hold, the bottom line begins `This may be an old shift, and
   lookups aren't being saved`. Each warning goes when its trouble ends.

@@ -67,6 +67,11 @@ reads the stock file, adds all the lookups that have been made here, and saves t
 FOLDER. Any number of screens can run `pick FOLDER`, and they move to a new shift by themselves,
 between lookups. To forget the lookups made here, remove FOLDER/lookups.jsonl.
 
+A press that's made while a screen loads a shift waits for that, and then goes by the old buttons,
+which were still showing. **The limit is the instant of drawing:** a press that's made while the new
+buttons are being drawn, or are on their way to the terminal, goes by the new ones. Drawing takes a
+millisecond or two however long the list is, and longer for names of thousands of letters.
+
 **Moved stock.** `refresh FOLDER STOCK` gives the running shift's items the bins that the stock file
 has now, and prints how many items changed, as in `Refreshed 2 items.` Run it after each export.
 Screens take it by themselves, between lookups, and don't say NEW SHIFT. **It moves no item to another
@@ -133,8 +138,8 @@ A label's *ends* are the texts on either side of its arrow. An item's *demand* i
 - An item opens at its first bin, each page begins where the one before it ended, and a press on an
   item only starts over from its last page.
 
-These go by the menu that the screen has when it acts on a press. It isn't proved that the picker saw
-that menu: a press made while the screen loads a new shift goes by the new one (see REVIEWS.md).
+These go by the menu that the screen has when it acts on a press. That it's the menu which was showing
+when the press was made is only tested.
 
 **What's chosen for the screen.** Drawing it is only tested.
 - On a terminal of at least 6 rows, every button gets rows of its own. The label and names that go
@@ -154,7 +159,7 @@ Those sizes allow one row for the heading and one for the bottom line, which is 
 **Shifts and counting.** Reading and writing the files is only tested.
 - A new shift or a refresh waits for the lookup that's under way, and leaves it on the same screen and
   page. A screen's menu only changes to one that it has read from its folder, with that shift's bins
-  and order.
+  and order. It never changes in the same step in which the screen reads the shift or saves a lookup.
 - A change of names, counts or `--by-size` turns NEW SHIFT on. A change of bins, or of which items are
   gone, turns it neither on nor off.
 - The press that reaches an item adds one lookup of it to those waiting to be saved, unless it's a
@@ -188,6 +193,7 @@ The proofs don't rule out a crash or a hang. Indexes and sums are checked at run
   its start and its end, and that breaking it into lines loses no letter.
 - That a key is acted on, and that a screen soon notices a new shift or a refresh, and soon saves a
   lookup. Also that it saves those that are still waiting when it's stopped.
+- That a press goes by the buttons that were drawn, however long a load or a save keeps it waiting.
 - That the bottom line warns of a shift that can't be read and of lookups that can't be saved, each
   for as long as it lasts.
 - Reading `--by-size`. That a shift's menu and its order are the same after a restart, and that a

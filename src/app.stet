@@ -15,8 +15,13 @@ pub data Reach { name: Text, at: Duration }
 
 fn Reach.repeats(self, last: Reach) -> Bool { @name == last.name and @at - last.at < repeat_window }
 
+// The first screen of a shift that's been read, and whether it differs in more than bins.
+pub data Arrival { lookup: Lookup, is_menu_new: Bool }
+
 pub type App {
   pub readonly lookup: Lookup,
+  // A new shift or a refresh that's ready to be drawn. Until it is, presses go by `lookup`.
+  pub readonly arrival: Arrival? = none,
   // How many of the item's bins were on earlier pages.
   pub readonly bins_passed: Size = 0,
   // The name of the item for each lookup that isn't in the log yet.
@@ -35,6 +40,10 @@ pub type App {
   } else {
     @bins_passed == 0
   }
+  claim if @arrival is some(next) {
+    next.lookup.is_at_start()
+      and next.is_menu_new == not @lookup.menu.is_arranged_as(next.lookup.menu.value)
+  }
   // **A new shift waits.** Nothing changes the menu of a lookup that's under way.
   claim every method {
     if not (old @lookup.presses).is_empty() { identical(@lookup.menu, old @lookup.menu) }
@@ -42,7 +51,7 @@ pub type App {
 
 pub fn App.new(take menu: Menu) -> App {
   claim identical(result.lookup.menu.value, menu) and result.lookup.is_at_start()
-  claim result.unsaved.is_empty() and result.last_reach is none
+  claim result.unsaved.is_empty() and result.last_reach is none and result.arrival is none
 
   App { lookup: Lookup.new(Frozen.of(menu)) }
 }
@@ -84,7 +93,7 @@ pub fn App.press(edit self, press: Press, now: Duration) {
     @last_reach == old @last_reach and @unsaved == old @unsaved
   }
 
-  claim identical(@lookup.menu, old @lookup.menu)
+  claim identical(@lookup.menu, old @lookup.menu) and identical(@arrival, old @arrival)
 
   // **Where a press leads.** It opens its own button's range, and an item opens at its first bin.
   claim if (old @lookup).found() is none {
@@ -140,7 +149,7 @@ pub fn App.press(edit self, press: Press, now: Duration) {
 
 pub fn App.back(edit self) {
   claim @unsaved == old @unsaved and @last_reach == old @last_reach
-  claim identical(@lookup.menu, old @lookup.menu)
+  claim identical(@lookup.menu, old @lookup.menu) and identical(@arrival, old @arrival)
 
   // **Where Back leads.** It goes to the page before, or else to the screen of the last press.
   claim if old @bins_passed > 0 {
@@ -161,29 +170,42 @@ pub spec fn App.is_showing_same_as(self, other: App) -> Bool {
 
 pub fn App.is_between_lookups(self) -> Bool { @lookup.presses.is_empty() }
 
-// A refresh arrives this way too. A picker who has begun a lookup finishes it on the old menu.
-pub fn App.begin_shift(edit self, take menu: Menu) {
-  proved require @is_between_lookups()
+// Does all the slow work for a new shift or a refresh, and changes nothing that a picker can see.
+pub fn App.receive_shift(edit self, take menu: Menu) {
+  claim @arrival is some(next) and identical(next.lookup.menu.value, menu)
+  claim identical(self, App { ..old self, arrival: @arrival })
 
-  claim @lookup.menu.items == menu.items and @lookup.menu.order == menu.order
-  claim @lookup.is_at_start()
+  is_menu_new = not @lookup.menu.is_arranged_as(menu)
+  @arrival = Arrival { lookup: Lookup.new(Frozen.of(menu)), is_menu_new }
+}
+
+// A picker who has begun a lookup finishes it on the old menu.
+pub fn App.can_begin_shift(self) -> Bool { @arrival is not none and @is_between_lookups() }
+
+pub fn App.begin_shift(edit self) {
+  proved require @can_begin_shift()
+
+  claim (old @arrival) is some(next) and identical(@lookup, next.lookup)
+  claim @lookup.is_at_start() and @arrival is none
   claim @unsaved == old @unsaved and @last_reach == old @last_reach
 
   // A change of order, names or counts makes the menu new. One of bins leaves that as it was.
   claim @is_menu_new
     == (old @is_menu_new
-      or menu.order != old @lookup.menu.order
-      or menu.items.size != old @lookup.menu.items.size
+      or @lookup.menu.order != old @lookup.menu.order
+      or @lookup.menu.items.size != old @lookup.menu.items.size
       or any i, had in old @lookup.menu.items {
-        menu.items[i].name != had.name or menu.items[i].lookups != had.lookups
+        @lookup.menu.items[i].name != had.name or @lookup.menu.items[i].lookups != had.lookups
       })
 
-  if not @lookup.menu.is_arranged_as(menu) { @is_menu_new = true }
-  @lookup = Lookup.new(Frozen.of(menu))
+  next = @arrival.take() else panic("a shift has arrived")
+  if next.is_menu_new { @is_menu_new = true }
+  @lookup = next.lookup
 }
 
 pub fn App.mark_saved(edit self) {
   claim @unsaved.is_empty() and @is_showing_same_as(old self) and @last_reach == old @last_reach
+  claim identical(@arrival, old @arrival)
 
   @unsaved.clear()
   @save_problem = none

@@ -21,6 +21,7 @@ import ./view
 // The claims on a screen's lookups and its menu are on these, so there's no way around them.
 claim never uses App.mark_saved except [Station.save_lookups]
 claim never uses history.Recorder.record except [Station.save_lookups]
+claim never uses App.receive_shift except [Station.keep_up]
 claim never uses App.begin_shift except [Station.keep_up]
 claim never uses shift.begin except [new_shift]
 claim never uses shift.refresh except [refresh]

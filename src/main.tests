@@ -1076,11 +1076,17 @@ test "whatever a screen is waiting for, a press goes by the buttons that it's sh
         showing = screen(process)
       }
 
+      // README.md gives a limit for the instant of drawing, which takes up to 5 ms when simulated.
+      drawn = process.terminal_output().size
       process.type_text("1")
+      scenarios.wait(5ms)
+      is_drawing = process.terminal_output()[drawn..].contains("NEW SHIFT")
+      expected = if is_drawing { "{items}" } else { Text(showing.cut(' ').0) }
+
       scenarios.wait(short_pauses[rng.below(short_pauses.size)])
       scenarios.set_disk_fault(:ok)
       scenarios.wait(5s)
-      expect screen(process).contains("Shift-{showing.cut(' ').0}.")
+      expect screen(process).contains("Shift-{expected}.")
     }
 
     press(process, "1", "6 items")

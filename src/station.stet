@@ -3,6 +3,7 @@ import io
 import extra/term_ui as ui
 import ./app { App }
 import ./history { Recorder }
+import ./menu { Menu }
 import ./shift
 
 // The screen is frozen while it waits for the log, so it gives up quickly and tries again later.
@@ -13,7 +14,19 @@ const shift_check_interval = 1s
 // A timer this short goes off once the screen has been drawn, so the picker isn't kept waiting.
 const at_once = 1ms
 
-pub type Station { pub app: App, recorder: Recorder, shift_version: io.Stat }
+// Long enough to draw the screen and go back to waiting for keys, and too short to notice.
+const change_beat = 5ms
+
+pub type Station {
+  pub app: App,
+  recorder: Recorder,
+  // The version of the shift that was read last, whether or not it has begun.
+  shift_version: io.Stat,
+  // Whether a shift is ready to begin, and the keys that were hit while it loaded have been read.
+  is_caught_up: Bool = false,
+  // The last shift's menu. Freeing a long one takes time, so that waits until the new one is drawn.
+  retired: Frozen<Menu>? = none,
+}
 
 pub fn Station.open(folder: Path) -> Station {
   claim if succeeds {
@@ -32,11 +45,20 @@ pub fn Station.keep_up(edit self, folder: Path) {
   // **A new shift or a refresh waits** for the lookup that's under way, which stays where it is.
   claim if not (old @app.lookup.presses).is_empty() { @app.is_showing_same_as(old @app) }
 
-  // The menu only ever changes to the one that's saved in the folder.
-  claim identical(@app.lookup.menu, old @app.lookup.menu) or any shift.load(from) returned saved {
-    from == folder
-      and @app.lookup.menu.items == saved.items
-      and @app.lookup.menu.order == saved.order
+  // The menu only ever changes to the one that had arrived, and only the folder's ever arrives.
+  claim identical(@app.lookup.menu, old @app.lookup.menu)
+    or ((old @app.arrival) is some(next) and identical(@app.lookup, next.lookup))
+  claim if @app.arrival is some(next) and not identical(@app.arrival, old @app.arrival) {
+    any shift.load(from) returned saved {
+      from == folder and identical(next.lookup.menu.value, saved)
+    }
+  }
+
+  // **No change while keys wait.** Keys pile up while the screen is at the disk, so the menu never
+  // changes in such an event, nor in the one that follows it.
+  claim if not identical(@app.lookup.menu, old @app.lookup.menu) { old @is_caught_up }
+  claim if shift.version called or shift.load called or Recorder.record called {
+    identical(@app.lookup.menu, old @app.lookup.menu) and not @is_caught_up
   }
 
   // A lookup waits until the log has it, even through a change of shift.
@@ -46,20 +68,35 @@ pub fn Station.keep_up(edit self, folder: Path) {
   // Neither a save nor a new shift makes the screen forget what it reached last.
   claim @app.last_reach == old @app.last_reach
 
-  if not @app.unsaved.is_empty()
-      and ui.every("save", if @app.save_problem is none { at_once } else { retry_interval }) {
+  is_save_due = not @app.unsaved.is_empty()
+    and ui.every("save", if @app.save_problem is none { at_once } else { retry_interval })
+
+  // It looks as soon as a lookup ends, so that the buttons don't change once they're being read.
+  // Its other looks wait for a shift that's about to begin, or a slow disk could put that off for
+  // ever.
+  has_just_ended = @app.is_between_lookups() and ui.after("lookup ended", at_once)
+  look_interval = if @app.shift_problem is none { shift_check_interval } else { retry_interval }
+  is_look_due = (not @app.can_begin_shift() and ui.every("shift", look_interval)) or has_just_ended
+  is_beat = @app.can_begin_shift() and ui.every("change", change_beat)
+
+  if is_save_due {
     @save_lookups(folder, log_wait) catch e { @app.save_problem = "{e}" }
   }
 
-  // It looks as soon as a lookup ends, so that the buttons don't change once they're being read.
-  has_just_ended = @app.is_between_lookups() and ui.after("lookup ended", at_once)
-  is_due = ui.every(
-    "shift",
-    if @app.shift_problem is none { shift_check_interval } else { retry_interval },
-  )
-
-  if has_just_ended or is_due {
+  if is_look_due {
+    @retired = none
     @follow_shift(folder) catch e { @app.shift_problem = "{e}" }
+  }
+
+  // A timer that's due goes ahead of the keys that are waiting. So one beat only lets those
+  // through, to the old buttons, and the shift begins at the next.
+  if is_save_due or is_look_due or not @app.can_begin_shift() {
+    @is_caught_up = false
+  } else if is_beat and not @is_caught_up {
+    @is_caught_up = true
+  } else if is_beat {
+    @retired = @app.lookup.menu
+    @app.begin_shift()
   }
 }
 
@@ -87,9 +124,9 @@ pub fn Station.save_lookups(edit self, folder: Path, wait: Duration) {
 
 // During a lookup, this only finds out whether the shift can be reached and is still the same.
 fn Station.follow_shift(edit self, folder: Path) {
-  // A shift that's been read is begun, and one that couldn't be read is tried again.
+  // A shift that's been read is ready to begin, and one that couldn't be read is tried again.
   claim every shift.load(_) returned saved {
-    @app.lookup.menu.items == saved.items and @app.lookup.menu.order == saved.order
+    @app.arrival is some(next) and identical(next.lookup.menu.value, saved)
   }
 
   claim if succeeds and (old @app).is_between_lookups() {
@@ -108,7 +145,7 @@ fn Station.follow_shift(edit self, folder: Path) {
   version = shift.version(folder)
   if version != @shift_version {
     if not @app.is_between_lookups() { return }
-    @app.begin_shift(shift.load(folder))
+    @app.receive_shift(shift.load(folder))
     @shift_version = version
   }
 

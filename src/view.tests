@@ -71,7 +71,8 @@ test "by size, a heading that's too long has all of a number or none of it" {
   _ = screen_after(edit state, "00")
 
   // The heading shares its row with NEW SHIFT, or the presses, or nothing.
-  state.begin_shift(Menu.new(items, :by_size))
+  state.receive_shift(Menu.new(items, :by_size))
+  state.begin_shift()
   for keys in ["", "1", "0"] {
     expect screen_after(edit state, keys).starts_with("PIPE 1-1/2 X 1000 GRADE …")
     for columns in 0..80 {
@@ -291,8 +292,13 @@ test "only a repeat goes uncounted, and pauses never change where the presses le
 
     if state.is_between_lookups() and rng.below(4) == 0 {
       next = Menu.new(stock.parse(shifts[rng.below(2)]))
-      state.begin_shift(next)
-      hurried.begin_shift(next)
+      state.receive_shift(next)
+      hurried.receive_shift(next)
+    }
+
+    if state.can_begin_shift() and rng.below(2) == 0 {
+      state.begin_shift()
+      hurried.begin_shift()
     }
 
     if rng.below(8) == 0 {

@@ -7,6 +7,8 @@ import time
 
 from screens import Screen, new_shift, refresh, write_stock
 
+CTRL_L = "\x0c"
+
 
 def a_lookup_counts_toward_the_next_shift():
     write_stock(["Awl,A-17,0", "Saw,S-42,9"])
@@ -103,6 +105,10 @@ def a_refresh_can_move_every_item(items):
     assert refresh("moved") == (0, f"Refreshed {items:,} items.\n")
     screen.press("1", "choose")
     assert refresh("moved") == (0, "Refreshed 0 items.\n")
+
+    # A press during the load would get the old bins. The screen only redraws once that's over.
+    screen.press(CTRL_L, "choose")
+    time.sleep(1)
     screen.press(presses, "New-0.")
     screen.quit()
 
