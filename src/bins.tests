@@ -196,35 +196,41 @@ fn long_name(edit rng: random.Rng, parts: [Str]) -> Text {
   unicode.words(drawn.join("") + "z").join(" ")
 }
 
+fn expect_whole_numbers(name: Str, size: (Int, Int)) {
+  rows = name_rows(name, :by_size, size).map(row => row.replace(" ", ""))
+  (shown, after) = rows.join("").cut_text("…")
+  whole = name.replace(" ", "")
+  expect if after is none { shown == whole } else { after == "" and whole.starts_with(shown) }
+
+  // The name never stops inside a number, and only one that's longer than a row is read in parts.
+  breaks = List.filled_by(rows.size, count => rows[..count].sum(row => row.size))
+  var start = 0
+  for piece in size_model.pieces_of(name).filter(piece => piece != " ") {
+    end = start + piece.size
+    if piece[0].is_digit() {
+      expect not (start < shown.size < end)
+      expect piece.size > size.0 - 2 or not breaks.any(at => start < at < end)
+    }
+
+    start = end
+  }
+}
+
 test "by size, the name above the bins is whole, or is its start with only whole numbers" (
   seed: u64,
 ) {
   var rng = random.new(seed)
   name = long_name(edit rng, plain_parts + number_parts)
-  numbers = size_model.numbers_in(name)
   for _ in 0..10 {
-    columns = 6 + rng.below(50)
-    rows = name_rows(name, :by_size, (columns, 4 + rng.below(14)))
-    (shown, after) = rows.join("").replace(" ", "").cut_text("…")
-    whole = name.replace(" ", "")
-    expect if after is none { shown == whole } else { after == "" and whole.starts_with(shown) }
-
-    // Only a number that's longer than a row is read in parts.
-    var next = 0, digits = ""
-    for part in rows.flat_map(row => size_model.numbers_in(row)) {
-      expect part == numbers[next] or numbers[next].size > columns - 2
-      digits.add(digits_of(part))
-      if digits == digits_of(numbers[next]) {
-        next += 1
-        digits.clear()
-      }
-    }
-
-    expect digits == ""
+    expect_whole_numbers(name, (6 + rng.below(50), 4 + rng.below(14)))
   }
 }
 
-fn digits_of(number: Str) -> Text { number.replace(".", "").replace("/", "").replace("-", "") }
+test "by size, a number that's longer than a row can break just before a slash and a digit" {
+  name = "12345673/8ascrewscrew 100/1234567 100"
+  expect name_rows(name, :by_size, (9, 15))[..2] == ["1234567", "3/8ascr"]
+  expect_whole_numbers(name, (9, 15))
+}
 
 test "a name with no numbers is drawn the same in both orders" (seed: u64) {
   var rng = random.new(seed)
