@@ -9,8 +9,8 @@ import ./stock { Item }
 import ./view
 
 // Returns the screen after that many presses, when one item has all the bins.
-fn screen_after(presses: Size, bins: [Text], size: (Int, Int)) -> Text {
-  var state = App.new(Menu.new([Item { name: "Tape", bins: bins.map(bin => Words(bin)) }]))
+fn screen_after(presses: Size, bins: [Text], size: (Int, Int), order: Order = :by_letter) -> Text {
+  var state = App.new(Menu.new([Item { name: "Tape", bins: bins.map(bin => Words(bin)) }], order))
   var session = ui.Session.new(size)
   session.send_keys("1".repeat(presses))
   session.render((edit provider) => with ui.View = edit provider { view.show(edit state) }).text()
@@ -237,4 +237,22 @@ test "a name with no numbers is drawn the same in both orders" (seed: u64) {
   name = long_name(edit rng, plain_parts)
   size = (4 + rng.below(80), 4 + rng.below(24))
   expect name_rows(name, :by_size, size) == name_rows(name, :by_letter, size)
+}
+
+fn runs_in(text: Str) -> List<Text> {
+  spaced = text.char_list().map(char => if unicode.is_digit(char) { "{char}" } else { " " })
+  spaced.join("").words().map(run => Text(run))
+}
+
+test "a cut bin never shows part of its aisle's number" {
+  order = each(Order.all)
+  bins = shelves(4).map(bin => bin.replace("aisle 14 bay 3", "aisle 114 bay 23"))
+  for columns in 42..=90 {
+    shown = read_bins(screen_after(1, bins, (columns, 6), order)).map(rows => rows.join(" "))
+    expect shown.size == 4
+    for i, bin in shown {
+      expect bin.ends_with(" {i + 1}")
+      for run in runs_in(bin[..bin.size - 1]) { expect run is "114" | "23" }
+    }
+  }
 }
