@@ -256,3 +256,45 @@ test "a cut bin never shows part of its aisle's number" {
     }
   }
 }
+
+// A serial number is long, and has only the digits 0 and 9.
+type Field = word | number | serial
+
+fn Field.draw(self, edit rng: random.Rng) -> Text {
+  match self {
+    :word => ["aisle", "bay", "level", "mezzanine"][rng.below(4)]
+    :number => ["114", "115", "214", "23", "７７８"][rng.below(5)]
+    :serial => List.filled_by(60, _ => ["0", "0", "9"][rng.below(3)]).join("")
+  }
+}
+
+fn without_serials(bin: Str) -> Text { bin.replace("9", "0") }
+
+test "a cut bin only splits a run of digits that it can neither fit nor do without" (seed: u64) {
+  var rng = random.new(seed)
+  fields = List.filled_by(4 + rng.below(20), _ => Field.all[rng.below(15) / 7])
+  var drafts: List<List<Text>> = [fields.map(field => field.draw(edit rng))]
+  for _ in 0..3 {
+    var draft = copy drafts[rng.below(drafts.size)]
+    for _ in 0..=rng.below(2) {
+      at = rng.below(fields.size)
+      draft[at] = fields[at].draw(edit rng)
+    }
+
+    drafts.push(draft)
+  }
+
+  gap = [" ", "-"][rng.below(2)]
+  bins = Set.of(drafts.map(draft => "N{gap}{draft.join(gap)}")).keys()
+
+  // Each bin has one row, of at least 33 columns.
+  size = (140 + rng.below(80), 4)
+  expect_clear_page(bins, size)
+  for i, rows in read_bins(screen_after(1, bins, size)) {
+    needs_serial = fields.last() == :serial
+      or bins.count(other => without_serials(other) == without_serials(bins[i])) > 1
+    for run in runs_in(rows.join(" ")) {
+      expect runs_in(bins[i]).has(run) or (needs_serial and run[0] is '0' | '9')
+    }
+  }
+}
