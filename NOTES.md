@@ -30,6 +30,8 @@ None.
     that it has left, also after a restart.
 13. A refresh takes effect whole or not at all, even if it crashes.
 14. Once a screen has taken a refresh, an item warns exactly when that stock file lacked it.
+15. A cut bin shows all of a run of digits or none of it, unless there's no other way to show its start
+    and its end, and tell it from the others on its page.
 
 ## Other rules
 - A shift ends only by `new-shift`, and not by the clock or a restart. Every change to the stock
@@ -86,6 +88,12 @@ None.
   one each, they stand side by side.
 - If cutting leaves two bins alike, every bin on the page that has to be cut is cut again, in the way
   that ends are. A bin that fits stays whole.
+- A run of digits in a bin may be in any script, and `4.5` is two runs. If a cut splits one, the bin
+  drops the part. If another bin has the same first and last letters, or the part begins or finishes
+  the bin, it's cut again as ends are, with whole runs.
+- If two bins first differ in a run that doesn't fit, they keep their shortest difference instead.
+  Leaving a run out doesn't tell a bin from another, so one that's the only difference is split.
+- A word of a bin that's longer than a row can wrap inside a run of digits, all of which is shown.
 - Bins wrap between words. If that would hide the space that tells two apart, the page's lines are
   filled to the edge instead, and a bin is cut if it then doesn't fit.
 - An item's name that's too long for the space above its bins ends in `…`.

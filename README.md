@@ -45,8 +45,10 @@ that tell it from an end that would read the same, so the word that decides may 
 
 **Long bins.** A bin that doesn't fit loses its middle, as in `North warehouse…bay 3 shelf 1`. If
 two on a page would then read the same, they keep the letters that tell them apart, as in
-`North warehouse…11…top shelf`. However long the bins are, these terminals have room for that, and
-so 80 by 24 and 90 by 6 do:
+`North warehouse…11…top shelf`. In every shift, a cut bin shows all of a run of digits or none of it,
+so that aisle 114 isn't read as 14. A run is only split if it doesn't fit, and it begins or finishes the
+bin or is needed to tell it from another. However long the bins are, these terminals have room to
+tell them apart, and so 80 by 24 and 90 by 6 do:
 
 | Rows | Columns | Columns, if bins have double-width letters |
 |-|-|-|
@@ -190,7 +192,8 @@ The proofs don't rule out a crash or a hang. Indexes and sums are checked at run
   accents alone don't tell two ends apart.
 - That a cut name or label in ordinary letters keeps the words at which it first differs from others.
 - That no two bins on a page read the same, that one that fits is whole, that one that's cut keeps
-  its start and its end, and that breaking it into lines loses no letter.
+  its start and its end, and that breaking it into lines loses no letter. Also that a cut keeps each
+  run of digits whole or leaves it out, where it can.
 - That a key is acted on, and that a screen soon notices a new shift or a refresh, and soon saves a
   lookup. Also that it saves those that are still waiting when it's stopped.
 - That a press goes by the buttons that were drawn, however long a load or a save keeps it waiting.

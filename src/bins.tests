@@ -298,3 +298,39 @@ test "a cut bin only splits a run of digits that it can neither fit nor do witho
     }
   }
 }
+
+// Returns what's shown of each bin, on one row of that many columns.
+fn cut_to(columns: Size, bins: [Text]) -> List<Text> {
+  locations.fit(bins, Room { columns, rows: 1 }).map(bin => bin.end.shown)
+}
+
+test "bins that differ only in a number keep all of it" {
+  bins = [far_aisle(1114), far_aisle(1115), far_aisle(2114), far_aisle(14)]
+  for columns in 19..=60 {
+    for i, bin in cut_to(columns, bins) { expect runs_in(bin) == runs_in(bins[i]) }
+  }
+}
+
+test "a number that tells two bins apart isn't dropped because the cut falls in it" {
+  bins = [5, 114].map(aisle => "North warehouse mezzanine level aisle {aisle} top shelf")
+  for columns in 19..=60 {
+    for i, bin in cut_to(columns, bins) { expect runs_in(bin) == runs_in(bins[i]) }
+  }
+}
+
+test "a run that starts or ends a bin is whole if it fits, and is the only one split if not" {
+  expect cut_to(19, ["123456789012 aisle 114 bay 23"]) == ["123456789012…bay 23"]
+  expect cut_to(19, ["{"1234567890".repeat(3)} bay 11423 shelf 1"]) == ["123456789…shelf 1"]
+  expect cut_to(19, ["1234567890".repeat(3)]) == ["123456789…234567890"]
+}
+
+test "a run that's too long is left out if something else tells the bins apart" {
+  zeros = "0".repeat(30)
+  bins = [(1, "left"), (2, "right")].map(((serial, side)) => {
+    "North rack {zeros}{serial}{zeros} {side} of the loading dock door"
+  })
+
+  shown = cut_to(19, bins)
+  expect shown[0].contains("left") and shown[1].contains("right")
+  expect shown.all(bin => runs_in(bin).is_empty())
+}

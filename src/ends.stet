@@ -37,6 +37,29 @@ pub fn End.shows(self, part: Piece) -> Bool {
   @kept.any(piece => piece.start <= part.start and part.end <= piece.end)
 }
 
+// Returns how many runs of digits it shows only a part of.
+pub fn End.count_split_runs(self) -> Size {
+  if @shown == @text { return 0 }
+
+  letters = Letters.of_bin(@text)
+  cuts = @kept.flat_map(piece => [piece.start, piece.end]).map(byte => letters.count_before(byte))
+  Set.of(cuts.filter(at => letters.splits_number(at)).map(at => letters.round_down(at))).size
+}
+
+// Drops each part of a run of digits, unless a piece would have nothing left.
+pub fn End.without_split_runs(self) -> End {
+  claim result.text == @text
+
+  letters = Letters.of_bin(@text)
+  trimmed = @kept.map(piece => {
+    first = letters.round_up(letters.count_before(piece.start))
+    end = letters.round_down(letters.count_before(piece.end))
+    if first < end { letters.piece(first, end).trim_start(@text).trim_end(@text) } else { piece }
+  })
+
+  End(@text, pieces.joined(trimmed))
+}
+
 // Keeps that many letters, and drops the middle. A number that this would split is dropped too,
 // unless the text begins or finishes with it, and then all of it is kept.
 pub fn shorten(text: Str, order: Order, kept: Size) -> End {
@@ -141,14 +164,39 @@ pub fn tell_apart(
   spellings = texts.map(own => own.map(text => Spelling(text, rivalry)))
   all = spellings.flat_map(own => own)
   plans = spellings.map(own => own.map(spelling => Plan(spelling, all, order, may_split_numbers)))
-  prove plans.size == texts.size and every button, own in plans {
+  follow_plans(plans, texts, most, fits)
+}
+
+// Does as `tell_apart` does, for bins that first differ in a run of digits that's too long to show.
+// They keep their shortest differences instead, and never split a run. Two may still read alike.
+pub fn tell_apart_briefly(
+  bins: [Text],
+  most: Size,
+  fits: fn(Size, [End]) -> Bool,
+) -> List<List<End>> {
+  claim result.size == bins.size and every i, own in result { own.all(end => end.text == bins[i]) }
+
+  all = bins.map(bin => Code(bin))
+  plans: List<List<Plan>> = all.map(own => [Plan.by_shortest_differences(own, all)])
+  follow_plans(plans, bins.map(bin => [bin]), most, fits)
+}
+
+fn follow_plans(
+  plans: [List<Plan>],
+  texts: [List<Text>],
+  most: Size,
+  fits: fn(Size, [End]) -> Bool,
+) -> List<List<End>> {
+  proved require plans.size == texts.size and every button, own in plans {
     own.size == texts[button].size and every side, plan in own { plan.text == texts[button][side] }
   }
+
+  claim are_cut_from(result, texts)
 
   var screen = plans.map(own => own.map(plan => plan.cut(0)))
   for button, edit own in screen {
     // No cut tells BOLT with its mark from a name that's spelled BOLT■.
-    is_repeated = own.any(end => all.count(other => other.text == end.text) > 1)
+    is_repeated = own.any(end => texts.sum(others => others.count(other => other == end.text)) > 1)
     if is_repeated or not fits(button, own) { own.clear() }
   }
 
@@ -252,6 +300,53 @@ fn Plan.new(own: Spelling, all: [Spelling], order: Order, may_split_numbers: Boo
   }
 
   Plan { text: own.text, letters, needed, extras }
+}
+
+// A bin as a row of parts in capitals, each a run of digits or one other letter, and where each
+// begins.
+data Code { text: Text, letters: Letters, parts: List<Text>, starts: List<Size> }
+
+fn Code.new(text: Str) -> Code {
+  claim result.text == text
+
+  letters = Letters.of_bin(text)
+  starts =
+    List.filled_by(letters.count(), at => Size(at)).filter(at => not letters.splits_number(at))
+  parts = starts.map(at => {
+    part = letters.piece(at, letters.round_up(at + 1))
+    menu.capitals(text[part.start..part.end])
+  })
+
+  Code { text, letters, parts, starts }
+}
+
+// Returns the position of the shortest part in which this bin differs from the other.
+fn Code.shortest_difference(self, other: Code) -> Size? {
+  differing = List.filled_by(@parts.size, i => i).filter(i => other.parts.get(i) != @parts[i])
+  @starts[try differing.min_by(i => max(@parts[i].size, other.parts.get(i)?.size else 0))]
+}
+
+fn Plan.by_shortest_differences(own: Code, all: [Code]) -> Plan {
+  claim result.text == own.text
+
+  rivals = all.filter(other => {
+    other.parts.first() == own.parts.first() and other.parts.last() == own.parts.last()
+  })
+
+  var places: List<Int> = [0, own.letters.round_down(own.letters.count() - 1)]
+  for rival in rivals {
+    if own.shortest_difference(rival) is some(place) { places.push(place) }
+  }
+
+  rest = by_use(unicode.graphemes(own.text).map(letter => Text(letter)), places)
+  Plan {
+    text: own.text,
+    letters: own.letters,
+    needed: with_numbers(own.letters, places),
+    extras: rest
+      .filter(at => not places.has(at) and not own.letters.splits_number(at))
+      .map(at => [at]),
+  }
 }
 
 // Returns the positions, and all of each number that they're in.

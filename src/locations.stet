@@ -1,5 +1,5 @@
 // Fits a page's bins into the room that each has for ordinary letters, so that no two read the
-// same, and wraps the item's name above them.
+// same or show part of a number, and wraps the item's name above them.
 import unicode
 import extra/tui
 import ./ends { End }
@@ -91,6 +91,11 @@ fn wrap_by_letters(text: Str, columns: Size) -> List<Text> {
 
 fn Room.holds(self, text: Str) -> Bool { @wrap(text).size <= @rows }
 
+// A bin that's shown whole may have an ellipsis of its own, so no cut may spell one.
+fn Room.holds_cut(self, cut: End, bins: [Text]) -> Bool {
+  @holds(cut.shown) and not bins.has(cut.shown)
+}
+
 fn Room.most_letters(self) -> Size { @columns * @rows }
 
 pub fn fit(bins: [Text], room: Room) -> List<Wrapped> {
@@ -107,18 +112,74 @@ pub fn fit(bins: [Text], room: Room) -> List<Wrapped> {
   shortened(bins, exact).map(end => Wrapped(end, exact))
 }
 
+// The ways to cut a page again with fewer split runs of digits, from the most helpful.
+type Remedy = drop_runs | complete_runs | other_differences
+
+// A cut is only given up for one that splits fewer runs and still reads like no other.
 fn shortened(bins: [Text], room: Room) -> List<End> {
   claim ends.stand_for(result, bins)
   claim every i, bin in bins {
     if room.holds(bin) { result[i].shown == bin }
   }
 
-  usual = bins.map(bin => if room.holds(bin) { End.whole(bin) } else { without_middle(bin, room) })
+  var page = distinct_cuts(bins, room)
+  for remedy in Remedy.all {
+    if page.all(end => end.count_split_runs() == 0) { break }
+
+    others = remedy.apply(bins, room)
+    for i, own in others {
+      [end] = own else continue
+      if room.holds(bins[i]) or not room.holds_cut(end, bins) or ends.is_unclear(others, i) {
+        continue
+      }
+
+      if end.count_split_runs() >= page[i].count_split_runs() { continue }
+
+      earlier = replace(edit page[i], end)
+      if ends.is_unclear(page.map(cut => [cut]), i) { page[i] = earlier }
+    }
+  }
+
+  page
+}
+
+// A bin gets no end if there's no room for it.
+fn Remedy.apply(self, bins: [Text], room: Room) -> List<List<End>> {
+  claim result.size == bins.size and every i, own in result { own.all(end => end.text == bins[i]) }
+
+  most = room.most_letters()
+  match self {
+    // A run may be all that tells a bin from a rival, so such a bin waits for the next remedy.
+    :drop_runs => bins.map(bin => {
+      rivals = bins.count(other => ends.outline(other, order) == ends.outline(bin, order)) - 1
+      if rivals > 0 { [] } else { [without_middle(bin, room).without_split_runs()] }
+    })
+
+    // A number by size is made of whole runs.
+    :complete_runs => ends.tell_apart(
+      bins.map(bin => [bin]),
+      :by_size,
+      most,
+      (_, own) => room.holds_cut(own[0], bins),
+      may_split_numbers: true,
+    )
+    :other_differences =>
+      ends.tell_apart_briefly(bins, most, (_, own) => room.holds_cut(own[0], bins))
+  }
+}
+
+// These cuts take no notice of digits, so they need the least room.
+fn distinct_cuts(bins: [Text], room: Room) -> List<End> {
+  claim ends.stand_for(result, bins)
+  claim every i, bin in bins {
+    if room.holds(bin) { result[i].shown == bin }
+  }
+
+  usual = bins.map(bin => without_middle(bin, room))
   if not ends.is_any_unclear(usual.map(end => [end])) { return usual }
 
-  // A bin that's shown whole may have an ellipsis of its own, so no cut may spell one.
   told = ends.tell_apart(bins.map(bin => [bin]), order, room.most_letters(), (_, own) => {
-    room.holds(own[0].shown) and not bins.has(own[0].shown)
+    room.holds_cut(own[0], bins)
   })
 
   // With no room even for the telling letters, a bin shows what fits.
@@ -130,6 +191,8 @@ fn shortened(bins: [Text], room: Room) -> List<End> {
 // Keeps as much of the start and the end as there's room for.
 fn without_middle(bin: Str, room: Room) -> End {
   claim result.text == bin
+
+  if room.holds(bin) { return End.whole(bin) }
 
   counts = List.filled_by(room.most_letters(), i => i + 1)
   most = counts.partition_point(kept => room.holds(ends.shorten(bin, order, kept).shown))

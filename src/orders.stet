@@ -1,6 +1,7 @@
 // The two orders that a menu can have. Each reads a name as a row of pieces, and compares those.
 part proofs/orders
 
+import unicode
 import ./numbers
 
 // By letter, M10 comes before M4. By size, a number is one piece, and goes by its value.
@@ -25,6 +26,18 @@ pub fn NumberPlaces.new(text: [u8], order: Order) -> NumberPlaces {
     size = order.piece_size(text[is_inside.size..])
     is_inside.push(false)
     is_inside.grow_by(size - 1, true)
+  }
+
+  NumberPlaces { is_inside }
+}
+
+// Takes each run of digits, in any script, as a number.
+pub fn NumberPlaces.of_digit_runs(text: Str) -> NumberPlaces {
+  var is_inside = List<Bool>(), follows_digit = false
+  for char in text.chars {
+    is_inside.push(follows_digit and unicode.is_digit(char))
+    is_inside.grow_by(char.utf8_size() - 1, false)
+    follows_digit = unicode.is_digit(char)
   }
 
   NumberPlaces { is_inside }

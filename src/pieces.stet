@@ -67,6 +67,11 @@ pub fn Letters.new(text: Str, order: Order) -> Letters {
   Letters { edges, in_numbers: NumberPlaces(text, order) }
 }
 
+// The numbers in a bin are its runs of digits.
+pub fn Letters.of_bin(text: Str) -> Letters {
+  Letters { ..Letters(text, :by_letter), in_numbers: NumberPlaces.of_digit_runs(text) }
+}
+
 pub fn Letters.count(self) -> Size { @edges.size - 1 }
 
 // Returns how many letters begin before that byte.
