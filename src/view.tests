@@ -350,3 +350,32 @@ test "each page of an item that's gone has its warning highlighted, however full
     state.press(0, 0s)
   }
 }
+
+// The micro sign and the Greek letter. The capital of both looks like M.
+const small_mus: [Str; 2] = ["\u{b5}", "\u{3bc}"]
+const capital_mu = "\u{39c}"
+
+test "micro doesn't read as milli, on a button, in the heading or above the bins" {
+  mu = small_mus[each(0, 1)]
+  size = each((90, 6), (80, 24))
+  rows = ["10 m", "10 {mu}", "22 m", "22 {mu}"].flat_map(value => {
+    [5, 10].map(percent => "Inductor {value}H radial ferrite core shielded {percent}%,A1,0\n")
+  })
+
+  var state = app_for("name,bin,lookups\n{rows.join("")}")
+  first = screen_after(edit state, "", size)
+
+  // The label is on a button's only row, or on the second of its five.
+  for button in 0..4 {
+    row = if size.1 == 6 { 1 + button } else { 3 + 5 * button }
+    expect first.lines()[row].contains(mu) == (button % 2 == 1)
+  }
+
+  expect not first.contains(capital_mu)
+  expect screen_after(edit state, "2", size).starts_with("INDUCTOR 10 {mu}H RADIAL")
+  expect not screen_after(edit state, "", size).contains(capital_mu)
+  expect screen_after(edit state, "1", size).contains("10 {mu}H radial ferrite core shielded 10%")
+
+  var alone = app_for("name,bin,lookups\nCapacitor 10 {mu}F,A1,0\n")
+  expect has_large(screen_after(edit alone, "1"), "CAPACITOR 10 {mu}F")
+}
