@@ -170,3 +170,9 @@ test "new bins go to the items of those very names, and move no button" (seed: u
   expect reloaded.items == expected and reloaded.is_arranged_as(running)
   expect reloaded.buttons(reloaded.everything()) == running.buttons(running.everything())
 }
+
+test "each kind of mu goes where the Greek capital does" {
+  names: List<Str> = ["Z", "Ø", "λ", "\u{3bc}A", "\u{b5}B", "\u{39c}C", "\u{b5}D", "ν"]
+  menu = menu_of(names.reversed(), each(Order.all))
+  expect menu.items.map(item => Text(item.name)) == names.map(name => Text(name))
+}

@@ -379,3 +379,20 @@ test "micro doesn't read as milli, on a button, in the heading or above the bins
   var alone = app_for("name,bin,lookups\nCapacitor 10 {mu}F,A1,0\n")
   expect has_large(screen_after(edit alone, "1"), "CAPACITOR 10 {mu}F")
 }
+
+test "no screen or page has a kind of mu that no name has" (seed: u64) {
+  var rng = random.new(seed)
+  mu = small_mus[rng.below(2)]
+  parts: List<Str> = [mu, " 10 {mu}", "m", "F", "f", " ", "é", " wound on a ferrite core"]
+  stock_file = awkward_stock(edit rng, parts)
+  var state = App.new(Menu.new(stock.parse(stock_file), each(Order.all)))
+  loop {
+    for size in [(80, 24), (90, 6), (20 + rng.below(200), 6 + rng.below(40))] {
+      others = screen_after(edit state, "", size).replace(mu, "")
+      expect not others.contains(capital_mu) and not small_mus.any(small => others.contains(small))
+    }
+
+    if state.item() is not none { break }
+    _ = screen_after(edit state, "{1 + rng.below(state.lookup.step().buttons.size)}")
+  }
+}
