@@ -82,6 +82,8 @@ None.
   don't fit, or it would then read like another end, it stays as it was.
 - Capitals and accents don't make two ends read differently, unless the names differ in nothing else.
 - Large letters are capitals, so the item 10 mΩ is headed `10 MΩ`, with its spelling below.
+- Wherever a name is in capitals, the micro sign and the Greek mu stay small, and a Greek capital mu
+  is made small, except in a spelling in brackets. All three are sorted as that capital.
 - Only A to Z, digits and common punctuation have large letters. Others are shown at ordinary size,
   and so is everything on a terminal too small for large letters.
 - Bins are shown in the stock file's order, four to a page on every terminal. With too few rows for

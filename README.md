@@ -43,6 +43,10 @@ room for those words, for its last letter or number, and for a space or `…` be
 one line share its room. **If those don't fit,** the name loses its start, or keeps only the letters
 that tell it from an end that would read the same, so the word that decides may not be shown.
 
+**Look-alikes.** µ stays small in capitals, whether it's the micro sign or the Greek letter, so 10 µF
+doesn't read as 10 mF. A Greek capital mu is drawn small too. Other letters can still look alike: a
+Greek or Cyrillic capital may have the shape of a Latin one, and in capitals 10 mΩ is `10 MΩ`.
+
 **Long bins.** A bin that doesn't fit loses its middle, as in `North warehouse…bay 3 shelf 1`. If
 two on a page would then read the same, they keep the letters that tell them apart, as in
 `North warehouse…11…top shelf`. In every shift, a cut bin shows all of a run of digits or none of it,
@@ -146,12 +150,13 @@ when the press was made is only tested.
 **What's chosen for the screen.** Drawing it is only tested.
 - On a terminal of at least 6 rows, every button gets rows of its own. The label and names that go
   with a digit are those of the range which that digit opens. A button may have no large label, or
-  may have its label in place of its names.
+  may have its label in place of its names. That a mu is made small in a label, and nothing else is
+  changed, is only tested.
 - A shortened label, name or bin has only pieces of its own text, in order, with `…` between them.
   The words that move to the heading begin every name on the screen.
 - No two ends in large letters on a screen have exactly the same characters. That's checked on every
   screen: labels that are alike are cut again, and one that's still alike is left out. Different
-  characters can still look alike, as the capitals of m and µ do (see REVIEWS.md).
+  characters can still look alike.
 - The name and the bins are those of the item that was reached. On a terminal of at least 4 columns
   and 4 rows, each bin of the page gets a place that no other bin shares. The place may be too small
   for the whole bin.

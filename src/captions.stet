@@ -41,7 +41,7 @@ spec fn are_ends_of(own: [End], menu: Menu, button: Button) -> Bool {
 
   first = menu.items[button.range.start].name
   last = menu.items[button.range.end - 1].name
-  label = button.label
+  label = menu.shown_label(button)
   mark = if label.is_to_exact { "■" } else { "" }
   match own {
     [only] => button.range.size() == 1 and only.text == first
@@ -188,10 +188,11 @@ fn caption(menu: Menu, button: Button, space: Space) -> Caption {
   }
 
   // A label's last letter is the one that decides, so its start is what's given up.
-  mark = if button.label.is_to_exact { ends.exact_mark } else { "" }
-  (left, right) = share(space.columns - 3, button.label.from, button.label.to + mark, menu.order)
-  from = keep_end(button.label.from, menu.order, left)
-  to = keep_end(button.label.to + mark, menu.order, right)
+  label = menu.shown_label(button)
+  mark = if label.is_to_exact { ends.exact_mark } else { "" }
+  (left, right) = share(space.columns - 3, label.from, label.to + mark, menu.order)
+  from = keep_end(label.from, menu.order, left)
+  to = keep_end(label.to + mark, menu.order, right)
   Caption { ends: [from, to], lines: ["{from.shown} → {to.shown}"] }
 }
 

@@ -115,6 +115,27 @@ pub fn capitals(text: Str) -> Text {
   unicode.nfc(plain)
 }
 
+// Returns the start of a name's key as it's shown. The capital of the micro sign and of the Greek
+// mu looks like M, so each is small again. The key keeps the capital, which decides its order, and
+// any spelling in brackets is left as it is.
+pub fn with_small_mus(key_start: Str, name: Str) -> Text {
+  // Only the two bytes of a capital mu change, so every position in the key means what it did.
+  claim result.size == key_start.size
+  claim every i, byte in key_start.bytes { result[i] == byte or byte is 0xce | 0x9c }
+
+  var shown = copy key_start.bytes, at = 0
+  for char in name.chars {
+    if char is not '\u{b5}' | '\u{3bc}' | '\u{39c}' { continue }
+    at += key_start.bytes[at..].find_bytes("\u{39c}") else break
+    small = if char == '\u{b5}' { "\u{b5}" } else { "\u{3bc}" }
+    shown[at] = small[0]
+    shown[at + 1] = small[1]
+    at += 2
+  }
+
+  shown.into_text() else panic("each mu has two bytes")
+}
+
 // The names, their counts and the order decide the buttons. Bins have no part in that.
 pub fn Menu.is_arranged_as(self, other: Menu) -> Bool {
   @order == other.order and @items.size == other.items.size and every i, item in @items {
@@ -169,6 +190,16 @@ pub fn Menu.count_names_shared_with(self, other: Menu) -> Size {
 pub fn Menu.everything(self) -> Range { Range { start: 0, end: @items.size } }
 
 pub data Button { range: Range, label: Label }
+
+pub fn Menu.shown_key(self, item: Size) -> Text { with_small_mus(@keys[item], @items[item].name) }
+
+pub fn Menu.shown_label(self, button: Button) -> Label {
+  Label {
+    ..button.label,
+    from: with_small_mus(button.label.from, @items[button.range.start].name),
+    to: with_small_mus(button.label.to, @items[button.range.end - 1].name),
+  }
+}
 
 // Returns the buttons that are shown once the choice has been narrowed to `whole`.
 pub fn Menu.buttons(self, whole: Range) -> List<Button> {

@@ -176,3 +176,9 @@ test "each kind of mu goes where the Greek capital does" {
   menu = menu_of(names.reversed(), each(Order.all))
   expect menu.items.map(item => Text(item.name)) == names.map(name => Text(name))
 }
+
+test "a key is shown with its name's own kinds of mu, and with its spelling as it is" {
+  menu = menu_of(["\u{b5}m \u{3bc}m", "\u{39c}1", "\u{3bc}1"])
+  expect List.filled_by(3, item => menu.shown_key(item))
+    == ["\u{3bc}1  (\u{39c}1)", "\u{3bc}1  (\u{3bc}1)", "\u{b5}M \u{3bc}M"]
+}

@@ -36,18 +36,19 @@ spec fn is_layout(lines: [Text], own: [End]) -> Bool {
 
 // A button for a single item may show more of its key than its label has.
 spec fn are_ends_of(own: [End], menu: Menu, button: Button, skipped: Size) -> Bool {
-  label = button.label
+  if button.range.end > menu.items.size { return false }
+
+  label = menu.shown_label(button)
   if skipped > min(label.from.size, label.to.size) { return false }
 
   last = label.to.bytes[skipped..] + if label.is_to_exact { "■" } else { "" }
   match own {
     [from, to] => from.text.bytes == label.from.bytes[skipped..] and to.text.bytes == last
-    [only] => (label.from == label.to and only.text.bytes == last)
+    [only] => (button.label.from == button.label.to and only.text.bytes == last)
       or (button.range.size() == 1
         and not label.is_to_exact
         and only.text.size >= label.from.size - skipped
-        and menu.keys.get(button.range.start) is some(key)
-        and appears_at(key.bytes, only.text.bytes, skipped))
+        and appears_at(menu.shown_key(button.range.start).bytes, only.text.bytes, skipped))
     else => false
   }
 }
@@ -77,7 +78,7 @@ pub fn fit(menu: Menu, step: Step, room: Room) -> Signs? {
   }
 
   skipped = shared_words(menu, step).size
-  wordings = step.buttons.map(button => wording(button, skipped))
+  wordings = step.buttons.map(button => wording(menu, button, skipped))
   prove every i, words in wordings { are_ends_of(words, menu, step.buttons[i], skipped) }
   whole_scale = largest_scale(wordings, room)
   scale: Scale = whole_scale else 1
@@ -96,8 +97,8 @@ pub fn fit(menu: Menu, step: Step, room: Room) -> Signs? {
     }
 
     if button.range.size() == 1 and not button.label.is_to_exact {
-      name = menu.keys[button.range.start][skipped..]
-      if leading_words(name, room.columns, scale) is some(words)
+      key = menu.shown_key(button.range.start)
+      if leading_words(key[skipped..], room.columns, scale) is some(words)
           and words.size >= wordings[index][0].text.size {
         screen[index] = [End.whole(words)]
       }
@@ -124,11 +125,15 @@ pub fn shared_words(menu: Menu, step: Step) -> Text {
 }
 
 // Returns what a label says before it's fitted: its two ends, or one if they're the same.
-fn wording(button: Button, skipped: Size) -> List<End> {
-  label = button.label
+fn wording(menu: Menu, button: Button, skipped: Size) -> List<End> {
+  label = menu.shown_label(button)
   from = label.from[skipped..]
   to = label.to[skipped..] + if label.is_to_exact { ends.exact_mark } else { "" }
-  if label.from == label.to { [End.whole(to)] } else { [End.whole(from), End.whole(to)] }
+  if button.label.from == button.label.to {
+    [End.whole(to)]
+  } else {
+    [End.whole(from), End.whole(to)]
+  }
 }
 
 fn largest_scale(wordings: [List<End>], room: Room) -> Scale? {

@@ -6,6 +6,7 @@ import ./app { App }
 import ./bins
 import ./buttons
 import ./ends
+import ./menu { with_small_mus }
 import ./pieces { Letters }
 import ./signs
 
@@ -108,7 +109,10 @@ fn title(app: App) -> Text {
 
   count = app.lookup.step().range.size().with_noun("item", "items")
   words = signs.shared_words(app.lookup.menu.value, app.lookup.step())
-  if words.is_empty() { count } else { "{words}…  ({count})" }
+  if words.is_empty() { return count }
+
+  first = app.lookup.menu.items[app.lookup.step().range.start]
+  "{with_small_mus(words, first.name)}…  ({count})"
 }
 
 // A label that's too long loses its end. If that would split a number, this cuts it sooner.
