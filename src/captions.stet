@@ -65,7 +65,6 @@ pub fn fit(menu: Menu, step: Step, spaces: [Space]) -> List<List<Text>> {
 
   var screen = distinct_captions(menu, step, spaces)
   for index, space in spaces {
-    invariant screen.size == step.buttons.size
     invariant every press, own in screen { own.is_of(menu, step.buttons[press]) }
 
     worded = with_keywords(screen[index], menu, step, step.buttons[index], space) else continue

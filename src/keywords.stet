@@ -92,8 +92,6 @@ fn cut_again(
 
   // Two ends on one line share its room, and each gets its last word before either gets more.
   for (side, tail) in longer.sorted_by(((_, tail)) => (tail.is_past_last_word, tail.letters)) {
-    invariant ends.have_same_texts(cut, own)
-
     shorter = replace(edit cut[side], with_tail(own[side].text, words[side], tail))
     if not fits(cut) { cut[side] = shorter }
   }

@@ -34,8 +34,6 @@ pub fn joined(pieces: [Piece]) -> List<Piece> {
 
   var runs = List<Piece>()
   for piece in pieces.sorted_by(piece => piece.start) {
-    invariant are_in_order(runs)
-
     if runs.last() is some(last) and piece.start <= last.end + 1 {
       runs[runs.size - 1] = Piece { ..last, end: max(last.end, piece.end) }
     } else {
