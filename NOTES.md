@@ -77,9 +77,9 @@ None.
 - If two ends in ordinary letters are alike, or a button has bold names, all the names on the screen
   that have to be cut are cut that way too. Otherwise they lose their starts.
 - However a name or a label in ordinary letters was cut, it's cut again if it lacks a word at which it
-  first differs from another button's first or last name, or from its own button's other one. It then
-  keeps those words and its last letter or number, and as much more of its end as fits. If those
-  don't fit, or it would then read like another end, it stays as it was.
+  first differs from any button's first or last name. It then keeps those words and its last letter
+  or number, and as much more of its end as fits. If those don't fit, or it would then read like
+  another end, it stays as it was.
 - Capitals and accents don't make two ends read differently, unless the names differ in nothing else.
 - Large letters are capitals, so the item 10 mΩ is headed `10 MΩ`, with its spelling below.
 - Wherever a name is in capitals, the micro sign and the Greek mu stay small, and a Greek capital mu

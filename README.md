@@ -218,6 +218,6 @@ The proofs don't rule out a crash or a hang. Indexes and sums are checked at run
   for a press and 600 MB of memory. Four bins of a million letters took 3 s to tell apart.
   By size, a script runs 262,144 items and numbers of 100,000 digits. By hand, a million items took
   0.3 s longer than by letter, both for `new-shift` and to open a screen, and a press among eight
-  numbers of 100,000 digits took 5 s. A script refreshes 262,144 items. By hand, a refresh of a million
-  took twice as long as `new-shift` with an empty log, and 660 MB. If a bin has changed, each screen
-  then loads the shift again, and presses wait for that.
+  numbers of 100,000 digits took 5 s. A script refreshes 262,144 items, and presses a key while
+  200,000 load. By hand, a refresh of a million took twice as long as `new-shift` with an empty log,
+  and 660 MB. If a bin has changed, each screen then loads the shift again, and presses wait for that.

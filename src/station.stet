@@ -55,7 +55,7 @@ pub fn Station.keep_up(edit self, folder: Path) {
   }
 
   // **No change while keys wait.** Keys pile up while the screen is at the disk, so the menu never
-  // changes in such an event, nor in the one that follows it.
+  // changes in such a call, and the screen has to catch up again before it does.
   claim if not identical(@app.lookup.menu, old @app.lookup.menu) { old @is_caught_up }
   claim if shift.version called or shift.load called or Recorder.record called {
     identical(@app.lookup.menu, old @app.lookup.menu) and not @is_caught_up
@@ -72,8 +72,7 @@ pub fn Station.keep_up(edit self, folder: Path) {
     and ui.every("save", if @app.save_problem is none { at_once } else { retry_interval })
 
   // It looks as soon as a lookup ends, so that the buttons don't change once they're being read.
-  // Its other looks wait for a shift that's about to begin, or a slow disk could put that off for
-  // ever.
+  // Its other looks wait for a shift that's about to begin, or a slow disk could keep delaying it.
   has_just_ended = @app.is_between_lookups() and ui.after("lookup ended", at_once)
   look_interval = if @app.shift_problem is none { shift_check_interval } else { retry_interval }
   is_look_due = (not @app.can_begin_shift() and ui.every("shift", look_interval)) or has_just_ended
