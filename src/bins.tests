@@ -1,19 +1,13 @@
 // These tests draw the whole screen, and read the name and bins back from its ordinary letters.
 import random
 import unicode
-import extra/term_ui as ui
-import ./app { App }
-import ./menu { Menu }
+import ./screens { screen_from_start }
 import ./size_model
 import ./stock { Item }
-import ./view
 
-// Returns the screen after that many presses, when one item has all the bins.
-fn screen_after(presses: Size, bins: [Text], size: (Int, Int), order: Order = :by_letter) -> Text {
-  var state = App.new(Menu.new([Item { name: "Tape", bins: bins.map(bin => Words(bin)) }], order))
-  var session = ui.Session.new(size)
-  session.send_keys("1".repeat(presses))
-  session.render((edit provider) => with ui.View = edit provider { view.show(edit state) }).text()
+// One item that has all the bins.
+fn tape_in(bins: [Text]) -> List<Item> {
+  [Item { name: "Tape", bins: bins.map(bin => Words(bin)) }]
 }
 
 // Returns each bin's rows. Every bin in these tests begins with N, and has no other.
@@ -28,7 +22,7 @@ fn read_bins(screen: Str) -> List<List<Text>> {
 
 // Returns the bins on a page, each with its rows joined by spaces.
 fn page(number: Size, bins: [Text], size: (Int, Int)) -> List<Text> {
-  read_bins(screen_after(number, bins, size)).map(rows => rows.join(" "))
+  read_bins(screen_from_start(tape_in(bins), "1".repeat(number), size)).map(rows => rows.join(" "))
 }
 
 fn shelves(count: Size) -> List<Text> {
@@ -63,7 +57,8 @@ test "a page has four bins whether or not they're cut, and the fifth is on the n
   expect page(1, shelves(5), size).map(bin => Text(bin.last_bytes(7)))
     == ["shelf 1", "shelf 2", "shelf 3", "shelf 4"]
   expect page(2, shelves(5), size) == shelves(5)[4..]
-  expect screen_after(3, shelves(5), size) == screen_after(0, shelves(5), size)
+  tape = tape_in(shelves(5))
+  expect screen_from_start(tape, "111", size) == screen_from_start(tape, "", size)
 }
 
 // Few letters and many repeats make bins that are hard to tell apart.
@@ -89,7 +84,7 @@ fn similar_bins(edit rng: random.Rng, parts: [Str]) -> List<Text> {
 
 // Whether it's the whole bin, or else its start and its end, with any other pieces in order and an
 // ellipsis between each two. A space can't be seen where a row ends, so spaces are left out.
-fn is_taken_from(rows: [Text], bin: Str) -> Bool {
+fn is_cut_from_bin(rows: [Text], bin: Str) -> Bool {
   shown = rows.join("").replace(" ", "")
   whole = bin.replace(" ", "")
   if shown == whole { return true }
@@ -107,10 +102,10 @@ fn is_taken_from(rows: [Text], bin: Str) -> Bool {
 }
 
 fn expect_clear_page(bins: [Text], size: (Int, Int)) {
-  shown = read_bins(screen_after(1, bins, size))
+  shown = read_bins(screen_from_start(tape_in(bins), "1", size))
   expect shown.size == bins.size and Set.of(shown).size == bins.size
   for i, bin in bins {
-    expect is_taken_from(shown[i], bin)
+    expect is_cut_from_bin(shown[i], bin)
     if unicode.display_width(bin) <= size.0 / side_by_side(size.1) - 2 { expect shown[i] == [bin] }
   }
 }
@@ -158,16 +153,14 @@ test "a bin that's cut doesn't read like another that's spelled with an ellipsis
 test "any bins can be drawn on a screen of any size" (seed: u64) {
   var rng = random.new(seed)
   bins = similar_bins(edit rng, fragments + ["棚", "\u{301}", "👍🏽", "🇸"])
-  for _ in 0..10 { _ = screen_after(1, bins, (rng.below(30), rng.below(30))) }
+  for _ in 0..10 {
+    _ = screen_from_start(tape_in(bins), "1", (rng.below(30), rng.below(30)))
+  }
 }
 
 // Returns the rows of ordinary letters above the item's only bin.
 fn name_rows(name: Str, order: Order, size: (Int, Int)) -> List<Text> {
-  var state = App.new(Menu.new([Item { name, bins: ["Q1"] }], order))
-  var session = ui.Session.new(size)
-  session.send_keys("1")
-  screen =
-    session.render((edit provider) => with ui.View = edit provider { view.show(edit state) }).text()
+  screen = screen_from_start([Item { name, bins: ["Q1"] }], "1", size, order)
   rows = screen.cut_text("Q1").0.lines()[1..].map(line => Text(line.trim()))
   rows.filter(row => row != "" and not row.chars.any(c => c is '█' | '▀' | '▄'))
 }
@@ -196,7 +189,7 @@ fn long_name(edit rng: random.Rng, parts: [Str]) -> Text {
   unicode.words(drawn.join("") + "z").join(" ")
 }
 
-fn expect_whole_numbers(name: Str, size: (Int, Int)) {
+fn expect_name_wraps_around_numbers(name: Str, size: (Int, Int)) {
   rows = name_rows(name, :by_size, size).map(row => row.replace(" ", ""))
   (shown, after) = rows.join("").cut_text("…")
   whole = name.replace(" ", "")
@@ -222,14 +215,14 @@ test "by size, the name above the bins is whole, or is its start with only whole
   var rng = random.new(seed)
   name = long_name(edit rng, plain_parts + number_parts)
   for _ in 0..10 {
-    expect_whole_numbers(name, (6 + rng.below(50), 4 + rng.below(14)))
+    expect_name_wraps_around_numbers(name, (6 + rng.below(50), 4 + rng.below(14)))
   }
 }
 
 test "by size, a number that's longer than a row can break just before a slash and a digit" {
   name = "12345673/8ascrewscrew 100/1234567 100"
   expect name_rows(name, :by_size, (9, 15))[..2] == ["1234567", "3/8ascr"]
-  expect_whole_numbers(name, (9, 15))
+  expect_name_wraps_around_numbers(name, (9, 15))
 }
 
 test "a name with no numbers is drawn the same in both orders" (seed: u64) {
@@ -248,7 +241,8 @@ test "a cut bin never shows part of its aisle's number" {
   order = each(Order.all)
   bins = shelves(4).map(bin => bin.replace("aisle 14 bay 3", "aisle 114 bay 23"))
   for columns in 42..=90 {
-    shown = read_bins(screen_after(1, bins, (columns, 6), order)).map(rows => rows.join(" "))
+    shown = read_bins(screen_from_start(tape_in(bins), "1", (columns, 6), order))
+      .map(rows => rows.join(" "))
     expect shown.size == 4
     for i, bin in shown {
       expect bin.ends_with(" {i + 1}")
@@ -290,7 +284,7 @@ test "a cut bin only splits a run of digits that it can neither fit nor do witho
   // Each bin has one row, of at least 33 columns.
   size = (140 + rng.below(80), 4)
   expect_clear_page(bins, size)
-  for i, rows in read_bins(screen_after(1, bins, size)) {
+  for i, rows in read_bins(screen_from_start(tape_in(bins), "1", size)) {
     needs_serial = fields.last() == :serial
       or bins.count(other => without_serials(other) == without_serials(bins[i])) > 1
     for run in runs_in(rows.join(" ")) {

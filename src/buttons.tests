@@ -1,27 +1,18 @@
 // These tests draw the whole screen and read it back, large letters included, as a picker does.
 import random
-import extra/term_ui as ui
 import extra/tui { Run }
 import ./app { App }
 import ./orders { Order }
+import ./screens { app_for, example_stock, frame_after, screen_after, screen_from_start }
 import ./size_model
 import ./stock { Item }
-import ./view
-
-const example: [u8] = embed "../example/stock.csv"
 
 // The digit on one button, the ends that it shows in large letters, and those in ordinary ones.
 data Face { digit: Text, large: List<Text>, ordinary: List<Text>, is_bold: Bool }
 
-fn draw_screen(edit state: App, size: (Int, Int), keys: Str = "") -> Frame {
-  var session = ui.Session.new(size)
-  session.send_keys(keys)
-  session.render((edit provider) => with ui.View = edit provider { view.show(edit state) })
-}
-
 fn first_screen(items: [Item], size: (Int, Int), order: Order = :by_letter) -> List<Face> {
-  var state = App.new(Menu.new(items, order))
-  read_faces(draw_screen(edit state, size))
+  var state = app_for(items, order)
+  read_faces(frame_after(edit state, "", size))
 }
 
 fn read_faces(frame: Frame) -> List<Face> {
@@ -145,11 +136,6 @@ fn cap_screws() -> List<Item> {
   )
 }
 
-fn screen_after(items: [Item], size: (Int, Int), keys: Str) -> Text {
-  var state = App.new(Menu.new(items))
-  draw_screen(edit state, size, keys).text()
-}
-
 test "ranges that differ only in the finish show the finish, in large letters" {
   faces = first_screen(coach_bolts(), each((80, 24), (80, 34)))
   ends = faces.flat_map(face => face.large)
@@ -163,8 +149,8 @@ test "ranges that differ only in the finish show the finish, in large letters" {
 test "single items that differ only in the grade show the grade, in large letters" {
   labels = large_labels(first_screen(cap_screws(), (80, 24)))
   expect labels[1].contains("A2") and labels[3].contains("A4")
-  expect screen_after(cap_screws(), (80, 24), "2").contains("B3")
-  expect screen_after(cap_screws(), (80, 24), "4").contains("B5")
+  expect screen_from_start(cap_screws(), "2", (80, 24)).contains("B3")
+  expect screen_from_start(cap_screws(), "4", (80, 24)).contains("B5")
 }
 
 test "a screen on which nothing reads alike has its usual labels" {
@@ -176,12 +162,12 @@ test "a screen on which nothing reads alike has its usual labels" {
   ]
   expect captions(first_screen(coach_bolts(), (40, 8)))[1] == "…LVANISED M6 X 4 → …TAINLESS M6 X 2"
 
-  expect large_labels(first_screen(stock.parse(example.utf8_lossy()), (80, 24)))
+  expect large_labels(first_screen(stock.parse(example_stock()), (80, 24)))
     == ["A → GLOVES, L", "GLOVES, N → O", "PACKING TAPE", "PAD → Z"]
 }
 
 test "the same presses reach the same item on a terminal of any size" {
-  screen = screen_after(coach_bolts(), each((80, 24), (80, 34), (40, 8)), "31")
+  screen = screen_from_start(coach_bolts(), "31", each((80, 24), (80, 34), (40, 8)))
   expect screen.contains("Coach bolt stainless M6 x 40") and screen.contains("B5")
 }
 
@@ -215,7 +201,7 @@ fn catalog(edit rng: random.Rng, most_filler: Size = 4) -> List<Item> {
 }
 
 // Whether the pieces between the ellipses are all in the name, in order.
-fn is_taken_from(end: Str, name: Str) -> Bool {
+fn has_only_pieces_of(end: Str, name: Str) -> Bool {
   capitals = name.upper_ascii()
   var rest = capitals[..]
   for piece in end.upper_ascii().trim_suffix("■").split_text("…") {
@@ -239,8 +225,8 @@ fn checked_ends_of(stock_menu: Menu, buttons: [menu.Button], shown: [List<Text>]
   for index, button in buttons {
     ends = shown[index]
     if ends.is_empty() { continue }
-    expect is_taken_from(ends[0], stock_menu.items[button.range.start].name)
-    expect is_taken_from(ends[ends.size - 1], stock_menu.items[button.range.end - 1].name)
+    expect has_only_pieces_of(ends[0], stock_menu.items[button.range.start].name)
+    expect has_only_pieces_of(ends[ends.size - 1], stock_menu.items[button.range.end - 1].name)
 
     has_one_text = button.label.from == button.label.to
     expect ends.size == 2 or (ends.size == 1 and has_one_text)
@@ -274,9 +260,9 @@ test "on later screens too, each digit has its own button's ends, and none read 
   seed: u64,
 ) {
   var rng = random.new(seed)
-  var state = App.new(Menu.new(catalog(edit rng)))
+  var state = app_for(catalog(edit rng))
   size = (80 + rng.below(60), [6, 12, 24, 34, 50][rng.below(5)])
-  var frame = draw_screen(edit state, size)
+  var frame = frame_after(edit state, "", size)
   while state.item() is none {
     faces = read_faces(frame)
     for index, face in faces {
@@ -289,7 +275,7 @@ test "on later screens too, each digit has its own button's ends, and none read 
       )
     }
 
-    frame = draw_screen(edit state, size, faces[rng.below(faces.size)].digit)
+    frame = frame_after(edit state, faces[rng.below(faces.size)].digit, size)
   }
 }
 
@@ -318,22 +304,22 @@ test "a picker who types the digit beside a name's label is shown that item's bi
   }
 
   wanted = items[rng.below(items.size)]
-  var state = App.new(Menu.new(items))
-  var frame = draw_screen(edit state, (400, 24))
+  var state = app_for(items)
+  var frame = frame_after(edit state, "", (400, 24))
   while frame.text().contains("1-4 choose") {
     heading = Text(frame.text().lines()[0])
     covering =
       read_faces(frame).filter(face => face.reads_as_covering(heading, wanted.name.upper_ascii()))
     expect covering.size == 1
-    frame = draw_screen(edit state, (400, 24), covering[0].digit)
+    frame = frame_after(edit state, covering[0].digit, (400, 24))
   }
 
   size = each((80, 24), (90, 6))
-  var page = draw_screen(edit state, size).text(), seen = List<Text>()
+  var page = screen_after(edit state, "", size), seen = List<Text>()
   while not page.contains("1-4 choose") {
     expect page.lines().any(line => line.trim() == wanted.name)
     seen.append(page.words().filter(word => word.starts_with("bay-")).map(word => Text(word)))
-    page = draw_screen(edit state, size, "{1 + rng.below(4)}").text()
+    page = screen_after(edit state, "{1 + rng.below(4)}", size)
   }
 
   expect seen == wanted.bins.map(bin => Text(bin)) and state.unsaved == [wanted.name]
@@ -376,8 +362,8 @@ test "a label that wasn't alike stays large, even with no room for its telling l
 
 test "by size, a label that stops at a number needs no mark to rule out longer numbers" {
   screws = stocked(["Screw M1", "Screw M1.6", "Screw M2", "Screw M10"])
-  var state = App.new(Menu.new(screws, :by_size))
-  frame = draw_screen(edit state, (80, 24))
+  var state = app_for(screws, :by_size)
+  frame = frame_after(edit state, "", (80, 24))
   expect large_labels(read_faces(frame)) == ["M1", "M1.6", "M2", "M10"]
   expect not frame.text().contains("■")
 }
@@ -410,8 +396,7 @@ test "by size, only a button whose number is too long for large letters has bold
   expect faces.map(face => face.is_bold) == [false, false, true, true]
   expect faces.flat_map(face => face.ordinary) == shims.map(name => Text(name))
   for i, keys in ["1", "21", "22", "31", "32", "41", "42"] {
-    var state = App.new(Menu.new(stocked(shims), :by_size))
-    expect draw_screen(edit state, (80, 24), keys).text().contains("B{i + 1}")
+    expect screen_from_start(stocked(shims), keys, (80, 24), :by_size).contains("B{i + 1}")
   }
 }
 
@@ -436,7 +421,7 @@ fn sized_catalog(edit rng: random.Rng) -> Menu {
 }
 
 // Expects each number that a button shows to be all of one in its first or last name.
-fn expect_whole_numbers(state: App, button: menu.Button, ends: [Text]) {
+fn expect_own_numbers(state: App, button: menu.Button, ends: [Text]) {
   for side, end in ends {
     item = if side == 0 { button.range.start } else { button.range.end - 1 }
     own = size_model.numbers_in(state.lookup.menu.items[item].name)
@@ -450,26 +435,26 @@ test "by size, large letters never show part of a number, and no two ends read t
   var rng = random.new(seed)
   var state = App.new(sized_catalog(edit rng))
   size = (40 + rng.below(100), [20, 24, 34][rng.below(3)])
-  var frame = draw_screen(edit state, size)
+  var frame = frame_after(edit state, "", size)
   while state.item() is none {
     faces = read_faces(frame)
     large = faces.map(face => face.large)
     buttons = state.lookup.step().buttons
-    for index, button in buttons { expect_whole_numbers(state, button, large[index]) }
+    for index, button in buttons { expect_own_numbers(state, button, large[index]) }
     expect all_differ(checked_ends_of(state.lookup.menu.value, buttons, large))
     if large.any(ends => not ends.is_empty()) {
       for face in faces { expect face.is_bold == face.large.is_empty() }
     }
 
-    frame = draw_screen(edit state, size, faces[rng.below(faces.size)].digit)
+    frame = frame_after(edit state, faces[rng.below(faces.size)].digit, size)
   }
 }
 
 test "by size, ordinary letters show no part of a number, however they're cut" {
   for size in [(80, 24)] + List.filled_by(51, extra => (40 + extra, 6)) {
-    var state = App.new(Menu.new(galvanised_bolts(), :by_size))
+    var state = app_for(galvanised_bolts(), :by_size)
     for keys in ["", "1", "02", "03", "04"] {
-      faces = read_faces(draw_screen(edit state, size, keys))
+      faces = read_faces(frame_after(edit state, keys, size))
       expect all_differ(faces.flat_map(face => face.ordinary))
       for end in faces.flat_map(face => face.large + face.ordinary) {
         numbers = size_model.numbers_in(end)
@@ -505,7 +490,7 @@ test "by size, ordinary letters never read the same, and have whole numbers wher
   var rng = random.new(seed)
   var state = App.new(sized_catalog(edit rng))
   size = (50 + rng.below(60), [6, 6, 12, 24][rng.below(4)])
-  var frame = draw_screen(edit state, size)
+  var frame = frame_after(edit state, "", size)
   while state.item() is none {
     shown = read_faces(frame).map(face => face.ordinary)
     buttons = state.lookup.step().buttons
@@ -518,11 +503,11 @@ test "by size, ordinary letters never read the same, and have whole numbers wher
       })
 
       if needed + " → ".char_count() <= size.0 - 5 {
-        expect_whole_numbers(state, button, shown[index])
+        expect_own_numbers(state, button, shown[index])
       }
     }
 
-    frame = draw_screen(edit state, size, "{1 + rng.below(shown.size)}")
+    frame = frame_after(edit state, "{1 + rng.below(shown.size)}", size)
   }
 }
 
@@ -534,8 +519,7 @@ test "names with no numbers are drawn the same in both orders" (seed: u64) {
   })
 
   size = (16 + rng.below(100), 6 + rng.below(30))
-  var by_size = App.new(Menu.new(items, :by_size))
-  expect draw_screen(edit by_size, size).text() == screen_after(items, size, "")
+  expect screen_from_start(items, "", size, :by_size) == screen_from_start(items, "", size)
 }
 
 // Twelve items, whose long names are decided by their second word.
@@ -550,14 +534,14 @@ fn long_screws(middle: Str, short: Str) -> List<Item> {
 test "long names keep the word that shows which button an item is under" {
   (middle, short, keys) = each(("machine", "pin", "22"), ("grub", "eye", "32"))
   size = each((80, 24), (90, 6))
-  var state = App.new(Menu.new(long_screws(middle, short), each(Order.all)))
-  faces = read_faces(draw_screen(edit state, size))
+  var state = app_for(long_screws(middle, short), each(Order.all))
+  faces = read_faces(frame_after(edit state, "", size))
   shown = faces[1].ordinary + faces[2].ordinary
   for i, kind in ["cap", middle, middle, "set"] {
     expect shown[i].lower_ascii().starts_with("screw {kind}")
   }
 
-  expect draw_screen(edit state, size, keys).text().contains("Screw hook")
+  expect screen_after(edit state, keys, size).contains("Screw hook")
   expect state.item()?.name == "Screw hook"
 }
 
@@ -595,7 +579,7 @@ test "a cut name or label keeps each word at which it parts from another, if the
   var rng = random.new(seed)
   var state = App.new(wordy_catalog(edit rng, each(Order.all)))
   size = (40 + rng.below(70), [6, 6, 12, 24][rng.below(4)])
-  var frame = draw_screen(edit state, size)
+  var frame = frame_after(edit state, "", size)
   while state.item() is none {
     faces = read_faces(frame)
     buttons = state.lookup.step().buttons
@@ -623,7 +607,7 @@ test "a cut name or label keeps each word at which it parts from another, if the
       }
     }
 
-    frame = draw_screen(edit state, size, "{1 + rng.below(faces.size)}")
+    frame = frame_after(edit state, "{1 + rng.below(faces.size)}", size)
   }
 }
 

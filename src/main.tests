@@ -7,6 +7,7 @@ import server/scenarios {
   CommandResult, HostProcess, becomes_true, read_file, run_command, start_command, write_file,
 }
 import ./font
+import ./screens { example_stock }
 
 const five_tools = "name,bin,lookups\nAwl,A1,0\nBolt,B1,0\nClamp,C1,0\nRope,R1,1\nSaw,S1,9\n"
 
@@ -375,8 +376,6 @@ test "a new shift is announced if a name or a count has changed, and not for a b
   })
 }
 
-const example: [u8] = embed "../example/stock.csv"
-
 // Starts a new shift, and expects it to report that many lookups in all.
 fn expect_total(lookups: Int) {
   (_, total) = run_command(start_shift).stdout.cut_text("arranged by ")
@@ -384,7 +383,7 @@ fn expect_total(lookups: Int) {
 }
 
 test "a key that's held down for 8 seconds counts one lookup" with scenarios {
-  scenarios.run(main, autostart: false, files: [("stock.csv", example.utf8_lossy())], () => {
+  scenarios.run(main, autostart: false, files: [("stock.csv", example_stock())], () => {
     expect_total(3434)
     process = open_screen()
     for _ in 0..8 * 30 {
@@ -579,7 +578,7 @@ fn saved_names() -> List<Text> {
 }
 
 test "in the example stock, --by-size moves only the fuses" with scenarios {
-  scenarios.run(main, autostart: false, files: [("stock.csv", example.utf8_lossy())], () => {
+  scenarios.run(main, autostart: false, files: [("stock.csv", example_stock())], () => {
     expect_total(3434)
     var names = saved_names()
     expect run_command(start_shift_by_size) == CommandResult {
@@ -593,13 +592,11 @@ test "in the example stock, --by-size moves only the fuses" with scenarios {
 }
 
 // The example stock, with the padlock in another bin.
-fn moved_stock() -> Text {
-  example.utf8_lossy().replace("Padlock,B01-5", "Padlock,G02-1")
-}
+fn moved_stock() -> Text { example_stock().replace("Padlock,B01-5", "Padlock,G02-1") }
 
 // Runs the scene during a shift of the example stock, once the padlock has moved in the file.
 fn with_padlock_moved(scene: fn()) {
-  scenarios.run(main, autostart: false, files: [("stock.csv", example.utf8_lossy())], () => {
+  scenarios.run(main, autostart: false, files: [("stock.csv", example_stock())], () => {
     expect_total(3434)
     write_file("stock.csv", moved_stock())
     scene()
@@ -843,7 +840,7 @@ const gone_warning = "NOT IN THE STOCK FILE"
 
 // Refreshes from the example stock, with that row in place of the padlock's.
 fn refresh_with_padlock_as(row: Str) -> CommandResult {
-  write_file("stock.csv", example.utf8_lossy().replace("Padlock,B01-5,29", row))
+  write_file("stock.csv", example_stock().replace("Padlock,B01-5,29", row))
   outcome = run_command(refresh_shift)
   scenarios.wait(2s)
   outcome

@@ -1,12 +1,11 @@
-// A Session runs the view with no terminal.
 import random
 import ./font
 import ./menu { Menu }
 import ./orders { Order }
+import ./screens { app_for, example_stock, frame_after, screen_after, screen_from_start }
 import ./size_model
 import ./stock
 
-const example: [u8] = embed "../example/stock.csv"
 const backspace = "\x7f"
 
 // Eight items that are wanted equally, so each is two presses away.
@@ -22,17 +21,8 @@ const tools = """
   Saw,S1,0
   """
 
-fn app_for(stock_file: Str) -> App { App.new(Menu.new(stock.parse(stock_file))) }
-
-fn screen_after(edit state: App, keys: Str, size: (Int, Int) = (80, 24)) -> Text {
-  var session = ui.Session.new(size)
-  session.send_keys(keys)
-  session.render((edit provider) => with ui.View = edit provider { show(edit state) }).text()
-}
-
 fn tools_after(keys: Str, size: (Int, Int) = (80, 24)) -> Text {
-  var state = app_for(tools)
-  screen_after(edit state, keys, size)
+  screen_from_start(stock.parse(tools), keys, size)
 }
 
 fn has_large(screen: Str, text: Str, scale: font.Scale = 1) -> Bool {
@@ -65,7 +55,7 @@ test "the words that the labels leave out are in the heading" {
 test "by size, a heading that's too long has all of a number or none of it" {
   rows = List.filled_by(48, i => "Pipe 1-1/2 x 1000 grade {i},A1,0\n").join("")
   items = stock.parse("name,bin,lookups\n{rows}")
-  var state = App.new(Menu.new(items))
+  var state = app_for(items)
   expect screen_after(edit state, "", (16, 6)).starts_with("PIPE 1-1/2 X 10…\n")
   expect screen_after(edit state, "11", (13, 6)).starts_with("…  Pressed 1…\n")
   _ = screen_after(edit state, "00")
@@ -101,7 +91,7 @@ test "Backspace goes back on a terminal that sends it as Ctrl-H" {
 
 test "every ASCII byte does what README.md's table of keys says, or else nothing" {
   byte = each(u8(0)..128)
-  var state = app_for(tools)
+  var state = app_for(stock.parse(tools))
   _ = screen_after(edit state, "3")
   _ = screen_after(edit state, "{Char(byte)}")
 
@@ -122,7 +112,7 @@ test "any of the four buttons clears an item for the next picker" {
 }
 
 test "any presses can be drawn on a screen of any size" (columns: u8, rows: u8, presses: List<u8>) {
-  var state = app_for(example.utf8_lossy())
+  var state = app_for(stock.parse(example_stock()))
   for press in presses.first_items(8) {
     _ = screen_after(edit state, "{press % 5}", (Int(columns), Int(rows % 64)))
   }
@@ -186,7 +176,7 @@ test "awkward names can be followed to a bin, on a screen of any size" (seed: u6
   var rng = random.new(seed)
   order = each(Order.all)
   parts = if order is :by_size { awkward + awkward_numbers } else { awkward }
-  var state = App.new(Menu.new(stock.parse(awkward_stock(edit rng, parts)), order))
+  var state = app_for(stock.parse(awkward_stock(edit rng, parts)), order)
   while state.item() is none {
     _ = screen_after(edit state, "", (rng.below(120), rng.below(40)))
     _ = screen_after(edit state, "{1 + rng.below(state.lookup.step().buttons.size)}")
@@ -202,7 +192,7 @@ test "awkward names can be followed to a bin, on a screen of any size" (seed: u6
 test "by size, awkward names have only whole numbers in large letters" (seed: u64) {
   var rng = random.new(seed)
   items = stock.parse(awkward_stock(edit rng, awkward + awkward_numbers + awkward_numbers))
-  lookup = App.new(Menu.new(items, :by_size)).lookup
+  lookup = app_for(items, :by_size).lookup
   room = signs.Room { columns: 40 + rng.below(60), rows: 3 + rng.below(4) }
   fitted = signs.fit(lookup.menu.value, lookup.step(), room) else return
   for press, button in lookup.step().buttons {
@@ -213,7 +203,7 @@ test "by size, awkward names have only whole numbers in large letters" (seed: u6
 }
 
 test "an item's name and bins are shown in large letters, and as they're spelled" {
-  var state = app_for("name,bin,lookups\nTape,a-1,0\nAwl,Z-9,0\nTape,B-22,0\n")
+  var state = app_for(stock.parse("name,bin,lookups\nTape,a-1,0\nAwl,Z-9,0\nTape,B-22,0\n"))
   screen = screen_after(edit state, "2")
   expect has_large(screen, "TAPE", 2)
     and has_large(screen, "A-1", 2)
@@ -224,7 +214,7 @@ test "an item's name and bins are shown in large letters, and as they're spelled
 
 test "a name or a bin that's too long for large letters is wrapped" {
   long = "very ".repeat(20)
-  var state = app_for("name,bin,lookups\n{long}long name,{long}far shelf,0\n")
+  var state = app_for(stock.parse("name,bin,lookups\n{long}long name,{long}far shelf,0\n"))
   screen = screen_after(edit state, "1")
   expect screen.contains("long name") and screen.contains("far shelf")
 }
@@ -232,8 +222,9 @@ test "a name or a bin that's too long for large letters is wrapped" {
 test "each of an item's bins is on one of its pages" {
   count = each(1, 3, 4, 5, 8, 9)
   size = each((80, 24), (40, 8), (200, 60), (90, 6), (90, 7))
-  var state =
-    app_for("name,bin,lookups\n" + List.filled_by(count, i => "Tape,Bay {i},0\n").join(""))
+  var state = app_for(
+    stock.parse("name,bin,lookups\n" + List.filled_by(count, i => "Tape,Bay {i},0\n").join(""))
+  )
   var pages = ""
   for _ in 0..count.ceil_div(4) { pages += screen_after(edit state, "1", size) }
   for i in 0..count { expect pages.count("Bay {i}") == 1 }
@@ -245,7 +236,7 @@ test "a page has all of its bins and the item's name, on a terminal of any heigh
   name = "Tape" + each("", " for parcels".repeat(40))
   stock_file = "name,bin,lookups\n" + List.filled_by(count, i => "{name},Bay {i},0\n").join("")
   for rows in 4..=40 {
-    var state = app_for(stock_file)
+    var state = app_for(stock.parse(stock_file))
     screen = screen_after(edit state, "1", (40, rows))
     expect screen.contains("Tape")
     for i in 0..count { expect screen.count("Bay {i}") == 1 }
@@ -253,20 +244,21 @@ test "a page has all of its bins and the item's name, on a terminal of any heigh
 }
 
 test "Back turns back a page before it leaves the item" {
-  var state = app_for("name,bin,lookups\n" + List.filled_by(6, i => "Tape,Bay {i},0\n").join(""))
+  var state =
+    app_for(stock.parse("name,bin,lookups\n" + List.filled_by(6, i => "Tape,Bay {i},0\n").join("")))
   expect screen_after(edit state, "13").contains("Bins 5-6 of 6")
   expect screen_after(edit state, "0").contains("Bins 1-4 of 6")
   expect screen_after(edit state, "0").contains("1 item")
 }
 
 test "a name that would fill the screen leaves room for the bins" {
-  var state = app_for("name,bin,lookups\n{"very ".repeat(900)},A1,0\n")
+  var state = app_for(stock.parse("name,bin,lookups\n{"very ".repeat(900)},A1,0\n"))
   screen = screen_after(edit state, "1")
   expect screen.contains("…") and has_large(screen, "A1", 5)
 }
 
 test "an accent isn't dropped from a bin" {
-  var state = app_for("name,bin,lookups\nTape,Å1,0\n")
+  var state = app_for(stock.parse("name,bin,lookups\nTape,Å1,0\n"))
   expect has_large(screen_after(edit state, "1"), "Å1", 5)
 }
 
@@ -283,7 +275,8 @@ test "only a repeat goes uncounted, and pauses never change where the presses le
   var rng = random.new(seed), session = ui.Session.new((60, 6))
 
   // The second picker makes the same presses, with no pause between them.
-  var state = app_for(shifts[0]), hurried = app_for(shifts[0])
+  var state = app_for(stock.parse(shifts[0]))
+  var hurried = app_for(stock.parse(shifts[0]))
   var now = 0s, reaches = List<(Text, Duration)>(), counted = List<Text>()
   for _ in 0..60 {
     pause = if rng.below(2) == 0 { 0s } else { pauses[rng.below(pauses.size)] }
@@ -309,7 +302,7 @@ test "only a repeat goes uncounted, and pauses never change where the presses le
     key = ["0", "1", "1", "2", "4"][rng.below(5)]
     was_choosing = state.item() is none
     session.send_keys(key)
-    frame = session.render((edit provider) => with ui.View = edit provider { show(edit state) })
+    frame = screens.render(edit session, edit state)
     expect frame.text() == screen_after(edit hurried, key, (60, 6))
 
     if was_choosing and state.item() is some(item) {
@@ -331,7 +324,7 @@ test "each page of an item that's gone has its warning highlighted, however full
     is_gone: true,
   })
 
-  var state = App.new(Menu.new(items, each(Order.all)))
+  var state = app_for(items, each(Order.all))
   state.save_problem = "the disk is full"
   state.shift_problem = "no such file"
   while state.item() is none {
@@ -341,8 +334,7 @@ test "each page of an item that's gone has its warning highlighted, however full
 
   for _ in 0..2 {
     for size in [(80, 24), (90, 6), (22, 7), (42, 5), (84, 4)] {
-      var session = ui.Session.new(size)
-      frame = session.render((edit provider) => with ui.View = edit provider { show(edit state) })
+      frame = frame_after(edit state, "", size)
       expect ui.highlighted_text(frame).contains("NOT IN THE STOCK FILE")
       for bin in state.shown_bins() { expect frame.text().contains(bin) }
     }
@@ -362,7 +354,7 @@ test "micro doesn't read as milli, on a button, in the heading or above the bins
     [5, 10].map(percent => "Inductor {value}H radial ferrite core shielded {percent}%,A1,0\n")
   })
 
-  var state = app_for("name,bin,lookups\n{rows.join("")}")
+  var state = app_for(stock.parse("name,bin,lookups\n{rows.join("")}"))
   first = screen_after(edit state, "", size)
 
   // The label is on a button's only row, or on the second of its five.
@@ -376,7 +368,7 @@ test "micro doesn't read as milli, on a button, in the heading or above the bins
   expect not screen_after(edit state, "", size).contains(capital_mu)
   expect screen_after(edit state, "1", size).contains("10 {mu}H radial ferrite core shielded 10%")
 
-  var alone = app_for("name,bin,lookups\nCapacitor 10 {mu}F,A1,0\n")
+  var alone = app_for(stock.parse("name,bin,lookups\nCapacitor 10 {mu}F,A1,0\n"))
   expect has_large(screen_after(edit alone, "1"), "CAPACITOR 10 {mu}F")
 }
 
@@ -385,7 +377,7 @@ test "no screen or page has a kind of mu that no name has" (seed: u64) {
   mu = small_mus[rng.below(2)]
   parts: List<Str> = [mu, " 10 {mu}", "m", "F", "f", " ", "é", " wound on a ferrite core"]
   stock_file = awkward_stock(edit rng, parts)
-  var state = App.new(Menu.new(stock.parse(stock_file), each(Order.all)))
+  var state = app_for(stock.parse(stock_file), each(Order.all))
   loop {
     for size in [(80, 24), (90, 6), (20 + rng.below(200), 6 + rng.below(40))] {
       others = screen_after(edit state, "", size).replace(mu, "")
