@@ -256,27 +256,36 @@ test "no two ends read the same in ordinary letters" (seed: u64) {
   expect all_differ(checked_ends(items, faces.map(face => face.ordinary)))
 }
 
+// Presses buttons at random until an item is reached, and checks each screen on the way. Every
+// button has to have its own digit.
+fn walk_down(
+  edit rng: random.Rng,
+  stock_menu: Menu,
+  size: (Int, Int),
+  check: fn([menu.Button], [Face]),
+) {
+  var state = App.new(stock_menu)
+  var frame = frame_after(edit state, "", size)
+  while state.item() is none {
+    faces = read_faces(frame)
+    for index, face in faces { expect face.digit == "{index + 1}" }
+    check(state.lookup.step().buttons, faces)
+    frame = frame_after(edit state, faces[rng.below(faces.size)].digit, size)
+  }
+}
+
 test "on later screens too, each digit has its own button's ends, and none read the same" (
   seed: u64,
 ) {
   var rng = random.new(seed)
-  var state = app_for(catalog(edit rng))
+  stock_menu = Menu.new(catalog(edit rng))
   size = (80 + rng.below(60), [6, 12, 24, 34, 50][rng.below(5)])
-  var frame = frame_after(edit state, "", size)
-  while state.item() is none {
-    faces = read_faces(frame)
-    for index, face in faces {
-      expect face.digit == "{index + 1}" and not face.ordinary.is_empty()
-    }
-
+  walk_down(edit rng, stock_menu, size, (buttons, faces) => {
+    for face in faces { expect not face.ordinary.is_empty() }
     for shown in [faces.map(face => face.large), faces.map(face => face.ordinary)] {
-      expect all_differ(
-        checked_ends_of(state.lookup.menu.value, state.lookup.step().buttons, shown)
-      )
+      expect all_differ(checked_ends_of(stock_menu, buttons, shown))
     }
-
-    frame = frame_after(edit state, faces[rng.below(faces.size)].digit, size)
-  }
+  })
 }
 
 // Whether a picker who has read the heading would take the name to be under this large label.
@@ -421,10 +430,10 @@ fn sized_catalog(edit rng: random.Rng) -> Menu {
 }
 
 // Expects each number that a button shows to be all of one in its first or last name.
-fn expect_own_numbers(state: App, button: menu.Button, ends: [Text]) {
+fn expect_own_numbers(stock_menu: Menu, button: menu.Button, ends: [Text]) {
   for side, end in ends {
     item = if side == 0 { button.range.start } else { button.range.end - 1 }
-    own = size_model.numbers_in(state.lookup.menu.items[item].name)
+    own = size_model.numbers_in(stock_menu.items[item].name)
     for number in size_model.numbers_in(end) { expect own.has(number) }
   }
 }
@@ -433,21 +442,16 @@ test "by size, large letters never show part of a number, and no two ends read t
   seed: u64,
 ) {
   var rng = random.new(seed)
-  var state = App.new(sized_catalog(edit rng))
+  stock_menu = sized_catalog(edit rng)
   size = (40 + rng.below(100), [20, 24, 34][rng.below(3)])
-  var frame = frame_after(edit state, "", size)
-  while state.item() is none {
-    faces = read_faces(frame)
+  walk_down(edit rng, stock_menu, size, (buttons, faces) => {
     large = faces.map(face => face.large)
-    buttons = state.lookup.step().buttons
-    for index, button in buttons { expect_own_numbers(state, button, large[index]) }
-    expect all_differ(checked_ends_of(state.lookup.menu.value, buttons, large))
+    for index, button in buttons { expect_own_numbers(stock_menu, button, large[index]) }
+    expect all_differ(checked_ends_of(stock_menu, buttons, large))
     if large.any(ends => not ends.is_empty()) {
       for face in faces { expect face.is_bold == face.large.is_empty() }
     }
-
-    frame = frame_after(edit state, faces[rng.below(faces.size)].digit, size)
-  }
+  })
 }
 
 test "by size, ordinary letters show no part of a number, however they're cut" {
@@ -488,27 +492,23 @@ test "by size, ordinary letters never read the same, and have whole numbers wher
   seed: u64,
 ) {
   var rng = random.new(seed)
-  var state = App.new(sized_catalog(edit rng))
+  stock_menu = sized_catalog(edit rng)
   size = (50 + rng.below(60), [6, 6, 12, 24][rng.below(4)])
-  var frame = frame_after(edit state, "", size)
-  while state.item() is none {
-    shown = read_faces(frame).map(face => face.ordinary)
-    buttons = state.lookup.step().buttons
-    expect all_differ(checked_ends_of(state.lookup.menu.value, buttons, shown))
+  walk_down(edit rng, stock_menu, size, (buttons, faces) => {
+    shown = faces.map(face => face.ordinary)
+    expect all_differ(checked_ends_of(stock_menu, buttons, shown))
 
     // The most that one of these names can need is its numbers and C…M w…x mm.
     for index, button in buttons {
       needed = [button.range.start, button.range.end - 1].sum(item => {
-        12 + size_model.numbers_in(state.lookup.menu.items[item].name).join(" ").size
+        12 + size_model.numbers_in(stock_menu.items[item].name).join(" ").size
       })
 
       if needed + " → ".char_count() <= size.0 - 5 {
-        expect_own_numbers(state, button, shown[index])
+        expect_own_numbers(stock_menu, button, shown[index])
       }
     }
-
-    frame = frame_after(edit state, "{1 + rng.below(shown.size)}", size)
-  }
+  })
 }
 
 test "names with no numbers are drawn the same in both orders" (seed: u64) {
@@ -577,15 +577,12 @@ test "a cut name or label keeps each word at which it parts from another, if the
   seed: u64,
 ) {
   var rng = random.new(seed)
-  var state = App.new(wordy_catalog(edit rng, each(Order.all)))
+  stock_menu = wordy_catalog(edit rng, each(Order.all))
   size = (40 + rng.below(70), [6, 6, 12, 24][rng.below(4)])
-  var frame = frame_after(edit state, "", size)
-  while state.item() is none {
-    faces = read_faces(frame)
-    buttons = state.lookup.step().buttons
+  walk_down(edit rng, stock_menu, size, (buttons, faces) => {
     names = buttons
       .flat_map(button => [button.range.start, button.range.end - 1])
-      .map(item => Text(state.lookup.menu.items[item].name))
+      .map(item => Text(stock_menu.items[item].name))
     for index, face in faces {
       // These names have no capitals, so an end that has one is a label.
       label = buttons[index].label
@@ -606,9 +603,7 @@ test "a cut name or label keeps each word at which it parts from another, if the
         }
       }
     }
-
-    frame = frame_after(edit state, "{1 + rng.below(faces.size)}", size)
-  }
+  })
 }
 
 test "where the words that decide don't fit, just that name loses its start" {
