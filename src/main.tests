@@ -13,11 +13,32 @@ const five_tools = "name,bin,lookups\nAwl,A1,0\nBolt,B1,0\nClamp,C1,0\nRope,R1,1
 
 const start_shift = "new-shift desk stock.csv"
 
-// Runs the scene during a first shift, whose buttons are Awl and Bolt, Clamp, Rope, and Saw.
-fn in_warehouse(scene: fn()) {
-  scenarios.run(main, autostart: false, files: [("stock.csv", five_tools)], () => {
+// A stock file, and what its first new-shift reports.
+data Warehouse { stock_file: Text, report: Text }
+
+// The buttons are Awl and Bolt, Clamp, Rope, and Saw.
+const tools = Warehouse { stock_file: five_tools, report: "5 items, arranged by 10 lookups" }
+
+const two_items = Warehouse {
+  stock_file: "name,bin,lookups\nAnchor,A1,0\nBolt,B1,0\n",
+  report: "2 items, arranged by 0 lookups",
+}
+
+// Pressing 3 reaches the packing tape, and 4, 1, 1 the padlock.
+const example = Warehouse {
+  stock_file: example_stock(),
+  report: "74 items, arranged by 3,434 lookups",
+}
+
+fn on_machine(files: [(Str, [u8])], scene: fn()) {
+  scenarios.run(main, autostart: false, files: files, scene)
+}
+
+// Runs the scene during the warehouse's first shift.
+fn in_warehouse(warehouse: Warehouse, scene: fn()) {
+  on_machine([("stock.csv", warehouse.stock_file)], () => {
     expect run_command(start_shift)
-      == CommandResult { stdout: "The new shift has 5 items, arranged by 10 lookups.\n" }
+      == CommandResult { stdout: "The new shift has {warehouse.report}.\n" }
     scene()
   })
 }
@@ -46,7 +67,7 @@ fn quit(process: HostProcess) {
 }
 
 test "a press shows an item's bin, and Ctrl-C quits" with scenarios {
-  in_warehouse(() => {
+  in_warehouse(tools, () => {
     process = open_screen()
     press(process, "4", "S1")
     quit(process)
@@ -55,7 +76,7 @@ test "a press shows an item's bin, and Ctrl-C quits" with scenarios {
 
 test "the same presses reach the same item until a new shift, though the stock changes"
     with scenarios {
-  in_warehouse(() => {
+  in_warehouse(tools, () => {
     write_file("stock.csv", five_tools + "Tape,T1,50\n")
     before = open_screen()
     press(before, "4", "S1")
@@ -69,7 +90,7 @@ test "the same presses reach the same item until a new shift, though the stock c
 }
 
 test "a mistake in the stock file is reported, and the old shift goes on" with scenarios {
-  in_warehouse(() => {
+  in_warehouse(tools, () => {
     saved = read_file("desk/shift.json")
     for (text, message) in [
       (five_tools + "Tape,,3\n", "line 7: the bin is blank"),
@@ -87,14 +108,14 @@ test "a mistake in the stock file is reported, and the old shift goes on" with s
 }
 
 test "whatever fails, the shift is the old one or the new one" with scenarios {
-  in_warehouse(() => {
+  in_warehouse(tools, () => {
     write_file("stock.csv", five_tools + "Tape,T1,50\n")
     scenarios.check_all_or_nothing(start_shift)
   })
 }
 
 test "a damaged shift is refused, and a new one replaces it" with scenarios {
-  in_warehouse(() => {
+  in_warehouse(tools, () => {
     write_file(
       "desk/shift.json",
       each(`{"items":[`, `{"items":[]}`, `{"items":[{"name":"Awl","bins":[]}]}`),
@@ -107,7 +128,7 @@ test "a damaged shift is refused, and a new one replaces it" with scenarios {
 }
 
 test "it says so if there's no shift, or no terminal" with scenarios {
-  in_warehouse(() => {
+  in_warehouse(tools, () => {
     for (folder, message) in [
       ("elsewhere", "run new-shift first"),
       ("desk", "can't use the terminal"),
@@ -131,7 +152,7 @@ data Count { name: Text, lookups: Int = 0 }
 Counts is json.Json
 
 test "lookups change the next shift's menu, and not this one's" with scenarios {
-  in_warehouse(() => {
+  in_warehouse(tools, () => {
     first = open_screen()
     for _ in 0..21 {
       press(first, "12", "B1")
@@ -153,7 +174,7 @@ test "lookups change the next shift's menu, and not this one's" with scenarios {
 }
 
 test "a lookup counts once, however many shifts begin after it" with scenarios {
-  in_warehouse(() => {
+  in_warehouse(tools, () => {
     process = open_screen()
     press(process, "10" + "4", "S1")
     quit(process)
@@ -164,7 +185,7 @@ test "a lookup counts once, however many shifts begin after it" with scenarios {
 }
 
 test "a lookup survives a signal or a power cut just after it" with scenarios {
-  in_warehouse(() => {
+  in_warehouse(tools, () => {
     process = open_screen()
     press(process, "2", "C1")
     if each(true, false) {
@@ -180,7 +201,7 @@ test "a lookup survives a signal or a power cut just after it" with scenarios {
 }
 
 test "screens that save at once, while a shift begins, lose no lookup" with scenarios {
-  in_warehouse(() => {
+  in_warehouse(tools, () => {
     screens = [open_screen(), open_screen(), open_screen()]
     simulate(only: [], () => {
       for process in screens { process.type_text("41") }
@@ -195,7 +216,7 @@ test "screens that save at once, while a shift begins, lose no lookup" with scen
 }
 
 test "with a full disk the screen still works, and saves when there's room" with scenarios {
-  in_warehouse(() => {
+  in_warehouse(tools, () => {
     process = open_screen()
     scenarios.set_disk_fault(:full)
     press(process, "2", "Lookups aren't being saved")
@@ -209,7 +230,7 @@ test "with a full disk the screen still works, and saves when there's room" with
 }
 
 test "whatever fails, a lookup isn't counted twice, and a clean exit has saved it" with scenarios {
-  in_warehouse(() => {
+  in_warehouse(tools, () => {
     process = open_screen()
     exit_code = simulate(() => {
       process.type_text("2")
@@ -224,7 +245,7 @@ test "whatever fails, a lookup isn't counted twice, and a clean exit has saved i
 }
 
 test "a lookup that's saved after a disk error survives a power cut" with scenarios {
-  in_warehouse(() => {
+  in_warehouse(tools, () => {
     process = open_screen()
     failed_cleanup = each(
       "error(Disk.truncate_and_reopen, 1, failed(other))",
@@ -243,7 +264,7 @@ test "a lookup that's saved after a disk error survives a power cut" with scenar
 
 test "another screen's lookups are kept when the log is rewritten after a disk error"
     with scenarios {
-  in_warehouse(() => {
+  in_warehouse(tools, () => {
     screens = [open_screen(), open_screen()]
     scenarios.set_disk_fault(:error)
     press(screens[0], "2", "Lookups aren't being saved")
@@ -267,14 +288,14 @@ fn log_line(name: Str, number: Int) -> Text {
 
 // The simulation above found this: a save reached the log, was interrupted, and was made again.
 test "a save that was made twice counts once" with scenarios {
-  in_warehouse(() => {
+  in_warehouse(tools, () => {
     write_file("desk/lookups.jsonl", log_line("Awl", 1) + log_line("Awl", 1) + log_line("Awl", 2))
     expect lookups_next_shift("Awl") == 2
   })
 }
 
 test "a line that a crash cut short is skipped, and spoils no other" with scenarios {
-  in_warehouse(() => {
+  in_warehouse(tools, () => {
     write_file("desk/lookups.jsonl", log_line("Awl", 1) + log_line("Awl", 2).first_bytes(30))
     process = open_screen()
     press(process, "11", "A1")
@@ -285,7 +306,7 @@ test "a line that a crash cut short is skipped, and spoils no other" with scenar
 }
 
 test "an idle screen moves to a new shift by itself, and says so" with scenarios {
-  in_warehouse(() => {
+  in_warehouse(tools, () => {
     process = open_screen()
     write_file("stock.csv", five_tools + "Tape,T1,50\n")
     scenarios.wait(1m)
@@ -300,7 +321,7 @@ test "an idle screen moves to a new shift by itself, and says so" with scenarios
 }
 
 test "a lookup that spans a change of shift ends on the old menu, and still counts" with scenarios {
-  in_warehouse(() => {
+  in_warehouse(tools, () => {
     process = open_screen()
     press(process, "1", "2 items")
     write_file("stock.csv", five_tools + "Anvil,A9,50\n")
@@ -316,7 +337,7 @@ test "a lookup that spans a change of shift ends on the old menu, and still coun
 }
 
 test "a screen keeps its menu if the shift's file is damaged or removed" with scenarios {
-  in_warehouse(() => {
+  in_warehouse(tools, () => {
     process = open_screen()
     if each(true, false) {
       write_file("desk/shift.json", "oops")
@@ -336,7 +357,7 @@ test "a screen keeps its menu if the shift's file is damaged or removed" with sc
 
 test "a new shift waits for an item's last page, and for Back to reach the first screen"
     with scenarios {
-  in_warehouse(() => {
+  in_warehouse(tools, () => {
     write_file("stock.csv", five_tools + "Bolt,B2,\nBolt,B3,\nBolt,B4,\nBolt,B5,\n")
     expect run_command(start_shift).exit_code == 0
     process = open_screen()
@@ -357,7 +378,7 @@ test "a new shift waits for an item's last page, and for Back to reach the first
 }
 
 test "a new shift is announced if a name or a count has changed, and not for a bin" with scenarios {
-  in_warehouse(() => {
+  in_warehouse(tools, () => {
     process = open_screen()
     (row, is_announced) = each(
       ("Saw,S1,9", false),
@@ -383,8 +404,7 @@ fn expect_total(lookups: Int) {
 }
 
 test "a key that's held down for 8 seconds counts one lookup" with scenarios {
-  scenarios.run(main, autostart: false, files: [("stock.csv", example_stock())], () => {
-    expect_total(3434)
+  in_warehouse(example, () => {
     process = open_screen()
     for _ in 0..8 * 30 {
       process.type_text("1")
@@ -393,15 +413,6 @@ test "a key that's held down for 8 seconds counts one lookup" with scenarios {
 
     quit(process)
     expect_total(3435)
-  })
-}
-
-// Runs the scene during a first shift with no lookups, whose buttons are Anchor and Bolt.
-fn with_two_items(scene: fn()) {
-  stock_file = "name,bin,lookups\nAnchor,A1,0\nBolt,B1,0\n"
-  scenarios.run(main, autostart: false, files: [("stock.csv", stock_file)], () => {
-    expect_total(0)
-    scene()
   })
 }
 
@@ -415,7 +426,7 @@ fn press_within_a_second(process: HostProcess, presses: [(Str, Str)]) {
 }
 
 test "an item counts again at once if another was reached in between" with scenarios {
-  with_two_items(() => {
+  in_warehouse(two_items, () => {
     process = open_screen()
     press_within_a_second(process, [
       ("1", "A1"),
@@ -430,7 +441,7 @@ test "an item counts again at once if another was reached in between" with scena
 }
 
 test "a repeat shows the bins, and the item counts again after a pause" with scenarios {
-  with_two_items(() => {
+  in_warehouse(two_items, () => {
     process = open_screen()
     press_within_a_second(process, [("1", "A1"), ("0", "choose"), ("1", "A1")])
     scenarios.wait(6s)
@@ -441,7 +452,7 @@ test "a repeat shows the bins, and the item counts again after a pause" with sce
 }
 
 test "the 5 seconds run from the last reach, even if that was a repeat" with scenarios {
-  with_two_items(() => {
+  in_warehouse(two_items, () => {
     process = open_screen()
     for _ in 0..4 {
       press_within_a_second(process, [("1", "A1"), ("1", "choose")])
@@ -455,7 +466,7 @@ test "the 5 seconds run from the last reach, even if that was a repeat" with sce
 
 test "each screen goes by its own reaches, and one that's just been started has none"
     with scenarios {
-  with_two_items(() => {
+  in_warehouse(two_items, () => {
     screens = [open_screen(), open_screen()]
     for process in screens { process.type_text("1") }
     for process in screens { press(process, "", "A1") }
@@ -471,7 +482,7 @@ test "each screen goes by its own reaches, and one that's just been started has 
 
 test "a repeat goes by the item's name, when a new shift moves it to another button"
     with scenarios {
-  with_two_items(() => {
+  in_warehouse(two_items, () => {
     process = open_screen()
     press(process, "2", "B1")
     write_file("stock.csv", "name,bin,lookups\nBolt,B1,0\nClamp,C1,0\n")
@@ -487,13 +498,18 @@ test "a repeat goes by the item's name, when a new shift moves it to another but
 
 const start_shift_by_size = "new-shift desk stock.csv --by-size"
 
-// Runs the scene before any shift has begun. Bolt M4 is in bin B-4-1, and so on.
-fn with_bolts(sizes: [Int], scene: fn()) {
-  rows = sizes.map(size => "Bolt M{size},B-{size}-1,0\n").join("")
-  scenarios.run(main, autostart: false, files: [("stock.csv", "name,bin,lookups\n{rows}")], scene)
+// Bolt M4 is in bin B-4-1, and so on.
+fn bolt_stock(sizes: [Int]) -> Text {
+  "name,bin,lookups\n" + sizes.map(size => "Bolt M{size},B-{size}-1,0\n").join("")
 }
 
 const bolt_sizes: List<Int> = [4, 5, 6, 8, 10, 12, 16, 20]
+
+const bolts = Warehouse {
+  stock_file: bolt_stock(bolt_sizes),
+  report: "8 items, arranged by 0 lookups",
+}
+
 const labels_by_letter: List<Str> = ["M10 → M12", "M16 → M2", "M4 → M5", "M6 → M8"]
 const labels_by_size: List<Str> = ["M4 → M5", "M6 → M8", "M10 → M12", "M16 → M20"]
 
@@ -509,7 +525,7 @@ fn expect_labels(process: HostProcess, labels: [Str]) {
 
 test "with --by-size, the buttons are in order of size, and their numbers are whole"
     with scenarios {
-  with_bolts(bolt_sizes, () => {
+  on_machine([("stock.csv", bolt_stock(bolt_sizes))], () => {
     expect run_command(start_shift_by_size).exit_code == 0
     process = open_screen()
     expect screen(process).starts_with("BOLT")
@@ -520,8 +536,7 @@ test "with --by-size, the buttons are in order of size, and their numbers are wh
 }
 
 test "each shift chooses its order, and every screen follows once its lookup ends" with scenarios {
-  with_bolts(bolt_sizes, () => {
-    expect_total(0)
+  in_warehouse(bolts, () => {
     first = open_screen()
     expect_labels(first, labels_by_letter)
     press(first, "1", "2 items")
@@ -545,7 +560,7 @@ test "each shift chooses its order, and every screen follows once its lookup end
 
 test "a shift that differs only in its choice of order is new, and lookups carry over"
     with scenarios {
-  with_bolts([4, 5], () => {
+  on_machine([("stock.csv", bolt_stock([4, 5]))], () => {
     (earlier, later) = each((start_shift, start_shift_by_size), (start_shift_by_size, start_shift))
     expect run_command(earlier).exit_code == 0
     process = open_screen()
@@ -564,7 +579,7 @@ test "a shift that differs only in its choice of order is new, and lookups carry
 test "a shift that was saved before there was a choice goes by letter" with scenarios {
   items = bolt_sizes.map(size => `{"name":"Bolt M` + "{size}" + `","bins":["A1"],"lookups":0}`)
   saved = `{"items":[` + items.sorted().join(",") + "]}"
-  scenarios.run(main, autostart: false, files: [("desk/shift.json", saved)], () => {
+  on_machine([("desk/shift.json", saved)], () => {
     process = open_screen()
     expect_labels(process, labels_by_letter)
     press(process, "11", "A1")
@@ -578,8 +593,7 @@ fn saved_names() -> List<Text> {
 }
 
 test "in the example stock, --by-size moves only the fuses" with scenarios {
-  scenarios.run(main, autostart: false, files: [("stock.csv", example_stock())], () => {
-    expect_total(3434)
+  in_warehouse(example, () => {
     var names = saved_names()
     expect run_command(start_shift_by_size) == CommandResult {
       stdout: "The new shift has 74 items, arranged by 3,434 lookups.\nNumbers go by size.\n",
@@ -594,15 +608,6 @@ test "in the example stock, --by-size moves only the fuses" with scenarios {
 // The example stock, with the padlock in another bin.
 fn moved_stock() -> Text { example_stock().replace("Padlock,B01-5", "Padlock,G02-1") }
 
-// Runs the scene during a shift of the example stock, once the padlock has moved in the file.
-fn with_padlock_moved(scene: fn()) {
-  scenarios.run(main, autostart: false, files: [("stock.csv", example_stock())], () => {
-    expect_total(3434)
-    write_file("stock.csv", moved_stock())
-    scene()
-  })
-}
-
 // Types the keys, and expects the page to have just that name and those bins in ordinary letters.
 fn expect_page(process: HostProcess, keys: Str, name: Str, bins: [Str]) {
   press(process, keys, bins[0])
@@ -613,7 +618,8 @@ fn expect_page(process: HostProcess, keys: Str, name: Str, bins: [Str]) {
 }
 
 test "a new shift that only moves a bin is taken without a word" with scenarios {
-  with_padlock_moved(() => {
+  in_warehouse(example, () => {
+    write_file("stock.csv", moved_stock())
     process = open_screen()
     expect_total(3434)
     scenarios.wait(2s)
@@ -631,7 +637,8 @@ fn expect_refreshed(items: Str) {
 
 test "a refresh moves an item on screens that are open, and on those that open later"
     with scenarios {
-  with_padlock_moved(() => {
+  in_warehouse(example, () => {
+    write_file("stock.csv", moved_stock())
     first = open_screen()
     expect_refreshed("1 item")
     scenarios.wait(2s)
@@ -657,7 +664,7 @@ fn spread_stock() -> Text {
 
 test "a refresh takes all of an item's bins in the file's order, and another order is a change"
     with scenarios {
-  with_padlock_moved(() => {
+  in_warehouse(example, () => {
     write_file("stock.csv", spread_stock())
     expect_refreshed("2 items")
     process = open_screen()
@@ -678,7 +685,8 @@ test "a refresh takes all of an item's bins in the file's order, and another ord
 }
 
 test "a lookup that's under way at a refresh ends with the bins that it had" with scenarios {
-  with_padlock_moved(() => {
+  in_warehouse(example, () => {
+    write_file("stock.csv", moved_stock())
     process = open_screen()
     press(process, "4", "Pressed 4")
     expect_refreshed("1 item")
@@ -692,7 +700,8 @@ test "a lookup that's under way at a refresh ends with the bins that it had" wit
 }
 
 test "a refresh with a mistake in the file moves nothing" with scenarios {
-  with_padlock_moved(() => {
+  in_warehouse(example, () => {
+    write_file("stock.csv", moved_stock())
     write_file("stock.csv", moved_stock().replace("Allen key set,B10-1", "Allen key set,"))
     expect run_command(refresh_shift) == CommandResult {
       exit_code: 1,
@@ -706,7 +715,7 @@ test "a refresh with a mistake in the file moves nothing" with scenarios {
 }
 
 test "a refresh refuses a stock file in the words that new-shift does" with scenarios {
-  in_warehouse(() => {
+  in_warehouse(tools, () => {
     saved = read_file("desk/shift.json")
     too_many = List.filled_by(128, i => "Part {i},A1,{1 << 56}\n").join("")
     write_file("empty.csv", "name,bin,lookups\n")
@@ -723,7 +732,7 @@ test "a refresh refuses a stock file in the words that new-shift does" with scen
 }
 
 test "with no shift to read, a refresh fails as pick does, and creates nothing" with scenarios {
-  with_padlock_moved(() => {
+  in_warehouse(example, () => {
     expect run_command("refresh elsewhere stock.csv") == CommandResult {
       exit_code: 1,
       stderr: "four-big-buttons: no shift has begun in that folder, so run new-shift first\n",
@@ -746,14 +755,13 @@ test "with no shift to read, a refresh fails as pick does, and creates nothing" 
 }
 
 test "a refresh takes no option" with scenarios {
-  in_warehouse(() => {
+  in_warehouse(tools, () => {
     expect run_command("{refresh_shift} --by-size").exit_code == 2
   })
 }
 
 test "a refresh keeps the order by size, and NEW SHIFT stays until the next press" with scenarios {
-  with_bolts(bolt_sizes, () => {
-    expect_total(0)
+  in_warehouse(bolts, () => {
     process = open_screen()
     expect run_command(start_shift_by_size).exit_code == 0
     press(process, "", "NEW SHIFT")
@@ -770,7 +778,7 @@ test "a refresh keeps the order by size, and NEW SHIFT stays until the next pres
 
 test "after a refresh the same presses reach the same items, whatever the file and the log have"
     with scenarios {
-  in_warehouse(() => {
+  in_warehouse(tools, () => {
     first = open_screen()
     log = List.filled_by(50, i => log_line("Awl", i + 1)).join("") + "damaged\n"
     write_file("desk/lookups.jsonl", log)
@@ -802,14 +810,14 @@ test "after a refresh the same presses reach the same items, whatever the file a
 }
 
 test "whatever fails, a refresh takes effect whole or not at all" with scenarios {
-  in_warehouse(() => {
+  in_warehouse(tools, () => {
     write_file("stock.csv", five_tools.replace("A1", "A2").replace("S1", "S2"))
     scenarios.check_all_or_nothing(refresh_shift)
   })
 }
 
 test "refreshes and new shifts that run at once end as if they'd run in turn" with scenarios {
-  in_warehouse(() => {
+  in_warehouse(tools, () => {
     write_file("stock.csv", five_tools.replace("S1", "S2"))
     write_file("next.csv", five_tools.replace("A1", "A2") + "Tape,T1,50\n")
     other = each("new-shift desk next.csv --by-size", "refresh desk next.csv")
@@ -820,7 +828,7 @@ test "refreshes and new shifts that run at once end as if they'd run in turn" wi
 
 test "a slow command that read an older export doesn't put an item back in its old bin"
     with scenarios {
-  in_warehouse(() => {
+  in_warehouse(tools, () => {
     write_file("stock.csv", five_tools.replace("S1", "S2"))
     command = each(start_shift, refresh_shift)
     simulate(only: [], () => {
@@ -856,7 +864,7 @@ fn expect_padlock(process: HostProcess, bin: Str, is_gone: Bool) {
 
 test "an item that's gone says so above its last bins, until a refresh finds its name"
     with scenarios {
-  with_padlock_moved(() => {
+  in_warehouse(example, () => {
     process = open_screen()
     stderr = "four-big-buttons: items that wait for new-shift: 1 to add, 1 to remove\n"
     for printed in ["Refreshed 1 item.\n", "Refreshed 0 items.\n"] {
@@ -898,7 +906,7 @@ fn some_bins_by_name(edit rng: random.Rng) -> Map<Text, List<Text>> {
 
 test "each page of an item warns exactly when the last stock file lacked its name" (seed: u64)
     with scenarios {
-  scenarios.run(main, autostart: false, () => {
+  on_machine([], () => {
     var rng = random.new(seed), process: HostProcess? = none
     var shown = Map<Text, List<Text>>(), listed = Map<Text, List<Text>>()
     for turn in 0..5 {
@@ -947,7 +955,7 @@ fn rename(from: Path, to: Path) {
 
 test "a screen that has lost its folder gives both warnings, until the folder is back"
     with scenarios {
-  with_padlock_moved(() => {
+  in_warehouse(example, () => {
     process = open_screen()
     rename("desk", "away")
     scenarios.wait(2s)
@@ -965,7 +973,7 @@ test "a screen that has lost its folder gives both warnings, until the folder is
 
 test "the bottom line tells of each trouble for as long as it lasts, on any screen" (seed: u64)
     with scenarios {
-  in_warehouse(() => {
+  in_warehouse(tools, () => {
     var rng = random.new(seed), is_shift_lost = false, is_disk_full = false
     var is_on_item = false, has_unsaved = false
     process = open_screen()
@@ -1009,7 +1017,7 @@ test "the bottom line tells of each trouble for as long as it lasts, on any scre
 }
 
 test "a press that's made while a new shift loads goes by the old buttons" with scenarios {
-  with_two_items(() => {
+  in_warehouse(two_items, () => {
     process = open_screen()
     press(process, "1", "A1")
     write_file("stock.csv", "name,bin,lookups\nAdze,Z9,0\nAnchor,A1,0\nBolt,B1,0\n")
@@ -1050,7 +1058,7 @@ const short_pauses: [Duration; 8] = [0s, 500us, 1ms, 2ms, 3ms, 20ms, 300ms, 1s]
 
 test "whatever a screen is waiting for, a press goes by the buttons that it's showing" (seed: u64)
     with scenarios {
-  scenarios.run(main, autostart: false, () => {
+  on_machine([], () => {
     var rng = random.new(seed)
     begin_shift_of(2)
     process = open_screen()
