@@ -1,69 +1,20 @@
-// These tests run the real main on a simulated machine. Time is simulated too, so waiting is free.
-import json
+// These tests run the real main on a simulated machine. Those in commands/ do too, by topic.
 import random
 import sim
-import extra/tui
 import server/scenarios {
   CommandResult, HostProcess, becomes_true, read_file, run_command, start_command, write_file,
 }
-import ./font
 import ./screens { example_stock }
-
-const five_tools = "name,bin,lookups\nAwl,A1,0\nBolt,B1,0\nClamp,C1,0\nRope,R1,1\nSaw,S1,9\n"
-
-const start_shift = "new-shift desk stock.csv"
-
-// A stock file, and what its first new-shift reports.
-data Warehouse { stock_file: Text, report: Text }
-
-// The buttons are Awl and Bolt, Clamp, Rope, and Saw.
-const tools = Warehouse { stock_file: five_tools, report: "5 items, arranged by 10 lookups" }
-
-const two_items = Warehouse {
-  stock_file: "name,bin,lookups\nAnchor,A1,0\nBolt,B1,0\n",
-  report: "2 items, arranged by 0 lookups",
+import ./commands/warehouse {
+  bolt_sizes, bolt_stock, bolts, example, expect_labels, expect_page, expect_refreshed,
+  expect_total, five_tools, gone_warning, in_warehouse, labels_by_letter, labels_by_size, log_line,
+  lookups_next_shift, moved_stock, open_screen, press, quit, refresh_shift, saved_names, screen,
+  start_shift, start_shift_by_size, tools, two_items,
 }
 
-// Pressing 3 reaches the packing tape, and 4, 1, 1 the padlock.
-const example = Warehouse {
-  stock_file: example_stock(),
-  report: "74 items, arranged by 3,434 lookups",
-}
-
-fn on_machine(files: [(Str, [u8])], scene: fn()) {
+// This is here because no other test can name main.
+pub fn on_machine(files: [(Str, [u8])], scene: fn()) {
   scenarios.run(main, autostart: false, files: files, scene)
-}
-
-// Runs the scene during the warehouse's first shift.
-fn in_warehouse(warehouse: Warehouse, scene: fn()) {
-  on_machine([("stock.csv", warehouse.stock_file)], () => {
-    expect run_command(start_shift)
-      == CommandResult { stdout: "The new shift has {warehouse.report}.\n" }
-    scene()
-  })
-}
-
-fn screen(process: HostProcess) -> Text {
-  var pane = tui.Pane.new(80, 24, 0)
-  _ = pane.push(process.terminal_output().bytes)
-  pane.frame(0).text()
-}
-
-// Types the keys, and waits for the screen to show the text.
-fn press(process: HostProcess, keys: Str, expected: Str) {
-  process.type_text(keys)
-  expect becomes_true(3s, () => screen(process).contains(expected))
-}
-
-fn open_screen() -> HostProcess {
-  process = start_command("pick desk", has_terminal: true)
-  press(process, "", "items")
-  process
-}
-
-fn quit(process: HostProcess) {
-  process.type_text("\x03")
-  expect process.wait_for_exit(5s) == 0
 }
 
 test "a press shows an item's bin, and Ctrl-C quits" with scenarios {
@@ -138,18 +89,6 @@ test "it says so if there's no shift, or no terminal" with scenarios {
     }
   })
 }
-
-// Starts a new shift, and returns how many lookups it has for the item.
-fn lookups_next_shift(name: Str) -> Int {
-  expect run_command(start_shift).exit_code == 0
-  saved = json.decode<Counts>(read_file("desk/shift.json") else "")
-  saved.items.first_where(item => item.name == name)?.lookups else panic("{name} isn't stocked")
-}
-
-data Counts { items: List<Count> }
-data Count { name: Text, lookups: Int = 0 }
-
-Counts is json.Json
 
 test "lookups change the next shift's menu, and not this one's" with scenarios {
   in_warehouse(tools, () => {
@@ -282,10 +221,6 @@ test "another screen's lookups are kept when the log is rewritten after a disk e
   })
 }
 
-fn log_line(name: Str, number: Int) -> Text {
-  `{"item":"` + name + `","run":"a","number":` + "{number}}\n"
-}
-
 // The simulation above found this: a save reached the log, was interrupted, and was made again.
 test "a save that was made twice counts once" with scenarios {
   in_warehouse(tools, () => {
@@ -397,12 +332,6 @@ test "a new shift is announced if a name or a count has changed, and not for a b
   })
 }
 
-// Starts a new shift, and expects it to report that many lookups in all.
-fn expect_total(lookups: Int) {
-  (_, total) = run_command(start_shift).stdout.cut_text("arranged by ")
-  expect total == "{lookups.with_noun("lookup", "lookups")}.\n"
-}
-
 test "a key that's held down for 8 seconds counts one lookup" with scenarios {
   in_warehouse(example, () => {
     process = open_screen()
@@ -496,33 +425,6 @@ test "a repeat goes by the item's name, when a new shift moves it to another but
   })
 }
 
-const start_shift_by_size = "new-shift desk stock.csv --by-size"
-
-// Bolt M4 is in bin B-4-1, and so on.
-fn bolt_stock(sizes: [Int]) -> Text {
-  "name,bin,lookups\n" + sizes.map(size => "Bolt M{size},B-{size}-1,0\n").join("")
-}
-
-const bolt_sizes: List<Int> = [4, 5, 6, 8, 10, 12, 16, 20]
-
-const bolts = Warehouse {
-  stock_file: bolt_stock(bolt_sizes),
-  report: "8 items, arranged by 0 lookups",
-}
-
-const labels_by_letter: List<Str> = ["M10 → M12", "M16 → M2", "M4 → M5", "M6 → M8"]
-const labels_by_size: List<Str> = ["M4 → M5", "M6 → M8", "M10 → M12", "M16 → M20"]
-
-// At 80 by 24, the buttons begin at the third row, and have five each.
-fn expect_labels(process: HostProcess, labels: [Str]) {
-  shown = screen(process)
-  for button, label in labels {
-    for row, blocks in font.render(label, 1) {
-      expect shown.lines()[2 + 5 * button + row].trim_end().ends_with(blocks.trim_end())
-    }
-  }
-}
-
 test "with --by-size, the buttons are in order of size, and their numbers are whole"
     with scenarios {
   on_machine([("stock.csv", bolt_stock(bolt_sizes))], () => {
@@ -588,10 +490,6 @@ test "a shift that was saved before there was a choice goes by letter" with scen
   })
 }
 
-fn saved_names() -> List<Text> {
-  json.decode<Counts>(read_file("desk/shift.json") else "").items.map(item => item.name)
-}
-
 test "in the example stock, --by-size moves only the fuses" with scenarios {
   in_warehouse(example, () => {
     var names = saved_names()
@@ -605,18 +503,6 @@ test "in the example stock, --by-size moves only the fuses" with scenarios {
   })
 }
 
-// The example stock, with the padlock in another bin.
-fn moved_stock() -> Text { example_stock().replace("Padlock,B01-5", "Padlock,G02-1") }
-
-// Types the keys, and expects the page to have just that name and those bins in ordinary letters.
-fn expect_page(process: HostProcess, keys: Str, name: Str, bins: [Str]) {
-  press(process, keys, bins[0])
-  shown = screen(process)
-  spelled =
-    shown.lines()[1..23].map(line => line.trim()).filter(line => line != "" and line.is_ascii())
-  expect spelled[0] == name and spelled[1..] == bins
-}
-
 test "a new shift that only moves a bin is taken without a word" with scenarios {
   in_warehouse(example, () => {
     write_file("stock.csv", moved_stock())
@@ -627,12 +513,6 @@ test "a new shift that only moves a bin is taken without a word" with scenarios 
     expect_page(process, "411", "Padlock", ["G02-1"])
     quit(process)
   })
-}
-
-const refresh_shift = "refresh desk stock.csv"
-
-fn expect_refreshed(items: Str) {
-  expect run_command(refresh_shift) == CommandResult { stdout: "Refreshed {items}.\n" }
 }
 
 test "a refresh moves an item on screens that are open, and on those that open later"
@@ -843,8 +723,6 @@ test "a slow command that read an older export doesn't put an item back in its o
     expect_refreshed("0 items")
   })
 }
-
-const gone_warning = "NOT IN THE STOCK FILE"
 
 // Refreshes from the example stock, with that row in place of the padlock's.
 fn refresh_with_padlock_as(row: Str) -> CommandResult {
