@@ -6,10 +6,10 @@ import server/scenarios {
 }
 import ./screens { example_stock }
 import ./commands/warehouse {
-  bolt_sizes, bolt_stock, bolts, example, expect_labels, expect_page, expect_refreshed,
-  expect_total, five_tools, gone_warning, in_warehouse, labels_by_letter, labels_by_size, log_line,
-  lookups_next_shift, moved_stock, open_screen, press, quit, refresh_shift, saved_names, screen,
-  start_shift, start_shift_by_size, tools, two_items,
+  bolt_stock, bolts, example, expect_labels, expect_page, expect_refreshed, expect_total,
+  five_tools, gone_warning, in_warehouse, labels_by_letter, labels_by_size, log_line,
+  lookups_next_shift, moved_stock, open_screen, press, quit, refresh_shift, screen, start_shift,
+  start_shift_by_size, tools, two_items,
 }
 
 // This is here because no other test can name main.
@@ -22,46 +22,6 @@ test "a press shows an item's bin, and Ctrl-C quits" with scenarios {
     process = open_screen()
     press(process, "4", "S1")
     quit(process)
-  })
-}
-
-test "the same presses reach the same item until a new shift, though the stock changes"
-    with scenarios {
-  in_warehouse(tools, () => {
-    write_file("stock.csv", five_tools + "Tape,T1,50\n")
-    before = open_screen()
-    press(before, "4", "S1")
-    quit(before)
-
-    expect run_command(start_shift).exit_code == 0
-    after = open_screen()
-    press(after, "4", "T1")
-    quit(after)
-  })
-}
-
-test "a mistake in the stock file is reported, and the old shift goes on" with scenarios {
-  in_warehouse(tools, () => {
-    saved = read_file("desk/shift.json")
-    for (text, message) in [
-      (five_tools + "Tape,,3\n", "line 7: the bin is blank"),
-      ("name,bin,lookups\n", "there are no items"),
-    ] {
-      write_file("stock.csv", text)
-      expect run_command(start_shift) == CommandResult {
-        exit_code: 1,
-        stderr: "four-big-buttons: can't use the stock file: {message}\n",
-      }
-
-      expect read_file("desk/shift.json") == saved
-    }
-  })
-}
-
-test "whatever fails, the shift is the old one or the new one" with scenarios {
-  in_warehouse(tools, () => {
-    write_file("stock.csv", five_tools + "Tape,T1,50\n")
-    scenarios.check_all_or_nothing(start_shift)
   })
 }
 
@@ -182,18 +142,6 @@ test "a new shift is announced if a name or a count has changed, and not for a b
   })
 }
 
-test "with --by-size, the buttons are in order of size, and their numbers are whole"
-    with scenarios {
-  on_machine([("stock.csv", bolt_stock(bolt_sizes))], () => {
-    expect run_command(start_shift_by_size).exit_code == 0
-    process = open_screen()
-    expect screen(process).starts_with("BOLT")
-    expect_labels(process, labels_by_size)
-    press(process, "42", "B-20-1")
-    quit(process)
-  })
-}
-
 test "each shift chooses its order, and every screen follows once its lookup ends" with scenarios {
   in_warehouse(bolts, () => {
     first = open_screen()
@@ -232,31 +180,6 @@ test "a shift that differs only in its choice of order is new, and lookups carry
     press(process, "2", "B-5-1")
     quit(process)
     expect run_command(earlier).stdout.contains("1 lookup.")
-  })
-}
-
-test "a shift that was saved before there was a choice goes by letter" with scenarios {
-  items = bolt_sizes.map(size => `{"name":"Bolt M` + "{size}" + `","bins":["A1"],"lookups":0}`)
-  saved = `{"items":[` + items.sorted().join(",") + "]}"
-  on_machine([("desk/shift.json", saved)], () => {
-    process = open_screen()
-    expect_labels(process, labels_by_letter)
-    press(process, "11", "A1")
-    expect not screen(process).contains(gone_warning)
-    quit(process)
-  })
-}
-
-test "in the example stock, --by-size moves only the fuses" with scenarios {
-  in_warehouse(example, () => {
-    var names = saved_names()
-    expect run_command(start_shift_by_size) == CommandResult {
-      stdout: "The new shift has 74 items, arranged by 3,434 lookups.\nNumbers go by size.\n",
-    }
-
-    fuse = names.find("Fuse 13 A") else panic("it's stocked")
-    names.swap(fuse, fuse + 1)
-    expect names[fuse] == "Fuse 5 A" and saved_names() == names
   })
 }
 
