@@ -251,6 +251,21 @@ test "a cut bin never shows part of its aisle's number" {
   }
 }
 
+test "on one page, a bin keeps the run of digits that tells it apart, and another drops its run" {
+  aisles = [114, 214].map(
+    aisle => "North warehouse mezzanine level aisle {aisle} left hand side top shelf"
+  )
+  bins = aisles + ["South yard cage 123456 behind the loading dock door 7", "B01-5"]
+  rope = Item { name: "Rope", bins: bins.map(bin => Words(bin)) }
+  screen = screen_from_start([rope], "1", (37, 7), each(Order.all))
+  expect screen.lines()[2..6].map(line => line.trim()) == [
+    "North warehouse…114…side top shelf",
+    "North warehouse…214…side top shelf",
+    "South yard cage…ading dock door 7",
+    "B01-5",
+  ]
+}
+
 // A serial number is long, and has only the digits 0 and 9.
 type Field = word | number | serial
 

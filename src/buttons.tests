@@ -629,3 +629,37 @@ test "a last word that's too long keeps its end, beside the words that decide" {
   expect captions(first_screen(items, (37, 6)))
     == ["…cap…assivated-fully-threaded-40", "…set…assivated-fully-threaded-20"]
 }
+
+test "on a button's only row, a label keeps the words that decide, and its arrow closes up to fit" {
+  items = stocked([
+    "Awl",
+    "Bolt",
+    "Cable tie black nylon 300",
+    "Cable tie natural nylon 300",
+    "Cable tie natural nylon 300 releasable",
+    "Cable tie natural nylon 1200",
+    "Tape",
+    "Washer",
+  ])
+
+  expect screen_from_start(items, "", (40, 6), :by_letter).lines()[2..4]
+    == [" 2   CABLE TIE B → CABLE…NATURAL NYLON 1", " 3   CABLE…NATURAL…3  →  CABLE…NATURAL…3"]
+  expect screen_from_start(items, "", (40, 6), :by_size).lines()[2..4]
+    == [" 2   CABLE TIE B  →  CABLE…NATURAL…300■", " 3   …RAL NYLON 300 R → …URAL NYLON 1200"]
+}
+
+test "a label's end that spells a whole name keeps the word in which only a capital differs" {
+  wound = "WIRE WOUND ON A CERAMIC CORE"
+  items = stocked([
+    "Awl",
+    "RESISTOR 10 MΩ {wound} 4",
+    "RESISTOR 10 MΩ {wound} 5",
+    "RESISTOR 10 mΩ {wound} 5",
+    "Tape",
+    "Twine",
+    "Vise",
+    "Washer",
+  ])
+
+  expect first_screen(items, (50, 6))[1].ordinary[0].starts_with("RESISTOR…MΩ…")
+}

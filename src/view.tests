@@ -75,6 +75,22 @@ test "by size, a heading that's too long has all of a number or none of it" {
   expect screen_after(edit state, "", (16, 6)).starts_with("PIPE 1-1/2 X …\n")
 }
 
+test "by size, a heading only ends sooner where the usual cut would split a number" {
+  items = ["axial", "radial"].map(leads => stock.Item {
+    name: "Capacitor 4.7 \u{b5}F 1000 V {leads}",
+    bins: ["A1"],
+  })
+
+  (columns, by_letter, by_size) = each(
+    (13, "CAPACITOR 4.…", "CAPACITOR …"),
+    (21, "CAPACITOR 4.7 \u{b5}F 100…", "CAPACITOR 4.7 \u{b5}F …"),
+    (22, "CAPACITOR 4.7 \u{b5}F 1000…", "CAPACITOR 4.7 \u{b5}F 1000…"),
+  )
+
+  expect screen_from_start(items, "", (columns, 6), :by_letter).lines()[0] == by_letter
+  expect screen_from_start(items, "", (columns, 6), :by_size).lines()[0] == by_size
+}
+
 test "a screen that's too small for large letters has ordinary ones" {
   expect tools_after("", (40, 8)).contains(" 4   Rope  →  Saw")
   expect tools_after("", (24, 6)).contains(" 2   BOLT C → C")

@@ -150,6 +150,24 @@ test "each shift chooses its order, and every screen follows once its lookup end
   })
 }
 
+test "a shift that comes and goes during one lookup is never announced" with scenarios {
+  in_warehouse(example, () => {
+    process = open_screen()
+    press(process, "4", "Pressed 4")
+    expect run_command(start_shift_by_size).exit_code == 0
+    scenarios.wait(2s)
+    write_file("stock.csv", moved_stock())
+    expect run_command(start_shift).exit_code == 0
+    scenarios.wait(2s)
+
+    process.type_text("0")
+    scenarios.wait(2s)
+    expect not screen(process).contains("NEW SHIFT")
+    expect_page(process, "411", "Padlock", ["G02-1"])
+    quit(process)
+  })
+}
+
 test "a press that's made while a new shift loads goes by the old buttons" with scenarios {
   in_warehouse(two_items, () => {
     process = open_screen()

@@ -1,8 +1,10 @@
 // Which lookups count, and how they reach the log and the next shift.
-import server/scenarios { HostProcess, becomes_true, run_command, start_command, write_file }
+import server/scenarios {
+  HostProcess, becomes_true, read_file, run_command, start_command, write_file,
+}
 import ./warehouse {
-  example, expect_total, in_warehouse, log_line, lookups_next_shift, open_screen, press, quit,
-  screen, start_shift, tools, two_items,
+  bottom_line, example, expect_total, gone_warning, in_warehouse, log_line, lookups_next_shift,
+  open_screen, press, quit, refresh_shift, screen, start_shift, tools, two_items,
 }
 
 // Spreads the keys over one second, and expects the screen to show each one's text.
@@ -44,6 +46,39 @@ test "a lookup counts once, however many shifts begin after it" with scenarios {
     for _ in 0..3 {
       expect lookups_next_shift("Saw") == 10 and lookups_next_shift("Awl") == 0
     }
+  })
+}
+
+test "a lookup is kept while its item is out of the stock file" with scenarios {
+  in_warehouse(example, () => {
+    write_file("stock.csv", example.stock_file.replace("Padlock,B01-5,29", "Anvil,B01-5,0"))
+    expect run_command(refresh_shift).exit_code == 0
+    process = open_screen()
+    press(process, "411", gone_warning)
+    quit(process)
+    expect run_command(start_shift).stdout
+      == "The new shift has 74 items, arranged by 3,405 lookups.\n"
+
+    write_file("stock.csv", example.stock_file)
+    expect run_command(start_shift).stdout
+      == "The new shift has 74 items, arranged by 3,435 lookups.\n"
+  })
+}
+
+test "a screen whose log is removed starts another, with just its later lookups" with scenarios {
+  in_warehouse(example, () => {
+    process = open_screen()
+    press(process, "3", "A06-4")
+    scenarios.wait(1s)
+    scenarios.remove_file("desk/lookups.jsonl")
+    press(process, "1411", "B01-5")
+    scenarios.wait(1s)
+    expect bottom_line(process).starts_with("1-4 next lookup")
+    quit(process)
+
+    log = read_file("desk/lookups.jsonl") else ""
+    expect log.lines().size == 1 and log.contains(`"Padlock"`)
+    expect_total(3435)
   })
 }
 

@@ -93,6 +93,8 @@ pub fn screen(process: HostProcess) -> Text {
   pane.frame(0).text()
 }
 
+pub fn bottom_line(process: HostProcess) -> Text { screen(process).lines()[23] }
+
 // Types the keys, and waits for the screen to show the text.
 pub fn press(process: HostProcess, keys: Str, expected: Str) {
   process.type_text(keys)

@@ -3,12 +3,11 @@ import io
 import random
 import server/scenarios { HostProcess, becomes_true, run_command, write_file }
 import ./warehouse {
-  example, in_warehouse, lookups_next_shift, open_screen, press, quit, screen, start_shift, tools,
+  bottom_line, example, in_warehouse, lookups_next_shift, open_screen, press, quit, screen,
+  start_shift, tools,
 }
 
 const both_warnings = "This may be an old shift, and lookups aren't being saved"
-
-fn bottom_line(process: HostProcess) -> Text { screen(process).lines()[23] }
 
 fn rename(from: Path, to: Path) {
   scenarios.main_host().run_function(() => io.rename(from, to))
@@ -29,6 +28,26 @@ test "a screen keeps its menu if the shift's file is damaged or removed" with sc
 
     expect run_command(start_shift).exit_code == 0
     expect becomes_true(6s, () => not screen(process).contains("old shift"))
+    quit(process)
+  })
+}
+
+test "the warning of an old shift lasts until the lookup ends, though a new shift has begun"
+    with scenarios {
+  in_warehouse(example, () => {
+    process = open_screen()
+    press(process, "4", "Pressed 4")
+    scenarios.remove_file("desk/shift.json")
+    expect becomes_true(2s, () => bottom_line(process).starts_with("This may be an old shift"))
+
+    expect run_command(start_shift).exit_code == 0
+    scenarios.wait(7s)
+    expect bottom_line(process).starts_with("This may be an old shift")
+
+    process.type_text("0")
+    expect becomes_true(2s, () => bottom_line(process).starts_with("1-4 choose"))
+    scenarios.wait(1s)
+    expect not screen(process).contains("NEW SHIFT")
     quit(process)
   })
 }
