@@ -4,6 +4,7 @@ import ./font { Scale }
 import ./locations { Room, Wrapped }
 import ./menu
 import ./orders { Order }
+import ./pieces { Unbroken }
 import ./stock { Words }
 
 const margin = 2
@@ -44,7 +45,11 @@ pub fn draw(edit frame: Frame, name: Str, bins: [Words], order: Order) {
   name_rows = max(frame.rows / (if bins.size <= 2 { 3 } else { 4 }), 1)
   name_room = Room { columns: max(frame.columns - margin, 1), rows: name_rows }
   capitals = menu.with_small_mus(menu.capitals(name), name)
-  heading = Entry { large: capitals, spelled: Wrapped.of_name(name, order, name_room) }
+  heading = Entry {
+    large: capitals,
+    spelled: Wrapped.of_name(name, Unbroken.in_shift(order), name_room),
+  }
+
   name_scale = largest_scale([heading.large], frame.columns - margin, name_rows)
   used = draw_entry(edit frame, name_rows, heading, name_scale, name_style)
 

@@ -4,8 +4,7 @@ import ./ends { End }
 import ./keywords
 import ./lookup { Step }
 import ./menu { Button, Menu }
-import ./orders { NumberPlaces, Order }
-import ./pieces { Letters, Piece }
+import ./pieces { Letters, NumberPlaces, Piece, Unbroken }
 
 // `replaces_label` is true on a button that lacks the large label that others have.
 pub data Space { columns: Size, rows: Int, replaces_label: Bool }
@@ -107,6 +106,7 @@ fn distinct_captions(menu: Menu, step: Step, spaces: [Space]) -> List<Caption> {
   claim result.size == step.buttons.size
   claim every press, own in result { own.is_of(menu, step.buttons[press]) }
 
+  unbroken = Unbroken.in_shift(menu.order)
   usual = List.filled_by(spaces.size, index => caption(menu, step.buttons[index], spaces[index]))
   usual_ends = usual.map(own => own.distinct_ends())
   needs_telling = List.filled_by(spaces.size, index => {
@@ -114,16 +114,16 @@ fn distinct_captions(menu: Menu, step: Step, spaces: [Space]) -> List<Caption> {
   })
 
   if not needs_telling.has(true)
-      and not usual.any(own => own.ends.any(end => begins_in_number(end, menu.order))) {
+      and not usual.any(own => own.ends.any(end => begins_in_number(end, unbroken))) {
     return usual
   }
 
   texts = step.buttons.map(button => outer_items(button).map(item => Text(menu.items[item].name)))
-  var screen = told_apart(texts, menu.order, spaces, may_split_numbers: false)
+  var screen = told_apart(texts, spaces, required: unbroken, preferred: unbroken)
 
   // It's better to split a number than for two names to read the same.
-  if menu.order is :by_size and (screen.any(own => own.is_empty()) or ends.is_any_unclear(screen)) {
-    split = told_apart(texts, menu.order, spaces, may_split_numbers: true)
+  if unbroken is :numbers and (screen.any(own => own.is_empty()) or ends.is_any_unclear(screen)) {
+    split = told_apart(texts, spaces, required: :letters, preferred: unbroken)
     for index, edit own in screen {
       if own.is_empty() and needs_telling[index] { own = split[index] }
     }
@@ -142,20 +142,16 @@ fn distinct_captions(menu: Menu, step: Step, spaces: [Space]) -> List<Caption> {
 
 fn told_apart(
   texts: [List<Text>],
-  order: Order,
   spaces: [Space],
-  may_split_numbers: Bool,
+  required: Unbroken,
+  preferred: Unbroken,
 ) -> List<List<End>> {
   claim ends.are_cut_from(result, texts)
 
   most = spaces.map(space => space.columns).max() else 0
-  ends.tell_apart(
-    texts,
-    order,
-    most,
-    (index, own) => arrange(own, spaces[index]) is not none,
-    may_split_numbers,
-  )
+  ends.tell_apart(texts, required, preferred, most, (index, own) => {
+    arrange(own, spaces[index]) is not none
+  })
 }
 
 // Returns the first and last items, or the only one.
@@ -168,9 +164,10 @@ fn outer_items(button: Button) -> List<Size> {
 fn caption(menu: Menu, button: Button, space: Space) -> Caption {
   claim result.is_of(menu, button)
 
+  unbroken = Unbroken.in_shift(menu.order)
   first = menu.items[button.range.start].name
   if button.range.size() == 1 {
-    only = keep_end(first, menu.order, space.columns)
+    only = keep_end(first, unbroken, space.columns)
     return Caption { ends: [only], lines: [only.shown] }
   }
 
@@ -181,47 +178,47 @@ fn caption(menu: Menu, button: Button, space: Space) -> Caption {
   }
 
   if space.rows >= 2 {
-    upper = keep_end(first, menu.order, space.columns)
-    lower = keep_end(last, menu.order, space.columns - 3)
+    upper = keep_end(first, unbroken, space.columns)
+    lower = keep_end(last, unbroken, space.columns - 3)
     return Caption { ends: [upper, lower], lines: [upper.shown, "→  {lower.shown}"] }
   }
 
   // A label's last letter is the one that decides, so its start is what's given up.
   label = menu.shown_label(button)
   mark = if label.is_to_exact { ends.exact_mark } else { "" }
-  (left, right) = share(space.columns - 3, label.from, label.to + mark, menu.order)
-  from = keep_end(label.from, menu.order, left)
-  to = keep_end(label.to + mark, menu.order, right)
+  (left, right) = share(space.columns - 3, label.from, label.to + mark, unbroken)
+  from = keep_end(label.from, unbroken, left)
+  to = keep_end(label.to + mark, unbroken, right)
   Caption { ends: [from, to], lines: ["{from.shown} → {to.shown}"] }
 }
 
 // Gives each end half of the columns, unless one needs more for its last number, and the other can
 // spare them.
-fn share(columns: Int, from: Str, to: Str, order: Order) -> (Int, Int) {
+fn share(columns: Int, from: Str, to: Str, unbroken: Unbroken) -> (Int, Int) {
   half = columns / 2
-  if order is :by_letter { return (half, half) }
+  if unbroken is :letters { return (half, half) }
 
-  left = fewest_columns(from, order)
-  right = fewest_columns(to, order)
+  left = fewest_columns(from, unbroken)
+  right = fewest_columns(to, unbroken)
   if left + right > columns { return (half, half) }
   (half.clamp(left, columns - right), half.clamp(right, columns - left))
 }
 
 // Returns the width of the text's last letter or number, with any ellipsis and mark.
-fn fewest_columns(text: Str, order: Order) -> Int {
-  letters = Letters(text, order)
+fn fewest_columns(text: Str, unbroken: Unbroken) -> Int {
+  letters = Letters(text, unbroken)
   finish = letters.piece(ends.finish_start(text, letters), letters.count())
   unicode.display_width(text[finish.start..]) + if finish.start > 0 { 1 } else { 0 }
 }
 
 // Returns the text, or else an ellipsis and as much of its end as fits.
-fn keep_end(text: Str, order: Order, columns: Int) -> End {
+fn keep_end(text: Str, unbroken: Unbroken, columns: Int) -> End {
   claim result.text == text
 
   fitted = unicode.truncate_start(text, columns)
   if fitted == text { return End.whole(text) }
 
-  start = past_number(text, order, text.size - fitted.trim_prefix("…").size)
+  start = past_number(text, unbroken, text.size - fitted.trim_prefix("…").size)
   tail = Piece { start, end: text.size }
 
   // With no columns at all, there's no ellipsis either.
@@ -233,16 +230,16 @@ fn keep_end(text: Str, order: Order, columns: Int) -> End {
 }
 
 // Moves a cut past a number that it would split, unless the text finishes with that number.
-fn past_number(text: Str, order: Order, byte: Size) -> Size {
-  letters = Letters(text, order)
+fn past_number(text: Str, unbroken: Unbroken, byte: Size) -> Size {
+  letters = Letters(text, unbroken)
   cut = letters.count_before(byte)
   if not letters.splits_number(cut) or cut > ends.finish_start(text, letters) { return byte }
   letters.piece(0, letters.round_up(cut)).end
 }
 
 // Whether an end that has lost its start was cut inside a number.
-fn begins_in_number(end: End, order: Order) -> Bool {
-  NumberPlaces(end.text, order).has(end.text.size - end.shown.trim_prefix("…").size)
+fn begins_in_number(end: End, unbroken: Unbroken) -> Bool {
+  NumberPlaces(end.text, unbroken).has(end.text.size - end.shown.trim_prefix("…").size)
 }
 
 // Puts the ends on one line if they fit with room to spare, or else on two, or else close together.

@@ -2,8 +2,7 @@
 // list of its one or two ends. A page's bins are kept apart in the same way, with one end each.
 import unicode
 import ./menu
-import ./orders { Order }
-import ./pieces { Letters, Piece }
+import ./pieces { Letters, Piece, Unbroken }
 
 // Follows the end of a range that stops at exactly that name.
 pub const exact_mark = "■"
@@ -41,7 +40,7 @@ pub fn End.shows(self, part: Piece) -> Bool {
 pub fn End.count_split_runs(self) -> Size {
   if @shown == @text { return 0 }
 
-  letters = Letters.of_bin(@text)
+  letters = Letters(@text, :digit_runs)
   cuts = @kept.flat_map(piece => [piece.start, piece.end]).map(byte => letters.count_before(byte))
   Set.of(cuts.filter(at => letters.splits_number(at)).map(at => letters.round_down(at))).size
 }
@@ -50,7 +49,7 @@ pub fn End.count_split_runs(self) -> Size {
 pub fn End.without_split_runs(self) -> End {
   claim result.text == @text
 
-  letters = Letters.of_bin(@text)
+  letters = Letters(@text, :digit_runs)
   trimmed = @kept.map(piece => {
     first = letters.round_up(letters.count_before(piece.start))
     end = letters.round_down(letters.count_before(piece.end))
@@ -62,10 +61,10 @@ pub fn End.without_split_runs(self) -> End {
 
 // Keeps that many letters, and drops the middle. A number that this would split is dropped too,
 // unless the text begins or finishes with it, and then all of it is kept.
-pub fn shorten(text: Str, order: Order, kept: Size) -> End {
+pub fn shorten(text: Str, unbroken: Unbroken, kept: Size) -> End {
   claim result.text == text
 
-  letters = Letters(text, order)
+  letters = Letters(text, unbroken)
   count = letters.count()
   if count <= kept + 1 { return End.whole(text) }
 
@@ -139,8 +138,8 @@ pub fn is_any_unclear(screen: [List<End>]) -> Bool {
 
 // Returns the first letter or number and the last, which are always kept. Two texts with the same
 // outline are rivals, since only they can be cut to read alike.
-pub fn outline(text: Str, order: Order) -> Text {
-  letters = Letters(text, order)
+pub fn outline(text: Str, unbroken: Unbroken) -> Text {
+  letters = Letters(text, unbroken)
   first = letters.piece(0, letters.round_up(1))
   last = letters.piece(letters.round_down(letters.count() - 1), letters.count())
   menu.capitals(text[..first.end] + text[last.start..])
@@ -148,22 +147,20 @@ pub fn outline(text: Str, order: Order) -> Text {
 
 // Shortens each button's texts so that they keep the letters that tell them from their rivals, and
 // then as many more as fit, up to `most`. A button that has no room for those letters gets no ends.
-// By size, a letter that's part of a number is kept with all of that number. With
-// `may_split_numbers`, the rest of the number only comes first among the letters that may not fit.
+// What's `required` is never split. What's only `preferred` is made whole first, if there's room.
 pub fn tell_apart(
   texts: [List<Text>],
-  order: Order,
+  required: Unbroken,
+  preferred: Unbroken,
   most: Size,
   fits: fn(Size, [End]) -> Bool,
-  may_split_numbers: Bool = false,
 ) -> List<List<End>> {
   claim are_cut_from(result, texts)
 
-  // Once numbers are split, 40 and 140 can be cut to read alike.
-  rivalry: Order = if may_split_numbers { :by_letter } else { order }
-  spellings = texts.map(own => own.map(text => Spelling(text, rivalry)))
+  // Rivals go by what's required, since 40 and 140 can read alike once they're split.
+  spellings = texts.map(own => own.map(text => Spelling(text, required)))
   all = spellings.flat_map(own => own)
-  plans = spellings.map(own => own.map(spelling => Plan(spelling, all, order, may_split_numbers)))
+  plans = spellings.map(own => own.map(spelling => Plan(spelling, all, required, preferred)))
   follow_plans(plans, texts, most, fits)
 }
 
@@ -222,10 +219,10 @@ fn follow_plans(
 
 data Spelling { text: Text, outline: Text, letters: List<Text>, capitals: List<Text> }
 
-fn Spelling.new(text: Str, order: Order) -> Spelling {
+fn Spelling.new(text: Str, unbroken: Unbroken) -> Spelling {
   letters = unicode.graphemes(text).map(letter => Text(letter))
   capitals = letters.map(letter => menu.capitals(letter))
-  Spelling { text, outline: outline(text, order), letters, capitals }
+  Spelling { text, outline: outline(text, unbroken), letters, capitals }
 }
 
 // Returns the positions that tell this text from another. Any two texts keep the same positions
@@ -268,7 +265,9 @@ fn Spelling.with_context(self, place: Int) -> List<Int> {
 // the rest, a number is only listed by its first letter.
 data Plan { text: Text, letters: Letters, needed: List<Int>, extras: List<List<Int>> }
 
-fn Plan.new(own: Spelling, all: [Spelling], order: Order, may_split_numbers: Bool) -> Plan {
+fn Plan.new(own: Spelling, all: [Spelling], required: Unbroken, preferred: Unbroken) -> Plan {
+  require required is :letters or required == preferred
+
   claim result.text == own.text
 
   // A text is its own rival, and that keeps its last letter.
@@ -277,12 +276,12 @@ fn Plan.new(own: Spelling, all: [Spelling], order: Order, may_split_numbers: Boo
   for rival in rivals { places.append(own.telling_places(rival, rivals)) }
   telling = places.flat_map(place => own.with_context(place))
 
-  letters = Letters(own.text, order)
+  letters = Letters(own.text, preferred)
   var extras = List<List<Int>>(), planned = Set.of(telling.map(at => letters.round_down(at)))
-  needed = if may_split_numbers { telling } else { with_numbers(letters, planned.keys()) }
+  needed = if required == preferred { with_numbers(letters, planned.keys()) } else { telling }
 
   // The numbers that were split are made whole first, from the shortest.
-  if may_split_numbers {
+  if required != preferred {
     numbers = planned.keys().filter(at => letters.splits_number(at + 1))
     for at in numbers.sorted_by(start => letters.round_up(start + 1) - start) { extras.push([at]) }
   }
@@ -309,7 +308,7 @@ data Code { text: Text, letters: Letters, parts: List<Text>, starts: List<Size> 
 fn Code.new(text: Str) -> Code {
   claim result.text == text
 
-  letters = Letters.of_bin(text)
+  letters = Letters(text, :digit_runs)
   starts =
     List.filled_by(letters.count(), at => Size(at)).filter(at => not letters.splits_number(at))
   parts = starts.map(at => {

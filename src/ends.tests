@@ -4,17 +4,14 @@ import random
 fn cut_to(
   columns: Size,
   texts: [Str],
-  order: Order = :by_letter,
-  may_split_numbers: Bool = false,
+  required: Unbroken = :letters,
+  preferred: Unbroken = :letters,
 ) -> List<Text> {
   buttons: List<List<Text>> = texts.map(text => [Text(text)])
-  screen = tell_apart(
-    buttons,
-    order,
-    columns,
-    (_, own) => unicode.display_width(own[0].shown) <= columns,
-    may_split_numbers,
-  )
+  screen = tell_apart(buttons, required, preferred, columns, (_, own) => {
+    unicode.display_width(own[0].shown) <= columns
+  })
+
   screen.map(own => own.map(end => end.shown).join(""))
 }
 
@@ -42,18 +39,19 @@ test "a text that another begins with, or that differs by a space, is told from 
 }
 
 test "by size, a shortened end has all of a number or none of it" {
-  expect shorten("M12 BOLT 100 X 8", :by_size, 4).shown == "M…8"
-  expect shorten("M12 BOLT 100 X 8", :by_size, 11).shown == "M12 B…X 8"
-  expect shorten("1-1/2 INCH PIPE 1000■", :by_size, 3).shown == "1-1/2…1000■"
+  expect shorten("M12 BOLT 100 X 8", :numbers, 4).shown == "M…8"
+  expect shorten("M12 BOLT 100 X 8", :numbers, 11).shown == "M12 B…X 8"
+  expect shorten("1-1/2 INCH PIPE 1000■", :numbers, 3).shown == "1-1/2…1000■"
   whole = each("1000000", "1000000■", "1000 1000")
-  expect shorten(whole, :by_size, 3).shown == whole
+  expect shorten(whole, :numbers, 3).shown == whole
 }
 
 test "by size, an end keeps all of a number that tells it from a rival, and needs no other" {
-  expect cut_to(9, ["Bolt M120 zinc 40", "Bolt M160 zinc 40"], :by_size)
+  expect cut_to(9, ["Bolt M120 zinc 40", "Bolt M160 zinc 40"], :numbers, :numbers)
     == ["B…M120…40", "B…M160…40"]
-  expect cut_to(7, ["Bolt M120 zinc 40", "Bolt M160 zinc 40"], :by_size) == ["", ""]
-  expect cut_to(5, ["Bolt M120 zinc 40", "Bolt M160 zinc 140"], :by_size) == ["B…40", "B…140"]
+  expect cut_to(7, ["Bolt M120 zinc 40", "Bolt M160 zinc 40"], :numbers, :numbers) == ["", ""]
+  expect cut_to(5, ["Bolt M120 zinc 40", "Bolt M160 zinc 140"], :numbers, :numbers)
+    == ["B…40", "B…140"]
 }
 
 // Few letters and many repeats make texts that are hard to tell apart.
@@ -76,13 +74,13 @@ fn similar_texts(edit rng: random.Rng, parts: [Str]) -> List<Text> {
 // README.md gives this limit.
 test "any texts are told apart in four columns, and five for each rival" (seed: u64) {
   var rng = random.new(seed)
-  order = each(Order.all)
+  preferred = each(Unbroken.letters, Unbroken.numbers)
   for _ in 0..20 {
-    texts = similar_texts(edit rng, if order is :by_size { number_fragments } else { fragments })
-    outlines = texts.map(text => outline(text, :by_letter))
+    texts =
+      similar_texts(edit rng, if preferred is :numbers { number_fragments } else { fragments })
+    outlines = texts.map(text => outline(text, :letters))
     rivals = outlines.map(own => outlines.count(other => other == own) - 1)
-    shown =
-      cut_to(4 + 5 * (rivals.max() else 0), texts.map(text => text[..]), order, order is :by_size)
+    shown = cut_to(4 + 5 * (rivals.max() else 0), texts.map(text => text[..]), :letters, preferred)
     expect not shown.has("") and Set.of(shown).size == texts.size
   }
 }

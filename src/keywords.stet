@@ -105,7 +105,7 @@ data Tail { piece: Piece, letters: Int, is_past_last_word: Bool }
 // Returns the shortest tail, and then the longer ones of up to `most` letters. Only the last word
 // may be split, and never inside a number, whatever the shift's order.
 fn tails(text: Str, most: Size) -> List<Tail> {
-  letters = Letters(text, :by_size)
+  letters = Letters(text, :numbers)
   last_word = words_of(text).last()?.start else 0
   finish = ends.finish_start(text, letters)
   var found = List<Tail>()

@@ -3,11 +3,7 @@
 import unicode
 import extra/tui
 import ./ends { End }
-import ./orders { Order }
-import ./pieces { Letters, Piece }
-
-// A bin is a code and not a size, so it's cut in the same way in every shift.
-const order: Order = :by_letter
+import ./pieces { Letters, Piece, Unbroken }
 
 pub data Room { columns: Size, rows: Size, splits_words: Bool = false }
 
@@ -22,18 +18,18 @@ pub fn Wrapped.new(take end: End, room: Room) -> Wrapped {
 }
 
 // If there are more lines than rows, an ellipsis is drawn over the last row's last column.
-pub fn Wrapped.of_name(name: Str, shift_order: Order, room: Room) -> Wrapped {
+pub fn Wrapped.of_name(name: Str, unbroken: Unbroken, room: Room) -> Wrapped {
   require room.columns > 0, room.rows > 0
 
   claim result.end.shown == name
 
-  lines = if shift_order is :by_size { room.wrap_by_size(name) } else { room.wrap(name) }
+  lines = if unbroken is :numbers { room.wrap_around_numbers(name) } else { room.wrap(name) }
   Wrapped { end: End.whole(name), lines }
 }
 
 // If that ellipsis would split a number, the lines end before the number, with one of their own.
-fn Room.wrap_by_size(self, name: Str) -> List<Text> {
-  letters = Letters(name, :by_size)
+fn Room.wrap_around_numbers(self, name: Str) -> List<Text> {
+  letters = Letters(name, :numbers)
   rows = @rows_around_numbers(name, letters)
   if rows.size > @rows {
     last = rows[@rows - 1]
@@ -151,17 +147,17 @@ fn Remedy.apply(self, bins: [Text], room: Room) -> List<List<End>> {
   match self {
     // A run may be all that tells a bin from a rival, so such a bin waits for the next remedy.
     :drop_runs => bins.map(bin => {
-      rivals = bins.count(other => ends.outline(other, order) == ends.outline(bin, order)) - 1
+      rivals = bins.count(other => ends.outline(other, :letters) == ends.outline(bin, :letters)) - 1
       if rivals > 0 { [] } else { [without_middle(bin, room).without_split_runs()] }
     })
 
-    // A number by size is made of whole runs.
+    // A number is made of whole runs.
     :complete_runs => ends.tell_apart(
       bins.map(bin => [bin]),
-      :by_size,
+      :letters,
+      :numbers,
       most,
       (_, own) => room.holds_cut(own[0], bins),
-      may_split_numbers: true,
     )
     :other_differences =>
       ends.tell_apart_briefly(bins, most, (_, own) => room.holds_cut(own[0], bins))
@@ -178,9 +174,13 @@ fn distinct_cuts(bins: [Text], room: Room) -> List<End> {
   usual = bins.map(bin => without_middle(bin, room))
   if not ends.is_any_unclear(usual.map(end => [end])) { return usual }
 
-  told = ends.tell_apart(bins.map(bin => [bin]), order, room.most_letters(), (_, own) => {
-    room.holds_cut(own[0], bins)
-  })
+  told = ends.tell_apart(
+    bins.map(bin => [bin]),
+    :letters,
+    :letters,
+    room.most_letters(),
+    (_, own) => { room.holds_cut(own[0], bins) },
+  )
 
   // With no room even for the telling letters, a bin shows what fits.
   List.filled_by(bins.size, i => {
@@ -195,6 +195,6 @@ fn without_middle(bin: Str, room: Room) -> End {
   if room.holds(bin) { return End.whole(bin) }
 
   counts = List.filled_by(room.most_letters(), i => i + 1)
-  most = counts.partition_point(kept => room.holds(ends.shorten(bin, order, kept).shown))
-  ends.shorten(bin, order, most)
+  most = counts.partition_point(kept => room.holds(ends.shorten(bin, :letters, kept).shown))
+  ends.shorten(bin, :letters, most)
 }

@@ -1,7 +1,6 @@
 // The two orders that a menu can have. Each reads a name as a row of pieces, and compares those.
 part proofs/orders
 
-import unicode
 import ./numbers
 
 // By letter, M10 comes before M4. By size, a number is one piece, and goes by its value.
@@ -16,34 +15,6 @@ pub fn Order.piece_size(self, text: [u8]) -> Size {
     :by_size => max(numbers.leading_size(text), 1)
   }
 }
-
-// The positions in a text at which a cut would split a number.
-pub type NumberPlaces { is_inside: List<Bool> }
-
-pub fn NumberPlaces.new(text: [u8], order: Order) -> NumberPlaces {
-  var is_inside = List<Bool>()
-  while order is :by_size and is_inside.size < text.size {
-    size = order.piece_size(text[is_inside.size..])
-    is_inside.push(false)
-    is_inside.grow_by(size - 1, true)
-  }
-
-  NumberPlaces { is_inside }
-}
-
-// Takes each run of digits, in any script, as a number.
-pub fn NumberPlaces.of_digit_runs(text: Str) -> NumberPlaces {
-  var is_inside = List<Bool>(), follows_digit = false
-  for char in text.chars {
-    is_inside.push(follows_digit and unicode.is_digit(char))
-    is_inside.grow_by(char.utf8_size() - 1, false)
-    follows_digit = unicode.is_digit(char)
-  }
-
-  NumberPlaces { is_inside }
-}
-
-pub fn NumberPlaces.has(self, byte: Int) -> Bool { @is_inside.get(byte) == some(true) }
 
 // Returns bytes that compare as the names do. One name's rank begins with another's just when it
 // begins with the same pieces, so the rank of M1 begins that of M1 X 5, and not that of M10.

@@ -1,7 +1,8 @@
 // Picks out pieces of a text by their positions, so that a shortened name can only be made of its
 // own letters.
 import unicode
-import ./orders { NumberPlaces, Order }
+import ./numbers
+import ./orders { Order }
 
 // The bytes of a text from `start` up to, but not including, `end`.
 pub data Piece { start: Size, end: Size } where start <= end
@@ -52,6 +53,47 @@ pub fn Piece.trim_end(self, text: Str) -> Piece {
   Piece { ..self, end: @start + text[@start..@end].trim_end().size }
 }
 
+// What a cut mustn't split. It never splits a letter.
+pub type Unbroken =
+  | letters     // nothing counts as a number
+  | digit_runs  // each run of digits, in any script, counts as one
+  | numbers     // those that numbers.stet reads, such as 4.5 and 1-1/2
+
+// What a shift's labels, names and headings keep whole.
+pub fn Unbroken.in_shift(order: Order) -> Unbroken {
+  match order {
+    :by_letter => :letters
+    :by_size => :numbers
+  }
+}
+
+// The positions in a text at which a cut would split a number.
+pub type NumberPlaces { is_inside: List<Bool> }
+
+pub fn NumberPlaces.new(text: Str, unbroken: Unbroken) -> NumberPlaces {
+  var is_inside = List<Bool>()
+  match unbroken {
+    :letters => {}
+    :digit_runs => {
+      var follows_digit = false
+      for char in text.chars {
+        is_inside.push(follows_digit and unicode.is_digit(char))
+        is_inside.grow_by(char.utf8_size() - 1, false)
+        follows_digit = unicode.is_digit(char)
+      }
+    }
+    :numbers => while is_inside.size < text.size {
+      size = max(numbers.leading_size(text.bytes[is_inside.size..]), 1)
+      is_inside.push(false)
+      is_inside.grow_by(size - 1, true)
+    }
+  }
+
+  NumberPlaces { is_inside }
+}
+
+pub fn NumberPlaces.has(self, byte: Int) -> Bool { @is_inside.get(byte) == some(true) }
+
 // Where each of a text's letters begins, and where the last one ends.
 pub type Letters { edges: List<Size>, in_numbers: NumberPlaces }
   claim @edges.size > 0
@@ -59,15 +101,10 @@ pub type Letters { edges: List<Size>, in_numbers: NumberPlaces }
     every i in 0..j { @edges[i] <= @edges[j] }
   }
 
-pub fn Letters.new(text: Str, order: Order) -> Letters {
+pub fn Letters.new(text: Str, unbroken: Unbroken) -> Letters {
   var edges: List<Size> = [0]
   for letter in unicode.graphemes(text) { edges.push(edges[edges.size - 1] + letter.size) }
-  Letters { edges, in_numbers: NumberPlaces(text, order) }
-}
-
-// The numbers in a bin are its runs of digits.
-pub fn Letters.of_bin(text: Str) -> Letters {
-  Letters { ..Letters(text, :by_letter), in_numbers: NumberPlaces.of_digit_runs(text) }
+  Letters { edges, in_numbers: NumberPlaces(text, unbroken) }
 }
 
 pub fn Letters.count(self) -> Size { @edges.size - 1 }
@@ -77,7 +114,7 @@ pub fn Letters.count_before(self, byte: Size) -> Size {
   @edges.partition_point(edge => edge < byte)
 }
 
-// Whether a cut just before that letter would split a number. By letter, there are no numbers.
+// Whether a cut just before that letter would split a number.
 pub fn Letters.splits_number(self, letter: Size) -> Bool { @in_numbers.has(@edges[letter]) }
 
 // Moves a cut that would split a number to that number's start.

@@ -4,7 +4,7 @@ import ./font { Scale }
 import ./labels
 import ./lookup { Step }
 import ./menu { Button, Menu }
-import ./orders { Order }
+import ./pieces { Unbroken }
 
 const arrow = "→"
 
@@ -77,13 +77,14 @@ pub fn fit(menu: Menu, step: Step, room: Room) -> Signs? {
     }
   }
 
+  unbroken = Unbroken.in_shift(menu.order)
   skipped = shared_words(menu, step).size
   wordings = step.buttons.map(button => wording(menu, button, skipped))
   prove every i, words in wordings { are_ends_of(words, menu, step.buttons[i], skipped) }
   whole_scale = largest_scale(wordings, room)
   scale: Scale = whole_scale else 1
   var screen = if whole_scale is none {
-    try shortened(wordings, menu.order, room)
+    try shortened(wordings, unbroken, room)
   } else {
     copy wordings
   }
@@ -105,7 +106,7 @@ pub fn fit(menu: Menu, step: Step, room: Room) -> Signs? {
     }
   }
 
-  if ends.is_any_unclear(screen) { screen = told_apart(screen, menu.order, room, scale) }
+  if ends.is_any_unclear(screen) { screen = told_apart(screen, unbroken, room, scale) }
   prove every i, words in screen {
     words.is_empty() or are_ends_of(words, menu, step.buttons[i], skipped)
   }
@@ -165,17 +166,17 @@ fn fits(lines: [Text], room: Room, scale: Scale) -> Bool {
 
 // A label gets no ends if it's only its numbers that don't fit. Returns none if the room is too
 // small whatever is cut.
-fn shortened(wordings: [List<End>], order: Order, room: Room) -> List<List<End>>? {
+fn shortened(wordings: [List<End>], unbroken: Unbroken, room: Room) -> List<List<End>>? {
   claim if result is some(screen) {
     screen.size == wordings.size and every i, words in screen {
-      have_same_texts(words, wordings[i]) or (order is :by_size and words.is_empty())
+      have_same_texts(words, wordings[i]) or (unbroken is not :letters and words.is_empty())
     }
   }
 
   var screen = List<List<End>>()
   for words in wordings {
-    short = shorten_to_fit(words, order, room)
-    if short is none and shorten_to_fit(words, :by_letter, room) is none { return none }
+    short = shorten_to_fit(words, unbroken, room)
+    if short is none and shorten_to_fit(words, :letters, room) is none { return none }
     screen.push(short else [])
   }
 
@@ -190,11 +191,11 @@ fn Room.most_letters(self) -> Size { @columns / 2 }
 
 // Shows as many letters of each end as there's room for. The first ones place the name in the
 // alphabet, and the last is the one that differs from the neighboring label.
-fn shorten_to_fit(words: [End], order: Order, room: Room) -> List<End>? {
+fn shorten_to_fit(words: [End], unbroken: Unbroken, room: Room) -> List<End>? {
   claim if result is some(short) { have_same_texts(short, words) }
 
   for letters in reverse fewest_letters..=room.most_letters() {
-    short = words.map(end => ends.shorten(end.text, order, letters))
+    short = words.map(end => ends.shorten(end.text, unbroken, letters))
     if arrange(short, room, 1) is not none { return short }
   }
 
@@ -203,14 +204,14 @@ fn shorten_to_fit(words: [End], order: Order, room: Room) -> List<End>? {
 
 // Shortens the labels again, on a screen where the usual way left some of their ends alike. That
 // includes those with a rival, or A → COACH…M6 X 2 would stand beside C…S…2 and seem to cover it.
-fn told_apart(usual: [List<End>], order: Order, room: Room, scale: Scale) -> List<List<End>> {
+fn told_apart(usual: [List<End>], unbroken: Unbroken, room: Room, scale: Scale) -> List<List<End>> {
   claim result.size == usual.size
   claim every i, words in result { words.is_empty() or have_same_texts(words, usual[i]) }
   claim every i in 0..result.size { ends.stands_out(result, i) }
 
   texts = usual.map(words => words.map(end => end.text))
-  outlines = texts.map(own => own.map(text => ends.outline(text, order)))
-  var screen = ends.tell_apart(texts, order, room.most_letters(), (_, words) => {
+  outlines = texts.map(own => own.map(text => ends.outline(text, unbroken)))
+  var screen = ends.tell_apart(texts, unbroken, unbroken, room.most_letters(), (_, words) => {
     arrange(words, room, scale) is not none
   })
 

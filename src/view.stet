@@ -7,7 +7,7 @@ import ./bins
 import ./buttons
 import ./ends
 import ./menu { with_small_mus }
-import ./pieces { Letters }
+import ./pieces { Letters, Unbroken }
 import ./signs
 
 const gone_warning = "NOT IN THE STOCK FILE"
@@ -84,7 +84,7 @@ fn heading(app: App) {
     }
 
     style = Style { bold: true, reverse: app.has_more_bins() }
-    if app.lookup.menu.order is :by_size and app.item() is none {
+    if Unbroken.in_shift(app.lookup.menu.order) is :numbers and app.item() is none {
       ui.with_size(height: :fixed(1), (columns, _) => {
         ui.label(without_split_number(title(app), columns), style)
       })
@@ -117,7 +117,7 @@ fn title(app: App) -> Text {
 
 // A label that's too long loses its end. If that would split a number, this cuts it sooner.
 fn without_split_number(text: Str, columns: Size) -> Text {
-  letters = Letters(text, :by_size)
+  letters = Letters(text, :numbers)
   cut = letters.count_before(unicode.truncate(text, columns).trim_suffix("…").size)
   if not letters.splits_number(cut) { return text }
   text[..letters.piece(0, letters.round_down(cut)).end] + "…"
