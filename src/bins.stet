@@ -1,11 +1,12 @@
 // Draws the item that was found: its name, and below that its bins in the largest letters that fit.
 import extra/tui { Frame, Style }
 import ./font { Scale }
-import ./locations { Room, Wrapped }
+import ./locations
 import ./menu
 import ./orders { Order }
 import ./pieces { Unbroken }
 import ./stock { Words }
+import ./wrapping { Room, Wrapped }
 
 const margin = 2
 const name_style = Style { bold: true }

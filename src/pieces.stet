@@ -131,9 +131,10 @@ pub fn Letters.round_up(self, letter: Size) -> Size {
   at
 }
 
-// Does as `round_down` does, for a cut that's given as a byte.
-pub fn Letters.back_out_of_number(self, byte: Size) -> Size {
-  if @in_numbers.has(byte) { @edges[@round_down(@count_before(byte + 1) - 1)] } else { byte }
+// If stopping at that byte would split a number, returns the byte to stop at instead.
+pub fn Letters.stop_before_number(self, byte: Size) -> Size? {
+  if not @in_numbers.has(byte) { return none }
+  @edges[@round_down(@count_before(byte + 1) - 1)]
 }
 
 // Returns the letters from `first` up to, but not including, `end`.

@@ -117,10 +117,9 @@ fn title(app: App) -> Text {
 
 // A label that's too long loses its end. If that would split a number, this cuts it sooner.
 fn without_split_number(text: Str, columns: Size) -> Text {
-  letters = Letters(text, :numbers)
-  cut = letters.count_before(unicode.truncate(text, columns).trim_suffix("…").size)
-  if not letters.splits_number(cut) { return text }
-  text[..letters.piece(0, letters.round_down(cut)).end] + "…"
+  cut = unicode.truncate(text, columns).trim_suffix("…").size
+  end = Letters(text, :numbers).stop_before_number(cut) else return text
+  text[..end] + "…"
 }
 
 fn status_line(app: App) {
