@@ -12,7 +12,7 @@ pub type End {
   pub readonly text: Text,
   pub readonly shown: Text,
   in_capitals: Text,
-  kept: List<Piece>,
+  pub readonly kept: List<Piece>,
 }
   // **Taken in order.** However an end is shortened, it shows only pieces of its own text.
   claim pieces.is_cut_from(@shown, @text, @kept)
@@ -34,29 +34,6 @@ pub fn End.whole(text: Str) -> End {
 
 pub fn End.shows(self, part: Piece) -> Bool {
   @kept.any(piece => piece.start <= part.start and part.end <= piece.end)
-}
-
-// Returns how many runs of digits it shows only a part of.
-pub fn End.count_split_runs(self) -> Size {
-  if @shown == @text { return 0 }
-
-  letters = Letters(@text, :digit_runs)
-  cuts = @kept.flat_map(piece => [piece.start, piece.end]).map(byte => letters.count_before(byte))
-  Set.of(cuts.filter(at => letters.splits_number(at)).map(at => letters.round_down(at))).size
-}
-
-// Drops each part of a run of digits, unless a piece would have nothing left.
-pub fn End.without_split_runs(self) -> End {
-  claim result.text == @text
-
-  letters = Letters(@text, :digit_runs)
-  trimmed = @kept.map(piece => {
-    first = letters.round_up(letters.count_before(piece.start))
-    end = letters.round_down(letters.count_before(piece.end))
-    if first < end { letters.piece(first, end).trim_start(@text).trim_end(@text) } else { piece }
-  })
-
-  End(@text, pieces.joined(trimmed))
 }
 
 // Keeps that many letters, and drops the middle. A number that this would split is dropped too,
@@ -106,7 +83,7 @@ pub spec fn are_cut_from(screen: [List<End>], texts: [List<Text>]) -> Bool {
 }
 
 // Capitals and accents don't tell two ends apart, unless their texts differ in nothing else.
-fn End.reads_like(self, other: End) -> Bool {
+pub fn End.reads_like(self, other: End) -> Bool {
   @shown == other.shown
     or (@in_capitals == other.in_capitals and menu.capitals(@text) != menu.capitals(other.text))
 }
@@ -161,39 +138,41 @@ pub fn tell_apart(
   spellings = texts.map(own => own.map(text => Spelling(text, required)))
   all = spellings.flat_map(own => own)
   plans = spellings.map(own => own.map(spelling => Plan(spelling, all, required, preferred)))
-  follow_plans(plans, texts, most, fits)
+  follow_plans(plans, most, fits)
 }
 
-// Does as `tell_apart` does, for bins that first differ in a run of digits that's too long to show.
-// They keep their shortest differences instead, and never split a run. Two may still read alike.
-pub fn tell_apart_briefly(
-  bins: [Text],
-  most: Size,
-  fits: fn(Size, [End]) -> Bool,
-) -> List<List<End>> {
-  claim result.size == bins.size and every i, own in result { own.all(end => end.text == bins[i]) }
+// Returns the plans that `tell_apart` would follow, for texts that each have a room to themselves.
+pub fn plan_each(texts: [Text], required: Unbroken, preferred: Unbroken) -> List<Plan> {
+  claim are_plans_for(result, texts)
 
-  all = bins.map(bin => Code(bin))
-  plans: List<List<Plan>> = all.map(own => [Plan.by_shortest_differences(own, all)])
-  follow_plans(plans, bins.map(bin => [bin]), most, fits)
+  all = texts.map(text => Spelling(text, required))
+  all.map(spelling => Plan(spelling, all, required, preferred))
 }
 
-fn follow_plans(
-  plans: [List<Plan>],
-  texts: [List<Text>],
-  most: Size,
-  fits: fn(Size, [End]) -> Bool,
-) -> List<List<End>> {
-  proved require plans.size == texts.size and every button, own in plans {
-    own.size == texts[button].size and every side, plan in own { plan.text == texts[button][side] }
+pub spec fn are_plans_for(plans: [Plan], texts: [Text]) -> Bool {
+  plans.size == texts.size and every i, plan in plans { plan.text == texts[i] }
+}
+
+// Cuts texts that each have a room to themselves. One gets none if what it has to keep doesn't fit.
+pub fn follow_each(take plans: List<Plan>, most: Size, fits: fn(End) -> Bool) -> List<End?> {
+  claim result.size == (old plans).size and every i, cut in result {
+    if cut is some(end) { end.text == (old plans)[i].text }
   }
 
-  claim are_cut_from(result, texts)
+  var rooms = List<List<Plan>>()
+  for plan in take plans { rooms.push([plan]) }
+  follow_plans(rooms, most, (_, own) => fits(own[0])).map(own => own.first())
+}
+
+// The plans in each list share one room, and get no ends unless all that they have to keep fits it.
+fn follow_plans(plans: [List<Plan>], most: Size, fits: fn(Size, [End]) -> Bool) -> List<List<End>> {
+  claim follow(result, plans)
 
   var screen = plans.map(own => own.map(plan => plan.cut(0)))
   for button, edit own in screen {
     // No cut tells BOLT with its mark from a name that's spelled BOLT■.
-    is_repeated = own.any(end => texts.sum(others => others.count(other => other == end.text)) > 1)
+    is_repeated =
+      own.any(end => plans.sum(others => others.count(other => other.text == end.text)) > 1)
     if is_repeated or not fits(button, own) { own.clear() }
   }
 
@@ -201,7 +180,7 @@ fn follow_plans(
   // itself, a longer end could happen to read like another.
   for steps in 1..=most {
     // An end is only ever replaced by another cut of the same text.
-    invariant are_cut_from(screen, texts)
+    invariant follow(screen, plans)
 
     for button, own in plans {
       for side, plan in own {
@@ -215,6 +194,14 @@ fn follow_plans(
   }
 
   screen
+}
+
+spec fn follow(screen: [List<End>], plans: [List<Plan>]) -> Bool {
+  screen.size == plans.size and every button, own in screen {
+    own.is_empty()
+      or (own.size == plans[button].size
+        and every side, end in own { end.text == plans[button][side].text })
+  }
 }
 
 data Spelling { text: Text, outline: Text, letters: List<Text>, capitals: List<Text> }
@@ -263,7 +250,12 @@ fn Spelling.with_context(self, place: Int) -> List<Int> {
 
 // The positions of the letters that an end has to keep, and of the rest, most useful first. Among
 // the rest, a number is only listed by its first letter.
-data Plan { text: Text, letters: Letters, needed: List<Int>, extras: List<List<Int>> }
+pub type Plan {
+  pub readonly text: Text,
+  letters: Letters,
+  needed: List<Int>,
+  extras: List<List<Int>>,
+}
 
 fn Plan.new(own: Spelling, all: [Spelling], required: Unbroken, preferred: Unbroken) -> Plan {
   require required is :letters or required == preferred
@@ -301,51 +293,14 @@ fn Plan.new(own: Spelling, all: [Spelling], required: Unbroken, preferred: Unbro
   Plan { text: own.text, letters, needed, extras }
 }
 
-// A bin as a row of parts in capitals, each a run of digits or one other letter, and where each
-// begins.
-data Code { text: Text, letters: Letters, parts: List<Text>, starts: List<Size> }
-
-fn Code.new(text: Str) -> Code {
+// Keeps the letters or numbers that begin at those places, and never splits a number.
+pub fn Plan.keeping(text: Str, letters: Letters, places: [Int]) -> Plan {
   claim result.text == text
 
-  letters = Letters(text, :digit_runs)
-  starts =
-    List.filled_by(letters.count(), at => Size(at)).filter(at => not letters.splits_number(at))
-  parts = starts.map(at => {
-    part = letters.piece(at, letters.round_up(at + 1))
-    menu.capitals(text[part.start..part.end])
-  })
-
-  Code { text, letters, parts, starts }
-}
-
-// Returns the position of the shortest part in which this bin differs from the other.
-fn Code.shortest_difference(self, other: Code) -> Size? {
-  differing = List.filled_by(@parts.size, i => i).filter(i => other.parts.get(i) != @parts[i])
-  @starts[try differing.min_by(i => max(@parts[i].size, other.parts.get(i)?.size else 0))]
-}
-
-fn Plan.by_shortest_differences(own: Code, all: [Code]) -> Plan {
-  claim result.text == own.text
-
-  rivals = all.filter(other => {
-    other.parts.first() == own.parts.first() and other.parts.last() == own.parts.last()
-  })
-
-  var places: List<Int> = [0, own.letters.round_down(own.letters.count() - 1)]
-  for rival in rivals {
-    if own.shortest_difference(rival) is some(place) { places.push(place) }
-  }
-
-  rest = by_use(unicode.graphemes(own.text).map(letter => Text(letter)), places)
-  Plan {
-    text: own.text,
-    letters: own.letters,
-    needed: with_numbers(own.letters, places),
-    extras: rest
-      .filter(at => not places.has(at) and not own.letters.splits_number(at))
-      .map(at => [at]),
-  }
+  rest = by_use(unicode.graphemes(text).map(letter => Text(letter)), places)
+  extras: List<List<Int>> =
+    rest.filter(at => not places.has(at) and not letters.splits_number(at)).map(at => [at])
+  Plan { text, letters, needed: with_numbers(letters, places), extras }
 }
 
 // Returns the positions, and all of each number that they're in.
