@@ -5,6 +5,7 @@ import ./keywords
 import ./lookup { Step }
 import ./menu { Button, Menu }
 import ./pieces { Letters, NumberPlaces, Piece, Unbroken }
+import ./telling
 
 // `replaces_label` is true on a button that lacks the large label that others have.
 pub data Space { columns: Size, rows: Int, replaces_label: Bool }
@@ -146,10 +147,10 @@ fn told_apart(
   required: Unbroken,
   preferred: Unbroken,
 ) -> List<List<End>> {
-  claim ends.are_cut_from(result, texts)
+  claim telling.are_cut_from(result, texts)
 
   most = spaces.map(space => space.columns).max() else 0
-  ends.tell_apart(texts, required, preferred, most, (index, own) => {
+  telling.tell_apart(texts, required, preferred, most, (index, own) => {
     arrange(own, spaces[index]) is not none
   })
 }

@@ -1,9 +1,10 @@
 // Fits a page's bins into the room that each has for ordinary letters, so that no two read the
 // same or show part of a number.
-import ./ends { End, Plan }
+import ./ends { End }
 import ./menu
 import ./pieces { Letters }
 import ./wrapping { Room, Wrapped }
+import ./telling
 
 pub fn fit(bins: [Text], room: Room) -> List<Wrapped> {
   // **Own bin.** Whatever is cut, each place on the page shows pieces of its own bin.
@@ -75,7 +76,7 @@ fn told_apart(usual: [End], bins: [Text], room: Room) -> List<End> {
   if every i, cut in usual { not reads_like_another(cut, usual, i) } { return usual }
 
   // With no room even for the telling letters, a bin shows what fits.
-  told = follow(ends.plan_each(bins, required: :letters, preferred: :letters), bins, room)
+  told = follow(telling.plan_each(bins, required: :letters, preferred: :letters), bins, room)
   List.filled_by(bins.size, i => {
     if told[i] is some(cut) and not room.holds(bins[i]) { cut } else { usual[i] }
   })
@@ -110,12 +111,12 @@ fn can_show(cut: End, bins: [Text], room: Room) -> Bool {
 }
 
 // Keeps as much of each plan as fits. A bin gets no cut if there's no room for the least of it.
-fn follow(take plans: List<Plan>, bins: [Text], room: Room) -> List<End?> {
-  proved require ends.are_plans_for(plans, bins)
+fn follow(take plans: List<telling.Plan>, bins: [Text], room: Room) -> List<End?> {
+  proved require telling.are_plans_for(plans, bins)
 
   claim are_offers_for(result, bins)
 
-  ends.follow_each(plans, room.most_letters(), cut => can_show(cut, bins, room))
+  telling.follow_each(plans, room.most_letters(), cut => can_show(cut, bins, room))
 }
 
 fn splits_a_run(page: [End]) -> Bool { page.any(cut => count_split_runs(cut) > 0) }
@@ -132,7 +133,7 @@ fn count_split_runs(cut: End) -> Size {
 
 // A run may be all that tells a bin from a rival, so such a bin gets no offer here.
 fn dropping_runs(usual: [End]) -> List<End?> {
-  outlines = usual.map(cut => ends.outline(cut.text, :letters))
+  outlines = usual.map(cut => telling.outline(cut.text, :letters))
   List.filled_by(usual.size, i => {
     has_rival = outlines.count(other => other == outlines[i]) > 1
     if has_rival { none } else { without_split_runs(usual[i]) }
@@ -156,14 +157,14 @@ fn without_split_runs(cut: End) -> End {
 
 // Keeps the telling letters, and then the rest of their numbers, which are made of whole runs.
 fn completing_runs(bins: [Text], room: Room) -> List<End?> {
-  follow(ends.plan_each(bins, required: :letters, preferred: :numbers), bins, room)
+  follow(telling.plan_each(bins, required: :letters, preferred: :numbers), bins, room)
 }
 
 // This is for bins that first differ in a run that's too long to show. Two may still read alike.
 fn by_shortest_differences(bins: [Text], room: Room) -> List<End?> {
   codes = bins.map(bin => Code(bin))
   follow(
-    codes.map(own => Plan.keeping(own.text, own.letters, own.places_to_keep(codes))),
+    codes.map(own => telling.Plan.keeping(own.text, own.letters, own.places_to_keep(codes))),
     bins,
     room,
   )

@@ -5,6 +5,7 @@ import ./labels
 import ./lookup { Step }
 import ./menu { Button, Menu }
 import ./pieces { Unbroken }
+import ./telling
 
 const arrow = "→"
 
@@ -210,8 +211,8 @@ fn told_apart(usual: [List<End>], unbroken: Unbroken, room: Room, scale: Scale) 
   claim every i in 0..result.size { ends.stands_out(result, i) }
 
   texts = usual.map(words => words.map(end => end.text))
-  outlines = texts.map(own => own.map(text => ends.outline(text, unbroken)))
-  var screen = ends.tell_apart(texts, unbroken, unbroken, room.most_letters(), (_, words) => {
+  outlines = texts.map(own => own.map(text => telling.outline(text, unbroken)))
+  var screen = telling.tell_apart(texts, unbroken, unbroken, room.most_letters(), (_, words) => {
     arrange(words, room, scale) is not none
   })
 
