@@ -68,8 +68,8 @@ pub fn fit(menu: Menu, step: Step, spaces: [Space]) -> List<List<Text>> {
     invariant every press, own in screen { own.is_of(menu, step.buttons[press]) }
 
     worded = with_keywords(screen[index], menu, step, step.buttons[index], space) else continue
-    earlier = replace(edit screen[index], worded)
-    if ends.is_unclear(screen.map(own => own.distinct_ends()), index) { screen[index] = earlier }
+    shown = screen.map(own => own.distinct_ends())
+    if ends.would_be_clear(worded.distinct_ends(), shown, index) { screen[index] = worded }
   }
 
   screen.map(own => own.lines)

@@ -96,8 +96,17 @@ pub spec fn stands_out(screen: [List<End>], button: Int) -> Bool {
 pub fn is_unclear(screen: [List<End>], button: Size) -> Bool {
   claim result or stands_out(screen, button)
 
-  // Every end reads like itself.
-  screen[button].any(end => screen.sum(others => others.count(other => end.reads_like(other))) > 1)
+  not would_be_clear(screen[button], screen, button)
+}
+
+// Whether these ends, in place of that button's, would read like no other end on the screen.
+pub fn would_be_clear(own: [End], screen: [List<End>], button: Size) -> Bool {
+  own.all(end => {
+    // Every end reads like itself.
+    own.count(other => end.reads_like(other)) == 1 and every other_button, others in screen {
+      other_button == button or not others.any(other => end.reads_like(other))
+    }
+  })
 }
 
 pub fn is_any_unclear(screen: [List<End>]) -> Bool {

@@ -83,9 +83,12 @@ fn follow_plans(plans: [List<Plan>], most: Size, fits: fn(Size, [End]) -> Bool) 
     for button, own in plans {
       for side, plan in own {
         if screen[button].is_empty() or steps > plan.extras.size { continue }
-        shorter = replace(edit screen[button][side], plan.cut(steps))
-        if not fits(button, screen[button]) or ends.is_unclear(screen, button) {
-          screen[button][side] = shorter
+        longer = List.filled_by(own.size, i => {
+          if i == side { plan.cut(steps) } else { screen[button][i] }
+        })
+
+        if fits(button, longer) and ends.would_be_clear(longer, screen, button) {
+          screen[button] = longer
         }
       }
     }
