@@ -10,7 +10,40 @@ import ./telling
 // `replaces_label` is true on a button that lacks the large label that others have.
 pub data Space { columns: Size, rows: Int, replaces_label: Bool }
 
-data Caption { ends: List<End>, lines: List<Text> }
+fn Space.is_wide_enough(self, lines: [Text]) -> Bool {
+  lines.all(line => unicode.display_width(line) <= @columns)
+}
+
+fn Space.holds(self, lines: [Text]) -> Bool { lines.size <= @rows and @is_wide_enough(lines) }
+
+// What the arrow and its spaces take, when the ends are stacked or close.
+const arrow_columns = 3
+
+// The ways to lay out two ends, from the easiest to read.
+type Layout = spaced | stacked | close
+
+fn Layout.lines(self, from: Str, to: Str) -> List<Text> {
+  match self {
+    :spaced => ["{from}  →  {to}"]
+    :stacked => [from, "→  {to}"]
+    :close => ["{from} → {to}"]
+  }
+}
+
+// What an end's text is: an item's name, or the start of its key.
+type Source = name | key
+
+data Caption { ends: List<End>, lines: List<Text>, sources: [Source; 2] = [:name, :name] }
+
+fn Caption.of_one(take only: End) -> Caption {
+  lines: List<Text> = [only.shown]
+  Caption { ends: [only], lines }
+}
+
+fn Caption.of_two(take from: End, take to: End, layout: Layout) -> Caption {
+  lines = layout.lines(from.shown, to.shown)
+  Caption { ends: [from, to], lines }
+}
 
 // A label such as H → H has one text at both ends, and those are meant to read the same.
 fn Caption.distinct_ends(self) -> List<End> {
@@ -81,14 +114,12 @@ fn with_keywords(own: Caption, menu: Menu, step: Step, button: Button, space: Sp
 
   if own.ends.all(end => end.shown == end.text) { return none }
 
-  // A label is the start of a key, so it goes by the keys.
   others = step.buttons.flat_map(other => outer_items(other))
   places = List.filled_by(own.ends.size, side => {
     item = outer_items(button)[side]
-    if own.ends[side].text == menu.items[item].name {
-      keywords.places(menu.items[item].name, others.map(other => Text(menu.items[other].name)))
-    } else {
-      keywords.places(menu.keys[item], others.map(other => menu.keys[other]))
+    match own.sources[side] {
+      :name => keywords.places(menu.items[item].name, others.map(i => Text(menu.items[i].name)))
+      :key => keywords.places(menu.keys[item], others.map(i => menu.keys[i]))
     }
   })
 
@@ -96,7 +127,7 @@ fn with_keywords(own: Caption, menu: Menu, step: Step, button: Button, space: Sp
     arrange(cut, space) is not none
   })
 
-  arrange(worded, space)
+  Caption { ..(try arrange(worded, space)), sources: own.sources }
 }
 
 // Cuts the names so that no two read the same. Names that replace a label always keep their telling
@@ -168,29 +199,41 @@ fn caption(menu: Menu, button: Button, space: Space) -> Caption {
   unbroken = Unbroken.in_shift(menu.order)
   first = menu.items[button.range.start].name
   if button.range.size() == 1 {
-    only = keep_end(first, unbroken, space.columns)
-    return Caption { ends: [only], lines: [only.shown] }
+    return Caption.of_one(keep_end(first, unbroken, space.columns))
   }
 
   last = menu.items[button.range.end - 1].name
-  both = "{first}  →  {last}"
-  if unicode.display_width(both) <= space.columns {
-    return Caption { ends: [End.whole(first), End.whole(last)], lines: [both] }
+  if space.is_wide_enough(Layout.spaced.lines(first, last)) {
+    return Caption.of_two(End.whole(first), End.whole(last), :spaced)
   }
 
-  if space.rows >= 2 {
-    upper = keep_end(first, unbroken, space.columns)
-    lower = keep_end(last, unbroken, space.columns - 3)
-    return Caption { ends: [upper, lower], lines: [upper.shown, "→  {lower.shown}"] }
-  }
+  if space.rows < 2 { return label_caption(menu, button, space.columns) }
 
-  // A label's last letter is the one that decides, so its start is what's given up.
+  upper = keep_end(first, unbroken, space.columns)
+  lower = keep_end(last, unbroken, space.columns - arrow_columns)
+  Caption.of_two(upper, lower, :stacked)
+}
+
+// A label's last letter is the one that decides, so its start is what's given up.
+fn label_caption(menu: Menu, button: Button, columns: Size) -> Caption {
+  claim result.is_of(menu, button)
+
+  unbroken = Unbroken.in_shift(menu.order)
   label = menu.shown_label(button)
-  mark = if label.is_to_exact { ends.exact_mark } else { "" }
-  (left, right) = share(space.columns - 3, label.from, label.to + mark, unbroken)
-  from = keep_end(label.from, unbroken, left)
-  to = keep_end(label.to + mark, unbroken, right)
-  Caption { ends: [from, to], lines: ["{from.shown} → {to.shown}"] }
+  to = label.to + if label.is_to_exact { ends.exact_mark } else { "" }
+  (left, right) = share(columns - arrow_columns, label.from, to, unbroken)
+  Caption {
+    ..Caption.of_two(keep_end(label.from, unbroken, left), keep_end(to, unbroken, right), :close),
+    sources: [
+      Source.of_label_end(label.from, menu.items[button.range.start].name),
+      Source.of_label_end(to, menu.items[button.range.end - 1].name),
+    ],
+  }
+}
+
+// An end that spells a whole name counts as that name, so its capitals can tell it from a twin.
+fn Source.of_label_end(text: Str, name: Str) -> Source {
+  if text == name { :name } else { :key }
 }
 
 // Gives each end half of the columns, unless one needs more for its last number, and the other can
@@ -243,23 +286,16 @@ fn begins_in_number(end: End, unbroken: Unbroken) -> Bool {
   NumberPlaces(end.text, unbroken).has(end.text.size - end.shown.trim_prefix("…").size)
 }
 
-// Puts the ends on one line if they fit with room to spare, or else on two, or else close together.
+// Gives the ends the first layout that fits. Returns none if none does, or there are no ends.
 fn arrange(own: [End], space: Space) -> Caption? {
   claim if result is some(fitted) { is_layout(fitted.lines, own) and identical(fitted.ends, own) }
 
-  layouts: List<List<Text>> = match own {
-    [only] => [[only.shown]]
-    [from, to] => [
-      ["{from.shown}  →  {to.shown}"],
-      [from.shown, "→  {to.shown}"],
-      ["{from.shown} → {to.shown}"],
-    ]
-    else => []
+  match own {
+    [only] if space.holds([only.shown]) => Caption.of_one(only)
+    [from, to] => {
+      layout = try Layout.all.first_where(layout => space.holds(layout.lines(from.shown, to.shown)))
+      Caption.of_two(from, to, layout)
+    }
+    else => none
   }
-
-  fitted = try layouts.first_where(lines => {
-    lines.size <= space.rows and lines.all(line => unicode.display_width(line) <= space.columns)
-  })
-
-  Caption { ends: own, lines: fitted }
 }
