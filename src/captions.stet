@@ -1,4 +1,8 @@
-// Fits each button's first and last names into the space that it has for ordinary letters.
+// Fits each button's first and last names into the space that it has for ordinary letters. There
+// are three passes, and each only replaces the captions that it has room to improve:
+// 1. `usual_caption` shows the names whole, or drops their starts.
+// 2. `told_apart` cuts them to their telling letters instead, if the screen isn't clear without.
+// 3. `with_keywords` cuts again any that lacks a word that decides, unless two would read alike.
 import unicode
 import ./ends { End }
 import ./keywords
@@ -45,10 +49,26 @@ fn Caption.of_two(take from: End, take to: End, layout: Layout) -> Caption {
   Caption { ends: [from, to], lines }
 }
 
+// Gives the ends the first layout that fits. Returns none if none does, or there are no ends.
+fn arrange(own: [End], space: Space) -> Caption? {
+  claim if result is some(fitted) { is_layout(fitted.lines, own) and identical(fitted.ends, own) }
+
+  match own {
+    [only] if space.holds([only.shown]) => Caption.of_one(only)
+    [from, to] => {
+      layout = try Layout.all.first_where(layout => space.holds(layout.lines(from.shown, to.shown)))
+      Caption.of_two(from, to, layout)
+    }
+    else => none
+  }
+}
+
 // A label such as H → H has one text at both ends, and those are meant to read the same.
 fn Caption.distinct_ends(self) -> List<End> {
   if @ends is [from, to] and from.text == to.text { [to] } else { @ends }
 }
+
+fn ends_on(screen: [Caption]) -> List<List<End>> { screen.map(own => own.distinct_ends()) }
 
 // Whether the lines show that button's first and last names, or else its label, however much
 // they're shortened.
@@ -88,6 +108,11 @@ spec fn Caption.is_of(self, menu: Menu, button: Button) -> Bool {
   is_layout(@lines, @ends) and are_ends_of(@ends, menu, button)
 }
 
+spec fn are_captions_of(screen: [Caption], menu: Menu, step: Step) -> Bool {
+  screen.size == step.buttons.size
+    and every press, own in screen { own.is_of(menu, step.buttons[press]) }
+}
+
 // Returns the lines for each button.
 pub fn fit(menu: Menu, step: Step, spaces: [Space]) -> List<List<Text>> {
   require spaces.size == step.buttons.size
@@ -96,104 +121,23 @@ pub fn fit(menu: Menu, step: Step, spaces: [Space]) -> List<List<Text>> {
   claim result.size == step.buttons.size
   claim every press, lines in result { is_caption_of(lines, menu, step.buttons[press]) }
 
-  var screen = distinct_captions(menu, step, spaces)
+  usual = List.filled_by(spaces.size, i => usual_caption(menu, step.buttons[i], spaces[i]))
+  var screen = told_apart(usual, menu, step, spaces)
   for index, space in spaces {
-    invariant every press, own in screen { own.is_of(menu, step.buttons[press]) }
+    invariant are_captions_of(screen, menu, step)
 
     worded = with_keywords(screen[index], menu, step, step.buttons[index], space) else continue
-    shown = screen.map(own => own.distinct_ends())
-    if ends.would_be_clear(worded.distinct_ends(), shown, index) { screen[index] = worded }
+    if ends.would_be_clear(worded.distinct_ends(), ends_on(screen), index) {
+      screen[index] = worded
+    }
   }
 
   screen.map(own => own.lines)
 }
 
-// Returns none if the caption has its keywords already, or has no room for them.
-fn with_keywords(own: Caption, menu: Menu, step: Step, button: Button, space: Space) -> Caption? {
-  claim if result is some(worded) and own.is_of(menu, button) { worded.is_of(menu, button) }
-
-  if own.ends.all(end => end.shown == end.text) { return none }
-
-  others = step.buttons.flat_map(other => outer_items(other))
-  places = List.filled_by(own.ends.size, side => {
-    item = outer_items(button)[side]
-    match own.sources[side] {
-      :name => keywords.places(menu.items[item].name, others.map(i => Text(menu.items[i].name)))
-      :key => keywords.places(menu.keys[item], others.map(i => menu.keys[i]))
-    }
-  })
-
-  worded = try keywords.restore(own.ends, places, space.columns, cut => {
-    arrange(cut, space) is not none
-  })
-
-  Caption { ..(try arrange(worded, space)), sources: own.sources }
-}
-
-// Cuts the names so that no two read the same. Names that replace a label always keep their telling
-// letters, since the picker has nothing else to go by.
-fn distinct_captions(menu: Menu, step: Step, spaces: [Space]) -> List<Caption> {
-  require spaces.size == step.buttons.size
-
-  claim result.size == step.buttons.size
-  claim every press, own in result { own.is_of(menu, step.buttons[press]) }
-
-  unbroken = Unbroken.in_shift(menu.order)
-  usual = List.filled_by(spaces.size, index => caption(menu, step.buttons[index], spaces[index]))
-  usual_ends = usual.map(own => own.distinct_ends())
-  needs_telling = List.filled_by(spaces.size, index => {
-    spaces[index].replaces_label or ends.is_unclear(usual_ends, index)
-  })
-
-  if not needs_telling.has(true)
-      and not usual.any(own => own.ends.any(end => begins_in_number(end, unbroken))) {
-    return usual
-  }
-
-  texts = step.buttons.map(button => outer_items(button).map(item => Text(menu.items[item].name)))
-  var screen = told_apart(texts, spaces, required: unbroken, preferred: unbroken)
-
-  // It's better to split a number than for two names to read the same.
-  if unbroken is :numbers and (screen.any(own => own.is_empty()) or ends.is_any_unclear(screen)) {
-    split = told_apart(texts, spaces, required: :letters, preferred: unbroken)
-    for index, edit own in screen {
-      if own.is_empty() and needs_telling[index] { own = split[index] }
-    }
-
-    // Names are only sure to differ if they were all cut in one way.
-    shown = List.filled_by(spaces.size, index => {
-      if screen[index].is_empty() { usual_ends[index] } else { screen[index] }
-    })
-
-    if ends.is_any_unclear(shown) { screen = split }
-  }
-
-  // With no room even for the telling letters, a button shows what fits.
-  List.filled_by(spaces.size, index => arrange(screen[index], spaces[index]) else usual[index])
-}
-
-fn told_apart(
-  texts: [List<Text>],
-  spaces: [Space],
-  required: Unbroken,
-  preferred: Unbroken,
-) -> List<List<End>> {
-  claim telling.are_cut_from(result, texts)
-
-  most = spaces.map(space => space.columns).max() else 0
-  telling.tell_apart(texts, required, preferred, most, (index, own) => {
-    arrange(own, spaces[index]) is not none
-  })
-}
-
-// Returns the first and last items, or the only one.
-fn outer_items(button: Button) -> List<Size> {
-  range = button.range
-  if range.size() == 1 { [range.start] } else { [range.start, range.end - 1] }
-}
-
-// Returns the first and last names in full, or as much of their ends as fits.
-fn caption(menu: Menu, button: Button, space: Space) -> Caption {
+// Returns the first and last names in full, or as much of their ends as fits. A button with only
+// one row for two long names shows its label instead.
+fn usual_caption(menu: Menu, button: Button, space: Space) -> Caption {
   claim result.is_of(menu, button)
 
   unbroken = Unbroken.in_shift(menu.order)
@@ -281,21 +225,94 @@ fn past_number(text: Str, unbroken: Unbroken, byte: Size) -> Size {
   letters.piece(0, letters.round_up(cut)).end
 }
 
+// If a button needs its telling letters, or a usual cut splits a number, all the names are cut
+// again. A button with no room for its telling letters keeps its usual caption.
+fn told_apart(take usual: List<Caption>, menu: Menu, step: Step, spaces: [Space]) -> List<Caption> {
+  require spaces.size == step.buttons.size
+  proved require are_captions_of(usual, menu, step)
+
+  claim are_captions_of(result, menu, step)
+
+  // Names that replace a label always need them, since the picker has nothing else to go by.
+  usual_ends = ends_on(usual)
+  needs_telling =
+    List.filled_by(spaces.size, i => spaces[i].replaces_label or ends.is_unclear(usual_ends, i))
+
+  unbroken = Unbroken.in_shift(menu.order)
+  if not needs_telling.has(true)
+      and not usual.any(own => own.ends.any(end => begins_in_number(end, unbroken))) {
+    return usual
+  }
+
+  whole = telling_captions(menu, step, spaces, required: unbroken)
+  var screen = or_usual(whole, usual)
+  if unbroken is :letters or (whole.all(own => own is not none) and is_clear(screen)) {
+    return screen
+  }
+
+  // It's better to split a number than to go without the letters that a button needs.
+  split = telling_captions(menu, step, spaces, required: :letters)
+  for i, offer in split {
+    if whole[i] is none and needs_telling[i] and offer is some(own) { screen[i] = own }
+  }
+
+  // Names are only sure to differ if they were all cut in one way.
+  if is_clear(screen) { screen } else { or_usual(split, usual) }
+}
+
+// Cuts each button's names to their telling letters, and what more fits. One with no room gets
+// none.
+fn telling_captions(menu: Menu, step: Step, spaces: [Space], required: Unbroken) -> List<Caption?> {
+  require spaces.size == step.buttons.size
+
+  claim result.size == spaces.size and every press, offer in result {
+    if offer is some(own) { own.is_of(menu, step.buttons[press]) }
+  }
+
+  names = step.buttons.map(button => outer_items(button).map(item => Text(menu.items[item].name)))
+  most = spaces.map(space => space.columns).max() else 0
+  cuts = telling.tell_apart(names, required, Unbroken.in_shift(menu.order), most, (i, own) => {
+    arrange(own, spaces[i]) is not none
+  })
+
+  List.filled_by(spaces.size, i => arrange(cuts[i], spaces[i]))
+}
+
+fn or_usual(offers: [Caption?], usual: [Caption]) -> List<Caption> {
+  List.filled_by(usual.size, i => offers[i] else usual[i])
+}
+
+fn is_clear(screen: [Caption]) -> Bool { not ends.is_any_unclear(ends_on(screen)) }
+
 // Whether an end that has lost its start was cut inside a number.
 fn begins_in_number(end: End, unbroken: Unbroken) -> Bool {
   NumberPlaces(end.text, unbroken).has(end.text.size - end.shown.trim_prefix("…").size)
 }
 
-// Gives the ends the first layout that fits. Returns none if none does, or there are no ends.
-fn arrange(own: [End], space: Space) -> Caption? {
-  claim if result is some(fitted) { is_layout(fitted.lines, own) and identical(fitted.ends, own) }
+// Returns none if the caption has its keywords already, or has no room for them.
+fn with_keywords(own: Caption, menu: Menu, step: Step, button: Button, space: Space) -> Caption? {
+  claim if result is some(worded) and own.is_of(menu, button) { worded.is_of(menu, button) }
 
-  match own {
-    [only] if space.holds([only.shown]) => Caption.of_one(only)
-    [from, to] => {
-      layout = try Layout.all.first_where(layout => space.holds(layout.lines(from.shown, to.shown)))
-      Caption.of_two(from, to, layout)
+  if own.ends.all(end => end.shown == end.text) { return none }
+
+  others = step.buttons.flat_map(other => outer_items(other))
+  places = List.filled_by(own.ends.size, side => {
+    item = outer_items(button)[side]
+    match own.sources[side] {
+      :name => keywords.places(menu.items[item].name, others.map(i => Text(menu.items[i].name)))
+      :key => keywords.places(menu.keys[item], others.map(i => menu.keys[i]))
     }
-    else => none
-  }
+  })
+
+  worded = try keywords.restore(own.ends, places, space.columns, cut => {
+    arrange(cut, space) is not none
+  })
+
+  Caption { ..(try arrange(worded, space)), sources: own.sources }
+}
+
+// Returns the first and last items, or the only one.
+fn outer_items(button: Button) -> List<Size> {
+  range = button.range
+  if range.size() == 1 { [range.start] } else { [range.start, range.end - 1] }
 }
