@@ -80,39 +80,35 @@ pub fn fit(menu: Menu, step: Step, room: Room) -> Signs? {
 
   unbroken = Unbroken.in_shift(menu.order)
   skipped = shared_words(menu, step).size
-  wordings = step.buttons.map(button => wording(menu, button, skipped))
-  prove every i, words in wordings { are_ends_of(words, menu, step.buttons[i], skipped) }
-  whole_scale = largest_scale(wordings, room)
+  uncut = step.buttons.map(button => whole_ends(menu, button, skipped))
+  prove every i, own in uncut { are_ends_of(own, menu, step.buttons[i], skipped) }
+  whole_scale = largest_scale(uncut, room)
   scale: Scale = whole_scale else 1
-  var screen = if whole_scale is none {
-    try shortened(wordings, unbroken, room)
-  } else {
-    copy wordings
-  }
+  var screen = if whole_scale is none { try shortened(uncut, unbroken, room) } else { copy uncut }
 
   for index, button in step.buttons {
     invariant screen.size == step.buttons.size
 
     // Shortened or lengthened, each button's ends still stand for its own label.
-    invariant every i, words in screen {
-      words.is_empty() or are_ends_of(words, menu, step.buttons[i], skipped)
+    invariant every i, own in screen {
+      own.is_empty() or are_ends_of(own, menu, step.buttons[i], skipped)
     }
 
     if button.range.size() == 1 and not button.label.is_to_exact {
       key = menu.shown_key(button.range.start)
       if leading_words(key[skipped..], room.columns, scale) is some(words)
-          and words.size >= wordings[index][0].text.size {
+          and words.size >= uncut[index][0].text.size {
         screen[index] = [End.whole(words)]
       }
     }
   }
 
   if ends.is_any_unclear(screen) { screen = told_apart(screen, unbroken, room, scale) }
-  prove every i, words in screen {
-    words.is_empty() or are_ends_of(words, menu, step.buttons[i], skipped)
+  prove every i, own in screen {
+    own.is_empty() or are_ends_of(own, menu, step.buttons[i], skipped)
   }
 
-  Signs { scale, lines: screen.map(words => arrange(words, room, scale) else []) }
+  Signs { scale, lines: screen.map(own => arrange(own, room, scale) else []) }
 }
 
 // Returns the words that the signs leave out.
@@ -127,7 +123,7 @@ pub fn shared_words(menu: Menu, step: Step) -> Text {
 }
 
 // Returns what a label says before it's fitted: its two ends, or one if they're the same.
-fn wording(menu: Menu, button: Button, skipped: Size) -> List<End> {
+fn whole_ends(menu: Menu, button: Button, skipped: Size) -> List<End> {
   label = menu.shown_label(button)
   from = label.from[skipped..]
   to = label.to[skipped..] + if label.is_to_exact { ends.exact_mark } else { "" }
@@ -138,24 +134,24 @@ fn wording(menu: Menu, button: Button, skipped: Size) -> List<End> {
   }
 }
 
-fn largest_scale(wordings: [List<End>], room: Room) -> Scale? {
+fn largest_scale(uncut: [List<End>], room: Room) -> Scale? {
   for scale in reverse 1..=room.rows {
-    if wordings.all(words => arrange(words, room, scale) is not none) { return scale }
+    if uncut.all(own => arrange(own, room, scale) is not none) { return scale }
   }
 
   none
 }
 
 // Puts the two ends on one line, or else on two.
-fn arrange(words: [End], room: Room, scale: Scale) -> List<Text>? {
-  claim if result is some(lines) and words.size <= 2 { is_layout(lines, words) }
+fn arrange(own: [End], room: Room, scale: Scale) -> List<Text>? {
+  claim if result is some(lines) and own.size <= 2 { is_layout(lines, own) }
 
-  if words.is_empty() or font.height(scale) > room.rows { return none }
+  if own.is_empty() or font.height(scale) > room.rows { return none }
 
-  one_line: List<Text> = [words.map(end => end.shown).join(" {arrow} ")]
+  one_line: List<Text> = [own.map(end => end.shown).join(" {arrow} ")]
   if fits(one_line, room, scale) { return one_line }
 
-  [from, to] = words else return none
+  [from, to] = own else return none
   two_lines: List<Text> = [from.shown, "{arrow} {to.shown}"]
   if fits(two_lines, room, scale) { two_lines } else { none }
 }
@@ -167,17 +163,17 @@ fn fits(lines: [Text], room: Room, scale: Scale) -> Bool {
 
 // A label gets no ends if it's only its numbers that don't fit. Returns none if the room is too
 // small whatever is cut.
-fn shortened(wordings: [List<End>], unbroken: Unbroken, room: Room) -> List<List<End>>? {
+fn shortened(uncut: [List<End>], unbroken: Unbroken, room: Room) -> List<List<End>>? {
   claim if result is some(screen) {
-    screen.size == wordings.size and every i, words in screen {
-      have_same_texts(words, wordings[i]) or (unbroken is not :letters and words.is_empty())
+    screen.size == uncut.size and every i, own in screen {
+      have_same_texts(own, uncut[i]) or (unbroken is not :letters and own.is_empty())
     }
   }
 
   var screen = List<List<End>>()
-  for words in wordings {
-    short = shorten_to_fit(words, unbroken, room)
-    if short is none and shorten_to_fit(words, :letters, room) is none { return none }
+  for own in uncut {
+    short = shorten_to_fit(own, unbroken, room)
+    if short is none and shorten_to_fit(own, :letters, room) is none { return none }
     screen.push(short else [])
   }
 
@@ -192,11 +188,11 @@ fn Room.most_letters(self) -> Size { @columns / 2 }
 
 // Shows as many letters of each end as there's room for. The first ones place the name in the
 // alphabet, and the last is the one that differs from the neighboring label.
-fn shorten_to_fit(words: [End], unbroken: Unbroken, room: Room) -> List<End>? {
-  claim if result is some(short) { have_same_texts(short, words) }
+fn shorten_to_fit(own: [End], unbroken: Unbroken, room: Room) -> List<End>? {
+  claim if result is some(short) { have_same_texts(short, own) }
 
   for letters in reverse fewest_letters..=room.most_letters() {
-    short = words.map(end => ends.shorten(end.text, unbroken, letters))
+    short = own.map(end => ends.shorten(end.text, unbroken, letters))
     if arrange(short, room, 1) is not none { return short }
   }
 
@@ -207,20 +203,21 @@ fn shorten_to_fit(words: [End], unbroken: Unbroken, room: Room) -> List<End>? {
 // includes those with a rival, or A → COACH…M6 X 2 would stand beside C…S…2 and seem to cover it.
 fn told_apart(usual: [List<End>], unbroken: Unbroken, room: Room, scale: Scale) -> List<List<End>> {
   claim result.size == usual.size
-  claim every i, words in result { words.is_empty() or have_same_texts(words, usual[i]) }
+  claim every i, own in result { own.is_empty() or have_same_texts(own, usual[i]) }
   claim every i in 0..result.size { ends.stands_out(result, i) }
 
-  texts = usual.map(words => words.map(end => end.text))
-  outlines = texts.map(own => own.map(text => telling.outline(text, unbroken)))
-  var screen = telling.tell_apart(texts, unbroken, unbroken, room.most_letters(), (_, words) => {
-    arrange(words, room, scale) is not none
+  texts = usual.map(own => own.map(end => end.text))
+  outlines = usual.map(own => own.map(end => telling.outline(end.text, unbroken)))
+  var screen = telling.tell_apart(texts, unbroken, unbroken, room.most_letters(), (_, own) => {
+    arrange(own, room, scale) is not none
   })
 
-  for index, edit words in screen {
-    has_rival =
-      outlines[index].any(own => outlines.sum(others => others.count(other => other == own)) > 1)
-    if not ends.is_unclear(usual, index) and (words.is_empty() or not has_rival) {
-      words = usual[index]
+  for index, edit own in screen {
+    has_rival = outlines[index].any(
+      outline => outlines.sum(others => others.count(other => other == outline)) > 1
+    )
+    if not ends.is_unclear(usual, index) and (own.is_empty() or not has_rival) {
+      own = usual[index]
     }
   }
 
