@@ -15,8 +15,8 @@ pub data Reach { name: Text, at: Duration }
 
 fn Reach.repeats(self, last: Reach) -> Bool { @name == last.name and @at - last.at < repeat_window }
 
-// The first screen of a shift that's been read, and whether it differs in more than bins.
-pub data Arrival { lookup: Lookup, is_menu_new: Bool }
+// The first screen of a shift that's been read, and whether its names, counts or order are new.
+pub data Arrival { lookup: Lookup, is_rearranged: Bool }
 
 pub type App {
   pub readonly lookup: Lookup,
@@ -28,8 +28,8 @@ pub type App {
   pub readonly unsaved: List<Text> = [],
   // Whether it was counted or was a repeat.
   pub readonly last_reach: Reach? = none,
-  // True from a change of more than bins until the next press, to warn pickers who go by habit.
-  pub readonly is_menu_new: Bool = false,
+  // True from when a rearranged shift begins until the next press, to warn those who go by habit.
+  pub readonly announces_new_shift: Bool = false,
   pub save_problem: Text? = none,
   pub shift_problem: Text? = none,
 }
@@ -42,7 +42,7 @@ pub type App {
   }
   claim if @arrival is some(next) {
     next.lookup.is_at_start()
-      and next.is_menu_new == not @lookup.menu.is_arranged_as(next.lookup.menu.value)
+      and next.is_rearranged == not @lookup.menu.is_arranged_as(next.lookup.menu.value)
   }
   // **A new shift waits.** Nothing changes the menu of a lookup that's under way.
   claim every method {
@@ -132,7 +132,7 @@ pub fn App.press(edit self, press: Press, now: Duration) {
     }
   }
 
-  @is_menu_new = false
+  @announces_new_shift = false
   if @lookup.found() is none {
     @lookup.press(press)
     item = @item() else return
@@ -175,8 +175,8 @@ pub fn App.receive_shift(edit self, take menu: Menu) {
   claim @arrival is some(next) and identical(next.lookup.menu.value, menu)
   claim identical(self, App { ..old self, arrival: @arrival })
 
-  is_menu_new = not @lookup.menu.is_arranged_as(menu)
-  @arrival = Arrival { lookup: Lookup.new(Frozen.of(menu)), is_menu_new }
+  is_rearranged = not @lookup.menu.is_arranged_as(menu)
+  @arrival = Arrival { lookup: Lookup.new(Frozen.of(menu)), is_rearranged }
 }
 
 // A picker who has begun a lookup finishes it on the old menu.
@@ -189,9 +189,9 @@ pub fn App.begin_shift(edit self) {
   claim @lookup.is_at_start() and @arrival is none
   claim @unsaved == old @unsaved and @last_reach == old @last_reach
 
-  // A change of order, names or counts makes the menu new. One of bins leaves that as it was.
-  claim @is_menu_new
-    == (old @is_menu_new
+  // A change of order, names or counts is announced. Any other leaves the announcement as it was.
+  claim @announces_new_shift
+    == (old @announces_new_shift
       or @lookup.menu.order != old @lookup.menu.order
       or @lookup.menu.items.size != old @lookup.menu.items.size
       or any i, had in old @lookup.menu.items {
@@ -199,7 +199,7 @@ pub fn App.begin_shift(edit self) {
       })
 
   next = @arrival.take() else panic("a shift has arrived")
-  if next.is_menu_new { @is_menu_new = true }
+  if next.is_rearranged { @announces_new_shift = true }
   @lookup = next.lookup
 }
 

@@ -136,7 +136,7 @@ pub fn with_small_mus(key_start: Str, name: Str) -> Text {
   shown.into_text() else panic("each mu has two bytes")
 }
 
-// The names, their counts and the order decide the buttons. Bins have no part in that.
+// The names, their counts and the order decide the buttons. A refresh changes none of those.
 pub fn Menu.is_arranged_as(self, other: Menu) -> Bool {
   @order == other.order and @items.size == other.items.size and every i, item in @items {
     item.name == other.items[i].name and item.lookups == other.items[i].lookups
@@ -155,8 +155,9 @@ pub spec fn Menu.is_refreshed_from(self, earlier: Menu, stocked: Menu) -> Bool {
   }
 }
 
-// Only bins are taken from `stocked`, since its names and counts would move items to other buttons.
-pub fn Menu.with_bins_of(self, stocked: Menu) -> Menu {
+// Gives each item its bins in `stocked`, or marks it as gone if it has none there. New names and
+// counts aren't taken, since they would move items to other buttons.
+pub fn Menu.refreshed_from(self, stocked: Menu) -> Menu {
   claim result.is_refreshed_from(self, stocked)
 
   bins = Map.of(stocked.items, item => (Text(item.name), item.bins))

@@ -149,7 +149,7 @@ test "new bins go to the items of those very names, and move no button" (seed: u
   var rng = random.new(seed)
   running = Menu.new(some_stock(edit rng), each(Order.all))
   stocked = some_stock(edit rng)
-  refreshed = running.with_bins_of(Menu.new(stocked))
+  refreshed = running.refreshed_from(Menu.new(stocked))
 
   var expected = copy running.items, changed = 0
   for edit item in expected {

@@ -1,6 +1,6 @@
-// The current shift's items and their order, as they were when it began, with the bins of the last
-// refresh. They're saved so that every screen shows the same menu, however often it's restarted and
-// whatever happens to the stock file.
+// The current shift's items and their order, as they were when it began. Their bins, and which are
+// gone, are as of the last refresh. They're saved so that every screen shows the same menu, however
+// often it's restarted and whatever happens to the stock file.
 import io
 import json { Json }
 import ./menu { Menu }
@@ -25,8 +25,9 @@ pub fn begin(folder: Path, next: Menu, take turn: io.Lock?) {
   save(folder, next)
 }
 
-// Gives the current shift the bins that are in `stocked`, all at once, and returns how many of its
-// items that changed. The caller has held its turn since it loaded `running`.
+// Gives the current shift the bins that are in `stocked`, and marks just the items that it lacks as
+// gone, all at once. Returns how many items that changed. The caller has held its turn since it
+// loaded `running`.
 pub fn refresh(folder: Path, running: Menu, stocked: Menu) -> Size {
   claim before save(to, saved) { to == folder and saved.is_refreshed_from(running, stocked) }
   claim save.calls.size <= 1
@@ -34,7 +35,7 @@ pub fn refresh(folder: Path, running: Menu, stocked: Menu) -> Size {
     save returned _ or running.is_refreshed_from(running, stocked)
   }
 
-  next = running.with_bins_of(stocked)
+  next = running.refreshed_from(stocked)
   changed = next.count_changed_since(running)
 
   // A needless save would have every screen load the shift again. But if the last refresh crashed,
@@ -52,7 +53,7 @@ pub fn load(folder: Path) -> Menu {
   Menu.new(saved.items, saved.order)
 }
 
-// Returns something that changes whenever a shift begins or gets new bins. Ask for it before
+// Returns something that changes whenever a shift begins or is refreshed. Ask for it before
 // `load`, so that a change in between isn't missed.
 pub fn version(folder: Path) -> io.Stat {
   io.stat(file_in(folder)) else fail io.error(file_in(folder), :missing)

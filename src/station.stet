@@ -84,7 +84,7 @@ pub fn Station.keep_up(edit self, folder: Path) {
 
   if is_look_due {
     @retired = none
-    @follow_shift(folder) catch e { @app.shift_problem = "{e}" }
+    @look_for_shift(folder) catch e { @app.shift_problem = "{e}" }
   }
 
   // A timer that's due goes ahead of the keys that are waiting. So one beat only lets those
@@ -121,8 +121,9 @@ pub fn Station.save_lookups(edit self, folder: Path, wait: Duration) {
   @app.mark_saved()
 }
 
-// During a lookup, this only finds out whether the shift can be reached and is still the same.
-fn Station.follow_shift(edit self, folder: Path) {
+// Reads the folder's shift if it has changed, and leaves it ready to begin. During a lookup, this
+// only finds out whether the shift can be reached and is still the same.
+fn Station.look_for_shift(edit self, folder: Path) {
   // A shift that's been read is ready to begin, and one that couldn't be read is tried again.
   claim every shift.load(_) returned saved {
     @app.arrival is some(next) and identical(next.lookup.menu.value, saved)

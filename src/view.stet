@@ -92,7 +92,7 @@ fn heading(app: App) {
       ui.label(title(app), style, width: :fill)
     }
 
-    if app.is_menu_new {
+    if app.announces_new_shift {
       ui.label(" NEW SHIFT: read the buttons ", style: Style { bold: true, reverse: true })
     }
 
