@@ -18,10 +18,24 @@ fn Reach.repeats(self, last: Reach) -> Bool { @name == last.name and @at - last.
 // The first screen of a shift that's been read, and whether its names, counts or order are new.
 pub data Arrival { lookup: Lookup, is_rearranged: Bool }
 
+// How far the screen has got in moving to a new shift or a refresh. Keys that are hit while it's at
+// the disk were meant for the old buttons, so they have to be read before the menu changes.
+pub type Handover =
+  | idle
+  | loaded(Arrival)         // keys may be waiting
+  | caught_up(Arrival)      // those have been read, so the shift begins at the next beat
+  | finished(Frozen<Menu>)  // the old menu, which is slow to free, so the new one is drawn first
+
+pub fn Handover.arrival(self) -> read Arrival? {
+  match self {
+    :loaded(next) | :caught_up(next) => next
+    :idle | :finished(_) => none
+  }
+}
+
 pub type App {
   pub readonly lookup: Lookup,
-  // A new shift or a refresh that's ready to be drawn. Until it is, presses go by `lookup`.
-  pub readonly arrival: Arrival? = none,
+  pub readonly handover: Handover = :idle,
   // How many of the item's bins were on earlier pages.
   pub readonly bins_passed: Size = 0,
   // The name of the item for each lookup that isn't in the log yet.
@@ -40,7 +54,7 @@ pub type App {
   } else {
     @bins_passed == 0
   }
-  claim if @arrival is some(next) {
+  claim if @handover.arrival() is some(next) {
     next.lookup.is_at_start()
       and next.is_rearranged == not @lookup.menu.is_arranged_as(next.lookup.menu.value)
   }
@@ -51,7 +65,7 @@ pub type App {
 
 pub fn App.new(take menu: Menu) -> App {
   claim identical(result.lookup.menu.value, menu) and result.lookup.is_at_start()
-  claim result.unsaved.is_empty() and result.last_reach is none and result.arrival is none
+  claim result.unsaved.is_empty() and result.last_reach is none and result.handover is :idle
 
   App { lookup: Lookup.new(Frozen.of(menu)) }
 }
@@ -93,7 +107,7 @@ pub fn App.press(edit self, press: Press, now: Duration) {
     @last_reach == old @last_reach and @unsaved == old @unsaved
   }
 
-  claim identical(@lookup.menu, old @lookup.menu) and identical(@arrival, old @arrival)
+  claim identical(@lookup.menu, old @lookup.menu) and identical(@handover, old @handover)
 
   // **Where a press leads.** It opens its own button's range, and an item opens at its first bin.
   claim if (old @lookup).found() is none {
@@ -149,7 +163,7 @@ pub fn App.press(edit self, press: Press, now: Duration) {
 
 pub fn App.back(edit self) {
   claim @unsaved == old @unsaved and @last_reach == old @last_reach
-  claim identical(@lookup.menu, old @lookup.menu) and identical(@arrival, old @arrival)
+  claim identical(@lookup.menu, old @lookup.menu) and identical(@handover, old @handover)
 
   // **Where Back leads.** It goes to the page before, or else to the screen of the last press.
   claim if old @bins_passed > 0 {
@@ -172,21 +186,35 @@ pub fn App.is_between_lookups(self) -> Bool { @lookup.presses.is_empty() }
 
 // Does all the slow work for a new shift or a refresh, and changes nothing that a picker can see.
 pub fn App.receive_shift(edit self, take menu: Menu) {
-  claim @arrival is some(next) and identical(next.lookup.menu.value, menu)
-  claim identical(self, App { ..old self, arrival: @arrival })
+  claim @handover is :loaded(next) and identical(next.lookup.menu.value, menu)
+  claim identical(self, App { ..old self, handover: @handover })
 
   is_rearranged = not @lookup.menu.is_arranged_as(menu)
-  @arrival = Arrival { lookup: Lookup.new(Frozen.of(menu)), is_rearranged }
+  @handover = :loaded(Arrival { lookup: Lookup.new(Frozen.of(menu)), is_rearranged })
 }
 
 // A picker who has begun a lookup finishes it on the old menu.
-pub fn App.can_begin_shift(self) -> Bool { @arrival is not none and @is_between_lookups() }
+pub fn App.can_begin_shift(self) -> Bool {
+  @handover.arrival() is not none and @is_between_lookups()
+}
+
+// A timer that's due goes ahead of the keys that are waiting. So one beat only lets those through,
+// to the old buttons, and the shift begins at the next. The disk or a lookup starts that over.
+pub fn App.advance_handover(edit self, was_at_disk: Bool, is_beat: Bool) {
+  may_advance = not was_at_disk and @is_between_lookups()
+  match @handover {
+    :loaded(next) if may_advance and is_beat => @handover = :caught_up(next)
+    :caught_up(next) if not may_advance => @handover = :loaded(next)
+    :caught_up(_) if is_beat => @begin_shift()
+    else => {}
+  }
+}
 
 pub fn App.begin_shift(edit self) {
   proved require @can_begin_shift()
 
-  claim (old @arrival) is some(next) and identical(@lookup, next.lookup)
-  claim @lookup.is_at_start() and @arrival is none
+  claim (old @handover).arrival() is some(next) and identical(@lookup, next.lookup)
+  claim @lookup.is_at_start() and @handover.arrival() is none
   claim @unsaved == old @unsaved and @last_reach == old @last_reach
 
   // A change of order, names or counts is announced. Any other leaves the announcement as it was.
@@ -198,14 +226,19 @@ pub fn App.begin_shift(edit self) {
         @lookup.menu.items[i].name != had.name or @lookup.menu.items[i].lookups != had.lookups
       })
 
-  next = @arrival.take() else panic("a shift has arrived")
+  earlier = replace(edit @handover, :finished(@lookup.menu))
+  next = earlier.arrival() else panic("a shift has arrived")
   if next.is_rearranged { @announces_new_shift = true }
   @lookup = next.lookup
 }
 
+pub fn App.free_old_menu(edit self) {
+  if @handover is :finished(_) { @handover = :idle }
+}
+
 pub fn App.mark_saved(edit self) {
   claim @unsaved.is_empty() and @is_showing_same_as(old self) and @last_reach == old @last_reach
-  claim identical(@arrival, old @arrival)
+  claim identical(@handover, old @handover)
 
   @unsaved.clear()
   @save_problem = none

@@ -22,6 +22,7 @@ import ./view
 claim never uses App.mark_saved except [Station.save_lookups]
 claim never uses history.Recorder.record except [Station.save_lookups]
 claim never uses App.receive_shift except [Station.keep_up]
+claim never uses App.advance_handover except [Station.keep_up]
 claim never uses App.begin_shift except [Station.keep_up]
 claim never uses shift.begin except [new_shift]
 claim never uses shift.refresh except [refresh]

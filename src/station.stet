@@ -3,7 +3,6 @@ import io
 import extra/term_ui as ui
 import ./app { App }
 import ./history { Recorder }
-import ./menu { Menu }
 import ./shift
 
 // The screen is frozen while it waits for the log, so it gives up quickly and tries again later.
@@ -22,10 +21,6 @@ pub type Station {
   recorder: Recorder,
   // The version of the shift that was read last, whether or not it has begun.
   shift_version: io.Stat,
-  // Whether a shift is ready to begin, and the keys that were hit while it loaded have been read.
-  is_caught_up: Bool = false,
-  // The last shift's menu. Freeing a long one takes time, so that waits until the new one is drawn.
-  retired: Frozen<Menu>? = none,
 }
 
 pub fn Station.open(folder: Path) -> Station {
@@ -39,16 +34,16 @@ pub fn Station.open(folder: Path) -> Station {
   Station { app: App.new(shift.load(folder)), recorder: Recorder.new(), shift_version }
 }
 
-// This is part of the view, so it runs after every key or timer. A timer starts afresh whenever its
-// condition becomes true.
+// This is part of the view, so it runs after every key or timer.
 pub fn Station.keep_up(edit self, folder: Path) {
   // **A new shift or a refresh waits** for the lookup that's under way, which stays where it is.
   claim if not (old @app.lookup.presses).is_empty() { @app.is_showing_same_as(old @app) }
 
   // The menu only ever changes to the one that had arrived, and only the folder's ever arrives.
   claim identical(@app.lookup.menu, old @app.lookup.menu)
-    or ((old @app.arrival) is some(next) and identical(@app.lookup, next.lookup))
-  claim if @app.arrival is some(next) and not identical(@app.arrival, old @app.arrival) {
+    or ((old @app.handover).arrival() is some(next) and identical(@app.lookup, next.lookup))
+  claim if @app.handover.arrival() is some(next)
+      and not identical(@app.handover.arrival(), (old @app.handover).arrival()) {
     any shift.load(from) returned saved {
       from == folder and identical(next.lookup.menu.value, saved)
     }
@@ -56,9 +51,12 @@ pub fn Station.keep_up(edit self, folder: Path) {
 
   // **No change while keys wait.** Keys pile up while the screen is at the disk, so the menu never
   // changes in such a call, and the screen has to catch up again before it does.
-  claim if not identical(@app.lookup.menu, old @app.lookup.menu) { old @is_caught_up }
+  claim if not identical(@app.lookup.menu, old @app.lookup.menu) {
+    (old @app.handover) is :caught_up(_)
+  }
+
   claim if shift.version called or shift.load called or Recorder.record called {
-    identical(@app.lookup.menu, old @app.lookup.menu) and not @is_caught_up
+    identical(@app.lookup.menu, old @app.lookup.menu) and @app.handover is not :caught_up(_)
   }
 
   // A lookup waits until the log has it, even through a change of shift.
@@ -68,35 +66,34 @@ pub fn Station.keep_up(edit self, folder: Path) {
   // Neither a save nor a new shift makes the screen forget what it reached last.
   claim @app.last_reach == old @app.last_reach
 
-  is_save_due = not @app.unsaved.is_empty()
-    and ui.every("save", if @app.save_problem is none { at_once } else { retry_interval })
-
-  // It looks as soon as a lookup ends, so that the buttons don't change once they're being read.
-  // Its other looks wait for a shift that's about to begin, or a slow disk could keep delaying it.
-  has_just_ended = @app.is_between_lookups() and ui.after("lookup ended", at_once)
-  look_interval = if @app.shift_problem is none { shift_check_interval } else { retry_interval }
-  is_look_due = (not @app.can_begin_shift() and ui.every("shift", look_interval)) or has_just_ended
-  is_beat = @app.can_begin_shift() and ui.every("change", change_beat)
-
-  if is_save_due {
+  due = Due.for_screen(@app)
+  if due.is_save {
     @save_lookups(folder, log_wait) catch e { @app.save_problem = "{e}" }
   }
 
-  if is_look_due {
-    @retired = none
+  if due.is_look {
+    @app.free_old_menu()
     @look_for_shift(folder) catch e { @app.shift_problem = "{e}" }
   }
 
-  // A timer that's due goes ahead of the keys that are waiting. So one beat only lets those
-  // through, to the old buttons, and the shift begins at the next.
-  if is_save_due or is_look_due or not @app.can_begin_shift() {
-    @is_caught_up = false
-  } else if is_beat and not @is_caught_up {
-    @is_caught_up = true
-  } else if is_beat {
-    @retired = @app.lookup.menu
-    @app.begin_shift()
-  }
+  @app.advance_handover(was_at_disk: due.is_save or due.is_look, is_beat: due.is_beat)
+}
+
+// Whether it's time to save lookups, to look for a shift, and for the handover's next beat.
+data Due { is_save: Bool, is_look: Bool, is_beat: Bool }
+
+// A timer starts afresh whenever its condition becomes true.
+fn Due.for_screen(app: App) -> Due {
+  save_interval = if app.save_problem is none { at_once } else { retry_interval }
+  is_save = not app.unsaved.is_empty() and ui.every("save", save_interval)
+
+  // It looks as soon as a lookup ends, so that the buttons don't change once they're being read.
+  // Its other looks wait for a shift that's about to begin, or a slow disk could keep delaying it.
+  has_just_ended = app.is_between_lookups() and ui.after("lookup ended", at_once)
+  look_interval = if app.shift_problem is none { shift_check_interval } else { retry_interval }
+  is_look = (not app.can_begin_shift() and ui.every("shift", look_interval)) or has_just_ended
+
+  Due { is_save, is_look, is_beat: app.can_begin_shift() and ui.every("change", change_beat) }
 }
 
 // Whether the log has taken just these lookups.
@@ -126,7 +123,7 @@ pub fn Station.save_lookups(edit self, folder: Path, wait: Duration) {
 fn Station.look_for_shift(edit self, folder: Path) {
   // A shift that's been read is ready to begin, and one that couldn't be read is tried again.
   claim every shift.load(_) returned saved {
-    @app.arrival is some(next) and identical(next.lookup.menu.value, saved)
+    @app.handover.arrival() is some(next) and identical(next.lookup.menu.value, saved)
   }
 
   claim if succeeds and (old @app).is_between_lookups() {
