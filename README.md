@@ -1,24 +1,35 @@
 # Four Big Buttons
 
-A stock lookup for gloved hands. The screen divides the alphabetical list of items into four ranges,
-and each press narrows it, until the item's bins are shown. The ranges are divided by demand, so
-popular items are fewer presses away.
+Warehouse pickers in thick gloves can't type, but they can hit four large keys and a back button.
+This terminal program lets them find which bins an item is kept in with just those keys. The screen
+divides the alphabetical list of items into four ranges, and each press narrows it, until the item's
+bins are shown. The ranges are divided by demand, so popular items are fewer presses away.
+
+Each button has a label in large letters, with its first and last names below:
 
              █▀▄ ▄▀▄ █▀▄      ▀▄     ▀▀█
       █ █    █▀  █▀█ █ █    ▀▀▀█▀    ▄▀
       ▀▀█    ▀   ▀ ▀ ▀▀       ▀      ▀▀▀
         ▀    Padlock  →  Zip bag
 
-## Running it
+## Try it
 
-    stet build
-    tmp/main new-shift run example/stock.csv
-    tmp/main pick run
+The items come from a *stock file*, which has a row for each bin. These rows are from
+example/stock.csv:
 
-Press 3 for the packing tape, then any of 1 to 4 to clear it, and then 4, 1, 1 for the padlock. Once
-a bin has changed in the stock file, this brings the screens up to date:
+    name,bin,lookups
+    Packing tape,A06-4,940
+    Packing tape,F13-4,
+    Packing tape,B01-2,
+    Padlock,B01-5,29
 
-    tmp/main refresh run example/stock.csv
+A *shift* is a stretch of work during which the buttons stay the same, so that pickers can learn their
+presses. It's kept in a folder that all the screens share. From the top of this project, build the
+program with `stet build`. Then begin a shift in the folder `run`, and open a screen:
+
+    $ tmp/main new-shift run example/stock.csv
+    The new shift has 74 items, arranged by 3,434 lookups.
+    $ tmp/main pick run
 
 | Key | What it does |
 |-|-|
@@ -26,33 +37,157 @@ a bin has changed in the stock file, this brings the screens up to date:
 | 0 or Backspace | Goes back one press |
 | Ctrl-C | Quits |
 
-The letters grow with the terminal. At 80 by 24, a long label loses its middle, and the names below
-it are there to settle a doubt. From 34 rows, a label can take two lines. If two ends would then
-read the same, they keep the letters that tell them apart, as in `C…GA…4 → C…ST…2`. A button with no
-room for those in large letters gives its names in bold ordinary ones instead.
+Press 3 to see the packing tape's three bins, and then 1 to start over. Press 4, 1, 1 to see that the
+padlock is in B01-5, and quit. Now move the padlock to another bin, without changing any button:
 
-**The smallest terminal.** Names that have to be cut keep those letters too. However long it is, a
-name needs at most 4 columns, and 5 more for each other name on the screen that has the same first
-and last letters. So 80 by 24 is always enough, and so is 90 by 6, and most lists need far less.
-Double-width letters, as in Chinese, can need twice the columns. With less room than its names need,
-a button shows what fits, and two may read the same. Below 6 rows, no buttons are drawn.
+    $ sed 's/Padlock,B01-5/Padlock,G02-1/' example/stock.csv > tmp/stock.csv
+    $ tmp/main refresh run tmp/stock.csv
+    Refreshed 1 item.
 
-**Long names.** A name or a label that's cut in ordinary letters keeps its end, and each word at which
-it first differs from another name on the screen, as in `Screw cap…coarse pitch M12 x 60`. That takes
-room for those words, for its last letter or number, and for a space or `…` before each. Two ends on
-one line share its room. **If those don't fit,** the name loses its start, or keeps only the letters
-that tell it from an end that would read the same, so the word that decides may not be shown.
+The next shift counts the two lookups that you made:
 
-**Look-alikes.** µ stays small in capitals, whether it's the micro sign or the Greek letter, so 10 µF
-doesn't read as 10 mF. A Greek capital mu is drawn small too. Other letters can still look alike: a
-Greek or Cyrillic capital may have the shape of a Latin one, and in capitals 10 mΩ is `10 MΩ`.
+    $ tmp/main new-shift run tmp/stock.csv
+    The new shift has 74 items, arranged by 3,436 lookups.
 
-**Long bins.** A bin that doesn't fit loses its middle, as in `North warehouse…bay 3 shelf 1`. If
-two on a page would then read the same, they keep the letters that tell them apart, as in
-`North warehouse…11…top shelf`. In every shift, a cut bin shows all of a run of digits or none of it,
-so that aisle 114 isn't read as 14. A run is only split if it doesn't fit, and it begins or finishes the
-bin or is needed to tell it from another. However long the bins are, these terminals have room to
-tell them apart, and so 80 by 24 and 90 by 6 do:
+## Daily work
+
+### Exporting the stock
+
+The stock file is a UTF-8 CSV with the columns `name`, `bin` and `lookups`. `lookups` is how often the
+item was wanted before this program began counting, and may be blank. Rows with the same name are one
+item, and their lookups are added up. The program never changes this file. **Export it under another
+name, and rename it once it's complete,** so that no command reads half of it.
+
+### Beginning a shift
+
+`new-shift FOLDER STOCK` reads the stock file, adds all the lookups that have ever been made in FOLDER,
+and saves the new menu there. A shift lasts until a supervisor or cron runs that again, and a restart
+doesn't end it. To forget the lookups that have been made, remove FOLDER/lookups.jsonl.
+
+Any number of screens can run `pick FOLDER`. They move to a new shift by themselves, between lookups.
+If the names, their counts or the choice of order have changed, a screen then says NEW SHIFT until the
+next press.
+
+### Reading the screen
+
+The letters grow with the terminal. Words that every name on the screen begins with move from the
+labels to the heading. A label that ends in ■ stops at exactly that name, and longer names are on the
+next button.
+
+A label, a name or a bin that doesn't fit is cut, and `…` stands for what's left out:
+- A long label loses its middle, and the names below it are there to settle a doubt. From 34 rows, it
+  can take two lines. Its *ends* are the texts on either side of its arrow. If two ends would read the
+  same, they keep the letters that tell them apart, as in `C…GA…4 → C…ST…2`. A button with no room for
+  those in large letters gives its names in bold ordinary ones instead.
+- A name or a label in ordinary letters keeps its end, and each word at which it first differs from
+  another name on the screen, as in `Screw cap…coarse pitch M12 x 60`.
+- A long bin loses its middle, as in `North warehouse…bay 3 shelf 1`. If two on a page would then read
+  the same, they keep the letters that tell them apart, as in `North warehouse…11…top shelf`. A cut
+  bin shows all of a run of digits or none of it, so that aisle 114 isn't read as 14.
+
+µ stays small in capitals, whether it's the micro sign or the Greek letter, so 10 µF doesn't read as
+10 mF. A Greek capital mu is drawn small too.
+
+### Moving stock during a shift
+
+Run `refresh FOLDER STOCK` after each export. It gives the running shift's items the bins that the
+stock file has now, and prints how many items changed. Screens take it by themselves, between lookups,
+and don't say NEW SHIFT. **It moves no item to another button,** so an item that's new, renamed or gone
+waits for `new-shift`, and so does a changed count. `refresh` says on standard error how many items
+are waiting to be added and removed, and still exits with 0.
+
+An item that's gone or renamed keeps its button and its last bins, and its lookups still count. Each
+of its pages says `NOT IN THE STOCK FILE`, highlighted, at the top left. That lasts until a refresh or
+a new shift finds the name again. Gaining or losing the warning is a change, and `refresh` counts each
+changed item once.
+
+### Counting lookups
+
+A lookup counts when the bins are shown, even if the picker then goes back. A *repeat* isn't counted,
+so a glove or a carton resting on a key costs one or two lookups. Reaching an item is a repeat if it's
+the item that this screen reached last, and less than 5 seconds have passed since then, whether or not
+that reach was counted. A repeat shows the bins as usual. Each screen goes by its own reaches, and one
+that's just been started has none. Items go by name, so a new shift in between changes nothing.
+
+### Sorting by size
+
+Names usually go character by character, which suits part codes, but puts M10 before M4. With
+`new-shift FOLDER STOCK --by-size`, a number is one piece, and numbers go by their exact values.
+Each `new-shift` chooses afresh, every screen follows the shift, and lookups carry over. A name is
+read from the left, taking each run of the digits 0 to 9 whole, and the longest of these forms:
+- A whole number can have any length, as in `40` or `008`.
+- A decimal has digits on both sides of its point, as in `4.5`.
+- A fraction is between 0 and 1, and is over 2, 4, 8, 16, 32 or 64, as in `3/8`.
+- A mixed number is a whole number, a hyphen and such a fraction, as in `1-1/2`.
+
+Two spellings of one value, such as `0.5` and `1/2`, are different, and go character by character.
+
+By size, an end that stops at a number means that very number: `M1` covers `M1 x 5`, but not `M10` or
+`M1.6`. Large letters show all of a number or none of it, and a button with no room for the numbers
+that it needs has bold names. The names on a button keep numbers whole too, unless it has no other
+room to show them or to tell them from others. If the heading or the name above an item's bins is too
+long, its `…` comes before a number that doesn't fit. Bins are shown in the same way in every shift.
+
+## Limits
+
+### Keys
+
+- **A keypad needs Num Lock on.** With it off, or in application mode, the keys do nothing, and the
+  screen doesn't say why.
+- No press is dropped, so a held key presses again and again, unless the keypad's repeat is turned off.
+- A press that's made while a screen loads a shift waits for that, and then goes by the old buttons,
+  which were still showing. But one that's made while the new buttons are being drawn, or are on their
+  way to the terminal, goes by the new ones. Drawing takes a millisecond or two however long the list
+  is, and longer for names of thousands of letters.
+
+### Stock files and shifts
+
+- **A screen that's left on an item takes no refresh or new shift,** however long it waits, and nor
+  does one that's left partway there. A picker who comes later and presses Back can get an old bin.
+- **A stock file that's cut short can pass for a shorter list.** A shift then begins without the rest,
+  and a refresh can drop some of an item's bins. If `bin` is the last column, half a bin is accepted.
+- Two stray quotes in a stock file are valid CSV, and make one item of all the rows between them.
+- `refresh` and `new-shift` take turns in a folder, with no time limit. So a `refresh` that's stuck,
+  as on a pipe that nobody writes to, holds up `new-shift` until it's stopped.
+- Taking turns keeps those two commands from undoing each other, except for two first shifts at once.
+  A `new-shift` that began before the folder existed can undo another, and any refresh since.
+
+### Counts
+
+- Two pickers who want one item at one screen within 5 seconds count once.
+- A repeat is timed by when the screen acts on the press. So on a disk that takes more than 5 seconds
+  to save a lookup, a held key counts again and again.
+- Lookups that are waiting for a busy log or a full disk are lost if the screen is killed, though it
+  does say that they aren't being saved. One that's made just before a crash may be lost too.
+
+### Text that can mislead
+
+- **A cut bin can lose its aisle.** If the bins on a page also differ in their shelves, they may read
+  like `North warehouse mezza…nd side bay 3 shelf 1`, and no key shows the rest.
+- A cut bin splits a run of digits that doesn't fit, if the run begins or finishes the bin or is
+  needed to tell it from another. A word that's longer than a row can also wrap inside a run.
+- A bin that wraps onto a second line can have the next bin right below it, with nothing to part them.
+- A shortened label may seem to run backward or to overlap the next, as in `COA…X 8 → COA…X 1`.
+- A cut name needs room for the words that decide, for its last letter or number, and for a space or
+  `…` before each, and two ends on one line share its room. Without that, it loses its start, or keeps
+  only the letters that tell it from an end that would read the same, so those words may not be shown.
+- Without `--by-size`, a cut name can read as another size, as when `M12 x 100 mm` becomes `M12 x 10…`.
+- Different letters can look alike. A Greek or Cyrillic capital may have the shape of a Latin one, and
+  in capitals 10 mΩ is `10 MΩ`.
+- `--by-size` knows only the four forms above. `12/24`, `1,000` and `1 1/2` are each two numbers, so
+  `Rope 1,000 mm` comes before `Rope 900 mm`. `.5` is a point and a 5, and `½` isn't a number. There
+  are no minus signs or units, so 2 m comes before 5 mm.
+
+### Small terminals
+
+A terminal of 80 by 24, or of 90 by 6, has room to tell names and bins apart in either order. One
+that's too small shows what fits, and two buttons or two bins may then read the same.
+
+However long it is, a name needs at most 4 columns, and 5 more for each other name on the screen that
+has the same first and last letters. Most lists need far less, but double-width letters, as in Chinese,
+can need twice as many. Below 6 rows, no buttons are drawn. `NOT IN THE STOCK FILE` needs 22 columns.
+
+Below 4 rows, no bins are drawn. However long they are, these terminals have room to tell them apart:
 
 | Rows | Columns | Columns, if bins have double-width letters |
 |-|-|-|
@@ -60,68 +195,9 @@ tell them apart, and so 80 by 24 and 90 by 6 do:
 | 5 or 6 | 42 | 80 |
 | 4 | 84 | 160 |
 
-On a narrower one, a bin shows what fits, and two may read the same. Below 4 rows, no bins are drawn.
-
-**The stock file** is a UTF-8 CSV with the columns `name`, `bin` and `lookups`, and a row for each
-bin. `lookups` is how often the item was wanted before this program began counting, and may be
-blank. The program never changes this file. **Export it under another name, and rename it once it's
-complete.** A file that's only partly written can pass for a shorter list, and the shift would begin
-without the rest. A refresh from it could drop some of an item's bins.
-
-**A shift** lasts until `new-shift FOLDER STOCK` is run again, by a supervisor or by cron. That
-reads the stock file, adds all the lookups that have been made here, and saves the new menu in
-FOLDER. Any number of screens can run `pick FOLDER`, and they move to a new shift by themselves,
-between lookups. To forget the lookups made here, remove FOLDER/lookups.jsonl.
-
-A press that's made while a screen loads a shift waits for that, and then goes by the old buttons,
-which were still showing. **The limit is the instant of drawing:** a press that's made while the new
-buttons are being drawn, or are on their way to the terminal, goes by the new ones. Drawing takes a
-millisecond or two however long the list is, and longer for names of thousands of letters.
-
-**Moved stock.** `refresh FOLDER STOCK` gives the running shift's items the bins that the stock file
-has now, and prints how many items changed, as in `Refreshed 2 items.` Run it after each export.
-Screens take it by themselves, between lookups, and don't say NEW SHIFT. **It moves no item to another
-button,** so that the same presses reach the same item all shift. An item that's new, renamed or gone
-waits for `new-shift`, and so does a changed count. `refresh` says on standard error how many items
-are waiting to be added and removed.
-
-**An item that's gone or renamed** keeps its button and its last bins, and its lookups still count.
-Each of its pages says `NOT IN THE STOCK FILE`, highlighted, at the top left, which takes 22 columns.
-That lasts until a refresh or a new shift finds the name again. Gaining or losing the warning is a
-change, and `refresh` counts each changed item once.
-
-**Sizes.** Names usually go character by character, which suits part codes, but puts M10 before M4.
-With `new-shift FOLDER STOCK --by-size`, a number is one piece, and numbers go by their exact values.
-Each `new-shift` chooses afresh, every screen follows the shift, and lookups carry over. A name is
-read from the left, taking each run of the digits 0 to 9 whole, and the longest of these forms:
-- A whole number of any length, such as `40` or `008`.
-- A decimal with digits on both sides of its point, such as `4.5`.
-- A fraction between 0 and 1 that's over 2, 4, 8, 16, 32 or 64, such as `3/8`.
-- A whole number, a hyphen and such a fraction, such as `1-1/2`.
-
-Anything else is an ordinary character. So `12/24`, `1,000` and `1 1/2` are each two numbers, `.5` is
-a point and a 5, and `½` isn't a number. There are no minus signs or units, so 2 m comes before 5 mm.
-Two spellings of one value, such as `0.5` and `1/2`, are different, and go character by character.
-
-By size, an end that stops at a number means that very number: `M1` covers `M1 x 5`, but not `M10` or
-`M1.6`. Large letters show all of a number or none of it, and a button with no room for the numbers
-that it needs has bold names. The heading and the names on a button keep numbers whole too, unless a
-button has no other room to show its names or to tell them from others. So the smallest terminals are
-the same. If the name above an item's bins is too long, its `…` comes before a number that doesn't
-fit. Bins are shown in the same way in every shift.
-
-**Repeats aren't counted,** so a glove or a carton resting on a key costs one or two lookups.
-Reaching an item is a repeat if it's the item that this screen reached last, and less than 5 seconds
-have passed since then, whether or not that reach was counted. A repeat shows the bins as usual.
-Each screen goes by its own reaches, and one that's just been started has none. Items go by name, so
-a new shift in between changes nothing. The rule has two limits:
-- Two pickers who want one item at one screen within 5 seconds count once.
-- No press is dropped, so a held key still presses again and again, unless the keypad's repeat is
-  turned off.
-
 ## What's proved
 
-A label's *ends* are the texts on either side of its arrow. An item's *demand* is its lookups plus one.
+`stet prove --thorough` proves these for every input. An item's *demand* is its lookups plus one.
 
 **The menu**
 - Sorting loses no item and repeats none, and no name is in a menu twice. Each item is sorted and
@@ -183,41 +259,50 @@ The proofs don't rule out a crash or a hang. Indexes and sums are checked at run
 
 ## What's only tested
 
-- Reading the stock file, and turning names into capitals. Also that a spelling is added only to
+`stet test --thorough --scripts` tries these on chosen and generated inputs.
+
+**Names and their order**
+- The stock file is read correctly, and names are turned into capitals. A spelling is added only to
   names that differ just in capitals or accents, and doesn't upset their order.
-- What a number is, and that names go by their numbers' exact values. The tests compare generated
+- Numbers are read as described above, and names go by their exact values. The tests compare generated
   names with a slow, plain model.
-- That shortening keeps numbers whole, in large letters, in ordinary ones, in the heading and in the
-  name above the bins.
-- Turning a label, a digit or a bin into the cells of the screen, including the large letters'
-  shapes and the heading. The tests draw generated lists at many sizes, and read the screen back. In
-  one, a picker goes only by the screen, from the first press to the last bin.
-- Which letters a shortened end keeps, that they fit, and that a button has a large label where
-  there's room. Also that no two ends in ordinary letters read the same, and that capitals and
-  accents alone don't tell two ends apart.
-- That a cut name or label in ordinary letters keeps the words at which it first differs from others.
-- That no two bins on a page read the same, that one that fits is whole, that one that's cut keeps
-  its start and its end, and that breaking it into lines loses no letter. Also that a cut keeps each
-  run of digits whole or leaves it out, where it can.
-- That a key is acted on, and that a screen soon notices a new shift or a refresh, and soon saves a
-  lookup. Also that it saves those that are still waiting when it's stopped.
-- That a press goes by the buttons that were drawn, however long a load or a save keeps it waiting.
-- That the bottom line warns of a shift that can't be read and of lookups that can't be saved, each
-  for as long as it lasts.
-- Reading `--by-size`. That a shift's menu and its order are the same after a restart, and that a
-  crash leaves the old shift or the new.
-- Saving a refresh and reading it back, that a crash leaves all of it or none, and the numbers that it
-  prints. Also that refreshes and new shifts that run at once don't undo each other.
-- That each page of an item that's marked as gone shows the warning, and that no other page does.
-- Writing the log and counting it, so that each lookup counts once with several screens, a full disk
-  or a crash. One that's made just before a crash may be lost, and so may those waiting for a full
-  disk.
-- That the whole menu is near the best possible one. The proof covers one press at a time.
-- Size: a script runs 200,000 items, an item with 400,000 bins, and bins of 200,000 letters. By hand,
-  a million items and two million logged lookups took 7 s for `new-shift`, 2 s to open a screen, 0.1 s
-  for a press and 600 MB of memory. Four bins of a million letters took 3 s to tell apart.
-  By size, a script runs 262,144 items and numbers of 100,000 digits. By hand, a million items took
-  0.3 s longer than by letter, both for `new-shift` and to open a screen, and a press among eight
-  numbers of 100,000 digits took 5 s. A script refreshes 262,144 items, and presses a key while
-  200,000 load. By hand, a refresh of a million took twice as long as `new-shift` with an empty log,
-  and 660 MB. If a bin has changed, each screen then loads the shift again, and presses wait for that.
+- The whole menu is near the best possible one. The proof covers one press at a time.
+
+**The screen**
+- Labels, digits, bins and the heading become the right cells, including the large letters' shapes.
+  The tests draw generated lists at many sizes, and read the screen back. In one, a picker goes only by
+  the screen, from the first press to the last bin.
+- A shortened end keeps the right letters and fits, and a button has a large label where there's room.
+  No two ends in ordinary letters read the same, and capitals and accents alone don't tell two apart.
+- A cut name or label in ordinary letters keeps the words at which it first differs from others.
+- By size, shortening keeps numbers whole, in large letters, in ordinary ones, in the heading and in
+  the name above the bins.
+- No two bins on a page read the same. One that fits is whole, one that's cut keeps its start and its
+  end, and breaking it into lines loses no letter. A cut keeps each run of digits whole or leaves it
+  out, where it can.
+- Each page of an item that's marked as gone shows the warning, and no other page does.
+- The bottom line warns of a shift that can't be read and of lookups that can't be saved, each for as
+  long as it lasts.
+
+**Keys and files**
+- A key is acted on, and it goes by the buttons that were drawn, however long a load or a save keeps it
+  waiting.
+- A screen soon notices a new shift or a refresh, and soon saves a lookup. It saves those that are
+  still waiting when it's stopped.
+- `--by-size` is read, a shift's menu and its order are the same after a restart, and a crash leaves
+  the old shift or the new.
+- A refresh is saved and read back, prints the right numbers, and leaves all of its changes or none
+  after a crash. Refreshes and new shifts that run at once don't undo each other, except for two first
+  shifts at once.
+- Each lookup that reaches the log counts once, with several screens, a full disk or a crash.
+
+**Size**
+- A script runs 200,000 items, an item with 400,000 bins, and bins of 200,000 letters. By size, it runs
+  262,144 items and numbers of 100,000 digits. It also refreshes 262,144 items, and presses a key while
+  200,000 load.
+- By hand, a million items and two million logged lookups took 7 s for `new-shift`, 2 s to open a
+  screen, 0.1 s for a press and 600 MB of memory. By size, the first two each took 0.3 s longer.
+- A refresh of a million took twice as long as `new-shift` with an empty log, and 660 MB. If a bin has
+  changed, each screen then loads the shift again, and presses wait for that.
+- Four bins of a million letters took 3 s to tell apart, and a press among eight numbers of 100,000
+  digits took 5 s.
