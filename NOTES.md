@@ -1,126 +1,81 @@
 # Notes
 
-## Open questions
-None.
-
 ## Rules that must always hold
-1. Every item is under exactly one button at each step, and the buttons are in alphabetical order.
-   In a shift that began with `--by-size`, numbers go by size in that order.
-2. Labels never overlap, and the label that my item's name falls under is on the button that leads
-   to it. With `--by-size`, that's when numbers are read by size.
-3. The buttons are divided by demand, so on average what we pick most is fewest presses away. One
+README.md defines the terms, and gives the limits for small terminals and the instant of drawing.
+
+1. At each step, every item is under exactly one button, whose label its name falls under. The buttons
+   are in alphabetical order, and labels never overlap. With `--by-size`, numbers go by size for both.
+2. The buttons are divided by demand, so on average what's picked most is fewest presses away. One
    item may still be a press deeper than another that's wanted less.
-4. The same presses reach the same item for the whole shift, even after a restart or a refresh, and
-   whatever the size of the terminal.
-5. I'm shown all of my item's bins, and no other item's.
-6. Each lookup counts once, toward the next shift's menu, and only a repeat goes uncounted. README.md
-   says what a repeat is.
-7. No two buttons on a screen read the same, and two ends that stand for different text never do,
-   on one button or on two. README.md gives the terminals that are too small for this.
-8. What a button shows is taken, in order, from its own first and last names, except that a label
+3. The same presses reach the same item for the whole shift, however fast they're made, even after a
+   restart or a refresh, and whatever the size of the terminal.
+4. A press goes by the buttons that were on the screen when it was made, even if the screen is loading
+   a new shift, and no press is dropped.
+5. A picker is shown all of the item's bins, and no other item's. Once a screen has taken a refresh,
+   those are just its new bins, and it warns exactly when that stock file lacked it, also after a restart.
+6. A refresh takes effect whole or not at all, even if it crashes.
+7. Each lookup counts once, toward the next shift's menu, and only a repeat goes uncounted.
+8. What's shown of a label, a name or a bin is taken, in order, from its own text, except that a label
    may repeat a name's spelling in brackets.
-9. On one menu, how fast I press never changes where my presses lead. A press goes by the buttons
-   that were on the screen when it was made, even if the screen is loading a new shift, and no press
-   is dropped. README.md gives the limit for the instant of drawing.
-10. No two bins on a page read the same, and what's shown of a bin is taken, in order, from that bin.
-    README.md gives the terminals that are too small for this.
-11. With `--by-size`, a number in a button's large letters is all of a number in its first or last
-    name, never part of one. README.md says what a number is.
-12. Once a screen has taken a refresh, an item that has moved shows all of its new bins, and none
-    that it has left, also after a restart.
-13. A refresh takes effect whole or not at all, even if it crashes.
-14. Once a screen has taken a refresh, an item warns exactly when that stock file lacked it.
-15. A cut bin shows all of a run of digits or none of it, unless there's no other way to show its start
-    and its end, and tell it from the others on its page.
+9. No two buttons on a screen read the same, nor two ends that stand for different text, nor two bins
+   on a page.
+10. With `--by-size`, large letters show all of a number or none of it. In every shift, a cut bin shows
+    all of a run of digits or none of it, unless there's no other way to show its start and its end,
+    and tell it from the others on its page.
 
 ## Other rules
-- A shift ends only by `new-shift`, and not by the clock or a restart. Every change to the stock
-  file waits for that, except that `refresh` takes the bins of the shift's items, and marks those
-  that are gone.
-- A refresh goes by the item's name, so a renamed item is one that's gone and one that's new. It says
-  on standard error how many are gone and how many are new, and still exits with 0.
-- `refresh` and `new-shift` take turns in a folder, and wait for as long as that takes. So neither
-  undoes the other.
+
+### The stock file and the order
+- Other columns and empty rows are ignored. Any other mistake, such as a second `bin` column, a row
+  with too few cells or a file with no items, is refused with exit code 1, and the old shift goes on.
 - If there's no shift, or it can't be read, `refresh` says that before any mistake in the stock file.
-- Alphabetical order ignores capitals, and accents on A to Z. Otherwise it goes character by
-  character, by code point, so Ø comes after Z, and without `--by-size`, M10 comes before M8.
-- Rows with the same name are one item, and their lookups are added up. Differences in spacing or
-  invisible characters don't make a second item, but capitals and accents do, as in 10 mΩ and 10 MΩ.
-  So does a character from a private font, whether or not the terminal can draw it.
-- Letters that only look alike are different, so 10 µF with a micro sign and 10 μF with a Greek mu
-  are two items.
-- Where names differ only in capitals or accents, a label can go on to give the spelling in brackets,
-  as in `PATE  (Pâté`.
-- Other columns and empty rows in the stock file are ignored. Any other mistake, such as a second
-  `bin` column or a row with too few cells, is refused with exit code 1, and the old shift goes on.
-  So is a file with no items.
-- A stock file that has shrunk is accepted, even if it was cut off at the end of a row.
-- An item's demand is its lookups plus one. Old lookups never fade.
-- A lookup counts when the bins are shown, even if the picker then goes back.
-- A repeat is timed by when the screen acts on the press. That's later than the key was hit if the
-  screen is waiting for the disk.
-- Logged lookups go by the item's name, so a renamed item starts again from the stock file's count.
+- Spacing and invisible characters don't make a second item. Capitals and accents do, and so do a
+  character from a private font and letters that only look alike, such as the micro sign and a Greek mu.
+- Alphabetical order ignores capitals, and accents on A to Z. Otherwise it goes by code point, so Ø
+  comes after Z, and every kind of mu goes where the Greek capital does.
+- With `--by-size`, `0/8` and `8/8` are each two numbers, and `2/4` and `03/08` are each one.
+
+### The log and the screens
+- Logged lookups go by the item's name. They're kept while it's out of the stock file, and a renamed
+  item starts again from the file's count.
 - A damaged line in the log is skipped, and `new-shift` says how many there were.
-- A range of fewer than four items has a button for each, and the other keys do nothing.
-- Words that every name on the screen begins with move from the labels to the heading.
-- A label that ends in ■ stops at exactly that name, and longer names are on the next button.
-- A button for one item shows as many whole words of its name as fit.
-- A shortened label may seem to run backward or to overlap the next, as in `COA…X 8 → COA…X 1`. The
-  names below it settle that.
-- Two ends are alike only if they show the same letters, large against large or ordinary against
-  ordinary. So `COACH…M6 X 2` and `COA…X 2` aren't alike.
-- If shortening leaves two large ends alike, it's done again for each label with an end that has the
-  same first and last letters as another end. An end then keeps those two letters and the one where
-  it parts from each such end, with the letter before it in its word, as in A2.
-- If a label was alike and those letters don't fit, its button has no large label, and its names are
-  bold. A label that wasn't alike stays as it was.
-- If two ends in ordinary letters are alike, or a button has bold names, all the names on the screen
-  that have to be cut are cut that way too. Otherwise they lose their starts.
-- However a name or a label in ordinary letters was cut, it's cut again if it lacks a word at which it
-  first differs from any button's first or last name. It then keeps those words and its last letter
-  or number, and as much more of its end as fits. If those don't fit, or it would then read like
-  another end, it stays as it was.
-- Capitals and accents don't make two ends read differently, unless the names differ in nothing else.
-- Large letters are capitals, so the item 10 mΩ is headed `10 MΩ`, with its spelling below.
-- Wherever a name is in capitals, the micro sign and the Greek mu stay small, and a Greek capital mu
-  is made small, except in a spelling in brackets. All three are sorted as that capital.
-- Only A to Z, digits and common punctuation have large letters. Others are shown at ordinary size,
-  and so is everything on a terminal too small for large letters.
-- Bins are shown in the stock file's order, four to a page on every terminal. With too few rows for
-  one each, they stand side by side.
-- If cutting leaves two bins alike, every bin on the page that has to be cut is cut again, in the way
-  that ends are. A bin that fits stays whole.
-- A run of digits in a bin may be in any script, and `4.5` is two runs. If a cut splits one, the bin
-  drops the part. If another bin has the same first and last letters, or the part begins or finishes
-  the bin, it's cut again as ends are, with whole runs.
-- If two bins first differ in a run that doesn't fit, they keep their shortest difference instead.
-  Leaving a run out doesn't tell a bin from another, so one that's the only difference is split.
-- A word of a bin that's longer than a row can wrap inside a run of digits, all of which is shown.
-- Bins wrap between words. If that would hide the space that tells two apart, the page's lines are
-  filled to the edge instead, and a bin is cut if it then doesn't fit.
-- An item's name that's too long for the space above its bins ends in `…`.
-- The screen never times out. It stays as it is until the next press.
-- A lookup that's under way at a new shift or a refresh ends on the old menu, with the old bins. So
-  does one that begins before the new buttons are drawn. The first screen then says NEW SHIFT until
-  the next press, unless the names, their counts and the choice of `--by-size` are all as they were.
-  A change of bins, or of which items are gone, neither shows nor clears it.
-- If lookups can't be saved, or a new shift can't be read, the screen says so, keeps working and
-  tries again every 5 seconds. If both hold, the bottom line begins `This may be an old shift, and
-  lookups aren't being saved`. Each warning goes when its trouble ends.
-- A screen notices that its shift is lost or back during a lookup too. If the shift has changed
-  meanwhile, the warning stays until that lookup ends, since its bins are old.
+- If lookups can't be saved, or the shift can't be read, the screen keeps working and tries again every
+  5 seconds. If both hold, the bottom line gives both warnings.
+- The warning of an old shift comes and goes during a lookup too. If the shift has changed meanwhile,
+  it stays until that lookup ends, since its bins are old.
 - A screen that's stopped, by Ctrl-C, a signal or a closed terminal, waits up to a minute for the log
   to be free, and ignores further signals meanwhile. It exits with 1 if its lookups can't be saved.
 
-## Other rules with `--by-size`
-- A fraction is more than 0 and less than 1, so `0/8` and `8/8` are each two numbers. Its parts go by
-  their values, so `2/4` and `03/08` are each one.
-- A shortened large end keeps a number that it begins or finishes with, and one that has a letter
-  that tells it from another end. If those don't fit, just that button has bold names. A terminal
-  that would be too narrow even if numbers were cut has no large labels.
-- A name that loses its start loses all of a number that the cut falls in. If its last number doesn't
-  fit, all the names on the screen are cut as they are when two are alike.
-- A button with no room for its telling letters in whole numbers cuts a number if its names were
-  alike or are bold. Otherwise they lose their starts, and only a last number that's too long is cut.
-- A heading that's too long ends before a number that doesn't fit, and so does an item's name above
-  its bins. That name's rows only break inside a number that's longer than a row.
+### What's drawn
+- A range of fewer than four items has a button for each, and the other keys do nothing.
+- A button for one item shows as many whole words of its name as fit.
+- Where names differ only in capitals or accents, a label can go on to give the exact spelling in
+  brackets, as in `PATE  (Pâté`.
+- Large letters are capitals, and only A to Z, digits and common punctuation have them. Others are
+  shown at ordinary size, and so is everything on a terminal too small for large letters.
+- Bins are shown in the stock file's order, four to a page on every terminal. With too few rows for
+  one each, they stand side by side.
+- Bins wrap between words. If that would hide the space that tells two apart, the page's lines are
+  filled to the edge instead, and a bin is cut if it then doesn't fit.
+- The name above the bins wraps, and ends in `…` if it's still too long. With `--by-size`, its rows
+  only break inside a number that's longer than a row.
+
+### Cutting
+- Two ends are alike only if they show the same letters, large against large or ordinary against
+  ordinary. Capitals and accents only count if their names differ in nothing else.
+- If cuts are alike, they're cut again to their *telling letters*. Those are a text's first and last,
+  and the one where it parts from each text that has the same two, with the one before it in its word.
+- That's done to each large label with an end that shares those two letters, though one that wasn't
+  alike stays as it was if they don't fit. It's done to all the cut names on a screen if two are alike
+  or any are bold, and to all the cut bins on a page if two are alike.
+- The words that decide go by every button's first and last names. A name or a label that lacks one is
+  cut again, with as much of its end as fits, unless it would then read like another end.
+- With `--by-size`, a cut keeps the whole number that a telling letter is in. If large letters wouldn't
+  fit even with numbers split, no button has a large label.
+- With `--by-size`, a name that loses its start loses all of a number that the cut falls in. If that's
+  its last number, all the names are cut to their telling letters. A button with no room for those in
+  whole numbers only splits one if its names were alike or are bold, or it's a last number that's too long.
+- A run of digits in a bin may be in any script, and `4.5` is two runs. A bin drops a run that its cut
+  would split. It keeps its telling letters in whole runs instead if the run begins or finishes it, or
+  another bin has the same first and last letters.
+- If two bins first differ in a run that doesn't fit, they keep their shortest difference instead.
