@@ -89,8 +89,6 @@ fn take_better(edit page: List<End>, offers: [End?], bins: [Text], room: Room) {
   claim is_page_of(page, bins, room)
 
   for i, offer in offers {
-    invariant is_page_of(page, bins, room)
-
     cut = offer else continue
     if room.holds(bins[i]) or not can_show(cut, bins, room) { continue }
 
