@@ -260,8 +260,8 @@ fn told_apart(take usual: List<Caption>, menu: Menu, step: Step, spaces: [Space]
   if is_clear(screen) { screen } else { or_usual(split, usual) }
 }
 
-// Cuts each button's names to their telling letters, and what more fits. One with no room gets
-// none.
+// Cuts each button's names to their telling letters, and what more fits. Each is none if those
+// letters don't fit.
 fn telling_captions(menu: Menu, step: Step, spaces: [Space], required: Unbroken) -> List<Caption?> {
   require spaces.size == step.buttons.size
 

@@ -3,8 +3,8 @@
 import ./ends { End }
 import ./menu
 import ./pieces { Letters }
+import ./telling { Plan }
 import ./wrapping { Room, Wrapped }
-import ./telling
 
 pub fn fit(bins: [Text], room: Room) -> List<Wrapped> {
   // **Own bin.** Whatever is cut, each place on the page shows pieces of its own bin.
@@ -109,7 +109,7 @@ fn can_show(cut: End, bins: [Text], room: Room) -> Bool {
 }
 
 // Keeps as much of each plan as fits. A bin gets no cut if there's no room for the least of it.
-fn follow(take plans: List<telling.Plan>, bins: [Text], room: Room) -> List<End?> {
+fn follow(take plans: List<Plan>, bins: [Text], room: Room) -> List<End?> {
   proved require telling.are_plans_for(plans, bins)
 
   claim are_offers_for(result, bins)
@@ -162,7 +162,7 @@ fn completing_runs(bins: [Text], room: Room) -> List<End?> {
 fn by_shortest_differences(bins: [Text], room: Room) -> List<End?> {
   codes = bins.map(bin => Code(bin))
   follow(
-    codes.map(own => telling.Plan.keeping(own.text, own.letters, own.places_to_keep(codes))),
+    codes.map(own => Plan.keeping(own.text, own.letters, own.places_to_keep(codes))),
     bins,
     room,
   )
